@@ -1,0 +1,108 @@
+// Compares measurements with every year of a curve.
+import ./curve { Curve, Point }
+import ./ranges { Level, Odds, Range, Weight }
+
+// A measured age and its standard deviation, from wood that grew `ring` years before the year
+// that is being dated.
+pub data Reading { age: F64, error: F64, ring: Int = 0 }
+
+pub data Dating {
+  odds: Odds,
+  ranges: List<Range>,
+  best_year: Int,
+  // The curve ends while its years are still probable, so the true year may lie beyond it.
+  is_cut_off: Bool,
+  // No year matches the readings as well as their errors would lead one to expect.
+  is_poor_fit: Bool,
+}
+
+// Probabilities always add up to one, however badly a reading fits. So there has to be an outcome
+// with no dates, or a reading far from the curve would get a confident one at the curve's end.
+pub type Outcome = dated(Dating) | off_curve | longer_than_curve
+
+pub fn Outcome.dating(self) -> read Dating? {
+  if self is :dated(dating) { dating } else { none }
+}
+
+// The most probable year gets this weight, and the others are rounded to whole numbers beside it.
+pub const peak_weight = 1_000_000_000
+
+// A reading is off the curve if no year comes within four standard deviations of it.
+const off_curve_misfit = 16.0
+
+// Dates the year from which the readings' rings are counted.
+pub fn date(curve: Curve, readings: [Reading], level: Level) -> Outcome {
+  require not readings.is_empty()
+  claim if result is :dated(dating) { dating.ranges == dating.odds.ranges(level) }
+
+  if not readings.all(reading => meets(curve, reading)) { return :off_curve }
+
+  // Only the years that put every ring on the curve can be judged.
+  rings = readings.map(reading => reading.ring).sorted()
+  (youngest, oldest) = (curve.youngest - rings[0], curve.oldest() - rings[rings.size - 1])
+  if oldest < youngest { return :longer_than_curve }
+
+  scores = List.filled_by(oldest - youngest + 1, i => log_likelihood(curve, readings, youngest + i))
+  weights = weights_of(scores)
+  best = weights.find_last_where(it => it == peak_weight) else panic("no year is the best")
+  odds = without_empty_ends(youngest, weights)
+  ranges = odds.ranges(level)
+  :dated(Dating {
+    odds,
+    ranges,
+    best_year: youngest + best,
+    is_cut_off: max(weights[0], weights[weights.size - 1]) > peak_weight / 20,
+    is_poor_fit: misfit(curve, readings, youngest + best) > tolerable_misfit(readings.size),
+  })
+}
+
+// The chi-squared distance between the readings and the curve, if `year` were the true one.
+fn misfit(curve: Curve, readings: [Reading], year: Int) -> F64 {
+  readings.sum(reading => reading.misfit_to(curve.at(year + reading.ring)))
+}
+
+// The 5% points of chi-squared. Choosing the year uses up one degree of freedom.
+table tolerable_misfit(reading_count: Int) -> F64 {
+  1..=2 => 3.84
+  3     => 5.99
+  4     => 7.81
+  5     => 9.49
+  else  => 11.07
+}
+
+fn meets(curve: Curve, reading: Reading) -> Bool {
+  for year in curve.youngest..=curve.oldest() {
+    if reading.misfit_to(curve.at(year)) <= off_curve_misfit { return true }
+  }
+
+  false
+}
+
+// The laboratory and the curve are both uncertain, and independently so.
+fn Reading.variance_with(self, point: Point) -> F64 { @error * @error + point.error * point.error }
+
+fn Reading.misfit_to(self, point: Point) -> F64 {
+  (@age - point.age) * (@age - point.age) / @variance_with(point)
+}
+
+// Logarithms keep a product of small normal densities from rounding to zero.
+fn log_likelihood(curve: Curve, readings: [Reading], year: Int) -> F64 {
+  readings.sum(reading => {
+    point = curve.at(year + reading.ring)
+    -0.5 * (reading.misfit_to(point) + reading.variance_with(point).ln())
+  })
+}
+
+fn weights_of(scores: [F64]) -> List<Weight> {
+  best = scores.max() else 0.0
+  scores.map(
+    score => (F64(peak_weight) * (score - best).exp()).round().to_int_clamped(0, peak_weight)
+  )
+}
+
+// Most of a long curve has no weight, and needn't be sorted or drawn.
+fn without_empty_ends(youngest: Int, weights: [Weight]) -> Odds {
+  from = weights.find_where(it => it > 0) else panic("no year has weight")
+  to = weights.find_last_where(it => it > 0) else from
+  Odds { youngest: youngest + from, weights: weights[from..to + 1] }
+}

@@ -1,0 +1,70 @@
+import ./curve { Knot }
+
+pub fn curve_through(rows: [(Int, F64, F64)]) -> Curve {
+  Curve(rows.map(((year, age, error)) => Knot { year, age, error }))
+}
+
+pub fn spans(outcome: Outcome) -> List<(Int, Int)> {
+  dating = outcome.dating() else return []
+  dating.ranges.map(range => (range.youngest, range.oldest))
+}
+
+fn line(error: F64) -> Curve {
+  curve_through([(1000, 1000.0, error), (2000, 2000.0, error)])
+}
+
+// This passes 1150 in the years 1150, 1250 and 1350.
+pub fn zigzag() -> Curve {
+  curve_through([
+    (1000, 1000.0, 0.0), (1200, 1200.0, 0.0), (1300, 1100.0, 0.0), (1500, 1300.0, 0.0),
+  ])
+}
+
+test "on a straight curve, the range is two combined standard deviations each way" {
+  // The errors combine to 50. Of a normal curve, ±99.5 holds 95.34%, and one more year 95.45%.
+  outcome = date(line(30.0), [Reading { age: 1500.0, error: 40.0 }], 954)
+  expect spans(outcome) == [(1401, 1600)]
+  expect outcome is :dated(Dating { best_year: 1500, is_cut_off: false, is_poor_fit: false, .. })
+}
+
+test "a precise reading has a range at each crossing, and a vague one has a single range" {
+  // With an error of 5, ±4.5 holds 63.3% and ±5.5 holds 72.9%.
+  expect spans(date(zigzag(), [Reading { age: 1150.0, error: 5.0 }], 729))
+    == [(1145, 1155), (1245, 1255), (1345, 1355)]
+  expect spans(date(zigzag(), [Reading { age: 1150.0, error: 50.0 }], 954)).size == 1
+}
+
+test "of two exact matches, the one where the curve is less certain is less probable" {
+  curve = curve_through([(0, 500.0, 0.0), (1, 500.0, 40.0)])
+  dating = date(curve, [Reading { age: 500.0, error: 30.0 }], 954).dating() else panic("undated")
+  expect dating.odds.weights == [1_000_000_000, 600_000_000]
+}
+
+test "a second ring picks out the crossing where the curve runs backward" {
+  readings = [Reading { age: 1150.0, error: 5.0 }, Reading { age: 1120.0, error: 5.0, ring: 30 }]
+  expect spans(date(zigzag(), readings, 960)) == [(1243, 1257)]
+}
+
+test "a reading near the curve's end is flagged, and one beyond it isn't dated" {
+  expect date_on_line(1010.0) is :dated(Dating { is_cut_off: true, is_poor_fit: false, .. })
+  expect date_on_line(2039.0) is :dated(Dating { is_cut_off: true, is_poor_fit: true, .. })
+  expect date_on_line(2041.0) == :off_curve
+}
+
+fn date_on_line(age: F64) -> Outcome { date(line(0.0), [Reading { age, error: 10.0 }], 954) }
+
+fn date_pair(ring: Int) -> Outcome {
+  date(
+    line(0.0),
+    [Reading { age: 1200.0, error: 10.0 }, Reading { age: 1200.0, error: 10.0, ring }],
+    954,
+  )
+}
+
+test "rings that disagree are flagged, and rings that outspan the curve aren't dated" {
+  // Each misses by half the gap, so chi-squared is 3.38 for 26 rings and 3.92 for 28.
+  expect date_pair(26) is :dated(Dating { best_year: 1187, is_poor_fit: false, .. })
+  expect date_pair(28) is :dated(Dating { is_poor_fit: true, .. })
+  expect date_pair(1000) is :dated(Dating { best_year: 1000, is_poor_fit: true, .. })
+  expect date_pair(1001) == :longer_than_curve
+}
