@@ -61,13 +61,16 @@ fn misfit(curve: Curve, readings: [Reading], year: Int) -> F64 {
   readings.sum(reading => reading.misfit_to(curve.at(year + reading.ring)))
 }
 
-// The 5% points of chi-squared. Choosing the year uses up one degree of freedom.
+// The 5% points of chi-squared, for up to eight readings. Choosing the year uses up one degree of
+// freedom.
 table tolerable_misfit(reading_count: Int) -> F64 {
   1..=2 => 3.84
   3     => 5.99
   4     => 7.81
   5     => 9.49
-  else  => 11.07
+  6     => 11.07
+  7     => 12.59
+  else  => 14.07
 }
 
 fn meets(curve: Curve, reading: Reading) -> Bool {

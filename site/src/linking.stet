@@ -1,0 +1,89 @@
+// Dates a set of samples. The linked ones have a single unknown between them, which is the year of
+// the timber's outermost ring. That is dated once, and each sample's answer is the same answer
+// moved by its ring count, so no rounding can ever change their spacing.
+import ./calibration { Dating, Outcome, Reading }
+import ./curve { Curve }
+import ./ranges { Level, Odds, Range }
+import ./sample { Sample }
+
+// `alone` is what the sample would give if it weren't linked.
+pub data Finding { sample: Sample, alone: Outcome, outcome: Outcome }
+
+// `outermost_ring` is none if no sample is linked.
+pub data Findings { samples: List<Finding>, outermost_ring: Outcome? }
+
+pub fn date_all(curve: Curve, samples: [Sample], level: Level) -> Findings {
+  claim result.samples.size == samples.size
+  claim every i, finding in result.samples { finding.sample == samples[i] }
+
+  // Any two linked samples are exactly as many years apart as they are rings apart.
+  claim every a in result.samples {
+    every b in result.samples {
+      if a.sample.is_linked and b.sample.is_linked {
+        is_older_by(a.outcome, b.outcome, a.sample.ring - b.sample.ring)
+      }
+    }
+  }
+
+  // The same goes for the outermost ring, and linking never touches a sample that isn't linked.
+  claim every finding in result.samples {
+    if finding.sample.is_linked {
+      result.outermost_ring is some(outer)
+        and is_older_by(finding.outcome, outer, finding.sample.ring)
+    } else {
+      identical(finding.outcome, finding.alone)
+    }
+  }
+
+  linked = samples.filter(it => it.is_linked).map(it => reading_of(it, ring: it.ring))
+  outermost_ring = if linked.is_empty() {
+    none
+  } else {
+    some(calibration.date(curve, linked, level))
+  }
+
+  findings = samples.map(sample => {
+    alone = calibration.date(curve, [reading_of(sample)], level)
+    outcome = if sample.is_linked and outermost_ring is some(outer) {
+      older_by(outer, sample.ring)
+    } else {
+      alone
+    }
+
+    Finding { sample, alone, outcome }
+  })
+
+  Findings { samples: findings, outermost_ring }
+}
+
+// Every year's weight, both ends of every range and the best year are all `years` older.
+spec fn is_older_by(older: Outcome, younger: Outcome, years: Int) -> Bool {
+  (:dated(a), :dated(b)) = (older, younger) else return older == younger
+  a.best_year == b.best_year + years
+    and a.odds.youngest == b.odds.youngest + years
+    and a.odds.weights == b.odds.weights
+    and a.ranges.size == b.ranges.size
+    and every k in 0..a.ranges.size {
+      a.ranges[k].youngest == b.ranges[k].youngest + years
+        and a.ranges[k].oldest == b.ranges[k].oldest + years
+        and a.ranges[k].weight == b.ranges[k].weight
+    }
+}
+
+fn reading_of(sample: Sample, ring: Int = 0) -> Reading {
+  Reading { age: F64(sample.age), error: F64(sample.error), ring }
+}
+
+fn older_by(outcome: Outcome, years: Int) -> Outcome {
+  :dated(dating) = outcome else return outcome
+  :dated(Dating {
+    ..dating,
+    odds: Odds { ..dating.odds, youngest: dating.odds.youngest + years },
+    ranges: dating.ranges.map(it => Range {
+      ..it,
+      youngest: it.youngest + years,
+      oldest: it.oldest + years,
+    }),
+    best_year: dating.best_year + years,
+  })
+}
