@@ -16,6 +16,22 @@ pub data Dating {
   is_poor_fit: Bool,
 }
 
+// The weight of the least probable year that made it into a range.
+pub fn Dating.waterline(self) -> Int {
+  lows = @ranges.filter_map(
+    range => @odds.weights[range.youngest - @odds.youngest..range.oldest - @odds.youngest + 1].min()
+  )
+  lows.min() else panic("a dating has no ranges")
+}
+
+pub fn Dating.year_count(self) -> Int { @ranges.sum(range => range.year_count()) }
+
+// How many excluded years are just as probable as one that was included.
+pub fn Dating.ties_left_out(self) -> Int {
+  waterline = @waterline()
+  @odds.weights.count(weight => weight >= waterline) - @year_count()
+}
+
 // Probabilities always add up to one, however badly a reading fits. So there has to be an outcome
 // with no dates, or a reading far from the curve would get a confident one at the curve's end.
 pub type Outcome = dated(Dating) | off_curve | longer_than_curve

@@ -1,0 +1,24 @@
+// Ways to read the page back. The dates that page tests expect on the practice curve were worked
+// out by a separate program, in floating point.
+import test_tabs { BrowserTab, css }
+
+pub fn ranges(tab: BrowserTab) -> List<Text> { tab.texts(css(".ranges b")) }
+
+// The first and last year BC under each match, measured in pixels against the practice curve's
+// plot, which runs from 901 to 201 BC.
+pub fn years_under(tab: BrowserTab, selector: Str) -> List<(Int, Int)> {
+  plot = tab.bounding_box(css(".plot"))
+  tab.bounding_boxes(css(selector)).map(box => {
+    from = 701.0 * (box.x - plot.x) / plot.width
+    to = from + 701.0 * box.width / plot.width
+    (901 - from.round().to_int_clamped(), 902 - to.round().to_int_clamped())
+  })
+}
+
+// The age at the middle of each match, while the age axis runs from 2050 to 2800.
+pub fn ages_at(tab: BrowserTab, selector: Str) -> List<Int> {
+  plot = tab.bounding_box(css(".plot"))
+  tab.bounding_boxes(css(selector)).map(box => {
+    (2800.0 - 750.0 * (box.y + box.height / 2.0 - plot.y) / plot.height).round().to_int_clamped()
+  })
+}

@@ -1,0 +1,13 @@
+// How the survey is being looked at. Nothing here changes a date.
+import ./bench
+import ./calendar { Notation }
+import ./frame { Frame }
+
+pub var notation = Notation.bc_ad
+
+pub live shown = Frame.around(
+  bench.calibration_curve,
+  bench.calibration_curve.oldest(),
+  bench.calibration_curve.youngest,
+  bench.samples,
+)

@@ -1,0 +1,35 @@
+// The calibration curve, with the stretches that are in the selected sample's ranges picked out.
+import ../bench
+import ../paths
+import ../viewing
+
+pub view Plot() {
+  live frame = viewing.shown
+  live curve = bench.calibration_curve
+
+  <div class="plot">
+    <svg
+      class="layer"
+      viewBox="0 0 100 100"
+      preserveAspectRatio="none"
+      role="img"
+      aria-label="The calibration curve"
+    >
+      for year in @frame.year_ticks(viewing.notation) {
+        <line class="grid" x1={@frame.x(year)} x2={@frame.x(year)} y1="0" y2="100"/>
+      }
+      <path class="curve-band" d={paths.curve_band(@frame, @curve)}/>
+      <path
+        class="curve-line"
+        d={paths.curve_line(@frame, @curve, @frame.oldest, @frame.youngest)}
+      />
+      if bench.finding.outcome is :dated(dating) {
+        for i, range in dating.ranges key i {
+          <path class="shadow" d={paths.shadow(@frame, @curve, range)}/>
+          <path class="match" d={paths.curve_line(@frame, @curve, range.oldest, range.youngest)}/>
+        }
+      }
+    </svg>
+    <p class="curve-name"><b>"Practice curve"</b> "Invented. Not for dating real finds."</p>
+  </div>
+}
