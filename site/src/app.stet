@@ -2,6 +2,9 @@
 import ./bench
 import ./views/answer { Answer }
 import ./views/chart { Chart }
+import ./views/level_picker { LevelPicker }
+import ./views/sample_form { SampleForm }
+import ./views/toolbar { Toolbar }
 
 view Page() {
   <main class="page sample-{bench.sample.letter.name}">
@@ -14,8 +17,11 @@ view Page() {
       </hgroup>
     </header>
     <div class="workbench">
-      <section class="panel figure" aria-label="Calibration chart"><Chart/></section>
-      <div class="sidebar"><Answer/></div>
+      <section class="panel figure" aria-label="Calibration chart"><Toolbar/><Chart/></section>
+      <div class="sidebar">
+        <section class="panel" aria-label="Measurement"><SampleForm/><LevelPicker/></section>
+        <Answer/>
+      </div>
     </div>
   </main>
 }

@@ -1,5 +1,5 @@
 import test_tabs { css, open_tab }
-import ./reading { ages_at, ranges, years_under }
+import ./reading { ages_at, enter, measurement, ranges, years_under }
 
 with test_tabs
 
@@ -21,4 +21,52 @@ test "the chart draws the same years and ages that the words give" {
   expect tab.texts(css(".column b")) == ["26.8%", "29.6%", "39.1%"]
   expect ages_at(tab, ".beam") == [2290, 2290]
   expect ages_at(tab, ".age-axis span").map(age => "{age}") == tab.texts(css(".age-axis span"))
+}
+
+test "a larger uncertainty merges the ranges, but not across one excluded year" {
+  tab = open_tab("/")
+  enter(tab, "Uncertainty, ± 1σ", "60")
+  expect ranges(tab) == ["570–297 BC", "295–259 BC"]
+}
+
+test "the same precision gives a vague date on the plateau and a sharp one on the slope" {
+  tab = open_tab("/")
+  enter(tab, "Age, years BP", "2455")
+  expect ranges(tab) == ["755–585 BC"] and tab.has_text(css(".reason"), "lingers")
+  enter(tab, "Age, years BP", "2600")
+  expect ranges(tab) == ["813–791 BC"] and tab.has_text(css(".reason"), "steep")
+  expect tab.is_visible("1 range")
+}
+
+test "asking for less probability gives fewer years" {
+  tab = open_tab("/")
+  tab.click("68.3%")
+  expect ranges(tab) == ["523–514 BC", "446–433 BC", "366–347 BC"]
+
+  // The curve is at 2290.6 in both 437 and 353 BC, and the older year wins a tie.
+  tab.type("Probability to cover", "10")
+  expect ranges(tab) == ["437 BC"] and tab.texts(css(".level output")) == ["1.0%"]
+}
+
+test "years can be written as cal BP" {
+  tab = open_tab("/")
+  tab.click("cal BP")
+  expect ranges(tab) == ["2482–2454 cal BP", "2403–2377 cal BP", "2322–2289 cal BP"]
+  expect tab.texts(css(".year-axis span")).first() == "2800 cal BP"
+}
+
+test "a measurement at the curve's end gets a warning, and one beyond it gets no date" {
+  tab = open_tab("/")
+  expect tab.count(css(".answer .alert")) == 0
+  enter(tab, "Age, years BP", "2750")
+  expect tab.has_text(css(".answer .alert"), "may lie beyond")
+  enter(tab, "Age, years BP", "22900")
+  expect tab.is_visible("No date") and ranges(tab).is_empty()
+  expect tab.has_text(css(".reason"), "22900 ± 15 BP")
+}
+
+test "an uncertainty that makes no sense is turned down" {
+  tab = open_tab("/")
+  enter(tab, "Uncertainty, ± 1σ", each("0", "-5", "", "5001"))
+  expect measurement(tab) == "2290 ± 15 BP"
 }

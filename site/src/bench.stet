@@ -1,7 +1,7 @@
 // The survey that is being worked on, and the dates that follow from it.
 import ./curve { Curve }
 import ./linking
-import ./survey { Survey }
+import ./survey { Edit, Survey }
 
 pub var current = Survey.example()
 
@@ -13,3 +13,5 @@ pub live findings = linking.date_all(@calibration_curve, @samples, @level)
 
 pub live sample = @samples[@current.selected]
 pub live finding = @findings.samples[@current.selected]
+
+pub fn make(change: Edit) { @current.apply(change) }

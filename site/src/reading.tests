@@ -22,3 +22,10 @@ pub fn ages_at(tab: BrowserTab, selector: Str) -> List<Int> {
     (2800.0 - 750.0 * (box.y + box.height / 2.0 - plot.y) / plot.height).round().to_int_clamped()
   })
 }
+
+pub fn enter(tab: BrowserTab, field: Str, text: Str) {
+  tab.type(field, text)
+  tab.press_in(field, "enter")
+}
+
+pub fn measurement(tab: BrowserTab) -> Text { tab.texts(css(".center b")).join("") }

@@ -1,7 +1,7 @@
 // Everything that a person can change, as one value.
 import ./practice { Shape }
 import ./ranges { Level }
-import ./sample { Sample }
+import ./sample { Age, Sample, Uncertainty }
 
 pub data Survey {
   shape: Shape = Shape {},
@@ -18,5 +18,17 @@ pub fn Survey.example() -> Survey {
       Sample { letter: :b, name: "Beam, middle wood", age: 2220, error: 20, ring: 45 },
       Sample { letter: :c, name: "Beam, heartwood", age: 2355, error: 20, ring: 110 },
     ],
+  }
+}
+
+// The edits of a sample apply to the one that is selected.
+pub type Edit = name(Text) | age(Age) | error(Uncertainty) | level(Level)
+
+pub fn Survey.apply(edit self, change: Edit) {
+  match change {
+    :name(name) => @samples[@selected].name = name.trim()
+    :age(age) => @samples[@selected].age = age
+    :error(error) => @samples[@selected].error = error
+    :level(level) => @level = level
   }
 }

@@ -11,3 +11,5 @@ pub live shown = Frame.around(
   bench.calibration_curve.youngest,
   bench.samples,
 )
+
+pub fn set_notation(notation: Notation) { @notation = notation }

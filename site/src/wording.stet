@@ -1,5 +1,8 @@
 // The sentences that describe a result.
 import ./calibration { Dating }
+import ./curve { Curve }
+import ./linking { Finding }
+import ./ranges { Level }
 
 // A weight as a percentage of all the probability.
 pub fn percent(dating: Dating, weight: Int) -> Text {
@@ -16,4 +19,52 @@ pub fn years(count: Int) -> Text { count.with_noun("year", "years") }
 pub fn coverage(dating: Dating) -> Text {
   covered = percent(dating, dating.ranges.sum(range => range.weight))
   "{years(dating.year_count())} in all, with {covered} of the probability."
+}
+
+pub fn level(tenths: Level) -> Text { "{tenths / 10}.{tenths % 10}%" }
+
+// Says why a measurement has the ranges that it does, or why it has none.
+pub fn reason(finding: Finding, curve: Curve) -> Text {
+  :dated(dating) = finding.outcome else return why_undated(finding)
+  [range] = dating.ranges
+    else return "The curve matches this measurement best in {dating.ranges.size} stretches, and the laboratory can't tell them apart. The years between are less probable, so they're left out."
+
+  rise = (curve.at(range.oldest).age - curve.at(range.youngest).age).abs()
+  slope = rise / F64(range.year_count())
+  if slope > 1.5 {
+    "The curve is steep here, so it passes this measurement in only a few years."
+  } else if slope < 0.6 and range.year_count() > 4 * finding.sample.error {
+    "The curve lingers near this measurement. Wood from any of these years would measure much the same, so the date is vaguer than the measurement."
+  } else {
+    "The best matches all lie in one stretch of the curve."
+  }
+}
+
+fn why_undated(finding: Finding) -> Text {
+  "No year of this curve comes near {finding.sample.measurement()}. Check the measurement, or use a curve that reaches it."
+}
+
+// A tie of a year or two at a range's edge is too common, and too slight, to mention.
+const notable_ties = 5
+
+pub fn cautions(dating: Dating) -> List<Text> {
+  var found = List<Text>()
+  if dating.is_poor_fit {
+    found.push("Even the best year matches this measurement poorly.")
+  }
+
+  if dating.is_cut_off {
+    found.push(
+      "The curve ends while its years are still likely, so the true date may lie beyond it."
+    )
+  }
+
+  ties = dating.ties_left_out()
+  if ties >= notable_ties {
+    found.push(
+      "{years(ties)} that were left out are just as probable as the last one chosen. Of years that tie, the older are taken."
+    )
+  }
+
+  found
 }

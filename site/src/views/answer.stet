@@ -10,9 +10,11 @@ pub view Answer() {
       <h2 aria-live="polite">{wording.range_count(dating)}</h2>
       <RangeList dating={dating}/>
       <p class="coverage">{wording.coverage(dating)}</p>
+      for caution in wording.cautions(dating) { <p class="alert warning">{caution}</p> }
     } else {
       <h2>"No date"</h2>
     }
+    <p class="reason">{wording.reason(bench.finding, bench.calibration_curve)}</p>
   </section>
 }
 

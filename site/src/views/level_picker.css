@@ -1,0 +1,11 @@
+.level {
+  display: grid;
+  grid-template-columns: minmax(0, 1fr) auto;
+  align-items: center;
+  gap: .3rem .75rem;
+  padding-top: .7rem;
+  border-top: 1px solid var(--border);
+}
+
+output { font-weight: 600; font-variant-numeric: tabular-nums; text-align: right; }
+input { width: 100%; }
