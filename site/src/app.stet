@@ -1,21 +1,29 @@
 // Wiggles in a Radiocarbon Date shows why one measurement can give several ranges of years.
+import widgets/shortcuts
 import ./bench
 import ./views/answer { Answer }
 import ./views/chart { Chart }
 import ./views/level_picker { LevelPicker }
+import ./views/masthead { Masthead }
 import ./views/sample_form { SampleForm }
 import ./views/toolbar { Toolbar }
 
+type Command = undo | redo | cancel
+
+const commands: List<shortcuts.Command<Command>> = [
+  shortcuts.Command { id: :undo, label: "Undo", keys: "mod+z" },
+  shortcuts.Command { id: :redo, label: "Redo", keys: "mod+shift+z" },
+  shortcuts.Command { id: :cancel, label: "Cancel a drag", keys: "escape" },
+]
+
 view Page() {
-  <main class="page sample-{bench.sample.letter.name}">
-    <header class="masthead">
-      <hgroup>
-        <h1>"Wiggles in a Radiocarbon Date"</h1>
-        <p>
-          "The laboratory gives one precise number. Why does the calendar give several answers?"
-        </p>
-      </hgroup>
-    </header>
+  var listener = shortcuts.Listener()
+
+  <main
+    class="page sample-{bench.sample.letter.name}"
+    on.keydown={if @listener.press(event, commands) is some(command) { run(command) }}
+  >
+    <Masthead/>
     <div class="workbench">
       <section class="panel figure" aria-label="Calibration chart"><Toolbar/><Chart/></section>
       <div class="sidebar">
@@ -24,4 +32,12 @@ view Page() {
       </div>
     </div>
   </main>
+}
+
+fn run(command: Command) {
+  match command {
+    :undo => bench.go_back()
+    :redo => bench.go_forward()
+    :cancel => bench.cancel()
+  }
 }

@@ -70,3 +70,17 @@ test "an uncertainty that makes no sense is turned down" {
   enter(tab, "Uncertainty, ± 1σ", each("0", "-5", "", "5001"))
   expect measurement(tab) == "2290 ± 15 BP"
 }
+
+test "Undo and Redo go a step at a time, and a change to nothing is no step" {
+  tab = open_tab("/")
+  tab.click("95.4%")
+  expect tab.is_disabled("Undo")
+  enter(tab, "Age, years BP", "2455")
+  tab.type("Probability to cover", "500")
+  tab.click("Undo")
+  expect ranges(tab) == ["755–585 BC"]
+  tab.press("ctrl+z")
+  expect tab.value("Age, years BP") == "2290" and tab.is_disabled("Undo")
+  tab.click("Redo")
+  expect measurement(tab) == "2455 ± 15 BP"
+}

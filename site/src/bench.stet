@@ -1,9 +1,18 @@
 // The survey that is being worked on, and the dates that follow from it.
+import extra/undo
 import ./curve { Curve }
 import ./linking
 import ./survey { Edit, Survey }
 
 pub var current = Survey.example()
+var history = undo.History<Survey>.new(max_steps: 200)
+
+// The survey as it was when a drag began, for as long as that goes on.
+var before: Survey? = none
+
+pub live is_previewing = @before is not none
+pub live can_undo = @history.can_undo()
+pub live can_redo = @history.can_redo()
 
 live shape = @current.shape
 pub live calibration_curve = Curve(@shape.knots())
@@ -14,4 +23,35 @@ pub live findings = linking.date_all(@calibration_curve, @samples, @level)
 pub live sample = @samples[@current.selected]
 pub live finding = @findings.samples[@current.selected]
 
-pub fn make(change: Edit) { @current.apply(change) }
+// Makes a change as one step of Undo.
+pub fn make(change: Edit) {
+  settle()
+  preview(change)
+  settle()
+}
+
+// Shows a change in place of the last one that was previewed, so that a whole drag is one step.
+pub fn preview(change: Edit) {
+  if @before is some(start) { @current = start } else { @before = @current }
+  @current.apply(change)
+}
+
+// Keeps what is being previewed.
+pub fn settle() {
+  start = replace(edit @before, none) else return
+  if start != @current { @history.record(start) }
+}
+
+pub fn cancel() {
+  if replace(edit @before, none) is some(start) { @current = start }
+}
+
+pub fn go_back() {
+  settle()
+  @history.undo(edit @current)
+}
+
+pub fn go_forward() {
+  settle()
+  @history.redo(edit @current)
+}

@@ -17,7 +17,8 @@ pub view LevelPicker() {
       max="999"
       aria-valuetext={wording.level(bench.level)}
       value={bench.level}
-      on.input={bench.make(:level(value))}
+      on.input={bench.preview(:level(value))}
+      on.change={bench.settle()}
     />
     <div class="segmented" role="group" aria-label="Usual probabilities">
       for level in usual_levels {
