@@ -29,3 +29,10 @@ pub fn enter(tab: BrowserTab, field: Str, text: Str) {
 }
 
 pub fn measurement(tab: BrowserTab) -> Text { tab.texts(css(".center b")).join("") }
+
+// Moves the pointer to an age and a year BC on those same axes.
+pub fn point_at_age(tab: BrowserTab, age: Int, bc: Int = 880) {
+  plot = tab.bounding_box(css(".plot"))
+  x = plot.width * (901.5 - F64(bc)) / 701.0
+  tab.point_at(css(".plot"), x, plot.height * F64(2800 - age) / 750.0)
+}

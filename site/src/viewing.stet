@@ -2,10 +2,13 @@
 import ./bench
 import ./calendar { Notation }
 import ./frame { Frame }
+import ./gesture
 
 pub var notation = Notation.bc_ad
 
-pub live shown = Frame.around(
+pub live shown = gesture.held_frame else @fitted
+
+live fitted = Frame.around(
   bench.calibration_curve,
   bench.calibration_curve.oldest(),
   bench.calibration_curve.youngest,

@@ -1,6 +1,7 @@
 // The chart reads like a corner: in from the measurement on the left, across to the curve, and
 // down to the calendar years.
 import ../bench
+import ../gesture
 import ../viewing
 import ./hills { Hills }
 import ./measurement { Measurement }
@@ -9,7 +10,12 @@ import ./plot { Plot }
 pub view Chart() {
   <div class="chart">
     <p class="axis-title">"Radiocarbon age, years BP"</p>
-    <div class="stage">
+    <div
+      class="stage"
+      on.pointermove={gesture.follow(event)}
+      on.pointerup={gesture.release(event, keeps: true)}
+      on.pointercancel={gesture.release(event, keeps: false)}
+    >
       <div class="age-axis" aria-hidden="true">
         for age in viewing.shown.age_ticks() {
           <span style.top="{viewing.shown.y(F64(age))}%">"{age}"</span>

@@ -1,6 +1,9 @@
 // The selected sample's measurement, as a bell on the age axis and a beam across the plot.
+import icons { Icon }
 import ../bench
+import ../gesture { Grip }
 import ../paths
+import ../sample { max_age, max_error }
 import ../viewing
 
 pub view Measurement() {
@@ -18,8 +21,40 @@ pub view Measurement() {
     <svg class="layer bell" viewBox="0 0 100 100" preserveAspectRatio="none" aria-hidden="true">
       <path d={paths.bell(@frame, @sample)}/>
     </svg>
-    <div class="center" style.top="{@frame.y(F64(@sample.age))}%">
+    <div
+      class="center"
+      style.top="{@frame.y(F64(@sample.age))}%"
+      on.pointerdown={gesture.grab(:center, event, @frame)}
+      on.pointermove={}
+    >
       <b>{@sample.measurement()}</b>
     </div>
+    <Handle grip={:upper_edge} label="Upper edge" age={@sample.age + 2 * @sample.error}/>
+    <Handle grip={:center} label="Center" age={@sample.age}/>
+    <Handle grip={:lower_edge} label="Lower edge" age={@sample.age - 2 * @sample.error}/>
+  </div>
+}
+
+// The empty `on.pointermove` captures the pointer. Its moves then bubble up to the chart.
+view Handle(grip: Grip, label: Str, age: Int) {
+  is_center = grip == :center
+
+  <div
+    class="handle"
+    class.edge={not is_center}
+    role="slider"
+    tabindex="0"
+    aria-label="{label} of the measurement"
+    aria-orientation="vertical"
+    aria-valuemin={if is_center { 0 } else { 1 }}
+    aria-valuemax={if is_center { max_age } else { max_error }}
+    aria-valuenow={if is_center { bench.sample.age } else { bench.sample.error }}
+    aria-valuetext={bench.sample.measurement()}
+    style.top="{viewing.shown.y(F64(age))}%"
+    on.pointerdown={gesture.grab(grip, event, viewing.shown)}
+    on.pointermove={}
+    on.keydown={gesture.nudge(grip, event)}
+  >
+    if is_center { <Icon name={icons.chevrons_up_down}/> } else { "±" }
   </div>
 }

@@ -1,0 +1,76 @@
+import test_tabs { BrowserTab, css, open_tab }
+import ./reading { ages_at, measurement, point_at_age, ranges }
+
+with test_tabs
+
+fn press_handle(tab: BrowserTab, handle: Str) {
+  tab.hover("{handle} of the measurement")
+  tab.pointer_down()
+}
+
+test "the dates follow the center while it's dragged, and the drag is one step of Undo" {
+  tab = open_tab("/")
+  press_handle(tab, "Center")
+  point_at_age(tab, 2600)
+  expect ranges(tab) == ["813–791 BC"]
+  point_at_age(tab, 2455)
+  tab.pointer_up()
+  point_at_age(tab, 2200)
+  expect ranges(tab) == ["755–585 BC"]
+  expect ages_at(tab, ".handle") == [2485, 2455, 2425]
+  tab.click("Undo")
+  expect measurement(tab) == "2290 ± 15 BP" and tab.is_disabled("Undo")
+}
+
+test "either edge sets the uncertainty, which stops at 1" {
+  tab = open_tab("/")
+  press_handle(tab, "Upper edge")
+  point_at_age(tab, 2410)
+  tab.pointer_up()
+  expect measurement(tab) == "2290 ± 60 BP"
+  press_handle(tab, "Lower edge")
+  point_at_age(tab, 2250)
+  expect measurement(tab) == "2290 ± 20 BP"
+  point_at_age(tab, 2500)
+  expect measurement(tab) == "2290 ± 1 BP"
+}
+
+test "a drag off the top stops at the axis's end, and the axis waits for it to be let go" {
+  tab = open_tab("/")
+  press_handle(tab, "Center")
+  point_at_age(tab, 2900)
+  expect measurement(tab) == "2800 ± 15 BP" and ages_at(tab, ".beam") == [2800, 2800]
+  tab.pointer_up()
+  expect tab.bounding_box("Upper edge of the measurement").y
+    > tab.bounding_box(css(".plot")).y - 10.0
+}
+
+test "Escape or Undo in the middle of a drag puts the measurement back for good" {
+  tab = open_tab("/")
+  press_handle(tab, "Center")
+  point_at_age(tab, 2600)
+  tab.press(each("escape", "ctrl+z"))
+  point_at_age(tab, 2500)
+  tab.pointer_up()
+  expect measurement(tab) == "2290 ± 15 BP" and tab.is_disabled("Undo")
+}
+
+test "a second finger neither takes over a drag nor ends it" {
+  tab = open_tab("/")
+  tab.finger_down("Center of the measurement", 14.0, 14.0)
+  tab.finger_down("Lower edge of the measurement", 9.0, 9.0, finger: 2)
+  tab.finger_move(css(".plot"), 0.0, 260.0, finger: 2)
+  tab.finger_up(finger: 2)
+  expect measurement(tab) == "2290 ± 15 BP"
+  tab.finger_move(css(".plot"), 0.0, -20.0)
+  tab.finger_up()
+  expect measurement(tab) == "2800 ± 15 BP"
+}
+
+test "the arrow keys work the handles" {
+  tab = open_tab("/")
+  tab.press_in("Center of the measurement", "shift+up")
+  tab.press_in("Center of the measurement", "down")
+  tab.press_in("Upper edge of the measurement", "up")
+  expect measurement(tab) == "2299 ± 16 BP"
+}
