@@ -20,6 +20,7 @@
 .sample-f { --ink: light-dark(#00756a, #63d1c2); }
 .sample-g { --ink: light-dark(#b92d62, #f793b8); }
 .sample-h { --ink: light-dark(#565f70, #b6bfd0); }
+.outermost { --ink: light-dark(#6b4a2b, #cfa77c); }
 
 html, body { background: var(--paper); }
 h1, h2, h3 { margin: 0; font-family: var(--font-heading); letter-spacing: 0; }
@@ -43,6 +44,21 @@ h2 { font-size: 1.25rem; }
   border: 1px solid var(--border);
   border-radius: .75rem;
   background: var(--sheet);
+}
+
+.panel [role=tabpanel] { margin: 0; padding: 0; }
+
+.letter {
+  display: inline-grid;
+  flex: none;
+  place-content: center;
+  width: 1.4rem;
+  height: 1.4rem;
+  border-radius: 50%;
+  background: var(--ink);
+  color: var(--sheet);
+  font-size: .75rem;
+  font-weight: 700;
 }
 
 /* The rows of the chart share one calendar axis. */

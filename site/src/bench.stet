@@ -2,6 +2,7 @@
 import extra/undo
 import ./curve { Curve }
 import ./linking
+import ./sample { Letter }
 import ./survey { Edit, Survey }
 
 pub var current = Survey.example()
@@ -17,11 +18,19 @@ pub live can_redo = @history.can_redo()
 live shape = @current.shape
 pub live calibration_curve = Curve(@shape.knots())
 pub live samples = @current.samples
+pub live linked = @samples.filter(it => it.is_linked)
 pub live level = @current.level
 pub live findings = linking.date_all(@calibration_curve, @samples, @level)
 
 pub live sample = @samples[@current.selected]
+pub live has_partners = @sample.is_linked and @linked.size > 1
 pub live finding = @findings.samples[@current.selected]
+
+// Selecting isn't a step of Undo.
+pub fn select(letter: Letter) {
+  settle()
+  @current.selected = @samples.find_where(it => it.letter == letter) else return
+}
 
 // Makes a change as one step of Undo.
 pub fn make(change: Edit) {

@@ -1,14 +1,20 @@
 // Everything that a person can change, as one value.
 import ./practice { Shape }
 import ./ranges { Level }
-import ./sample { Age, Sample, Uncertainty }
+import ./sample { Age, Letter, Ring, Sample, Uncertainty, max_ring }
 
 pub data Survey {
   shape: Shape = Shape {},
   samples: List<Sample>,
   selected: Size = 0,
   level: Level = 954,
-} where selected < samples.size
+} where selected < samples.size and has_distinct_letters(samples)
+
+fn has_distinct_letters(samples: [Sample]) -> Bool {
+  every later in 0..samples.size {
+    every earlier in 0..later { samples[earlier].letter != samples[later].letter }
+  }
+}
 
 // Three invented samples from one roof beam, whose outermost ring grew in 433 BC.
 pub fn Survey.example() -> Survey {
@@ -21,14 +27,49 @@ pub fn Survey.example() -> Survey {
   }
 }
 
-// The edits of a sample apply to the one that is selected.
-pub type Edit = name(Text) | age(Age) | error(Uncertainty) | level(Level)
+// The edits of one sample apply to the one that is selected.
+pub type Edit =
+  | name(Text)
+  | age(Age)
+  | error(Uncertainty)
+  | ring(Ring)
+  | link(Bool)
+  | link_all(Bool)
+  | add_sample
+  | remove_sample
+  | level(Level)
 
 pub fn Survey.apply(edit self, change: Edit) {
   match change {
     :name(name) => @samples[@selected].name = name.trim()
     :age(age) => @samples[@selected].age = age
     :error(error) => @samples[@selected].error = error
+    :ring(ring) => @samples[@selected].ring = ring
+    :link(is_linked) => @samples[@selected].is_linked = is_linked
+    :link_all(is_linked) => for edit sample in @samples { sample.is_linked = is_linked }
+    :add_sample => @add_sample()
+    :remove_sample => @remove_sample()
     :level(level) => @level = level
   }
+}
+
+pub fn Survey.free_letter(self) -> Letter? {
+  Letter.all.first_where(letter => not @samples.any(it => it.letter == letter))
+}
+
+// A new sample starts with the selected one's measurement, so that it's in view on any curve.
+fn Survey.add_sample(edit self) {
+  letter = @free_letter() else return
+  (age, error) = (@samples[@selected].age, @samples[@selected].error)
+  innermost = @samples.map(it => Int(it.ring)).max() else 0
+  @samples.push(Sample { letter, age, error, ring: min(innermost + 20, max_ring) })
+  @selected = @samples.size - 1
+}
+
+// The last sample stays, since the chart always shows one.
+fn Survey.remove_sample(edit self) {
+  if @samples.size == 1 { return }
+  removed = @selected
+  @selected = min(removed, @samples.size - 2)
+  _ = @samples.remove(removed)
 }

@@ -24,8 +24,9 @@ pub fn coverage(dating: Dating) -> Text {
 pub fn level(tenths: Level) -> Text { "{tenths / 10}.{tenths % 10}%" }
 
 // Says why a measurement has the ranges that it does, or why it has none.
-pub fn reason(finding: Finding, curve: Curve) -> Text {
+pub fn reason(finding: Finding, curve: Curve, has_partners: Bool) -> Text {
   :dated(dating) = finding.outcome else return why_undated(finding)
+  if has_partners and finding.alone is :dated(alone) { return effect_of_linking(alone, dating) }
   [range] = dating.ranges
     else return "The curve matches this measurement best in {dating.ranges.size} stretches, and the laboratory can't tell them apart. The years between are less probable, so they're left out."
 
@@ -40,17 +41,36 @@ pub fn reason(finding: Finding, curve: Curve) -> Text {
   }
 }
 
+fn effect_of_linking(alone: Dating, linked: Dating) -> Text {
+  verb = if linked.year_count() < alone.year_count() { "narrows that to" } else { "makes that" }
+  "Alone, this sample has {years(alone.year_count())} in {range_count(alone)}. Linking {verb} {linked.year_count()}, because a year now has to put every linked sample near the curve at once."
+}
+
 fn why_undated(finding: Finding) -> Text {
+  if finding.outcome == :longer_than_curve {
+    return "The linked samples are more rings apart than this curve has years. Check the ring counts, or use a longer curve."
+  }
+
+  if finding.alone is :dated(_) {
+    return "A sample that is linked to this one is off the curve. Correct that one, or unlink it."
+  }
+
   "No year of this curve comes near {finding.sample.measurement()}. Check the measurement, or use a curve that reaches it."
 }
 
 // A tie of a year or two at a range's edge is too common, and too slight, to mention.
 const notable_ties = 5
 
-pub fn cautions(dating: Dating) -> List<Text> {
+pub fn cautions(dating: Dating, has_partners: Bool) -> List<Text> {
   var found = List<Text>()
   if dating.is_poor_fit {
-    found.push("Even the best year matches this measurement poorly.")
+    found.push(
+      if has_partners {
+        "The linked samples disagree: no year fits them all well. Check the measurements and ring counts before you trust these years."
+      } else {
+        "Even the best year matches this measurement poorly."
+      }
+    )
   }
 
   if dating.is_cut_off {

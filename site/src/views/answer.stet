@@ -10,11 +10,15 @@ pub view Answer() {
       <h2 aria-live="polite">{wording.range_count(dating)}</h2>
       <RangeList dating={dating}/>
       <p class="coverage">{wording.coverage(dating)}</p>
-      for caution in wording.cautions(dating) { <p class="alert warning">{caution}</p> }
+      for caution in wording.cautions(dating, bench.has_partners) {
+        <p class="alert warning">{caution}</p>
+      }
     } else {
       <h2>"No date"</h2>
     }
-    <p class="reason">{wording.reason(bench.finding, bench.calibration_curve)}</p>
+    <p class="reason">
+      {wording.reason(bench.finding, bench.calibration_curve, bench.has_partners)}
+    </p>
   </section>
 }
 

@@ -4,6 +4,7 @@ import ../bench
 import ../gesture
 import ../viewing
 import ./hills { Hills }
+import ./lanes { Lanes }
 import ./measurement { Measurement }
 import ./plot { Plot }
 
@@ -36,5 +37,6 @@ pub view Chart() {
         <span style.left="{viewing.shown.x(year)}%">{viewing.notation.year(year)}</span>
       }
     </div>
+    if bench.samples.size > 1 or bench.sample.is_linked { <Lanes/> }
   </div>
 }

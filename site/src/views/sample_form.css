@@ -1,2 +1,7 @@
 .fields { display: grid; grid-template-columns: repeat(2, minmax(0, 1fr)); gap: .6rem; }
-.name { grid-column: 1 / -1; }
+.name { display: grid; grid-template-columns: minmax(0, 1fr) auto; grid-column: 1 / -1; gap: .25rem; }
+.link-switch { align-self: end; margin-bottom: .45rem; }
+
+.sample-tabs { display: grid; grid-template-columns: minmax(0, 1fr) auto; align-items: center; margin-top: -.4rem; }
+.sample-tabs :global([role=tablist]) { gap: 0; margin: 0; }
+.sample-tabs :global([role=tab]) { flex: 0 1 2.5rem; justify-content: center; min-width: 0; padding-inline: 0; }

@@ -1,0 +1,57 @@
+import test_tabs { css, open_tab, role }
+import ../reading { enter, measurement, ranges, years_under }
+
+with test_tabs
+
+test "linking narrows each sample to one range, spaced as its rings are" {
+  tab = open_tab("/")
+  expect tab.texts(css(".extent")) == ["90 years", "131 years", "100 years"]
+  tab.click("Link all by tree rings")
+  expect ranges(tab) == ["449–429 BC"]
+  expect tab.has_text(css(".reason"), "90 years in 3 separate ranges. Linking narrows that to 21,")
+  expect years_under(tab, ".lane .chosen") == [(449, 429), (489, 469), (554, 534), (444, 424)]
+  expect years_under(tab, ".alone").all(((from, to)) => from > 510 and to < 370)
+  tab.click("Select sample C")
+  expect ranges(tab) == ["554–534 BC"]
+  tab.click("Unlink all")
+  expect ranges(tab) == ["559–525 BC", "431–367 BC"]
+}
+
+test "a sample that is unlinked goes back to its own dates" {
+  tab = open_tab("/")
+  tab.click("Link all by tree rings")
+  tab.click("Link by rings")
+  expect ranges(tab) == ["533–505 BC", "454–428 BC", "373–340 BC"]
+}
+
+test "links that can't be right are explained" {
+  tab = open_tab("/")
+  tab.click("Link all by tree rings")
+  enter(tab, "Age, years BP", "2600")
+  expect tab.has_text(css(".answer"), "The linked samples disagree")
+  enter(tab, "Rings from outside", "900")
+  expect tab.has_text(css(".reason"), "more rings apart than this curve has years")
+  enter(tab, "Age, years BP", "9000")
+  tab.click("Select sample B")
+  expect tab.has_text(css(".reason"), "linked to this one is off the curve")
+}
+
+test "an age that is still being typed goes to the sample that it was typed for" {
+  tab = open_tab("/")
+  tab.type("Age, years BP", "2300")
+  tab.click(role(:tab, "B"))
+  expect measurement(tab) == "2220 ± 20 BP"
+  tab.click(role(:tab, "A"))
+  expect measurement(tab) == "2300 ± 15 BP"
+}
+
+test "there are from one to eight samples, and each keeps its letter" {
+  tab = open_tab("/")
+  tab.click("Remove this sample")
+  expect measurement(tab) == "2220 ± 20 BP"
+  for _ in 0..6 { tab.click("Add a sample") }
+  expect tab.texts(role(:tab)) == ["B", "C", "A", "D", "E", "F", "G", "H"]
+  expect tab.is_disabled("Add a sample")
+  for _ in 0..7 { tab.click("Remove this sample") }
+  expect tab.texts(role(:tab)) == ["B"] and tab.is_disabled("Remove this sample")
+}
