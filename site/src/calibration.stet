@@ -24,6 +24,11 @@ pub fn Dating.waterline(self) -> Int {
   lows.min() else panic("a dating has no ranges")
 }
 
+// A weight as a percentage of all the probability.
+pub fn Dating.percent_of(self, weight: Int) -> F64 {
+  100.0 * F64(weight) / F64(@odds.weights.sum())
+}
+
 pub fn Dating.year_count(self) -> Int { @ranges.sum(range => range.year_count()) }
 
 // How many excluded years are just as probable as one that was included.

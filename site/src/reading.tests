@@ -15,6 +15,14 @@ pub fn years_under(tab: BrowserTab, selector: Str) -> List<(Int, Int)> {
   })
 }
 
+// The year BC at the middle of each match.
+pub fn years_at(tab: BrowserTab, selector: Str) -> List<Int> {
+  plot = tab.bounding_box(css(".plot"))
+  tab.bounding_boxes(css(selector)).map(box => {
+    901 - (701.0 * (box.x + box.width / 2.0 - plot.x) / plot.width).floor().to_int_clamped()
+  })
+}
+
 // The age at the middle of each match, while the age axis runs from 2050 to 2800.
 pub fn ages_at(tab: BrowserTab, selector: Str) -> List<Int> {
   plot = tab.bounding_box(css(".plot"))

@@ -6,6 +6,15 @@ import ./gesture
 
 pub var notation = Notation.bc_ad
 
+// How far across the plot the pointer is, from 0 to 1.
+var pointed: F64? = none
+
+pub live tried_year: Int? = if @pointed is some(share) and not bench.is_previewing {
+  @shown.year_at(share)
+} else {
+  none
+}
+
 pub live shown = gesture.held_frame else @fitted
 
 live fitted = Frame.around(
@@ -16,3 +25,7 @@ live fitted = Frame.around(
 )
 
 pub fn set_notation(notation: Notation) { @notation = notation }
+
+pub fn point_at(event: PointerEvent) { @pointed = event.x / event.width }
+
+pub fn stop_pointing() { @pointed = none }

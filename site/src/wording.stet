@@ -4,9 +4,8 @@ import ./curve { Curve }
 import ./linking { Finding }
 import ./ranges { Level }
 
-// A weight as a percentage of all the probability.
 pub fn percent(dating: Dating, weight: Int) -> Text {
-  share = 100.0 * F64(weight) / F64(dating.odds.weights.sum())
+  share = dating.percent_of(weight)
   if share < 0.05 { "<0.1%" } else { "{share.to_fixed(1)}%" }
 }
 
@@ -19,6 +18,14 @@ pub fn years(count: Int) -> Text { count.with_noun("year", "years") }
 pub fn coverage(dating: Dating) -> Text {
   covered = percent(dating, dating.ranges.sum(range => range.weight))
   "{years(dating.year_count())} in all, with {covered} of the probability."
+}
+
+pub fn verdict(dating: Dating, year: Int) -> Text {
+  weight = dating.odds.weights.get(year - dating.odds.youngest) else 0
+  share = dating.percent_of(weight)
+  chance = if share < 0.005 { "<0.01" } else { share.to_fixed(2) }
+  place = if dating.ranges.any(range => range.has(year)) { "in a range" } else { "left out" }
+  "{chance}%, {place}"
 }
 
 pub fn level(tenths: Level) -> Text { "{tenths / 10}.{tenths % 10}%" }

@@ -23,12 +23,10 @@ pub view Answer() {
 }
 
 view RangeList(dating: Dating) {
-  live total = F64(dating.odds.weights.sum())
-
   <ol class="ranges">
     for i, range in dating.ranges.reversed() key i {
       <li>
-        <span class="share-bar" style.width="{100.0 * F64(range.weight) / @total}%"></span>
+        <span class="share-bar" style.width="{dating.percent_of(range.weight)}%"></span>
         <b>{viewing.notation.span(range.oldest, range.youngest)}</b>
         <small>{wording.years(range.year_count())}</small>
         <span class="share">{wording.percent(dating, range.weight)}</span>

@@ -1,6 +1,7 @@
 .chart {
   --ticks: 2.75rem;
   --bell: 5rem;
+  --hills: 7rem;
   --gutter: calc(var(--ticks) + var(--bell) + 1rem);
   padding-right: .75rem;
   font-size: .75rem;

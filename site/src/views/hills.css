@@ -1,4 +1,4 @@
-.hills { position: relative; height: 7rem; overflow: clip; }
+.hills { position: relative; height: var(--hills); overflow: clip; cursor: crosshair; touch-action: pan-y; }
 .hills > p { margin: 3.5rem 0 0; color: var(--muted-foreground); font-size: 1rem; text-align: center; }
 
 .column {

@@ -9,7 +9,11 @@ import ../wording
 pub view Hills() {
   live frame = viewing.shown
 
-  <div class="hills">
+  <div
+    class="hills"
+    on.pointermove={viewing.point_at(event)}
+    on.pointerleave={viewing.stop_pointing()}
+  >
     if bench.finding.outcome is :dated(dating) {
       for i, range in dating.ranges.reversed() key i {
         left = @frame.left(range.oldest)

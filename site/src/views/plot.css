@@ -1,4 +1,4 @@
-.plot { position: absolute; inset: 0 0 0 var(--gutter); }
+.plot { position: absolute; inset: 0 0 0 var(--gutter); cursor: crosshair; touch-action: pan-y; }
 
 .grid { stroke: var(--border); stroke-dasharray: 2 4; }
 .curve-band { fill: var(--curve); opacity: .2; }

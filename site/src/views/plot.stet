@@ -2,12 +2,17 @@
 import ../bench
 import ../paths
 import ../viewing
+import ./trial { Trial }
 
 pub view Plot() {
   live frame = viewing.shown
   live curve = bench.calibration_curve
 
-  <div class="plot">
+  <div
+    class="plot"
+    on.pointermove={viewing.point_at(event)}
+    on.pointerleave={viewing.stop_pointing()}
+  >
     <svg
       class="layer"
       viewBox="0 0 100 100"
@@ -31,5 +36,6 @@ pub view Plot() {
       }
     </svg>
     <p class="curve-name"><b>"Practice curve"</b> "Invented. Not for dating real finds."</p>
+    <Trial/>
   </div>
 }

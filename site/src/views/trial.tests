@@ -1,0 +1,24 @@
+import test_tabs { css, open_tab }
+import ../reading { ages_at, point_at_age, years_at }
+
+with test_tabs
+
+test "pointing at a year gives its probability, and says whether it's in a range" {
+  tab = open_tab("/")
+  point_at_age(tab, 2600, bc: 353)
+  expect tab.texts(css(".trial p > *")) == ["353 BC", "1.82%, in a range"]
+  point_at_age(tab, 2600, bc: 700)
+  expect tab.texts(css(".trial p > *")) == ["700 BC", "<0.01%, left out"]
+  tab.hover("Add a sample")
+  expect tab.count(css(".trial")) == 0
+}
+
+test "linked samples rest at their best fit, and keep their spacing as they're slid along" {
+  tab = open_tab("/")
+  tab.click("Link all by tree rings")
+  tab.click("Select sample B")
+  expect years_at(tab, ".tooth .letter") == [439, 479, 544]
+  point_at_age(tab, 2600, bc: 850)
+  expect years_at(tab, ".tooth .letter") == [810, 850, 915]
+  expect ages_at(tab, ".tooth .letter") == [2290, 2220, 2355]
+}
