@@ -32,8 +32,9 @@ h2 { font-size: 1.25rem; }
 .masthead h1 { font-size: clamp(1.5rem, 4vw, 2rem); }
 .masthead p { margin: 0; }
 
-.workbench { display: grid; grid-template-columns: minmax(0, 1fr) 21.5rem; gap: 1rem; align-items: start; }
-.sidebar { display: grid; grid-template-columns: minmax(0, 1fr); gap: 1rem; }
+.workbench { display: grid; grid-template-columns: minmax(0, 1fr) 21.5rem; grid-template-rows: auto 1fr; gap: 1rem; align-items: start; }
+.sidebar { grid-row: span 2; }
+.sidebar, .below { display: grid; grid-template-columns: minmax(0, 1fr); gap: 1rem; }
 
 .panel {
   display: grid;
@@ -72,4 +73,5 @@ h2 { font-size: 1.25rem; }
   .page { padding-inline: .6rem; }
   .panel { padding: .75rem; }
   .workbench { grid-template-columns: minmax(0, 1fr); }
+  .sidebar { grid-row: auto; }
 }

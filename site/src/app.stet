@@ -6,6 +6,7 @@ import ./views/chart { Chart }
 import ./views/level_picker { LevelPicker }
 import ./views/masthead { Masthead }
 import ./views/sample_form { SampleForm }
+import ./views/timber { Timber }
 import ./views/toolbar { Toolbar }
 
 type Command = undo | redo | cancel
@@ -30,6 +31,7 @@ view Page() {
         <section class="panel" aria-label="Measurement"><SampleForm/><LevelPicker/></section>
         <Answer/>
       </div>
+      <div class="below"><Timber/></div>
     </div>
   </main>
 }

@@ -1,37 +1,52 @@
-// Dragging things up and down the chart.
+// Dragging things on the chart and along the timber.
 import page
 import ./bench
 import ./frame { Frame }
-import ./sample { Sample, max_age, max_error }
+import ./sample { Letter, Sample, max_age, max_error, max_ring }
 import ./survey { Edit }
+import ./viewing
 
 // The edges of a measurement's beam are two standard deviations from its center.
-pub type Grip = center | upper_edge | lower_edge
+pub type Grip = center | upper_edge | lower_edge | pin(Letter)
 
-// A drag is measured from where it began, so nothing jumps when it's grabbed off center.
-data Drag { grip: Grip, pointer: Int, start_y: F64, start: Sample, frame: Frame }
+// A drag is measured from where it began, so nothing jumps when it's grabbed off center. It keeps
+// the scales that it began with, so that they stay still under the pointer.
+pub data Drag {
+  grip: Grip,
+  pointer: Int,
+  x: F64,
+  y: F64,
+  start: Sample,
+  frame: Frame,
+  ring_count: Int,
+}
 
 var drag: Drag? = none
 
 // Undo, Escape or any other edit ends the preview, and the drag ends with it.
-live active = if bench.is_previewing { @drag } else { none }
+pub live active = if bench.is_previewing { @drag } else { none }
 
-// The axes have to keep still under the pointer.
-pub live held_frame = @active?.frame
-
-pub fn grab(grip: Grip, event: PointerEvent, frame: Frame) {
+pub fn grab(grip: Grip, event: PointerEvent) {
   if event.button != 0 or @active is not none { return }
-  bench.settle()
-  @drag = Drag { grip, pointer: event.id, start_y: event.client_y, start: bench.sample, frame }
-  bench.preview(moved_up(grip, bench.sample, 0))
+  take_hold(grip)
+  @drag = Drag {
+    grip,
+    pointer: event.id,
+    x: event.client_x,
+    y: event.client_y,
+    start: bench.sample,
+    frame: viewing.shown,
+    ring_count: viewing.ring_count,
+  }
+
+  bench.preview(increased(grip, bench.sample, 0))
 }
 
 pub fn follow(event: PointerEvent) {
   held = @active else return
   if event.id != held.pointer { return }
-  plot = page.rect(".plot") else return
-  ages = held.frame.ages_in((held.start_y - event.client_y) / plot.height)
-  bench.preview(kept_in_view(moved_up(held.grip, held.start, ages), held.frame))
+  amount = distance(held, event) else return
+  bench.preview(increased(held.grip, held.start, amount))
 }
 
 pub fn release(event: PointerEvent, keeps: Bool) {
@@ -40,37 +55,49 @@ pub fn release(event: PointerEvent, keeps: Bool) {
   if keeps { bench.settle() } else { bench.cancel() }
 }
 
-// The keys of a slider do what a drag does.
+// The arrow keys do what a drag does.
 pub fn nudge(grip: Grip, event: KeyEvent) {
-  steps = steps_for(event) else return
-  event.prevent_default()
-  bench.make(
-    if grip == :center {
-      moved_up(grip, bench.sample, steps)
-    } else {
-      moved_up(:upper_edge, bench.sample, 2 * steps)
-    }
-  )
-}
-
-pub fn steps_for(event: KeyEvent) -> Int? {
   size = if event.shift { 10 } else { 1 }
-  match event.key {
-    "ArrowUp" | "ArrowRight" => size
-    "ArrowDown" | "ArrowLeft" => -size
-    else => none
+
+  // Rings are counted from the right.
+  rightward = if grip is :pin(_) { -size } else { size }
+  amount = match event.key {
+    "ArrowUp" => size
+    "ArrowDown" => -size
+    "ArrowRight" => rightward
+    "ArrowLeft" => -rightward
+    else => return
+  }
+
+  event.prevent_default()
+  take_hold(grip)
+  bench.make(increased(grip, bench.sample, amount))
+}
+
+fn take_hold(grip: Grip) {
+  bench.settle()
+  if grip is :pin(letter) { bench.select(letter) }
+}
+
+// How much the pointer has added to what it holds. A center or a pin can't leave the picture.
+fn distance(held: Drag, event: PointerEvent) -> Int? {
+  (start, frame) = (held.start, held.frame)
+  ages = frame.ages_in((held.y - event.client_y) / (try page.rect(".plot")).height)
+  match held.grip {
+    :center => ages.clamp(frame.low_age - start.age, frame.high_age - start.age)
+    :upper_edge => ages / 2
+    :lower_edge => -ages / 2
+    :pin(_) => {
+      rings = F64(held.ring_count) * (held.x - event.client_x) / (try page.rect(".timber")).width
+      rings.round().to_int_clamped(-start.ring, held.ring_count - start.ring)
+    }
   }
 }
 
-fn moved_up(grip: Grip, start: Sample, ages: Int) -> Edit {
+fn increased(grip: Grip, start: Sample, amount: Int) -> Edit {
   match grip {
-    :center => :age((start.age + ages).clamp(0, max_age))
-    :upper_edge => :error((start.error + ages / 2).clamp(1, max_error))
-    :lower_edge => :error((start.error - ages / 2).clamp(1, max_error))
+    :center => :age((start.age + amount).clamp(0, max_age))
+    :upper_edge | :lower_edge => :error((start.error + amount).clamp(1, max_error))
+    :pin(_) => :ring((start.ring + amount).clamp(0, max_ring))
   }
-}
-
-fn kept_in_view(change: Edit, frame: Frame) -> Edit {
-  :age(age) = change else return change
-  :age(Int(age).clamp(frame.low_age, frame.high_age))
 }

@@ -15,7 +15,13 @@ pub live tried_year: Int? = if @pointed is some(share) and not bench.is_previewi
   none
 }
 
-pub live shown = gesture.held_frame else @fitted
+pub live shown = gesture.active?.frame else @fitted
+
+// How many rings of the timber are drawn, which leaves room to drag the innermost pin further in.
+pub live ring_count: Int =
+  gesture.active?.ring_count else ((@innermost_ring + 20).ceil_div(50) * 50)
+
+live innermost_ring = bench.linked.map(it => Int(it.ring)).max() else 0
 
 live fitted = Frame.around(
   bench.calibration_curve,

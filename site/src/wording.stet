@@ -1,5 +1,6 @@
 // The sentences that describe a result.
-import ./calibration { Dating }
+import ./calendar { Notation }
+import ./calibration { Dating, Outcome }
 import ./curve { Curve }
 import ./linking { Finding }
 import ./ranges { Level }
@@ -14,6 +15,12 @@ pub fn range_count(dating: Dating) -> Text {
 }
 
 pub fn years(count: Int) -> Text { count.with_noun("year", "years") }
+
+// Lists the ranges from the oldest.
+pub fn spans(outcome: Outcome, notation: Notation) -> Text {
+  :dated(dating) = outcome else return "No date"
+  dating.ranges.reversed().map(range => notation.span(range.oldest, range.youngest)).join(", ")
+}
 
 pub fn coverage(dating: Dating) -> Text {
   covered = percent(dating, dating.ranges.sum(range => range.weight))

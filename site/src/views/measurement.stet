@@ -24,7 +24,7 @@ pub view Measurement() {
     <div
       class="center"
       style.top="{@frame.y(F64(@sample.age))}%"
-      on.pointerdown={gesture.grab(:center, event, @frame)}
+      on.pointerdown={gesture.grab(:center, event)}
       on.pointermove={}
     >
       <b>{@sample.measurement()}</b>
@@ -51,7 +51,7 @@ view Handle(grip: Grip, label: Str, age: Int) {
     aria-valuenow={if is_center { bench.sample.age } else { bench.sample.error }}
     aria-valuetext={bench.sample.measurement()}
     style.top="{viewing.shown.y(F64(age))}%"
-    on.pointerdown={gesture.grab(grip, event, viewing.shown)}
+    on.pointerdown={gesture.grab(grip, event)}
     on.pointermove={}
     on.keydown={gesture.nudge(grip, event)}
   >

@@ -1,0 +1,35 @@
+import test_tabs { css, open_tab }
+import ../reading { years_under }
+
+with test_tabs
+
+test "the timber shows the gaps between linked samples, and dates its outermost ring" {
+  tab = open_tab("/")
+  expect tab.count(css(".timber")) == 0
+  tab.click("Link all by tree rings")
+  expect tab.texts(css(".gap")) == ["40 years", "65 years"]
+  expect tab.texts(css(".felling b")) == ["444–424 BC"]
+}
+
+test "dragging a pin past another changes that sample's ring, and the dates keep the new spacing" {
+  tab = open_tab("/")
+  tab.click("Link all by tree rings")
+  tab.hover("Ring of sample C")
+  tab.pointer_down()
+
+  // The timber shows 150 rings, so this is ring 30.
+  tab.point_at(css(".timber"), 0.8 * tab.bounding_box(css(".timber")).width, 30.0)
+  tab.pointer_up()
+  expect tab.value("Rings from outside") == "30"
+  expect tab.texts(css(".gap")) == ["25 years", "15 years"]
+  expect years_under(tab, ".lane.sample-c .chosen")
+    == years_under(tab, ".lane.sample-a .chosen").map(((from, to)) => (from + 25, to + 25))
+}
+
+test "the arrow keys move a pin the way that they point, as far as the outermost ring" {
+  tab = open_tab("/")
+  tab.click("Link all by tree rings")
+  tab.press_in("Ring of sample B", "left")
+  tab.press_in("Ring of sample A", "shift+right")
+  expect tab.texts(css(".gap")) == ["46 years", "64 years"]
+}
