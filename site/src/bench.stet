@@ -15,7 +15,7 @@ pub live is_previewing = @before is not none
 pub live can_undo = @history.can_undo()
 pub live can_redo = @history.can_redo()
 
-live shape = @current.shape
+pub live shape = @current.shape
 pub live calibration_curve = Curve(@shape.knots())
 pub live samples = @current.samples
 pub live linked = @samples.filter(it => it.is_linked)

@@ -7,7 +7,7 @@ import ./survey { Edit }
 import ./viewing
 
 // The edges of a measurement's beam are two standard deviations from its center.
-pub type Grip = center | upper_edge | lower_edge | pin(Letter)
+pub type Grip = center | upper_edge | lower_edge | pin(Letter) | dot(year: Int, age: Int)
 
 // A drag is measured from where it began, so nothing jumps when it's grabbed off center. It keeps
 // the scales that it began with, so that they stay still under the pointer.
@@ -79,7 +79,7 @@ fn take_hold(grip: Grip) {
   if grip is :pin(letter) { bench.select(letter) }
 }
 
-// How much the pointer has added to what it holds. A center or a pin can't leave the picture.
+// How much the pointer has added to what it holds. Only an edge can leave the picture.
 fn distance(held: Drag, event: PointerEvent) -> Int? {
   (start, frame) = (held.start, held.frame)
   ages = frame.ages_in((held.y - event.client_y) / (try page.rect(".plot")).height)
@@ -87,6 +87,7 @@ fn distance(held: Drag, event: PointerEvent) -> Int? {
     :center => ages.clamp(frame.low_age - start.age, frame.high_age - start.age)
     :upper_edge => ages / 2
     :lower_edge => -ages / 2
+    :dot(_, age) => ages.clamp(frame.low_age - age, frame.high_age - age)
     :pin(_) => {
       rings = F64(held.ring_count) * (held.x - event.client_x) / (try page.rect(".timber")).width
       rings.round().to_int_clamped(-start.ring, held.ring_count - start.ring)
@@ -98,6 +99,7 @@ fn increased(grip: Grip, start: Sample, amount: Int) -> Edit {
   match grip {
     :center => :age((start.age + amount).clamp(0, max_age))
     :upper_edge | :lower_edge => :error((start.error + amount).clamp(1, max_error))
+    :dot(year, _) => :pull(year, amount)
     :pin(_) => :ring((start.ring + amount).clamp(0, max_ring))
   }
 }

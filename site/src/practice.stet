@@ -14,6 +14,7 @@ const outline: List<F64> = [
 ]
 
 const max_pull = 500
+const reach = 40
 
 // How large the wiggles are, as a percentage. At 0 the curve is a straight line.
 pub type Wiggle = Int where 0 <= it <= 200
@@ -27,6 +28,9 @@ pub Shape is Json
 
 fn year_of(knot: Int) -> Int { youngest + knot * knot_spacing }
 
+// The years at which the curve can be taken hold of, from the oldest.
+pub fn handle_years() -> List<Int> { List.filled_by(outline.size, i => year_of(5 * i)).reversed() }
+
 pub fn Shape.knots(self) -> Knots {
   List.filled_by(knot_count, i => {
     age = trend(i) + (wiggly_age(i) - trend(i)) * F64(@wiggle) / 100.0
@@ -36,7 +40,7 @@ pub fn Shape.knots(self) -> Knots {
 
 // Drags the curve up by `amount` at one year. Its neighbors follow less and less, and those that
 // are `reach` years away stay where they are.
-pub fn Shape.pull(edit self, year: Int, amount: Int, reach: Int) {
+pub fn Shape.pull(edit self, year: Int, amount: Int) {
   for i in 0..knot_count {
     distance = (year_of(i) - year).abs()
     if distance >= reach { continue }

@@ -18,7 +18,7 @@ test "with no wiggle the curve is a straight line" {
 
 test "a pull fades with distance, and leaves the rest of the curve alone" {
   var shape = Shape {}
-  shape.pull(2500, 64, 40)
+  shape.pull(2500, 64)
   (before, after) = (Curve(Shape {}.knots()), Curve(shape.knots()))
   moves = [2150, 2460, 2480, 2500, 2520, 2540].map(year => after.at(year).age - before.at(year).age)
   expect moves == [0.0, 0.0, 36.0, 64.0, 36.0, 0.0]
@@ -26,6 +26,6 @@ test "a pull fades with distance, and leaves the rest of the curve alone" {
 
 test "no pull or wiggle breaks the curve" (wiggle: Wiggle, offset: u8, amount: i32) {
   var shape = Shape { wiggle }
-  shape.pull(2100 + 4 * Int(offset), amount, 60)
+  shape.pull(2100 + 4 * Int(offset), amount)
   expect Curve(shape.knots()).oldest() == 2850
 }

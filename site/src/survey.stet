@@ -1,5 +1,5 @@
 // Everything that a person can change, as one value.
-import ./practice { Shape }
+import ./practice { Shape, Wiggle }
 import ./ranges { Level }
 import ./sample { Age, Letter, Ring, Sample, Uncertainty, max_ring }
 
@@ -38,6 +38,9 @@ pub type Edit =
   | add_sample
   | remove_sample
   | level(Level)
+  | wiggle(Wiggle)
+  | pull(year: Int, amount: Int)
+  | reset_shape
 
 pub fn Survey.apply(edit self, change: Edit) {
   match change {
@@ -50,6 +53,9 @@ pub fn Survey.apply(edit self, change: Edit) {
     :add_sample => @add_sample()
     :remove_sample => @remove_sample()
     :level(level) => @level = level
+    :wiggle(wiggle) => @shape.wiggle = wiggle
+    :pull(year, amount) => @shape.pull(year, amount)
+    :reset_shape => @shape = Shape {}
   }
 }
 

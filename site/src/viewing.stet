@@ -5,11 +5,14 @@ import ./frame { Frame }
 import ./gesture
 
 pub var notation = Notation.bc_ad
+pub var is_shaping = false
 
 // How far across the plot the pointer is, from 0 to 1.
 var pointed: F64? = none
 
-pub live tried_year: Int? = if @pointed is some(share) and not bench.is_previewing {
+pub live tried_year: Int? = if @pointed is some(share)
+    and not bench.is_previewing
+    and not @is_shaping {
   @shown.year_at(share)
 } else {
   none
@@ -31,6 +34,8 @@ live fitted = Frame.around(
 )
 
 pub fn set_notation(notation: Notation) { @notation = notation }
+
+pub fn set_shaping(is_on: Bool) { @is_shaping = is_on }
 
 pub fn point_at(event: PointerEvent) { @pointed = event.x / event.width }
 

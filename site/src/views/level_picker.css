@@ -7,5 +7,6 @@
   border-top: 1px solid var(--border);
 }
 
-output { font-weight: 600; font-variant-numeric: tabular-nums; text-align: right; }
+.level-title { display: flex; grid-column: 1 / -1; justify-content: space-between; }
+output { font-weight: 600; font-variant-numeric: tabular-nums; }
 input { width: 100%; }

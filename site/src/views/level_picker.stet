@@ -8,8 +8,10 @@ const usual_levels: List<Level> = [683, 954, 997]
 
 pub view LevelPicker() {
   <div class="level">
-    <label for="level">"Probability to cover"</label>
-    <output for="level">{wording.level(bench.level)}</output>
+    <div class="level-title">
+      <label for="level">"Probability to cover"</label>
+      <output for="level">{wording.level(bench.level)}</output>
+    </div>
     <input
       id="level"
       type="range"

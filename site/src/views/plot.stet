@@ -1,7 +1,9 @@
 // The calibration curve, with the stretches that are in the selected sample's ranges picked out.
 import ../bench
 import ../paths
+import ../practice { Shape }
 import ../viewing
+import ./shaper { Dots }
 import ./trial { Trial }
 
 pub view Plot() {
@@ -35,7 +37,13 @@ pub view Plot() {
         }
       }
     </svg>
-    <p class="curve-name"><b>"Practice curve"</b> "Invented. Not for dating real finds."</p>
+    <p class="curve-name">
+      <b>
+        if bench.shape == (Shape {}) { "Practice curve" } else { "Practice curve, reshaped" }
+      </b>
+      "Invented. Not for dating real finds."
+    </p>
     <Trial/>
+    if viewing.is_shaping { <Dots/> }
   </div>
 }

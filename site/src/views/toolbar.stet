@@ -1,8 +1,18 @@
+import icons { Icon }
+import ../bench
 import ../calendar { Notation }
 import ../viewing
+import ./shaper { ShapeTools }
 
 pub view Toolbar() {
   <div class="row">
+    <button
+      class="small"
+      aria-pressed={viewing.is_shaping}
+      on.click={viewing.set_shaping(not viewing.is_shaping)}
+    >
+      <Icon name={icons.spline}/>"Shape the curve"
+    </button>
     <div class="segmented end" role="group" aria-label="How years are written">
       for notation in Notation.all {
         <button
@@ -15,4 +25,5 @@ pub view Toolbar() {
       }
     </div>
   </div>
+  if viewing.is_shaping { <ShapeTools shape={bench.shape}/> }
 }

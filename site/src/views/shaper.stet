@@ -1,0 +1,52 @@
+// The controls that shape the practice curve.
+import ../bench
+import ../gesture
+import ../practice { Shape }
+import ../viewing
+
+pub view ShapeTools(shape: Shape) {
+  <div class="row shape-tools">
+    <span>"Drag a dot up or down to bend the curve."</span>
+    <label for="wiggle" class="end">"Wiggle size"</label>
+    <input
+      id="wiggle"
+      type="range"
+      min="0"
+      max="200"
+      step="5"
+      value={shape.wiggle}
+      on.input={bench.preview(:wiggle(value))}
+      on.change={bench.settle()}
+    />
+    <output for="wiggle">"{shape.wiggle}%"</output>
+    <button class="small" disabled={shape == Shape {}} on.click={bench.make(:reset_shape)}>
+      "Reset the curve"
+    </button>
+  </div>
+}
+
+pub view Dots() {
+  <div class="dots">
+    for year in practice.handle_years() { <Dot year={year}/> }
+  </div>
+}
+
+view Dot(year: Int) {
+  age = bench.calibration_curve.at(year).age.to_int_clamped()
+
+  <div
+    class="dot"
+    role="slider"
+    tabindex="0"
+    aria-label="Curve at {viewing.notation.year(year)}"
+    aria-orientation="vertical"
+    aria-valuemin={viewing.shown.low_age}
+    aria-valuemax={viewing.shown.high_age}
+    aria-valuenow={age}
+    style.left="{viewing.shown.x(year)}%"
+    style.top="{viewing.shown.y(F64(age))}%"
+    on.pointerdown={gesture.grab(:dot(year, age), event)}
+    on.pointermove={}
+    on.keydown={gesture.nudge(:dot(year, age), event)}
+  ></div>
+}

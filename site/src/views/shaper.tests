@@ -1,0 +1,28 @@
+import test_tabs { css, open_tab }
+import ../reading { point_at_age, ranges }
+
+with test_tabs
+
+test "with no wiggles there is one range, until the curve is reset" {
+  tab = open_tab("/")
+  tab.click("Shape the curve")
+  tab.type("Wiggle size", "0")
+  expect ranges(tab) == ["443–362 BC"]
+  tab.click("Reset the curve")
+  expect ranges(tab).size == 3 and tab.is_disabled("Reset the curve")
+}
+
+test "pulling the plateau down to the measurement adds a range there" {
+  tab = open_tab("/")
+  tab.click("Shape the curve")
+  tab.hover("Curve at 701 BC")
+  tab.pointer_down()
+  point_at_age(tab, 2400, bc: 701)
+  point_at_age(tab, 2290, bc: 701)
+  tab.pointer_up()
+  expect tab.attribute("Curve at 701 BC", "aria-valuenow") == "2290"
+  expect ranges(tab).size == 4 and ranges(tab)[0].starts_with("71")
+  expect tab.has_text(css(".curve-name"), "Practice curve, reshaped")
+  tab.click("Undo")
+  expect ranges(tab).size == 3 and tab.is_disabled("Undo")
+}
