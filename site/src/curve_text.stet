@@ -1,0 +1,82 @@
+// Reads a curve from a .14c file, a CSV file or a spreadsheet's cells. A row that can't be read is
+// never skipped, since a missing row would quietly change the dates.
+import ./calendar { Notation }
+import ./curve { CurveAge, CurveError, Knot, Knots, Year }
+
+pub table Fault | advice: Str {
+  not_numbers   | "needs a year, a radiocarbon age and perhaps an error, as plain numbers such as 2450 or 12.5"
+  part_year     | "has a year that isn't whole"
+  year_zero     | "has the year 0, but 1 BC is followed by AD 1"
+  far_year      | "has a year that radiocarbon can't reach"
+  far_age       | "has an age that radiocarbon can't reach"
+  bad_error     | "needs an error from 0 to 10000"
+  same_year     | "repeats a year"
+}
+
+pub type Problem = too_short | bad_line(number: Int, fault: Fault)
+
+pub fn Problem.message(self) -> Text {
+  match self {
+    :too_short => "A curve needs at least two rows of numbers."
+    :bad_line(number, fault) => "Line {number} {fault.advice}."
+  }
+}
+
+// `notation` says how the first column counts its years. The rows may be in any order.
+pub fn parse(text: Str, notation: Notation) -> Knots {
+  var knots = List<Knot>(), years = Set<Int>()
+  for index, raw in (text.strip_prefix("\u{feff}") else text).lines() {
+    line = raw.trim()
+    if line.is_empty() or line.starts_with("#") or line.starts_with("!") { continue }
+    cells = cells_of(raw)
+    if cells.all(cell => cell.is_empty()) or (knots.is_empty() and is_heading(cells)) { continue }
+
+    knot = knot_of(cells, notation) catch fault { fail Problem.bad_line(index + 1, fault) }
+    if years.has(knot.year) { fail Problem.bad_line(index + 1, :same_year) }
+    years.add(knot.year)
+    knots.push(knot)
+  }
+
+  Knots.of(knots.sorted_by(knot => knot.year)) else fail Problem.too_short
+}
+
+// A line has only one kind of separator, so that "2,450" between tabs isn't read as two cells.
+fn cells_of(line: Str) -> List<Str> {
+  for separator in [";", "\t", ","] {
+    if line.trim().contains(separator) {
+      return line.split_text(separator).list().map(cell => cell.trim())
+    }
+  }
+
+  line.split(' ').list().filter(cell => not cell.is_blank()).map(cell => cell.trim())
+}
+
+fn is_heading(cells: [Str]) -> Bool {
+  cells.all(cell => cell.to_float() is none)
+    and cells[0].lower_ascii().bytes.any(byte => byte is 'a'..='z')
+}
+
+// Any columns after the third are ignored.
+fn knot_of(cells: [Str], notation: Notation) -> Knot {
+  if cells.size < 2 { fail Fault.not_numbers }
+  (year, age) = (number_of(cells[0]), number_of(cells[1]))
+  error = if cells.size < 3 or cells[2].is_empty() { 0.0 } else { number_of(cells[2]) }
+  Knot {
+    year: year_of(year, notation),
+    age: CurveAge.of(age) else fail Fault.far_age,
+    error: CurveError.of(error) else fail Fault.bad_error,
+  }
+}
+
+fn number_of(cell: Str) -> F64 { cell.to_float() else fail Fault.not_numbers }
+
+fn year_of(number: F64, notation: Notation) -> Year {
+  if number != number.round() { fail Fault.part_year }
+  whole = number.to_int(-1_000_000, 1_000_000) else fail Fault.far_year
+  year = match notation {
+    :before_present => whole
+    :bc_ad => calendar.from_signed(whole) else fail Fault.year_zero
+  }
+
+  Year.of(year) else fail Fault.far_year
+}

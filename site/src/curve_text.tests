@@ -1,0 +1,44 @@
+fn rows(text: Str, notation: Notation = :before_present) -> List<(Int, F64, F64)> {
+  parse(text, notation).map(knot => (knot.year, knot.age, knot.error))
+}
+
+test "reads a .14c file, with its comments, extra columns and oldest year first" {
+  text = "\u{feff}## A curve\r\n# CAL BP, 14C age,Sigma,Delta 14C,Sigma\r\n10, 126, 9,-14.4,1.1\r\n0,199,11,-24.5,1.3\r\n"
+  expect rows(text) == [(0, 199.0, 11.0), (10, 126.0, 9.0)]
+}
+
+test "reads any of the usual separators, under a heading" {
+  gap = each("\t", ";", ", ", "   ")
+  expect rows("year{gap}14C age\n5{gap}70.5{gap}8\n\n10{gap}60")
+    == [(5, 70.5, 8.0), (10, 60.0, 0.0)]
+}
+
+test "reads years BC as negative numbers" {
+  expect rows("-500 2400\n1 2000", notation: :bc_ad) == [(1949, 2000.0, 0.0), (2449, 2400.0, 0.0)]
+  expect rows("-5 2000\n0 2000", notation: :bc_ad) fails :bad_line(2, :year_zero)
+}
+
+test "names the line that is wrong" {
+  expect rows("# note\n1,2\n3,x") fails :bad_line(3, :not_numbers)
+  expect rows("1,2\nmore below\n3,4") fails :bad_line(2, :not_numbers)
+  expect rows("1,2\n2.5,3") fails :bad_line(2, :part_year)
+  expect rows("1,2\n5,3\n1,4") fails :bad_line(3, :same_year)
+  expect rows("1,2,-1") fails :bad_line(1, :bad_error)
+  expect rows("1e300,2") fails :bad_line(1, :far_year)
+  expect rows("1,2e9") fails :bad_line(1, :far_age)
+  expect rows(each("", "year,age", "1,2")) fails :too_short
+}
+
+test "a doubtful first row is refused, and not misread or taken for a heading" {
+  first = each("24S0,2400", "2,450\t2,400", "2,450 2,400 12", "2450;2400,5", "\t2400\t12")
+  expect rows("{first}\n1,2\n3,4") fails :bad_line(1, :not_numbers)
+}
+
+test "any two knots read back as they were written" (a: Knot, b: Knot) {
+  text = "{a.year},{a.age},{a.error}\n{b.year},{b.age},{b.error}"
+  if a.year == b.year {
+    expect parse(text, :before_present) fails :bad_line(2, :same_year)
+  } else {
+    expect parse(text, :before_present) == [a, b].sorted_by(knot => knot.year)
+  }
+}
