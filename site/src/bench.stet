@@ -16,7 +16,16 @@ pub live can_undo = @history.can_undo()
 pub live can_redo = @history.can_redo()
 
 pub live shape = @current.shape
-pub live calibration_curve = Curve(@shape.knots())
+
+// This is none while the practice curve is in use.
+pub live pasted = if @current.uses_pasted { @current.pasted } else { none }
+
+pub live calibration_curve = if @pasted is some(it) {
+  Curve(it.knots.value)
+} else {
+  Curve(@shape.knots())
+}
+
 pub live samples = @current.samples
 pub live linked = @samples.filter(it => it.is_linked)
 pub live level = @current.level

@@ -44,3 +44,9 @@ pub fn point_at_age(tab: BrowserTab, age: Int, bc: Int = 880) {
   x = plot.width * (901.5 - F64(bc)) / 701.0
   tab.point_at(css(".plot"), x, plot.height * F64(2800 - age) / 750.0)
 }
+
+pub fn paste_curve(tab: BrowserTab, rows: Str) {
+  tab.click("Paste a curve")
+  tab.type("Rows of the curve", rows)
+  tab.click("Use this curve")
+}

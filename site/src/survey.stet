@@ -1,10 +1,17 @@
 // Everything that a person can change, as one value.
+import ./curve { Knots }
 import ./practice { Shape, Wiggle }
 import ./ranges { Level }
 import ./sample { Age, Letter, Ring, Sample, Uncertainty, max_ring }
 
+// A real curve has thousands of knots. They're frozen so that every step of Undo can share them.
+pub data Pasted { name: Text, knots: Frozen<Knots> }
+
+// Both curves are kept, so that one can go back and forth between them.
 pub data Survey {
   shape: Shape = Shape {},
+  pasted: Pasted? = none,
+  uses_pasted: Bool = false,
   samples: List<Sample>,
   selected: Size = 0,
   level: Level = 954,
@@ -41,6 +48,8 @@ pub type Edit =
   | wiggle(Wiggle)
   | pull(year: Int, amount: Int)
   | reset_shape
+  | paste(Pasted)
+  | use_pasted(Bool)
 
 pub fn Survey.apply(edit self, change: Edit) {
   match change {
@@ -56,6 +65,8 @@ pub fn Survey.apply(edit self, change: Edit) {
     :wiggle(wiggle) => @shape.wiggle = wiggle
     :pull(year, amount) => @shape.pull(year, amount)
     :reset_shape => @shape = Shape {}
+    :paste(pasted) => (@pasted, @uses_pasted) = (pasted, true)
+    :use_pasted(uses_pasted) => @uses_pasted = uses_pasted
   }
 }
 

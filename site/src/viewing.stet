@@ -5,7 +5,10 @@ import ./frame { Frame }
 import ./gesture
 
 pub var notation = Notation.bc_ad
-pub var is_shaping = false
+var wants_to_shape = false
+
+// A pasted curve is somebody's data, so it can't be shaped.
+pub live is_shaping = @wants_to_shape and bench.pasted is none
 
 // How far across the plot the pointer is, from 0 to 1.
 var pointed: F64? = none
@@ -35,7 +38,7 @@ live fitted = Frame.around(
 
 pub fn set_notation(notation: Notation) { @notation = notation }
 
-pub fn set_shaping(is_on: Bool) { @is_shaping = is_on }
+pub fn set_shaping(is_on: Bool) { @wants_to_shape = is_on }
 
 pub fn point_at(event: PointerEvent) { @pointed = event.x / event.width }
 

@@ -37,13 +37,22 @@ pub view Plot() {
         }
       }
     </svg>
-    <p class="curve-name">
+    <CurveName/>
+    <Trial/>
+    if viewing.is_shaping { <Dots/> }
+  </div>
+}
+
+view CurveName() {
+  <p class="curve-name">
+    if bench.pasted is some(pasted) {
+      <b>{pasted.name}</b>
+      "Pasted, with {pasted.knots.value.size.with_commas()} points."
+    } else {
       <b>
         if bench.shape == (Shape {}) { "Practice curve" } else { "Practice curve, reshaped" }
       </b>
       "Invented. Not for dating real finds."
-    </p>
-    <Trial/>
-    if viewing.is_shaping { <Dots/> }
-  </div>
+    }
+  </p>
 }

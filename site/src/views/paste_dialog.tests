@@ -1,0 +1,53 @@
+import test_tabs { css, open_tab }
+import ../reading { enter, paste_curve, ranges }
+
+with test_tabs
+
+// With this curve's error, 2290 ± 15 becomes 2290 ± 25 cal BP, and 95.4% of that is 100 years.
+const straight = "3000,3000,20\n2000,2000,20"
+
+test "a pasted curve is used until the practice curve is chosen again, and can't be shaped" {
+  tab = open_tab("/")
+  tab.click("Shape the curve")
+  expect tab.count(css(".dot")) > 0
+  paste_curve(tab, straight)
+  expect ranges(tab) == ["391–292 BC"] and tab.texts(css(".curve-name b")) == ["Your curve"]
+  expect tab.count(css(".dot")) == 0 and not tab.is_visible("Shape the curve")
+  tab.click("Practice")
+  expect ranges(tab).size == 3
+  tab.click("Pasted")
+  expect ranges(tab) == ["391–292 BC"]
+}
+
+test "the dialog says how it read the rows, and nothing changes if it's canceled" {
+  tab = open_tab("/")
+  tab.click("Paste a curve")
+  expect tab.is_disabled("Use this curve")
+  tab.type("Rows of the curve", "-500,2400\n-400,oops")
+  expect tab.has_text(css(".verdict"), "Line 2 needs") and tab.is_disabled("Use this curve")
+  tab.type("Rows of the curve", "-500,2400\n-400,2300")
+  tab.type("The years are", "AD, or negative for BC")
+  expect tab.is_visible("2 points, covering 500–400 BC.")
+  tab.press("escape")
+  expect tab.count(css("dialog")) == 0 and tab.is_disabled("Undo")
+}
+
+test "a curve can come from a file, if that is text" {
+  tab = open_tab("/")
+  tab.add_file("sheet.xls", "application/octet-stream", [0xff, 0xfe, 0xd0])
+  tab.add_file("line.14c", "text/plain", straight.bytes)
+  tab.click("Paste a curve")
+  tab.drop_files(css(".drop-zone"), ["sheet.xls"])
+  expect tab.has_text(css(".verdict"), "sheet.xls isn't UTF-8 text")
+  tab.drop_files(css(".drop-zone"), ["line.14c"])
+  tab.click("Use this curve")
+  expect ranges(tab) == ["391–292 BC"] and tab.texts(css(".curve-name b")) == ["line.14c"]
+}
+
+test "on a flat curve, the page owns up to the tie" {
+  tab = open_tab("/")
+  paste_curve(tab, "2000,2300\n2999,2300")
+  enter(tab, "Age, years BP", "2300")
+  expect ranges(tab) == ["1050–97 BC"]
+  expect tab.has_text(css(".answer"), "46 years that were left out are just as probable")
+}

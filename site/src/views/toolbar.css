@@ -1,0 +1,1 @@
+.toolbar { justify-content: space-between; }
