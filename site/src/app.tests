@@ -1,5 +1,5 @@
 import test_tabs { css, open_tab }
-import ./reading { ages_at, enter, measurement, ranges, years_under }
+import ./reading { ages_at, enter, measurement, paste_curve, ranges, years_under }
 
 with test_tabs
 
@@ -83,4 +83,13 @@ test "Undo and Redo go a step at a time, and a change to nothing is no step" {
   expect tab.value("Age, years BP") == "2290" and tab.is_disabled("Undo")
   tab.click("Redo")
   expect measurement(tab) == "2455 ± 15 BP"
+}
+
+test "a curve as long as IntCal opens close in on the samples" {
+  tab = open_tab("/")
+  paste_curve(tab, List.filled_by(11_001, i => "{5 * i},{5 * i},20").join("\n"))
+  expect ranges(tab) == ["391–292 BC"]
+  expect tab.texts(css(".year-axis span")) == ["500 BC", "400 BC", "300 BC", "200 BC"]
+  tab.click("Whole curve")
+  expect tab.texts(css(".year-axis span")).first() == "50000 BC"
 }

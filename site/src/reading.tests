@@ -47,6 +47,6 @@ pub fn point_at_age(tab: BrowserTab, age: Int, bc: Int = 880) {
 
 pub fn paste_curve(tab: BrowserTab, rows: Str) {
   tab.click("Paste a curve")
-  tab.type("Rows of the curve", rows)
+  tab.paste("Rows of the curve", rows)
   tab.click("Use this curve")
 }

@@ -6,6 +6,7 @@ import ../calendar { Notation }
 import ../curve { Knots }
 import ../curve_text { Problem }
 import ../survey { Pasted }
+import ../viewing
 
 type Parsed = good(Knots) | bad(Problem)
 
@@ -36,6 +37,7 @@ pub view PasteDialog(on.close) {
     :good(knots) = @parsed else return
     title = if @name.is_blank() { "Your curve" } else { @name.trim() }
     bench.make(:paste(Pasted { name: title, knots: Frozen.of(knots) }))
+    viewing.set_zoom(none)
     on.close()
   }
 

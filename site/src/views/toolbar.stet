@@ -3,6 +3,7 @@ import icons { Icon }
 import ../bench
 import ../calendar { Notation }
 import ../viewing
+import ../zoom { Zoom }
 import ./paste_dialog { PasteDialog }
 import ./shaper { ShapeTools }
 
@@ -54,6 +55,17 @@ view CurveButtons() {
 
 view ViewButtons() {
   <div class="row">
+    <div class="segmented" role="group" aria-label="Zoom">
+      for choice in Zoom.all {
+        <button
+          class="small"
+          aria-pressed={choice == viewing.closeness}
+          on.click={viewing.set_zoom(choice)}
+        >
+          {choice.label}
+        </button>
+      }
+    </div>
     <div class="segmented" role="group" aria-label="How years are written">
       for notation in Notation.all {
         <button
