@@ -1,11 +1,15 @@
 // The survey that is being worked on, and the dates that follow from it.
+import storage
 import extra/undo
 import ./curve { Curve }
 import ./linking
 import ./sample { Letter }
 import ./survey { Edit, Survey }
 
-pub var current = Survey.example()
+live saved = storage.slot("survey", Survey.example(), on.outside_change: follow_other_tab())
+
+// This runs ahead of what's saved during a drag, or if the browser's storage is full.
+pub var current: Survey = @saved.value
 var history = undo.History<Survey>.new(max_steps: 200)
 
 // The survey as it was when a drag began, for as long as that goes on.
@@ -57,7 +61,9 @@ pub fn preview(change: Edit) {
 // Keeps what is being previewed.
 pub fn settle() {
   start = replace(edit @before, none) else return
-  if start != @current { @history.record(start) }
+  if start == @current { return }
+  @history.record(start)
+  @saved.set(@current)
 }
 
 pub fn cancel() {
@@ -66,10 +72,16 @@ pub fn cancel() {
 
 pub fn go_back() {
   settle()
-  @history.undo(edit @current)
+  if @history.undo(edit @current) { @saved.set(@current) }
 }
 
 pub fn go_forward() {
   settle()
-  @history.redo(edit @current)
+  if @history.redo(edit @current) { @saved.set(@current) }
+}
+
+// The history has to go, or Undo would erase the other tab's work.
+fn follow_other_tab() {
+  (@current, @before) = (@saved.value, none)
+  @history.clear()
 }

@@ -1,4 +1,5 @@
 // Everything that a person can change, as one value.
+import json { Json }
 import ./curve { Knots }
 import ./practice { Shape, Wiggle }
 import ./ranges { Level }
@@ -6,6 +7,7 @@ import ./sample { Age, Letter, Ring, Sample, Uncertainty, max_ring }
 
 // A real curve has thousands of knots. They're frozen so that every step of Undo can share them.
 pub data Pasted { name: Text, knots: Frozen<Knots> }
+pub Pasted is Json
 
 // Both curves are kept, so that one can go back and forth between them.
 pub data Survey {
@@ -16,6 +18,8 @@ pub data Survey {
   selected: Size = 0,
   level: Level = 954,
 } where selected < samples.size and has_distinct_letters(samples)
+
+pub Survey is Json
 
 fn has_distinct_letters(samples: [Sample]) -> Bool {
   every later in 0..samples.size {
