@@ -1,10 +1,12 @@
 // Wiggles in a Radiocarbon Date shows why one measurement can give several ranges of years.
 import widgets/shortcuts
+import widgets/toasts
 import ./bench
 import ./views/answer { Answer }
 import ./views/chart { Chart }
 import ./views/level_picker { LevelPicker }
 import ./views/masthead { Masthead }
+import ./views/results { Results }
 import ./views/sample_form { SampleForm }
 import ./views/timber { Timber }
 import ./views/toolbar { Toolbar }
@@ -31,8 +33,9 @@ view Page() {
         <section class="panel" aria-label="Measurement"><SampleForm/><LevelPicker/></section>
         <Answer/>
       </div>
-      <div class="below"><Timber/></div>
+      <div class="below"><Timber/><Results/></div>
     </div>
+    <toasts.ToastList/>
   </main>
 }
 

@@ -19,7 +19,10 @@ pub fn years(count: Int) -> Text { count.with_noun("year", "years") }
 // Lists the ranges from the oldest.
 pub fn spans(outcome: Outcome, notation: Notation) -> Text {
   :dated(dating) = outcome else return "No date"
-  dating.ranges.reversed().map(range => notation.span(range.oldest, range.youngest)).join(", ")
+  var text = dating.ranges.reversed().map(it => notation.span(it.oldest, it.youngest)).join(", ")
+  if dating.is_poor_fit { text += " (poor fit)" }
+  if dating.is_cut_off { text += " (cut off by the curve's end)" }
+  text
 }
 
 pub fn coverage(dating: Dating) -> Text {
@@ -60,7 +63,7 @@ fn effect_of_linking(alone: Dating, linked: Dating) -> Text {
   "Alone, this sample has {years(alone.year_count())} in {range_count(alone)}. Linking {verb} {linked.year_count()}, because a year now has to put every linked sample near the curve at once."
 }
 
-fn why_undated(finding: Finding) -> Text {
+pub fn why_undated(finding: Finding) -> Text {
   if finding.outcome == :longer_than_curve {
     return "The linked samples are more rings apart than this curve has years. Check the ring counts, or use a longer curve."
   }

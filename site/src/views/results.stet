@@ -1,0 +1,75 @@
+// Every sample's dates in one table.
+import fields
+import icons { Icon }
+import extra/data_table { column }
+import extra/data_table/clipboard_text
+import widgets/toasts
+import ../bench
+import ../linking { Finding }
+import ../report
+import ../sample { Letter }
+import ../viewing
+import ../wording
+
+data Row { letter: Letter, name: Text, age: Int, measurement: Text, alone: Text, linked: Text }
+Row is fields.Fields
+
+fn row_of(finding: Finding) -> Row {
+  sample = finding.sample
+  Row {
+    letter: sample.letter,
+    name: sample.name,
+    age: sample.age,
+    measurement: sample.measurement(),
+    alone: wording.spans(finding.alone, viewing.notation),
+    linked: if sample.is_linked {
+      wording.spans(finding.outcome, viewing.notation)
+    } else {
+      "Not linked"
+    },
+  }
+}
+
+action copy_results() {
+  skip if running
+
+  curve_name = bench.pasted?.name else "Practice curve (invented)"
+  rows = report.rows(bench.findings.samples, curve_name, bench.level, viewing.notation)
+  if await Clipboard.write(clipboard_text.write(rows)) {
+    toasts.show("Copied, with a row for each range.", kind: :success)
+  } else {
+    toasts.show("This browser wouldn't copy the results.", kind: :error)
+  }
+}
+
+pub view Results() {
+  live columns = [
+    column("letter", "Sample", cell_class: "wrap"),
+    column("age", "Measurement"),
+    column("alone", "Alone", sortable: false, cell_class: "wrap"),
+    column("linked", "Linked", sortable: false, cell_class: "wrap"),
+  ]
+  live rows = bench.findings.samples.map(finding => row_of(finding))
+  live table = data_table.table(@rows, row => row.letter.capital(), @columns)
+
+  <section class="panel results" aria-label="All the dates">
+    <div class="row">
+      <h2>"All the dates, at {wording.level(bench.level)}"</h2>
+      <button class="small end" on.click={copy_results()}>
+        <Icon name={icons.clipboard_copy}/>"Copy for a spreadsheet"
+      </button>
+    </div>
+    <data_table.Table table={@table} label="Dates of the samples" class="in-pane">
+      view cell(row, field) {
+        match field {
+          "letter" => {
+            <span class="letter sample-{row.letter.name}">{row.letter.capital()}</span>
+            " {row.name}"
+          }
+          "age" => "{row.measurement}"
+          else => "{@table.cell_text(row, field)}"
+        }
+      }
+    </data_table.Table>
+  </section>
+}
