@@ -1,9 +1,11 @@
 // Wiggles in a Radiocarbon Date shows why one measurement can give several ranges of years.
+import widgets/dialog
 import widgets/shortcuts
 import widgets/toasts
 import ./bench
 import ./views/answer { Answer }
 import ./views/chart { Chart }
+import ./views/lessons { Lessons }
 import ./views/level_picker { LevelPicker }
 import ./views/masthead { Masthead }
 import ./views/results { Results }
@@ -27,6 +29,7 @@ view Page() {
     on.keydown={if @listener.press(event, commands) is some(command) { run(command) }}
   >
     <Masthead/>
+    <Lessons/>
     <div class="workbench">
       <section class="panel figure" aria-label="Calibration chart"><Toolbar/><Chart/></section>
       <div class="sidebar">
@@ -35,6 +38,7 @@ view Page() {
       </div>
       <div class="below"><Timber/><Results/></div>
     </div>
+    <dialog.ConfirmDialog/>
     <toasts.ToastList/>
   </main>
 }

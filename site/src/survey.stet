@@ -54,6 +54,7 @@ pub type Edit =
   | reset_shape
   | paste(Pasted)
   | use_pasted(Bool)
+  | start_over(Survey)
 
 pub fn Survey.apply(edit self, change: Edit) {
   match change {
@@ -71,6 +72,7 @@ pub fn Survey.apply(edit self, change: Edit) {
     :reset_shape => @shape = Shape {}
     :paste(pasted) => (@pasted, @uses_pasted) = (pasted, true)
     :use_pasted(uses_pasted) => @uses_pasted = uses_pasted
+    :start_over(fresh) => self = Survey { ..fresh, pasted: @pasted }
   }
 }
 

@@ -1,0 +1,44 @@
+// Experiments to try. Each one starts from the example's samples on the practice curve.
+import ./survey { Edit, Survey }
+
+pub table Lesson | title: Str {
+  wiggle         | "Three answers"
+  blur           | "A rougher result"
+  plateau        | "Precise but vague"
+  slope          | "A lucky sample"
+  straight       | "No wiggles"
+  rings          | "Count the rings"
+}
+
+pub table story(lesson: Lesson) -> Str {
+  :wiggle   => "The air's radiocarbon rose and fell, so wood from three different centuries measures the same today. Drag the round handle up to the wiggle's crest, and two of the ranges merge."
+  :blur     => "A rougher measurement blurs the three answers into one long one. Drag a ± handle toward the center, and watch it break apart again."
+  :plateau  => "This result is as precise as ever, but it lands where the curve is flat. Shrink its uncertainty to ± 1, and it still spans more than 150 years."
+  :slope    => "The same ± 15 lands on a steep stretch, and gives just 23 years. Drag it down toward the plateau, and watch the date spread."
+  :straight => "If the curve were straight, one measurement would always give one range. Turn the wiggle size up, and watch the range split."
+  :rings    => "Three samples from one roof beam are a counted number of rings apart. Point along the chart to slide them together: only one place puts all three on the curve."
+}
+
+pub fn Lesson.survey(self) -> Survey {
+  var start = Survey.example()
+  if @change() is some(change) { start.apply(change) }
+  start
+}
+
+fn Lesson.change(self) -> Edit? {
+  match self {
+    :wiggle => none
+    :blur => Edit.error(65)
+    :plateau => Edit.age(2455)
+    :slope => Edit.age(2600)
+    :straight => Edit.wiggle(0)
+    :rings => Edit.link_all(true)
+  }
+}
+
+// Moving the example's samples about is only play, but naming samples or bending the curve is work.
+pub fn would_lose_work(current: Survey) -> Bool {
+  example = Survey.example()
+  current.samples.map(it => it.name) != example.samples.map(it => it.name)
+    or current.shape.pulls != example.shape.pulls
+}

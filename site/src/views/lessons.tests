@@ -1,0 +1,50 @@
+// These tests check that each story comes true.
+import test_tabs { css, open_tab }
+import ../reading { enter, paste_curve, ranges }
+
+with test_tabs
+
+test "two of three ranges merge at the wiggle's crest" {
+  tab = open_tab("/")
+  tab.click("Three answers")
+  expect ranges(tab).size == 3
+  enter(tab, "Age, years BP", "2360")
+  expect ranges(tab).size == 2
+}
+
+test "a rougher result has one range" {
+  tab = open_tab("/")
+  tab.click("A rougher result")
+  expect ranges(tab).size == 1
+}
+
+test "precision doesn't help on the plateau, and the slope gives 23 years" {
+  tab = open_tab("/")
+  tab.click("Precise but vague")
+  enter(tab, "Uncertainty, ± 1σ", "1")
+  expect tab.texts(css(".extent"))[0] == "160 years"
+  tab.click("A lucky sample")
+  expect tab.texts(css(".extent"))[0] == "23 years"
+}
+
+test "turning the wiggles up splits the range" {
+  tab = open_tab("/")
+  tab.click("No wiggles")
+  expect ranges(tab) == ["443–362 BC"]
+  tab.type("Wiggle size", "100")
+  expect ranges(tab).size == 3
+}
+
+test "a lesson asks before it replaces named samples, keeps a pasted curve, and can be undone" {
+  tab = open_tab("/")
+  enter(tab, "Name", "Kurgan 4")
+  paste_curve(tab, "3000,3000\n2000,2000")
+  tab.click("Count the rings")
+  tab.click("Cancel")
+  expect tab.value("Name") == "Kurgan 4"
+  tab.click("Count the rings")
+  tab.click("Replace")
+  expect ranges(tab) == ["449–429 BC"] and tab.is_visible("Pasted")
+  tab.click("Undo")
+  expect tab.value("Name") == "Kurgan 4"
+}
