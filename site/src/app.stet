@@ -8,6 +8,7 @@ import ./views/chart { Chart }
 import ./views/lessons { Lessons }
 import ./views/level_picker { LevelPicker }
 import ./views/masthead { Masthead }
+import ./views/notes { Notes }
 import ./views/results { Results }
 import ./views/sample_form { SampleForm }
 import ./views/timber { Timber }
@@ -35,6 +36,7 @@ view Page() {
       <div class="sidebar">
         <section class="panel" aria-label="Measurement"><SampleForm/><LevelPicker/></section>
         <Answer/>
+        <Notes/>
       </div>
       <div class="below"><Timber/><Results/></div>
     </div>

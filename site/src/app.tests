@@ -93,3 +93,13 @@ test "a curve as long as IntCal opens close in on the samples" {
   tab.click("Whole curve")
   expect tab.texts(css(".year-axis span")).first() == "50000 BC"
 }
+
+test "the busiest page fits a phone" {
+  tab = open_tab("/")
+  tab.resize(360, 740)
+  for _ in 0..5 { tab.click("Add a sample") }
+  tab.click("Link all by tree rings")
+  tab.click("Shape the curve")
+  tab.click("cal BP")
+  expect not tab.overflows_horizontally(css("html"))
+}

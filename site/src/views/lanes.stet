@@ -65,7 +65,12 @@ view Track(outcome: Outcome, alone: Outcome?) {
     }
     if outcome is :dated(dating) {
       <Bars dating={dating}/>
-      <span class="extent">{wording.years(dating.year_count())}</span>
+      <span class="extent">
+        {wording.years(dating.year_count())}
+        if not dating.ranges.all(it => @frame.has(it.oldest) and @frame.has(it.youngest)) {
+          ", not all in view"
+        }
+      </span>
     } else {
       <span class="extent">"No date"</span>
     }

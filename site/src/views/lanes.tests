@@ -55,3 +55,10 @@ test "there are from one to eight samples, and each keeps its letter" {
   for _ in 0..7 { tab.click("Remove this sample") }
   expect tab.texts(role(:tab)) == ["B"] and tab.is_disabled("Remove this sample")
 }
+
+test "a lane says when the zoom hides some of its years" {
+  tab = open_tab("/")
+  tab.click("Select sample C")
+  tab.click("This sample")
+  expect tab.texts(css(".extent")) == ["90 years", "131 years, not all in view", "100 years"]
+}

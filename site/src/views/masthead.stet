@@ -1,5 +1,7 @@
 import icons { Icon }
 import ../bench
+import ../calendar { Notation }
+import ../viewing
 
 pub view Masthead() {
   <header class="masthead">
@@ -14,6 +16,21 @@ pub view Masthead() {
       <button class="ghost" disabled={not bench.can_redo} on.click={bench.go_forward()}>
         <Icon name={icons.redo_2}/>"Redo"
       </button>
+      <NotationButtons/>
     </div>
   </header>
+}
+
+view NotationButtons() {
+  <div class="segmented" role="group" aria-label="How years are written">
+    for notation in Notation.all {
+      <button
+        class="small"
+        aria-pressed={notation == viewing.notation}
+        on.click={viewing.set_notation(notation)}
+      >
+        {notation.label}
+      </button>
+    }
+  </div>
 }

@@ -1,11 +1,11 @@
-.shape-tools { padding: .4rem .75rem; border-radius: .5rem; background: color-mix(in srgb, var(--curve) 10%, transparent); }
+.shape-tools { justify-content: space-between; padding: .4rem .75rem; border-radius: .5rem; background: color-mix(in srgb, var(--curve) 10%, transparent); }
 input { width: 9rem; }
 output { min-width: 2.5rem; font-variant-numeric: tabular-nums; }
 
 .dot {
   position: absolute;
   z-index: 2;
-  width: .8rem;
+  width: .7rem;
   aspect-ratio: 1;
   border: 2px solid var(--curve);
   border-radius: 50%;

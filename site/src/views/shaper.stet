@@ -6,19 +6,21 @@ import ../viewing
 
 pub view ShapeTools(shape: Shape) {
   <div class="row shape-tools">
-    <span>"Drag a dot up or down to bend the curve."</span>
-    <label for="wiggle" class="end">"Wiggle size"</label>
-    <input
-      id="wiggle"
-      type="range"
-      min="0"
-      max="200"
-      step="5"
-      value={shape.wiggle}
-      on.input={bench.preview(:wiggle(value))}
-      on.change={bench.settle()}
-    />
-    <output for="wiggle">"{shape.wiggle}%"</output>
+    <span>"Drag a dot up or down."</span>
+    <div class="row">
+      <label for="wiggle">"Wiggle size"</label>
+      <input
+        id="wiggle"
+        type="range"
+        min="0"
+        max="200"
+        step="5"
+        value={shape.wiggle}
+        on.input={bench.preview(:wiggle(value))}
+        on.change={bench.settle()}
+      />
+      <output for="wiggle">"{shape.wiggle}%"</output>
+    </div>
     <button class="small" disabled={shape == Shape {}} on.click={bench.make(:reset_shape)}>
       "Reset the curve"
     </button>

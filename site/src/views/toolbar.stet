@@ -1,7 +1,6 @@
 // Chooses the curve, and how the chart shows it.
 import icons { Icon }
 import ../bench
-import ../calendar { Notation }
 import ../viewing
 import ../zoom { Zoom }
 import ./paste_dialog { PasteDialog }
@@ -10,7 +9,7 @@ import ./shaper { ShapeTools }
 pub view Toolbar() {
   <div class="row toolbar">
     <CurveButtons/>
-    <ViewButtons/>
+    <ZoomButtons/>
   </div>
   if viewing.is_shaping { <ShapeTools shape={bench.shape}/> }
 }
@@ -53,29 +52,16 @@ view CurveButtons() {
   if @is_pasting { <PasteDialog on.close={@is_pasting = false}/> }
 }
 
-view ViewButtons() {
-  <div class="row">
-    <div class="segmented" role="group" aria-label="Zoom">
-      for choice in Zoom.all {
-        <button
-          class="small"
-          aria-pressed={choice == viewing.closeness}
-          on.click={viewing.set_zoom(choice)}
-        >
-          {choice.label}
-        </button>
-      }
-    </div>
-    <div class="segmented" role="group" aria-label="How years are written">
-      for notation in Notation.all {
-        <button
-          class="small"
-          aria-pressed={notation == viewing.notation}
-          on.click={viewing.set_notation(notation)}
-        >
-          {notation.label}
-        </button>
-      }
-    </div>
+view ZoomButtons() {
+  <div class="segmented" role="group" aria-label="Zoom">
+    for choice in Zoom.all {
+      <button
+        class="small"
+        aria-pressed={choice == viewing.closeness}
+        on.click={viewing.set_zoom(choice)}
+      >
+        {choice.label}
+      </button>
+    }
   </div>
 }

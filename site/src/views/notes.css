@@ -1,0 +1,1 @@
+.notes { padding-inline: 1rem; }

@@ -1,0 +1,2 @@
+.results { --background: var(--sheet); }
+.letter { margin-right: .25rem; vertical-align: middle; }
