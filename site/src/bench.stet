@@ -58,7 +58,8 @@ pub fn preview(change: Edit) {
   @current.apply(change)
 }
 
-// Keeps what is being previewed.
+// Keeps what is being previewed. A slider has to call this when it's let go, since it sends no
+// change event if it ends where it began.
 pub fn settle() {
   start = replace(edit @before, none) else return
   if start == @current { return }

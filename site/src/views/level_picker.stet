@@ -21,6 +21,7 @@ pub view LevelPicker() {
       value={bench.level}
       on.input={bench.preview(:level(value))}
       on.change={bench.settle()}
+      on.pointerup={bench.settle()}
     />
     <div class="segmented" role="group" aria-label="Usual probabilities">
       for level in usual_levels {

@@ -18,6 +18,7 @@ pub view ShapeTools(shape: Shape) {
         value={shape.wiggle}
         on.input={bench.preview(:wiggle(value))}
         on.change={bench.settle()}
+        on.pointerup={bench.settle()}
       />
       <output for="wiggle">"{shape.wiggle}%"</output>
     </div>

@@ -22,3 +22,16 @@ test "linked samples rest at their best fit, and keep their spacing as they're s
   expect years_at(tab, ".tooth .letter") == [810, 850, 915]
   expect ages_at(tab, ".tooth .letter") == [2290, 2220, 2355]
 }
+
+test "pointing still works after a slider is let go where it began" {
+  tab = open_tab("/")
+  tab.point_at("Probability to cover", 50.0, 8.0)
+  tab.pointer_down()
+  tab.pointer_up()
+  tab.pointer_down()
+  tab.point_at("Probability to cover", 80.0, 8.0)
+  tab.point_at("Probability to cover", 50.0, 8.0)
+  tab.pointer_up()
+  point_at_age(tab, 2600, bc: 700)
+  expect tab.count(css(".trial")) == 1
+}
