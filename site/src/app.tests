@@ -1,5 +1,5 @@
 import test_tabs { css, open_tab }
-import ./reading { ages_at, enter, measurement, paste_curve, ranges, years_under }
+import ./reading { ages_at, enter, measurement, paste_curve, ranges, years_at, years_under }
 
 with test_tabs
 
@@ -102,4 +102,20 @@ test "the busiest page fits a phone" {
   tab.click("Shape the curve")
   tab.click("cal BP")
   expect not tab.overflows_horizontally(css("html"))
+}
+
+test "the dashed line and the year labels are where the ranges say" {
+  tab = open_tab("/")
+  expect years_at(tab, ".year-axis span").map(year => "{year} BC")
+    == tab.texts(css(".year-axis span"))
+
+  // On a straight curve the line is two standard deviations out, at 13.5% of the peak's height.
+  paste_curve(tab, "3000,3000,20\n2000,2000,20")
+  (hill, line) = (tab.bounding_box(css(".hills .chosen")), tab.bounding_box(css(".waterline")))
+  expect ((line.y - hill.y) / hill.height).to_fixed(2) == "0.86"
+}
+
+test "clicking and typing at random breaks nothing" {
+  set_time_limit(120s)
+  open_tab("/").run_random_steps(80)
 }

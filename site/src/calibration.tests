@@ -48,3 +48,26 @@ test "rings that disagree are flagged, and rings that outspan the curve aren't d
   expect date_pair(1000) is :dated(Dating { best_year: 1000, is_poor_fit: true, .. })
   expect date_pair(1001) == :longer_than_curve
 }
+
+test "two readings' weights are the product of their normal densities" (a: u8, b: u8, ring: u8) {
+  curve = curve_through([(1000, 1000.0, 5.0), (1200, 1260.0, 40.0), (1400, 1100.0, 10.0)])
+  readings = [
+    Reading { age: 1000.0 + F64(a), error: 20.0 },
+    Reading { age: 1000.0 + F64(b), error: 35.0, ring },
+  ]
+  products = List.filled_by(
+    401 - Int(ring),
+    i => density(readings[0], curve.at(1000 + i)) * density(readings[1], curve.at(1000 + i + ring)),
+  )
+  best = products.max() else panic("there are no years")
+  dating = date(curve, readings, 954).dating() else panic("undated")
+  for i, product in products {
+    weight = dating.odds.weights.get(1000 + i - dating.odds.youngest) else 0
+    expect (F64(weight) - 1e9 * product / best).abs() < 0.51
+  }
+}
+
+fn density(reading: Reading, point: Point) -> F64 {
+  sigma = reading.error.hypot(point.error)
+  (-((reading.age - point.age) / sigma).powi(2) / 2.0).exp() / sigma
+}

@@ -16,6 +16,11 @@ pub fn date_all(curve: Curve, samples: [Sample], level: Level) -> Findings {
   claim result.samples.size == samples.size
   claim every i, finding in result.samples { finding.sample == samples[i] }
 
+  // Every set of ranges is chosen at the level that was asked for, or is a moved copy of one that
+  // is.
+  claim every finding in result.samples { is_chosen_at(finding.alone, level) }
+  claim if result.outermost_ring is some(outer) { is_chosen_at(outer, level) }
+
   // Any two linked samples are exactly as many years apart as they are rings apart.
   claim every a in result.samples {
     every b in result.samples {
@@ -54,6 +59,11 @@ pub fn date_all(curve: Curve, samples: [Sample], level: Level) -> Findings {
   })
 
   Findings { samples: findings, outermost_ring }
+}
+
+spec fn is_chosen_at(outcome: Outcome, level: Level) -> Bool {
+  :dated(dating) = outcome else return true
+  dating.ranges == dating.odds.ranges(level)
 }
 
 // Every year's weight, both ends of every range and the best year are all `years` older.
