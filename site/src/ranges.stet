@@ -114,6 +114,8 @@ fn choose(weights: [Weight], level: Level) -> List<Bool> {
     invariant every k in 0..order.size { is_chosen[order[k]] == (k < rank) }
     invariant covered == order[..rank].sum(i => weights[i])
     invariant covered == chosen_weight(weights, is_chosen, weights.size)
+
+    // Each year was needed when it was taken, and no earlier year is lighter than the latest.
     invariant every k in 0..rank { (covered - weights[order[k]]) * 1000 < wanted }
 
     if covered * 1000 >= wanted { break }
