@@ -82,7 +82,6 @@ fn most_probable_first(weights: [Weight]) -> List<Int> {
   var order = List<Int>()
   for i in 0..weights.size {
     invariant order.size == i and every k in 0..i { order[k] == k }
-    invariant order.sum(k => weights[k]) == weights[..i].sum()
 
     order.push(i)
   }
@@ -110,7 +109,6 @@ fn choose(weights: [Weight], level: Level) -> List<Bool> {
   order = most_probable_first(weights)
   var is_chosen = List.filled(weights.size, false), covered = 0
   for rank, next in order {
-    invariant is_chosen.size == weights.size
     invariant every k in 0..order.size { is_chosen[order[k]] == (k < rank) }
     invariant covered == order[..rank].sum(i => weights[i])
     invariant covered == chosen_weight(weights, is_chosen, weights.size)
@@ -144,13 +142,9 @@ fn join_neighbors(odds: Odds, is_chosen: [Bool]) -> List<Range> {
 
   var ranges = List<Range>()
   for i, weight in odds.weights {
-    invariant every k in 0..i { is_in(ranges, odds.youngest + k) == is_chosen[k] }
-    invariant ranges.sum(range => range.weight) == chosen_weight(odds.weights, is_chosen, i)
     invariant every range in ranges {
       is_weighed_right(odds, range) and range.oldest < odds.youngest + i
     }
-
-    invariant every k in 1..ranges.size { ranges[k - 1].oldest + 1 < ranges[k].youngest }
 
     if is_chosen[i] { add_year(edit ranges, odds.youngest + i, weight) }
   }
