@@ -18,9 +18,19 @@ test "the chart draws the same years and ages that the words give" {
   expect years_under(tab, ".hills .chosen") == [(533, 505), (454, 428), (373, 340)]
   expect years_under(tab, ".hills .column") == [(533, 505), (454, 428), (373, 340)]
   expect years_under(tab, ".shadow") == [(373, 340), (454, 428), (533, 505)]
+  expect years_at(tab, ".match")[1..] == [441, 519]
   expect tab.texts(css(".column b")) == ["26.8%", "29.6%", "39.1%"]
   expect ages_at(tab, ".beam") == [2290, 2290]
   expect ages_at(tab, ".age-axis span").map(age => "{age}") == tab.texts(css(".age-axis span"))
+}
+
+test "each range's bar is as long as its share of the probability" {
+  tab = open_tab("/")
+
+  // The bars lie inside a border of three pixels.
+  room = tab.bounding_box(css(".ranges")).width - 3.0
+  shares = tab.bounding_boxes(css(".share-bar")).map(bar => (100.0 * bar.width / room).to_fixed(0))
+  expect shares == ["27", "30", "39"]
 }
 
 test "a larger uncertainty merges the ranges, but not across one excluded year" {

@@ -36,3 +36,12 @@ test "the copy has a row for each range, and says that the curve is invented" {
     == "A\tKurgan 4\t2290\t15\t\tPractice curve (invented)\t95.4%\t533 BC\t505 BC\t26.8%\t"
   expect lines[7].contains("No year of this curve comes near 9000 ± 20 BP")
 }
+
+test "the copy of a linked sample has its ring and its linked dates" {
+  tab = open_tab("/")
+  tab.click("Link all by tree rings")
+  tab.click("Copy for a spreadsheet")
+  cells = clipboard_text.read(tab.copied() else "")[2]
+  expect cells.join("|")
+    == "B|Beam, middle wood|2220|20|45|Practice curve (invented)|95.4%|489 BC|469 BC|96.2%|"
+}

@@ -1,5 +1,5 @@
 import test_tabs { css, open_tab }
-import ../reading { point_at_age, ranges }
+import ../reading { ages_at, point_at_age, ranges, years_at }
 
 with test_tabs
 
@@ -21,6 +21,7 @@ test "pulling the plateau down to the measurement adds a range there" {
   point_at_age(tab, 2290, bc: 701)
   tab.pointer_up()
   expect tab.attribute("Curve at 701 BC", "aria-valuenow") == "2290"
+  expect years_at(tab, ".dot:focus") == [701] and ages_at(tab, ".dot:focus") == [2290]
   expect ranges(tab).size == 4 and ranges(tab)[0].starts_with("71")
   expect tab.has_text(css(".curve-name"), "Practice curve, reshaped")
   tab.click("Undo")

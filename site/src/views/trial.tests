@@ -21,6 +21,10 @@ test "linked samples rest at their best fit, and keep their spacing as they're s
   point_at_age(tab, 2600, bc: 850)
   expect years_at(tab, ".tooth .letter") == [810, 850, 915]
   expect ages_at(tab, ".tooth .letter") == [2290, 2220, 2355]
+
+  // Each line runs from its sample to the curve, which is at 2336, 2352 and 2219 in these years.
+  point_at_age(tab, 2600, bc: 416)
+  expect ages_at(tab, ".miss") == [2313, 2286, 2287]
 }
 
 test "pointing still works after a slider is let go where it began" {
