@@ -32,3 +32,10 @@
 
 .handle.edge { left: .85rem; width: 1.2rem; background: var(--sheet); color: var(--ink); }
 .handle:hover { box-shadow: 0 0 0 .3rem color-mix(in srgb, var(--ink) 25%, transparent); }
+
+/* A finger needs room between the center's handle and the edges'. */
+@media (width < 40rem) {
+  .bell { width: calc(var(--bell) + .5rem); }
+  .handle { left: calc(var(--bell) + 1.25rem); }
+  .center b { left: calc(var(--bell) + 2.4rem); }
+}
