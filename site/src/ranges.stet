@@ -49,6 +49,15 @@ pub fn Odds.ranges(self, level: Level) -> List<Range> {
     }
   }
 
+  // Of two years that tie, the younger is never taken without the older.
+  claim every older in 0..@weights.size {
+    every younger in 0..older {
+      if @weights[younger] == @weights[older] and is_in(result, @youngest + younger) {
+        is_in(result, @youngest + older)
+      }
+    }
+  }
+
   // An impossible year is never offered, and ranges are only separate if a year lies between them.
   claim every i in 0..@weights.size {
     if is_in(result, @youngest + i) { @weights[i] > 0 }
@@ -75,7 +84,8 @@ fn most_probable_first(weights: [Weight]) -> List<Int> {
   claim result.sum(i => weights[i]) == weights.sum()
   claim every later in 0..result.size {
     every earlier in 0..later {
-      result[earlier] != result[later] and weights[result[earlier]] >= weights[result[later]]
+      (first, second) = (result[earlier], result[later])
+      weights[first] > weights[second] or (weights[first] == weights[second] and first > second)
     }
   }
 
@@ -102,6 +112,12 @@ fn choose(weights: [Weight], level: Level) -> List<Bool> {
   claim every i in 0..weights.size {
     every j in 0..weights.size {
       if result[i] and not result[j] { weights[i] >= weights[j] }
+    }
+  }
+
+  claim every older in 0..weights.size {
+    every younger in 0..older {
+      if weights[younger] == weights[older] and result[younger] { result[older] }
     }
   }
 

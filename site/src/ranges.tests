@@ -19,13 +19,19 @@ test "of years that tie, the oldest are taken, and no more than are needed" {
   expect spans([7, 7, 7, 7], 500) == [(102, 103, 14)]
 }
 
+test "a tie goes to the older year even if the younger would join a range" {
+  expect spans([50, 20, 10, 20], 700) == [(100, 100, 50), (103, 103, 20)]
+}
+
 test "with no weight there are no ranges" {
   expect spans([], 954).is_empty()
   expect spans([0, 0], 954).is_empty()
 }
 
 test "matches picking the best remaining year, one at a time" (bytes: List<u8>, level: Level) {
-  weights: List<Weight> = bytes.map(byte => Int(byte))
+  // With only three different weights, the last year taken nearly always ties with another.
+  variety = each(256, 3)
+  weights: List<Weight> = bytes.map(byte => Int(byte) % variety)
   var left = copy weights, picked = List<Int>()
   while (weights.sum() - left.sum()) * 1000 < level * weights.sum() {
     most = left.max()
