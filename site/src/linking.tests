@@ -1,4 +1,6 @@
 import ./fixtures { spans, zigzag }
+import ./model
+import ./sample { Letter }
 
 const outer = Sample { letter: :a, age: 1150, error: 5, ring: 10, is_linked: true }
 const inner = Sample { letter: :b, age: 1120, error: 5, ring: 40, is_linked: true }
@@ -26,4 +28,34 @@ test "one sample off the curve leaves all that are linked to it undated" {
   findings = date_all(zigzag(), [outer, Sample { ..inner, age: 9000 }], 954)
   expect findings.samples[0].alone is :dated(_)
   expect findings.samples.all(it => it.outcome == :off_curve)
+}
+
+test "up to eight linked samples have the plain model's weights" (seed: u64) {
+  (knots, samples) = model.invent(seed, each(1..=8))
+  outer_ring = date_all(Curve(knots), samples, 954).outermost_ring else panic("nothing is linked")
+  expect model.wrong_years(outer_ring.dating() else panic("undated"), knots, samples) == []
+}
+
+test "a sample alone has the model's weights, and an unlinked one sways no other" (seed: u64) {
+  (knots, invented) = model.invent(seed, 8)
+  samples = invented.map(it => Sample { ..it, is_linked: it.letter == :h or it.age % 2 == 0 })
+  findings = date_all(Curve(knots), samples, 954)
+  for finding in findings.samples {
+    alone = finding.alone.dating() else panic("undated")
+    expect model.wrong_years(alone, knots, [Sample { ..finding.sample, ring: 0 }]) == []
+  }
+
+  outer_ring = findings.outermost_ring else panic("nothing is linked")
+  linked = samples.filter(it => it.is_linked)
+  expect model.wrong_years(outer_ring.dating() else panic("undated"), knots, linked) == []
+}
+
+test "the eighth sample alone can settle which crossing is right" {
+  // The first seven share a ring and fit all three crossings. The last only fits the first rise.
+  rough = Letter.all[..7].map(letter => Sample { ..outer, letter, error: 15, ring: 100 })
+  last = Sample { ..outer, letter: :h, age: 1050, ring: 0 }
+  expect spans(date_all(zigzag(), rough, 954).samples[0].outcome).size == 3
+
+  // The errors combine to 3.75, so ±7.5 holds 95.5%.
+  expect spans(date_all(zigzag(), rough + [last], 954).samples[0].outcome) == [(1143, 1157)]
 }

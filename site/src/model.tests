@@ -1,0 +1,67 @@
+// A slow, plain model of calibration, written from README.md. It shares no code with the page, so
+// that one slip can't change both.
+import random
+import ./calibration { Dating }
+import ./curve { Knot, Point }
+import ./sample { Letter, Sample }
+
+// The curve at one year, or none beyond its ends.
+pub fn point_on(knots: [Knot], year: Int) -> Point? {
+  for i in 1..knots.size {
+    (young, older) = (knots[i - 1], knots[i])
+    if not (young.year <= year <= older.year) { continue }
+    (a, b) = (F64(older.year - year), F64(year - young.year))
+    return Point {
+      age: (a * young.age + b * older.age) / (a + b),
+      error: (a * young.error + b * older.error) / (a + b),
+    }
+  }
+
+  none
+}
+
+// The product of the samples' normal densities, if the outermost ring grew in `year`.
+fn likelihood(knots: [Knot], samples: [Sample], year: Int) -> F64 {
+  var product = 1.0
+  for sample in samples {
+    point = point_on(knots, year + sample.ring) else return 0.0
+    sigma = F64(sample.error).hypot(point.error)
+    product *= (-((F64(sample.age) - point.age) / sigma).powi(2) / 2.0).exp() / sigma
+  }
+
+  product
+}
+
+// Lists the years whose weight isn't the model's, rounded. It looks past both ends of the curve.
+pub fn wrong_years(dating: Dating, knots: [Knot], samples: [Sample]) -> List<Int> {
+  first = knots[0].year - 2 * timber_rings
+  years = List.filled_by(knots[knots.size - 1].year + timber_rings - first, i => first + i)
+  best = years.map(year => likelihood(knots, samples, year)).max() else panic("there are no years")
+  years.filter(year => {
+    weight = dating.odds.weights.get(year - dating.odds.youngest) else 0
+    not ((F64(weight) - 1e9 * likelihood(knots, samples, year) / best).abs() < 0.51)
+  })
+}
+
+const timber_rings = 100
+
+// Invents a wiggly curve with uneven knots, and linked samples that lie within three standard
+// deviations of it. Their rings are in no order, may repeat, and needn't start at 0.
+pub fn invent(seed: u64, sample_count: Int) -> (List<Knot>, List<Sample>) {
+  var rng = random.new(seed), knots = List<Knot>(), year = 1000
+  for _ in 0..6 {
+    knots.push(Knot { year, age: F64(year + rng.below(160) - 80), error: F64(rng.below(40)) })
+    year += 20 + rng.below(60)
+  }
+
+  outermost = 1000 + rng.below(knots[5].year - 1000 - timber_rings + 1)
+  var samples = List<Sample>()
+  for letter in Letter.all[..sample_count] {
+    (ring, error) = (rng.below(timber_rings), 1 + rng.below(60))
+    point = point_on(knots, outermost + ring) else panic("the ring is off the curve")
+    age = point.age + F64(error).hypot(point.error) * (6.0 * rng.float() - 3.0)
+    samples.push(Sample { letter, age: age.round().to_int_clamped(), error, ring, is_linked: true })
+  }
+
+  (knots, samples)
+}
