@@ -1,4 +1,5 @@
 import ./fixtures { curve_through, line, spans, zigzag }
+import ./model
 
 test "on a straight curve, the range is two combined standard deviations each way" {
   // The errors combine to 50. Of a normal curve, ±99.5 holds 95.34%, and one more year 95.45%.
@@ -47,6 +48,47 @@ test "rings that disagree are flagged, and rings that outspan the curve aren't d
   expect date_pair(28) is :dated(Dating { is_poor_fit: true, .. })
   expect date_pair(1000) is :dated(Dating { best_year: 1000, is_poor_fit: true, .. })
   expect date_pair(1001) == :longer_than_curve
+}
+
+test "each poor-fit limit is the 5% point of chi-squared, to two decimals" {
+  count = each(1..=8)
+  (limit, freedom) = (tolerable_misfit(count), max(1, count - 1))
+  expect model.chance_of_exceeding(limit - 0.005, freedom) > 0.05
+  expect model.chance_of_exceeding(limit + 0.005, freedom) < 0.05
+}
+
+test "a fit turns poor at the published limit, whichever reading is the one that misses" {
+  count = each(1..=8)
+  (odd_one, direction) = (each(0..count), each(-1.0, 1.0))
+  published = [3.841, 3.841, 5.991, 7.815, 9.488, 11.070, 12.592, 14.067][count - 1]
+  for (chi_squared, is_poor) in [(published - 0.01, false), (published + 0.01, true)] {
+    // The errors combine to 50, and on a flat curve no year can hide the miss.
+    var readings = List.filled_by(count, i => Reading { age: 500.0, error: 40.0, ring: 3 * i })
+    readings[odd_one].age += direction * 50.0 * chi_squared.sqrt()
+    outcome = date(curve_through([(0, 500.0, 30.0), (50, 500.0, 30.0)]), readings, 954)
+    expect outcome.dating()?.is_poor_fit == is_poor
+  }
+}
+
+test "either end of the curve cuts a date off once it's over a twentieth as likely as the best" {
+  // A normal density falls to a twentieth at 2.448 standard deviations.
+  (end, inward) = each((1000.0, 1.0), (2000.0, -1.0))
+  expect date_on_line(end + inward * 24.45).dating()?.is_cut_off == true
+  expect date_on_line(end + inward * 24.55).dating()?.is_cut_off == false
+}
+
+test "a timber is cut off where its innermost or its outermost sample meets the curve's end" {
+  // Two errors of 10 combine to 7.07, so a twentieth is 17.3 years away.
+  (year, is_cut_off) = each((1017, true), (1018, false), (1882, false), (1883, true))
+  readings = [130, 30].map(ring => Reading { age: F64(year - 30 + ring), error: 10.0, ring })
+  dating = date(line(0.0), readings, 954).dating() else panic("undated")
+  expect (dating.best_year, dating.is_cut_off) == (year - 30, is_cut_off)
+}
+
+test "a reading is dated as far as four combined standard deviations from either end" {
+  (end, outward) = each((1000.0, -1.0), (2000.0, 1.0))
+  expect date(line(30.0), [Reading { age: end + outward * 200.0, error: 40.0 }], 954) is :dated(_)
+  expect date(line(30.0), [Reading { age: end + outward * 200.1, error: 40.0 }], 954) == :off_curve
 }
 
 test "two readings' weights are the product of their normal densities" (a: u8, b: u8, ring: u8) {

@@ -59,3 +59,16 @@ test "the eighth sample alone can settle which crossing is right" {
   // The errors combine to 3.75, so ±7.5 holds 95.5%.
   expect spans(date_all(zigzag(), rough + [last], 954).samples[0].outcome) == [(1143, 1157)]
 }
+
+test "every sample of a timber is warned if its best fit fails a chi-squared test" (seed: u64) {
+  (knots, samples) = model.invent(seed, each(1..=8))
+  findings = date_all(Curve(knots), samples, 954)
+  for finding in findings.samples {
+    dating = finding.outcome.dating() else panic("undated")
+    chi_squared = model.chi_squared(knots, samples, dating.best_year - finding.sample.ring)
+    chance = model.chance_of_exceeding(chi_squared, max(1, samples.size - 1))
+
+    // The limits have two decimals, so either answer will do within a hair of 5%.
+    expect if dating.is_poor_fit { chance < 0.0502 } else { chance > 0.0498 }
+  }
+}

@@ -65,3 +65,20 @@ pub fn invent(seed: u64, sample_count: Int) -> (List<Knot>, List<Sample>) {
 
   (knots, samples)
 }
+
+// The chance that chi-squared is over `limit`, found by adding up the density of its square root.
+pub fn chance_of_exceeding(limit: F64, freedom: Int) -> F64 {
+  area_beyond(limit.sqrt(), freedom) / area_beyond(0.0, freedom)
+}
+
+fn area_beyond(from: F64, freedom: Int) -> F64 {
+  roots = List.filled_by(1000, i => from + (F64(i) + 0.5) / 100.0)
+  roots.sum(root => root.powi(freedom - 1) * (-root * root / 2.0).exp())
+}
+
+pub fn chi_squared(knots: [Knot], samples: [Sample], year: Int) -> F64 {
+  samples.sum(sample => {
+    point = point_on(knots, year + sample.ring) else panic("the ring is off the curve")
+    ((F64(sample.age) - point.age) / F64(sample.error).hypot(point.error)).powi(2)
+  })
+}
