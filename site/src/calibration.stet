@@ -1,5 +1,6 @@
 // Compares measurements with every year of a curve.
 import ./curve { Curve, Point }
+import ./meaning
 import ./ranges { Level, Odds, Range, Weight }
 
 // A measured age and its standard deviation, from wood that grew `ring` years before the year
@@ -54,6 +55,12 @@ const off_curve_misfit = 16.0
 // Dates the year from which the readings' rings are counted.
 pub fn date(curve: Curve, readings: [Reading], level: Level) -> Outcome {
   require not readings.is_empty()
+
+  // There is always a date, unless a reading is off the curve or the rings outspan it.
+  spec are_all_near = every reading in readings { meaning.is_near(curve, reading) }
+  claim (result is :off_curve) == not are_all_near
+  claim (result is :longer_than_curve) == (are_all_near and meaning.outspan(readings, curve))
+
   claim if result is :dated(dating) { dating.ranges == dating.odds.ranges(level) }
 
   if not readings.all(reading => meets(curve, reading)) { return :off_curve }
@@ -95,6 +102,8 @@ table tolerable_misfit(reading_count: Int) -> F64 {
 }
 
 fn meets(curve: Curve, reading: Reading) -> Bool {
+  claim result == meaning.is_near(curve, reading)
+
   for year in curve.youngest..=curve.oldest() {
     if reading.misfit_to(curve.at(year)) <= off_curve_misfit { return true }
   }
