@@ -2,10 +2,11 @@
 import ./curve { Curve, Point }
 import ./meaning
 import ./ranges { Level, Odds, Range, Weight }
+import ./sample { Ring }
 
 // A measured age and its standard deviation, from wood that grew `ring` years before the year
 // that is being dated.
-pub data Reading { age: F64, error: F64, ring: Int = 0 }
+pub data Reading { age: F64, error: F64, ring: Ring = 0 }
 
 pub data Dating {
   odds: Odds,
@@ -61,6 +62,8 @@ pub fn date(curve: Curve, readings: [Reading], level: Level) -> Outcome {
   claim (result is :off_curve) == not are_all_near
   claim (result is :longer_than_curve) == (are_all_near and meaning.outspan(readings, curve))
 
+  // Every year has its own weight, from all the readings, and the ranges follow from those.
+  claim if result is :dated(dating) { meaning.are_right_odds(dating.odds, curve, readings) }
   claim if result is :dated(dating) { dating.ranges == dating.odds.ranges(level) }
 
   if not readings.all(reading => meets(curve, reading)) { return :off_curve }
@@ -72,8 +75,21 @@ pub fn date(curve: Curve, readings: [Reading], level: Level) -> Outcome {
 
   scores = List.filled_by(oldest - youngest + 1, i => log_likelihood(curve, readings, youngest + i))
   weights = weights_of(scores)
+  prove every year: Int {
+    meaning.can_judge(curve, readings, year) == (youngest <= year <= oldest)
+  }
+
+  prove every year in youngest..=oldest {
+    identical(scores[year - youngest], meaning.score(curve, readings, year))
+  }
+
+  spec top = scores.max() else 0.0
+  spec likeliest = youngest + (scores.find_where(it => identical(it, top)) else 0)
+  prove identical(meaning.score(curve, readings, likeliest), top)
+  prove meaning.is_likeliest(curve, readings, likeliest)
   best = weights.find_last_where(it => it == peak_weight) else panic("no year is the best")
   odds = without_empty_ends(youngest, weights)
+  prove meaning.is_weighed_beside(odds, curve, readings, likeliest)
   ranges = odds.ranges(level)
   :dated(Dating {
     odds,
@@ -120,6 +136,9 @@ fn Reading.misfit_to(self, point: Point) -> F64 {
 
 // Logarithms keep a product of small normal densities from rounding to zero.
 fn log_likelihood(curve: Curve, readings: [Reading], year: Int) -> F64 {
+  proved require meaning.can_judge(curve, readings, year)
+  claim identical(result, meaning.score(curve, readings, year))
+
   readings.sum(reading => {
     point = curve.at(year + reading.ring)
     -0.5 * (reading.misfit_to(point) + reading.variance_with(point).ln())
@@ -127,6 +146,11 @@ fn log_likelihood(curve: Curve, readings: [Reading], year: Int) -> F64 {
 }
 
 fn weights_of(scores: [F64]) -> List<Weight> {
+  claim result.size == scores.size
+  claim every i, score in scores {
+    result[i] == meaning.rounded_weight(score - (scores.max() else 0.0))
+  }
+
   best = scores.max() else 0.0
   scores.map(
     score => (F64(peak_weight) * (score - best).exp()).round().to_int_clamped(0, peak_weight)
@@ -135,6 +159,10 @@ fn weights_of(scores: [F64]) -> List<Weight> {
 
 // Most of a long curve has no weight, and needn't be sorted or drawn.
 fn without_empty_ends(youngest: Int, weights: [Weight]) -> Odds {
+  claim every year: Int {
+    meaning.weight_in(result, year) == (weights.get(year - youngest) else 0)
+  }
+
   from = weights.find_where(it => it > 0) else panic("no year has weight")
   to = weights.find_last_where(it => it > 0) else from
   Odds { youngest: youngest + from, weights: weights[from..to + 1] }

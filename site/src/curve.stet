@@ -17,11 +17,17 @@ pub data Point { age: F64, error: F64 }
 
 // `points[i]` belongs to the year `youngest + i`.
 pub type Curve { pub readonly youngest: Int, points: List<Point> }
+  claim -1000 <= @youngest < @youngest + @points.size - 1 <= 100_000
 
 // Fills in the years between the knots along straight lines.
 pub fn Curve.new(knots: Knots) -> Curve {
+  // It has every year from the first knot to the last, and no others.
+  claim result.youngest == knots[0].year and result.oldest() == knots[knots.size - 1].year
+
   var points: List<Point> = [Point { age: knots[0].age, error: knots[0].error }]
   for i in 1..knots.size {
+    invariant points.size == knots[i - 1].year - knots[0].year + 1 and points.size >= i
+
     (from, to) = (knots[i - 1], knots[i])
     gap = to.year - from.year
     for step in 1..=gap {

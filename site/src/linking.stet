@@ -4,7 +4,7 @@
 import ./calibration { Dating, Outcome, Reading }
 import ./curve { Curve }
 import ./ranges { Level, Odds, Range }
-import ./sample { Sample }
+import ./sample { Ring, Sample }
 
 // `alone` is what the sample would give if it weren't linked.
 pub data Finding { sample: Sample, alone: Outcome, outcome: Outcome }
@@ -80,7 +80,7 @@ spec fn is_older_by(older: Outcome, younger: Outcome, years: Int) -> Bool {
     }
 }
 
-fn reading_of(sample: Sample, ring: Int = 0) -> Reading {
+fn reading_of(sample: Sample, ring: Ring = 0) -> Reading {
   Reading { age: F64(sample.age), error: F64(sample.error), ring }
 }
 

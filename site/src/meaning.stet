@@ -1,7 +1,8 @@
-// What a date means, for the claims in calibration.stet and linking.stet. Nothing here is built, and
-// it calls none of the code that it judges, so that one slip can't change both.
+// What a date means, for the claims in calibration.stet and linking.stet. Nothing here is built,
+// and it calls none of the code that it judges, so that one slip can't change both.
 import ./calibration { Reading }
 import ./curve { Curve, Point }
+import ./ranges { Odds }
 
 // How many standard deviations a reading is from a point of the curve, squared.
 pub spec fn squared_miss(reading: Reading, point: Point) -> F64 {
@@ -21,5 +22,53 @@ pub spec fn is_near(curve: Curve, reading: Reading) -> Bool {
 pub spec fn outspan(readings: [Reading], curve: Curve) -> Bool {
   any inner in readings {
     any outer in readings { inner.ring - outer.ring > curve.oldest() - curve.youngest }
+  }
+}
+
+// If the rings are counted from `year`, all of them lie on the curve.
+pub spec fn can_judge(curve: Curve, readings: [Reading], year: Int) -> Bool {
+  every reading in readings { curve.youngest <= year + reading.ring <= curve.oldest() }
+}
+
+// The logarithm of the product of the readings' normal densities, less a constant.
+pub spec fn score(curve: Curve, readings: [Reading], year: Int) -> F64 {
+  readings.sum(reading => {
+    point = curve.at(year + reading.ring)
+    -0.5 * (squared_miss(reading, point) + variance(reading, point).ln())
+  })
+}
+
+pub spec fn weight_in(odds: Odds, year: Int) -> Int {
+  odds.weights.get(year - odds.youngest) else 0
+}
+
+// The weight of a year whose score differs from the best by `gap`.
+pub spec fn rounded_weight(gap: F64) -> Int {
+  (1e9 * gap.exp()).round().to_int_clamped(0, 1_000_000_000)
+}
+
+pub spec fn is_likeliest(curve: Curve, readings: [Reading], best: Int) -> Bool {
+  can_judge(curve, readings, best) and every year: Int {
+    if can_judge(curve, readings, year) {
+      not score(curve, readings, year) > score(curve, readings, best)
+    }
+  }
+}
+
+// Every year has the weight of its own score beside `best`'s, or none if it can't be judged.
+pub spec fn is_weighed_beside(odds: Odds, curve: Curve, readings: [Reading], best: Int) -> Bool {
+  every year: Int {
+    weight_in(odds, year)
+      == if can_judge(curve, readings, year) {
+        rounded_weight(score(curve, readings, year) - score(curve, readings, best))
+      } else {
+        0
+      }
+  }
+}
+
+pub spec fn are_right_odds(odds: Odds, curve: Curve, readings: [Reading]) -> Bool {
+  any best: Int {
+    is_likeliest(curve, readings, best) and is_weighed_beside(odds, curve, readings, best)
   }
 }
