@@ -1,22 +1,25 @@
 // Compares measurements with every year of a curve.
 import ./curve { Curve, Point }
 import ./meaning
-import ./ranges { Level, Odds, Range, Weight }
+import ./ranges { Level, Odds, Range, Weight, is_in }
 import ./sample { Ring }
 
 // A measured age and its standard deviation, from wood that grew `ring` years before the year
 // that is being dated.
 pub data Reading { age: F64, error: F64, ring: Ring = 0 }
 
-pub data Dating {
-  odds: Odds,
-  ranges: List<Range>,
-  best_year: Int,
+pub type Dating {
+  pub readonly odds: Odds,
+  pub readonly ranges: List<Range>,
+  pub readonly best_year: Int,
   // The curve ends while its years are still probable, so the true year may lie beyond it.
-  is_cut_off: Bool,
+  pub readonly is_cut_off: Bool,
   // No year matches the readings as well as their errors would lead one to expect.
-  is_poor_fit: Bool,
+  pub readonly is_poor_fit: Bool,
 }
+  // The best year is the most probable one, and is never left out of the ranges.
+  claim meaning.is_best_year(@odds, @best_year)
+  claim is_in(@ranges, @best_year)
 
 // The weight of the least probable year that made it into a range.
 pub fn Dating.waterline(self) -> Int {
@@ -47,6 +50,21 @@ pub fn Outcome.dating(self) -> read Dating? {
   if self is :dated(dating) { dating } else { none }
 }
 
+// The same answer, with every year moved.
+pub fn Outcome.older_by(self, years: Int) -> Outcome {
+  :dated(dating) = self else return self
+  :dated(Dating {
+    ..dating,
+    odds: Odds { ..dating.odds, youngest: dating.odds.youngest + years },
+    ranges: dating.ranges.map(it => Range {
+      ..it,
+      youngest: it.youngest + years,
+      oldest: it.oldest + years,
+    }),
+    best_year: dating.best_year + years,
+  })
+}
+
 // The most probable year gets this weight, and the others are rounded to whole numbers beside it.
 pub const peak_weight = 1_000_000_000
 
@@ -65,6 +83,15 @@ pub fn date(curve: Curve, readings: [Reading], level: Level) -> Outcome {
   // Every year has its own weight, from all the readings, and the ranges follow from those.
   claim if result is :dated(dating) { meaning.are_right_odds(dating.odds, curve, readings) }
   claim if result is :dated(dating) { dating.ranges == dating.odds.ranges(level) }
+
+  // Each warning is given just when it's due.
+  claim if result is :dated(dating) {
+    dating.is_cut_off == meaning.is_cut_off(dating, curve, readings)
+  }
+
+  claim if result is :dated(dating) {
+    dating.is_poor_fit == meaning.fails_chi_squared(curve, readings, dating.best_year)
+  }
 
   if not readings.all(reading => meets(curve, reading)) { return :off_curve }
 
@@ -91,18 +118,32 @@ pub fn date(curve: Curve, readings: [Reading], level: Level) -> Outcome {
   odds = without_empty_ends(youngest, weights)
   prove meaning.is_weighed_beside(odds, curve, readings, likeliest)
   ranges = odds.ranges(level)
+  prove meaning.weight_in(odds, youngest) == weights[0]
+  prove meaning.weight_in(odds, oldest) == weights[weights.size - 1]
+  prove meaning.weight_in(odds, youngest + best) == peak_weight
+  prove odds.weights[youngest + best - odds.youngest] == peak_weight
+  prove meaning.is_best_year(odds, youngest + best)
+  prove ranges.size > 0
+  spec taken = ranges[0].youngest - odds.youngest
+  prove 0 <= taken < odds.weights.size and is_in(ranges, odds.youngest + taken)
+  prove is_in(ranges, odds.youngest + (youngest + best - odds.youngest))
   :dated(Dating {
     odds,
     ranges,
     best_year: youngest + best,
     is_cut_off: max(weights[0], weights[weights.size - 1]) > peak_weight / 20,
-    is_poor_fit: misfit(curve, readings, youngest + best) > tolerable_misfit(readings.size),
+    is_poor_fit: fits_poorly(curve, readings, youngest + best),
   })
 }
 
-// The chi-squared distance between the readings and the curve, if `year` were the true one.
-fn misfit(curve: Curve, readings: [Reading], year: Int) -> F64 {
-  readings.sum(reading => reading.misfit_to(curve.at(year + reading.ring)))
+// Whether the readings are too far from the curve, by chi-squared, for `year` to be the true one.
+fn fits_poorly(curve: Curve, readings: [Reading], year: Int) -> Bool {
+  proved require not readings.is_empty() and meaning.can_judge(curve, readings, year)
+  claim result == meaning.fails_chi_squared(curve, readings, year)
+
+  misfit = readings.sum(reading => reading.misfit_to(curve.at(year + reading.ring)))
+  prove identical(misfit, meaning.chi_squared(curve, readings, year))
+  misfit > tolerable_misfit(readings.size)
 }
 
 // The 5% points of chi-squared, for up to eight readings. Choosing the year uses up one degree of

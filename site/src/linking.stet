@@ -1,9 +1,9 @@
 // Dates a set of samples. The linked ones have a single unknown between them, which is the year of
 // the timber's outermost ring. That is dated once, and each sample's answer is the same answer
 // moved by its ring count, so no rounding can ever change their spacing.
-import ./calibration { Dating, Outcome, Reading }
+import ./calibration { Outcome, Reading }
 import ./curve { Curve }
-import ./ranges { Level, Odds, Range }
+import ./ranges { Level }
 import ./sample { Ring, Sample }
 
 // `alone` is what the sample would give if it weren't linked.
@@ -50,7 +50,7 @@ pub fn date_all(curve: Curve, samples: [Sample], level: Level) -> Findings {
   findings = samples.map(sample => {
     alone = calibration.date(curve, [reading_of(sample)], level)
     outcome = if sample.is_linked and outermost_ring is some(outer) {
-      older_by(outer, sample.ring)
+      outer.older_by(sample.ring)
     } else {
       alone
     }
@@ -82,18 +82,4 @@ spec fn is_older_by(older: Outcome, younger: Outcome, years: Int) -> Bool {
 
 fn reading_of(sample: Sample, ring: Ring = 0) -> Reading {
   Reading { age: F64(sample.age), error: F64(sample.error), ring }
-}
-
-fn older_by(outcome: Outcome, years: Int) -> Outcome {
-  :dated(dating) = outcome else return outcome
-  :dated(Dating {
-    ..dating,
-    odds: Odds { ..dating.odds, youngest: dating.odds.youngest + years },
-    ranges: dating.ranges.map(it => Range {
-      ..it,
-      youngest: it.youngest + years,
-      oldest: it.oldest + years,
-    }),
-    best_year: dating.best_year + years,
-  })
 }

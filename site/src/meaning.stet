@@ -1,6 +1,6 @@
 // What a date means, for the claims in calibration.stet and linking.stet. Nothing here is built,
 // and it calls none of the code that it judges, so that one slip can't change both.
-import ./calibration { Reading }
+import ./calibration { Dating, Reading }
 import ./curve { Curve, Point }
 import ./ranges { Odds }
 
@@ -71,4 +71,32 @@ pub spec fn are_right_odds(odds: Odds, curve: Curve, readings: [Reading]) -> Boo
   any best: Int {
     is_likeliest(curve, readings, best) and is_weighed_beside(odds, curve, readings, best)
   }
+}
+
+// No year is more probable than `best`, and no older year is as probable.
+pub spec fn is_best_year(odds: Odds, best: Int) -> Bool {
+  weight_in(odds, best) == 1_000_000_000 and every i, weight in odds.weights {
+    weight < weight_in(odds, best) or (weight == weight_in(odds, best) and odds.youngest + i <= best)
+  }
+}
+
+// The first or the last year that can be judged is over a twentieth as likely as the best.
+pub spec fn is_cut_off(dating: Dating, curve: Curve, readings: [Reading]) -> Bool {
+  any year: Int {
+    can_judge(curve, readings, year)
+      and not (can_judge(curve, readings, year - 1) and can_judge(curve, readings, year + 1))
+      and 20 * weight_in(dating.odds, year) > weight_in(dating.odds, dating.best_year)
+  }
+}
+
+// The 5% points of chi-squared, for one to seven degrees of freedom.
+const five_percent_points: List<F64> = [3.84, 5.99, 7.81, 9.49, 11.07, 12.59, 14.07]
+
+pub spec fn fails_chi_squared(curve: Curve, readings: [Reading], year: Int) -> Bool {
+  freedom = (readings.size - 1).clamp(1, 7)
+  chi_squared(curve, readings, year) > five_percent_points[freedom - 1]
+}
+
+pub spec fn chi_squared(curve: Curve, readings: [Reading], year: Int) -> F64 {
+  readings.sum(reading => squared_miss(reading, curve.at(year + reading.ring)))
 }

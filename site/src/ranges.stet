@@ -49,6 +49,9 @@ pub fn Odds.ranges(self, level: Level) -> List<Range> {
     }
   }
 
+  // There is a range whenever some year is possible.
+  claim result.is_empty() == every weight in @weights { weight == 0 }
+
   // Of two years that tie, the younger is never taken without the older.
   claim every older in 0..@weights.size {
     every younger in 0..older {
