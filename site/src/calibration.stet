@@ -84,6 +84,13 @@ pub fn date(curve: Curve, readings: [Reading], level: Level) -> Outcome {
   claim if result is :dated(dating) { meaning.are_right_odds(dating.odds, curve, readings) }
   claim if result is :dated(dating) { dating.ranges == dating.odds.ranges(level) }
 
+  // No range has a year that would put one of the rings beyond the curve's end.
+  claim if result is :dated(dating) {
+    every range in dating.ranges {
+      meaning.can_judge(curve, readings, range.youngest) and meaning.can_judge(curve, readings, range.oldest)
+    }
+  }
+
   // Each warning is given just when it's due.
   claim if result is :dated(dating) {
     dating.is_cut_off == meaning.is_cut_off(dating, curve, readings)

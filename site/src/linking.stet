@@ -16,6 +16,22 @@ pub fn date_all(curve: Curve, samples: [Sample], level: Level) -> Findings {
   claim result.samples.size == samples.size
   claim every i, finding in result.samples { finding.sample == samples[i] }
 
+  // A sample alone is dated by its own measurement, and the outermost ring by every linked one.
+  claim every finding in result.samples {
+    identical(finding.alone, calibration.date(curve, [measured(finding.sample, 0)], level))
+  }
+
+  spec timber = samples.filter(it => it.is_linked).map(it => measured(it, it.ring))
+  claim (result.outermost_ring is none) == timber.is_empty()
+  claim if result.outermost_ring is some(outer) {
+    identical(outer, calibration.date(curve, timber, level))
+  }
+
+  // No sample is ever given a year that the curve says nothing about.
+  claim every finding in result.samples {
+    is_on(curve, finding.alone) and is_on(curve, finding.outcome)
+  }
+
   // Every set of ranges is chosen at the level that was asked for, or is a moved copy of one that
   // is.
   claim every finding in result.samples { is_chosen_at(finding.alone, level) }
@@ -61,15 +77,29 @@ pub fn date_all(curve: Curve, samples: [Sample], level: Level) -> Findings {
   Findings { samples: findings, outermost_ring }
 }
 
+spec fn measured(sample: Sample, ring: Ring) -> Reading {
+  Reading { age: F64(sample.age), error: F64(sample.error), ring }
+}
+
+spec fn is_on(curve: Curve, outcome: Outcome) -> Bool {
+  :dated(dating) = outcome else return true
+  every range in dating.ranges {
+    curve.youngest <= range.youngest and range.oldest <= curve.oldest()
+  }
+}
+
 spec fn is_chosen_at(outcome: Outcome, level: Level) -> Bool {
   :dated(dating) = outcome else return true
   dating.ranges == dating.odds.ranges(level)
 }
 
-// Every year's weight, both ends of every range and the best year are all `years` older.
+// Every year's weight, both ends of every range and the best year are all `years` older, and the
+// warnings are the same.
 spec fn is_older_by(older: Outcome, younger: Outcome, years: Int) -> Bool {
   (:dated(a), :dated(b)) = (older, younger) else return older == younger
   a.best_year == b.best_year + years
+    and a.is_cut_off == b.is_cut_off
+    and a.is_poor_fit == b.is_poor_fit
     and a.odds.youngest == b.odds.youngest + years
     and a.odds.weights == b.odds.weights
     and a.ranges.size == b.ranges.size
