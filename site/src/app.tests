@@ -104,6 +104,19 @@ test "a curve as long as IntCal opens close in on the samples" {
   expect tab.texts(css(".year-axis span")).first() == "50000 BC"
 }
 
+test "the longest curve gives exact years, though its sums outgrow a JavaScript number" {
+  set_time_limit(120s)
+  tab = open_tab("/")
+  tab.click("Select sample C")
+  tab.click("Remove this sample")
+  tab.click("Remove this sample")
+  tab.click("cal BP")
+  paste_curve(tab, "-999,2290\n100000,2290")
+
+  // All 101,000 years tie, and the oldest 96,354 are exactly 95.4% of them.
+  expect ranges(tab) == ["100000–3647 cal BP"]
+}
+
 test "the busiest page fits a phone" {
   tab = open_tab("/")
   tab.resize(360, 740)

@@ -1,4 +1,4 @@
-import ./curve { Curve }
+import ./curve { Curve, Knot }
 import ./linking
 import ./paths
 import ./report
@@ -36,5 +36,58 @@ test "any measurement near the practice curve can be dated, described and drawn"
   for range in dating.ranges {
     expect shown.has(range.oldest) and shown.has(range.youngest)
     expect not paths.shadow(shown, shaped, range).contains("NaN")
+  }
+}
+
+type Few = List<Sample> where 1 <= it.size <= 3
+
+// No proof follows `exp` or `ln`, so only this shows that dating never panics.
+test "samples on any curve that can be pasted are dated, described and drawn" (
+  first: Knot,
+  second: Knot,
+  samples: Few,
+  level: Level,
+  closeness: Zoom,
+) {
+  // A long curve is slow, and the next test has the longest.
+  younger = Knot { ..first, year: min(first.year, 99_000) }
+  older = Knot { ..second, year: younger.year + 1 + second.year.abs() % 1000 }
+  show_everything(Curve([younger, older]), samples, level, closeness)
+}
+
+test "eight samples are dated, described and drawn at the very limits of what can be entered" {
+  set_time_limit(120s)
+  (oldest, curve_error) = each((-999, 0.0), (-999, 10_000.0), (100_000, 0.0))
+  (age, error) = each((0, 1), (60_000, 5000))
+  steepest = Curve([
+    Knot { year: -1000, age: -10_000.0, error: curve_error },
+    Knot { year: oldest, age: 100_000.0, error: curve_error },
+  ])
+
+  // The samples disagree as much as they can.
+  samples = Letter.all.map(letter => Sample {
+    letter,
+    age: if letter == :h { 60_000 - age } else { age },
+    error,
+    ring: if letter == :a { min(5000, oldest + 1000) } else { 0 },
+    is_linked: true,
+  })
+
+  show_everything(steepest, samples, 999, :all_samples)
+}
+
+fn show_everything(on: Curve, samples: [Sample], level: Level, closeness: Zoom) {
+  findings = linking.date_all(on, samples, level)
+  shown = closeness.frame(on, findings, 0)
+  expect report.rows(findings.samples, "", level, :bc_ad).size > samples.size
+  expect not shown.year_ticks(:bc_ad).is_empty() and not shown.age_ticks().is_empty()
+  for finding in findings.samples {
+    expect not wording.reason(finding, on, finding.sample.is_linked).is_empty()
+  }
+
+  :dated(dating) = findings.samples[0].outcome else return
+  for range in dating.ranges {
+    expect shown.has(range.oldest) and shown.has(range.youngest)
+    expect not paths.shadow(shown, on, range).contains("NaN")
   }
 }
