@@ -1,0 +1,49 @@
+import ./calibration { Reading }
+import ./fixtures { curve_through, line }
+
+fn dated(curve: Curve, readings: [Reading], at: Level) -> Dating {
+  calibration.date(curve, readings, at).dating() else panic("undated")
+}
+
+// Every year of a plateau ties, and the years on either side of it are impossible.
+fn on_plateau(year_count: Int, at: Level) -> Dating {
+  plateau = curve_through([
+    (0, 0.0, 0.0),
+    (1, 500.0, 0.0),
+    (year_count, 500.0, 0.0),
+    (year_count + 1, 1000.0, 0.0),
+  ])
+  dated(plateau, [Reading { age: 500.0, error: 10.0 }], at)
+}
+
+test "ties are mentioned once five years are left out" {
+  expect cautions(on_plateau(10, 600), false) == []
+  expect cautions(on_plateau(10, 500), false) == [
+    "5 years that were left out are just as probable as the last one chosen. Of years that tie, the older are taken.",
+  ]
+}
+
+test "the note counts every tied year that was left out" (extra: u8, at: Level) {
+  year_count = 2 + Int(extra)
+  left_out = year_count - (year_count * at).ceil_div(1000)
+  notes = cautions(on_plateau(year_count, at), false)
+  expect notes.size == if left_out >= 5 { 1 } else { 0 }
+  expect notes.all(note => note.starts_with("{left_out} years that were left out"))
+}
+
+test "one caution never hides another" {
+  flat = curve_through([(0, 500.0, 0.0), (9, 500.0, 0.0)])
+  dating = dated(flat, [Reading { age: 530.0, error: 10.0 }], 500)
+  expect cautions(dating, false).map(it => it.first_bytes(14))
+    == ["Even the best ", "The curve ends", "5 years that w"]
+  expect cautions(dating, true)[0].starts_with("The linked samples disagree")
+  expect spans(:dated(dating), :before_present)
+    == "9–5 cal BP (poor fit) (cut off by the curve's end)"
+}
+
+test "a pointed year is in a range as far as each end, and no further" {
+  // The range is 1401 to 1600.
+  dating = dated(line(30.0), [Reading { age: 1500.0, error: 40.0 }], 954)
+  expect [1400, 1401, 1600, 1601].map(year => verdict(dating, year))
+    == ["0.11%, left out", "0.11%, in a range", "0.11%, in a range", "0.10%, left out"]
+}
