@@ -57,6 +57,26 @@ pub type Edit =
   | start_over(Survey)
 
 pub fn Survey.apply(edit self, change: Edit) {
+  // Only pasting changes a pasted curve, so shaping and the experiments never do.
+  claim identical(@pasted, if change is :paste(pasted) { some(pasted) } else { old @pasted })
+
+  // No other edit than these loses a sample, or changes one that isn't selected.
+  claim if change is not (:remove_sample | :start_over(_)) {
+    @samples.size >= old @samples.size and every i, before in old @samples {
+      if change is :link_all(is_linked) {
+        @samples[i] == Sample { ..before, is_linked }
+      } else if i == old @selected {
+        @samples[i] == edited(before, change)
+      } else {
+        @samples[i] == before
+      }
+    }
+  }
+
+  claim if change is :remove_sample and old @samples.size > 1 {
+    @samples == (old @samples).without(old @selected)
+  }
+
   match change {
     :name(name) => @samples[@selected].name = name.trim()
     :age(age) => @samples[@selected].age = age
@@ -73,6 +93,17 @@ pub fn Survey.apply(edit self, change: Edit) {
     :paste(pasted) => (@pasted, @uses_pasted) = (pasted, true)
     :use_pasted(uses_pasted) => @uses_pasted = uses_pasted
     :start_over(fresh) => self = Survey { ..fresh, pasted: @pasted }
+  }
+}
+
+spec fn edited(sample: Sample, change: Edit) -> Sample {
+  match change {
+    :name(name) => Sample { ..sample, name: name.trim() }
+    :age(age) => Sample { ..sample, age }
+    :error(error) => Sample { ..sample, error }
+    :ring(ring) => Sample { ..sample, ring }
+    :link(is_linked) => Sample { ..sample, is_linked }
+    else => sample
   }
 }
 
