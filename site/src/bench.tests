@@ -1,3 +1,4 @@
+import random
 import test_tabs { css, open_tab }
 import ./reading { enter, measurement, paste_curve, point_at_age, ranges }
 
@@ -20,6 +21,15 @@ test "what was undone stays undone after a reload" {
   tab.click("Undo")
   tab.reload()
   expect measurement(tab) == "2290 ± 15 BP"
+}
+
+test "what was redone stays done after a reload" {
+  tab = open_tab("/")
+  enter(tab, "Age, years BP", "2455")
+  tab.click("Undo")
+  tab.click("Redo")
+  tab.reload()
+  expect measurement(tab) == "2455 ± 15 BP"
 }
 
 test "a change in another tab ends a drag here, and isn't overwritten or undone" {
@@ -52,4 +62,55 @@ test "a saved survey that breaks the rules gives way to the example" {
   tab.store(:local, "survey", text.replace(good, bad))
   tab.reload()
   expect ranges(tab) == ["533–505 BC", "454–428 BC", "373–340 BC"]
+}
+
+type Step = raise_age | same_age | add | remove | undo | redo | reload
+
+// The samples' ages, and which one is selected.
+data Kept { ages: List<Int>, selected: Int }
+
+test "Undo, Redo and saving agree with a plain list of every state" {
+  set_time_limit(120s)
+  seed: u64 = each(1, 2, 3)
+  tab = open_tab("/")
+  var rng = random.new(seed), states: List<Kept> = [Kept { ages: [2290, 2220, 2355], selected: 0 }]
+  var at = 0
+  for _ in 0..30 {
+    var next = states[at]
+    step = Step.all[rng.below(Step.all.size)]
+    match step {
+      :raise_age | :same_age => {
+        if step == :raise_age { next.ages[next.selected] += 7 }
+        enter(tab, "Age, years BP", "{next.ages[next.selected]}")
+      }
+      :add => if next.ages.size < 8 {
+        tab.click("Add a sample")
+        next = Kept { ages: next.ages + [next.ages[next.selected]], selected: next.ages.size }
+      }
+      :remove => if next.ages.size > 1 {
+        tab.click("Remove this sample")
+        _ = next.ages.remove(next.selected)
+        next.selected = min(next.selected, next.ages.size - 1)
+      }
+      :undo | :redo => {
+        tab.press_in(
+          "Center of the measurement",
+          if step == :undo { "ctrl+z" } else { "ctrl+shift+z" },
+        )
+        at = (at + if step == :undo { -1 } else { 1 }).clamp(0, states.size - 1)
+        next = states[at]
+      }
+      :reload => {
+        tab.reload()
+        (states, at) = ([next], 0)
+      }
+    }
+
+    if next != states[at] { (states, at) = (states[..at + 1] + [next], at + 1) }
+    expect tab.texts(css(".results td:nth-child(2)")).map(it => it.cut(' ').0.to_int())
+      == next.ages.map(age => some(age))
+    expect tab.value("Age, years BP") == "{next.ages[next.selected]}"
+    expect tab.is_disabled("Undo") == (at == 0)
+    expect tab.is_disabled("Redo") == (at == states.size - 1)
+  }
 }

@@ -67,6 +67,15 @@ test "a second finger neither takes over a drag nor ends it" {
   expect measurement(tab) == "2800 ± 15 BP"
 }
 
+test "a touch that the browser cancels puts the measurement back" {
+  tab = open_tab("/")
+  tab.finger_down("Center of the measurement", 14.0, 14.0)
+  tab.finger_move(css(".plot"), 0.0, -20.0)
+  expect measurement(tab) == "2800 ± 15 BP"
+  tab.cancel_touch()
+  expect measurement(tab) == "2290 ± 15 BP" and tab.is_disabled("Undo")
+}
+
 test "the arrow keys work the handles" {
   tab = open_tab("/")
   tab.press_in("Center of the measurement", "shift+up")
