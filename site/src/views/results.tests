@@ -1,5 +1,5 @@
 import test_tabs { css, open_tab }
-import ../reading { enter }
+import ../reading { enter, paste_curve }
 
 with test_tabs
 
@@ -44,4 +44,34 @@ test "the copy of a linked sample has its ring and its linked dates" {
   cells = clipboard_text.read(tab.copied() else "")[2]
   expect cells.join("|")
     == "B|Beam, middle wood|2220|20|45|Practice curve (invented)|95.4%|489 BC|469 BC|96.2%|"
+}
+
+test "if the eighth sample disagrees, the whole timber is warned, on the page and in the copy" {
+  tab = open_tab("/")
+  paste_curve(tab, "3000,3000\n2000,2000")
+  tab.click("cal BP")
+  tab.click("Remove this sample")
+  tab.click("Remove this sample")
+
+  // Sample C is 2355 ± 20 at ring 110, and each new one is 20 rings further in.
+  for added in 1..=7 {
+    tab.click("Add a sample")
+    enter(tab, "Age, years BP", "{2355 + 20 * added}")
+  }
+
+  // The errors combine to 7.07, and ±14.5 holds 96.0%.
+  tab.click("Link all by tree rings")
+  expect tab.texts(css(".felling b")) == ["2259–2231 cal BP"]
+  expect tab.count(css(".answer .alert")) == 0
+
+  // Missing by 88 moves the date by 11, and makes chi-squared 16.9.
+  enter(tab, "Age, years BP", "2583")
+  expect tab.texts(css(".felling b")) == ["2270–2242 cal BP (poor fit)"]
+  expect tab.has_text(css(".answer .alert"), "The linked samples disagree")
+  tab.click("Copy for a spreadsheet")
+  rows = clipboard_text.read(tab.copied() else "")[1..]
+  expect rows.map(row => row[7]) == List.filled_by(8, i => "{2380 + 20 * i} cal BP")
+  expect rows.all(
+    row => row[5] == "Your curve" and row[10].starts_with("The linked samples disagree")
+  )
 }
