@@ -1,3 +1,5 @@
+import random
+
 fn rows(text: Str, notation: Notation = :before_present) -> List<(Int, F64, F64)> {
   parse(text, notation).map(knot => (knot.year, knot.age, knot.error))
 }
@@ -41,4 +43,52 @@ test "any two knots read back as they were written" (a: Knot, b: Knot) {
   } else {
     expect parse(text, :before_present) == [a, b].sorted_by(knot => knot.year)
   }
+}
+
+test "comments, empty rows and blank errors are no fault, and later columns are ignored" {
+  expect rows("! note\n1,2,\n,,\n  # more\n3,4,5,6\n7,8,,9")
+    == [(1, 2.0, 0.0), (3, 4.0, 5.0), (7, 8.0, 0.0)]
+}
+
+test "the years may reach each limit, and no further" {
+  expect rows("-1000,0\n100000,0") == [(-1000, 0.0, 0.0), (100_000, 0.0, 0.0)]
+  expect rows("5,0\n{each(-1001, 100_001)},0") fails :bad_line(2, :far_year)
+}
+
+test "every row of a curve is read, in any order and under any heading" (knots: Knots, seed: u64) {
+  (gap, ending) = (each("\t", ";", ",", " "), each("\n", "\r\n"))
+  var lines = knots.map(it => "{it.year}{gap}{it.age}{gap}{it.error}"), rng = random.new(seed)
+  lines.extend(["", "# a comment"])
+  rng.shuffle(edit lines)
+  expect parse("year{gap}age{ending}{lines.join(ending)}", :before_present) == knots
+}
+
+test "a bad row is refused by its number wherever it stands, and is never skipped" {
+  bad = each(
+    "7",
+    "7,",
+    ",7",
+    ",7,7",
+    "7,,7",
+    "7,x",
+    "x,7",
+    "7,7,x",
+    "7,7;7",
+    "7\t7;7",
+    "7,NaN",
+    "inf,7",
+    "?,?",
+  )
+  at = each(1..=4)
+  var lines: List<Text> = ["year,age", "1,10", "", "2,20"]
+  lines.insert(at, bad)
+  expect refused_line(lines.join("\n")) == at + 1
+}
+
+fn refused_line(text: Str) -> Int? {
+  _ = rows(text) catch problem {
+    return if problem is :bad_line(number, _) { number } else { none }
+  }
+
+  none
 }
