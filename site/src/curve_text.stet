@@ -22,11 +22,21 @@ pub fn Problem.message(self) -> Text {
   }
 }
 
+// A spreadsheet writes these in a cell whose formula failed. They look like comments, but are rows.
+const sheet_errors: List<Text> = [
+  "#N/A", "#REF!", "#VALUE!", "#DIV/0!", "#NAME?", "#NUM!", "#NULL!", "#ERROR!", "#SPILL!",
+  "#CALC!",
+]
+
 // `notation` says how the first column counts its years. The rows may be in any order.
 pub fn parse(text: Str, notation: Notation) -> Knots {
   var knots = List<Knot>(), years = Set<Int>()
   for index, raw in (text.strip_prefix("\u{feff}") else text).lines() {
     line = raw.trim()
+    if sheet_errors.any(error => line.starts_with(error)) {
+      fail Problem.bad_line(index + 1, :not_numbers)
+    }
+
     if line.is_empty() or line.starts_with("#") or line.starts_with("!") { continue }
     cells = cells_of(raw)
     if cells.all(cell => cell.is_empty()) or (knots.is_empty() and is_heading(cells)) { continue }

@@ -85,6 +85,13 @@ test "a bad row is refused by its number wherever it stands, and is never skippe
   expect refused_line(lines.join("\n")) == at + 1
 }
 
+test "a spreadsheet's failed cell is refused, and not taken for a comment or a heading" {
+  cell = each("#N/A", "#REF!", "#VALUE!", "#DIV/0!", "#NAME?", "#NUM!")
+  expect rows("1\t10\n{cell}\t500\n3\t30") fails :bad_line(2, :not_numbers)
+  expect rows("{cell},{cell}\n1,10\n3,30") fails :bad_line(1, :not_numbers)
+  expect rows("#NAME of the curve\n#2,20\n1,10\n3,30").size == 2
+}
+
 fn refused_line(text: Str) -> Int? {
   _ = rows(text) catch problem {
     return if problem is :bad_line(number, _) { number } else { none }
