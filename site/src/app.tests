@@ -58,6 +58,14 @@ test "asking for less probability gives fewer years" {
   expect ranges(tab) == ["437 BC"] and tab.texts(css(".level output")) == ["1.0%"]
 }
 
+test "the probability can be from 0.1% to 99.9%" {
+  tab = open_tab("/")
+  (tenths, shown) = each(("1", "0.1%"), ("999", "99.9%"))
+  tab.type("Probability to cover", tenths)
+  expect tab.texts(css(".level output")) == [shown]
+  expect tab.texts(css(".level button")) == ["68.3%", "95.4%", "99.7%"]
+}
+
 test "years can be written as cal BP" {
   tab = open_tab("/")
   tab.click("cal BP")

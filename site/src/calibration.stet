@@ -20,18 +20,24 @@ pub type Dating {
   // The best year is the most probable one, and is never left out of the ranges.
   claim meaning.is_best_year(@odds, @best_year)
   claim is_in(@ranges, @best_year)
-  // The ranges are separate and weighed right, and no year outside them is more probable than one inside.
+  // The ranges are separate and weighed right, and no year outside them is more probable than one
+  // inside.
   claim every range in @ranges { is_weighed_right(@odds, range) }
   claim every k in 1..@ranges.size { @ranges[k - 1].oldest + 1 < @ranges[k].youngest }
   claim every i, inside in @odds.weights {
     every j, outside in @odds.weights {
-      if is_in(@ranges, @odds.youngest + i) and not is_in(@ranges, @odds.youngest + j) { inside >= outside }
+      if is_in(@ranges, @odds.youngest + i) and not is_in(@ranges, @odds.youngest + j) {
+        inside >= outside
+      }
     }
   }
 
 // The weight of the least probable year that made it into a range.
 pub fn Dating.waterline(self) -> Int {
-  claim every i, weight in @odds.weights { if is_in(@ranges, @odds.youngest + i) { weight >= result } }
+  claim every i, weight in @odds.weights {
+    if is_in(@ranges, @odds.youngest + i) { weight >= result }
+  }
+
   claim any i, weight in @odds.weights { is_in(@ranges, @odds.youngest + i) and weight == result }
 
   lows = @ranges.filter_map(
@@ -56,7 +62,8 @@ proof fn counts_years(ranges: [Range], youngest: Int, size: Int) {
   require size >= 0
   require every range in ranges { youngest <= range.youngest <= range.oldest < youngest + size }
   require every k in 1..ranges.size { ranges[k - 1].oldest + 1 < ranges[k].youngest }
-  claim range_list(0, size).count(i => is_in(ranges, youngest + i)) == ranges.sum(it => it.oldest - it.youngest + 1)
+  claim range_list(0, size).count(i => is_in(ranges, youngest + i))
+    == ranges.sum(it => it.oldest - it.youngest + 1)
 
   last = ranges.last() else return
   rest = ranges[..ranges.size - 1]
@@ -64,14 +71,16 @@ proof fn counts_years(ranges: [Range], youngest: Int, size: Int) {
   prove every range in rest { range.oldest < last.youngest }
   counts_years(rest, youngest, from)
   prove range_list(0, size) == range_list(0, from) + range_list(from, to) + range_list(to, size)
-  prove range_list(0, from).count(i => is_in(ranges, youngest + i)) == range_list(0, from).count(i => is_in(rest, youngest + i))
+  prove range_list(0, from).count(i => is_in(ranges, youngest + i))
+    == range_list(0, from).count(i => is_in(rest, youngest + i))
   prove range_list(from, to).count(i => is_in(ranges, youngest + i)) == to - from
   prove range_list(to, size).count(i => is_in(ranges, youngest + i)) == 0
 }
 
 // How many excluded years are just as probable as one that was included.
 pub fn Dating.ties_left_out(self) -> Int {
-  claim result == range_list(0, @odds.weights.size).count(i => not is_in(@ranges, @odds.youngest + i) and @odds.weights[i] == @waterline())
+  claim result == range_list(0, @odds.weights.size)
+    .count(i => not is_in(@ranges, @odds.youngest + i) and @odds.weights[i] == @waterline())
 
   waterline = @waterline()
   @odds.weights.count(weight => weight >= waterline) - @year_count()
@@ -122,7 +131,8 @@ pub fn date(curve: Curve, readings: [Reading], level: Level) -> Outcome {
   // No range has a year that would put one of the rings beyond the curve's end.
   claim if result is :dated(dating) {
     every range in dating.ranges {
-      meaning.can_judge(curve, readings, range.youngest) and meaning.can_judge(curve, readings, range.oldest)
+      meaning.can_judge(curve, readings, range.youngest)
+        and meaning.can_judge(curve, readings, range.oldest)
     }
   }
 

@@ -76,7 +76,8 @@ pub spec fn are_right_odds(odds: Odds, curve: Curve, readings: [Reading]) -> Boo
 // No year is more probable than `best`, and no older year is as probable.
 pub spec fn is_best_year(odds: Odds, best: Int) -> Bool {
   weight_in(odds, best) == 1_000_000_000 and every i, weight in odds.weights {
-    weight < weight_in(odds, best) or (weight == weight_in(odds, best) and odds.youngest + i <= best)
+    weight < weight_in(odds, best)
+      or (weight == weight_in(odds, best) and odds.youngest + i <= best)
   }
 }
 

@@ -91,3 +91,12 @@ fn show_everything(on: Curve, samples: [Sample], level: Level, closeness: Zoom) 
     expect not paths.shadow(shown, on, range).contains("NaN")
   }
 }
+
+test "samples can be added up to eight and removed down to one, even at the innermost ring" {
+  var edited = Survey.example()
+  edited.apply(:ring(5000))
+  for _ in 0..6 { edited.apply(:add_sample) }
+  expect edited.samples.map(it => Int(it.ring)) == [5000, 45, 110, 5000, 5000, 5000, 5000, 5000]
+  for _ in 0..8 { edited.apply(:remove_sample) }
+  expect edited.samples.map(it => it.letter) == [Letter.a]
+}

@@ -47,3 +47,10 @@ test "a pointed year is in a range as far as each end, and no further" {
   expect [1400, 1401, 1600, 1601].map(year => verdict(dating, year))
     == ["0.11%, left out", "0.11%, in a range", "0.11%, in a range", "0.10%, left out"]
 }
+
+test "only a share that would round to nothing is written as less than a tenth" {
+  // Each of the ten years has a billion.
+  dating = on_plateau(10, 500)
+  expect [4_900_000, 5_100_000, 40_000_000].map(weight => percent(dating, weight))
+    == ["<0.1%", "0.1%", "0.4%"]
+}

@@ -62,3 +62,12 @@ test "a lane says when the zoom hides some of its years" {
   tab.click("This sample")
   expect tab.texts(css(".extent")) == ["90 years", "131 years, not all in view", "100 years"]
 }
+
+test "two linked samples are partners, and the third isn't" {
+  tab = open_tab("/")
+  tab.click("Link all by tree rings")
+  tab.click("Link by rings")
+  expect tab.has_text(css(".reason"), "in 3 stretches") and tab.count(css(".tooth")) == 0
+  tab.click("Select sample B")
+  expect tab.has_text(css(".reason"), "Linking narrows") and tab.texts(css(".tooth")) == ["B", "C"]
+}

@@ -51,3 +51,15 @@ test "on a flat curve, the page owns up to the tie" {
   expect ranges(tab) == ["1050–97 BC"]
   expect tab.has_text(css(".answer"), "46 years that were left out are just as probable")
 }
+
+test "the page lists every range and every caution at once" {
+  tab = open_tab("/")
+  tab.click("cal BP")
+
+  // The even years all miss 2290 ± 15 by three standard deviations, and the odd ones are far off.
+  paste_curve(tab, List.filled_by(23, year => "{year},{2335 + year % 2 * 400}").join("\n"))
+  tab.type("Probability to cover", "500")
+  expect ranges(tab) == [22, 20, 18, 16, 14, 12].map(year => "{year} cal BP")
+  expect tab.texts(css(".answer .alert")).map(it => it.first_bytes(14))
+    == ["Even the best ", "The curve ends", "6 years that w"]
+}

@@ -75,3 +75,14 @@ test "if the eighth sample disagrees, the whole timber is warned, on the page an
     row => row[5] == "Your curve" and row[10].starts_with("The linked samples disagree")
   )
 }
+
+test "the table and the copy follow the probability and the way of counting years" {
+  tab = open_tab("/")
+  tab.click("68.3%")
+  tab.click("cal BP")
+  expect tab.texts(css(".results td:nth-child(3)"))[0]
+    == "2472–2463 cal BP, 2395–2382 cal BP, 2315–2296 cal BP"
+  tab.click("Copy for a spreadsheet")
+  expect clipboard_text.read(tab.copied() else "")[1][6..9].join("|")
+    == "68.3%|2472 cal BP|2463 cal BP"
+}

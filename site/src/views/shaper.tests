@@ -24,6 +24,18 @@ test "pulling the plateau down to the measurement adds a range there" {
   expect years_at(tab, ".dot:focus") == [701] and ages_at(tab, ".dot:focus") == [2290]
   expect ranges(tab).size == 4 and ranges(tab)[0].starts_with("71")
   expect tab.has_text(css(".curve-name"), "Practice curve, reshaped")
+  expect tab.has_text(css(".curve-name"), "Invented. Not for dating real finds.")
   tab.click("Undo")
   expect ranges(tab).size == 3 and tab.is_disabled("Undo")
+}
+
+test "a bent curve isn't replaced by an experiment unasked, and a reset straightens it" {
+  tab = open_tab("/")
+  tab.click("Shape the curve")
+  tab.press_in("Curve at 701 BC", "shift+down")
+  tab.click("Three answers")
+  tab.click("Cancel")
+  expect tab.texts(css(".curve-name b")) == ["Practice curve, reshaped"]
+  tab.click("Reset the curve")
+  expect tab.texts(css(".curve-name b")) == ["Practice curve"]
 }

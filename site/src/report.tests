@@ -1,0 +1,29 @@
+import ./fixtures { curve_through, zigzag }
+import ./sample { Sample }
+
+test "every range gets a row under the right headings, however many there are" {
+  // Only the odd years match, and each is a range of its own.
+  saw = curve_through(
+    List.filled_by(13, year => (year, if year % 2 == 1 { 500.0 } else { 900.0 }, 0.0))
+  )
+  findings =
+    linking.date_all(saw, [Sample { letter: :b, name: "Peg", age: 500, error: 5, ring: 9 }], 900)
+  lines = rows(findings.samples, "Saw", 900, :before_present).map(row => row.join("|"))
+  expect lines[0]
+    == "Sample|Name|Age BP|Uncertainty|Linked at ring|Curve|Probability asked for|From|To|Probability|Cautions"
+  expect lines[1..]
+    == [11, 9, 7, 5, 3, 1].map(
+      year => "B|Peg|500|5||Saw|90.0%|{year} cal BP|{year} cal BP|16.7%|"
+    )[..]
+  expect wording.spans(findings.samples[0].outcome, :before_present)
+    == "11 cal BP, 9 cal BP, 7 cal BP, 5 cal BP, 3 cal BP, 1 cal BP"
+}
+
+test "a poor fit is blamed on the links only in the rows of samples that have them" {
+  first = Sample { letter: :a, age: 1050, error: 5, is_linked: true }
+  second = Sample { ..first, letter: :b, age: 1080 }
+  stray = Sample { letter: :c, age: 1315, error: 5 }
+  findings = linking.date_all(zigzag(), [first, second, stray], 954)
+  cautions = rows(findings.samples, "", 954, :bc_ad)[1..].map(row => row[10].first_bytes(18))
+  expect cautions == ["The linked samples", "The linked samples", "Even the best year"]
+}
