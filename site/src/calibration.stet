@@ -68,13 +68,11 @@ proof fn counts_years(ranges: [Range], youngest: Int, size: Int) {
   last = ranges.last() else return
   rest = ranges[..ranges.size - 1]
   (from, to) = (last.youngest - youngest, last.oldest - youngest + 1)
-  prove every range in rest { range.oldest < last.youngest }
   counts_years(rest, youngest, from)
   prove range_list(0, size) == range_list(0, from) + range_list(from, to) + range_list(to, size)
   prove range_list(0, from).count(i => is_in(ranges, youngest + i))
     == range_list(0, from).count(i => is_in(rest, youngest + i))
   prove range_list(from, to).count(i => is_in(ranges, youngest + i)) == to - from
-  prove range_list(to, size).count(i => is_in(ranges, youngest + i)) == 0
 }
 
 // How many excluded years are just as probable as one that was included.

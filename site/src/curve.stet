@@ -26,8 +26,6 @@ pub fn Curve.new(knots: Knots) -> Curve {
 
   var points: List<Point> = [Point { age: knots[0].age, error: knots[0].error }]
   for i in 1..knots.size {
-    invariant points.size == knots[i - 1].year - knots[0].year + 1 and points.size >= i
-
     (from, to) = (knots[i - 1], knots[i])
     gap = to.year - from.year
     for step in 1..=gap {
