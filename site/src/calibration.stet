@@ -4,6 +4,8 @@ import ./meaning
 import ./ranges { Level, Odds, Range, Weight, is_in, is_weighed_right }
 import ./sample { Ring }
 
+part proofs/calibration
+
 // A measured age and its standard deviation, from wood that grew `ring` years before the year
 // that is being dated.
 pub data Reading { age: F64, error: F64, ring: Ring = 0 }
@@ -56,23 +58,6 @@ pub fn Dating.year_count(self) -> Int {
 
   proof counts_years(@ranges, @odds.youngest, @odds.weights.size)
   @ranges.sum(range => range.year_count())
-}
-
-proof fn counts_years(ranges: [Range], youngest: Int, size: Int) {
-  require size >= 0
-  require every range in ranges { youngest <= range.youngest <= range.oldest < youngest + size }
-  require every k in 1..ranges.size { ranges[k - 1].oldest + 1 < ranges[k].youngest }
-  claim range_list(0, size).count(i => is_in(ranges, youngest + i))
-    == ranges.sum(it => it.oldest - it.youngest + 1)
-
-  last = ranges.last() else return
-  rest = ranges[..ranges.size - 1]
-  (from, to) = (last.youngest - youngest, last.oldest - youngest + 1)
-  counts_years(rest, youngest, from)
-  prove range_list(0, size) == range_list(0, from) + range_list(from, to) + range_list(to, size)
-  prove range_list(0, from).count(i => is_in(ranges, youngest + i))
-    == range_list(0, from).count(i => is_in(rest, youngest + i))
-  prove range_list(from, to).count(i => is_in(ranges, youngest + i)) == to - from
 }
 
 // How many excluded years are just as probable as one that was included.
@@ -152,31 +137,15 @@ pub fn date(curve: Curve, readings: [Reading], level: Level) -> Outcome {
 
   scores = List.filled_by(oldest - youngest + 1, i => log_likelihood(curve, readings, youngest + i))
   weights = weights_of(scores)
-  prove every year: Int {
-    meaning.can_judge(curve, readings, year) == (youngest <= year <= oldest)
-  }
-
-  prove every year in youngest..=oldest {
-    identical(scores[year - youngest], meaning.score(curve, readings, year))
-  }
-
-  spec top = scores.max() else 0.0
-  spec likeliest = youngest + (scores.find_where(it => identical(it, top)) else 0)
-  prove identical(meaning.score(curve, readings, likeliest), top)
-  prove meaning.is_likeliest(curve, readings, likeliest)
   best = weights.find_last_where(it => it == peak_weight) else panic("no year is the best")
   odds = without_empty_ends(youngest, weights)
-  prove meaning.is_weighed_beside(odds, curve, readings, likeliest)
   ranges = odds.ranges(level)
+  prove judges_just(curve, readings, youngest, oldest)
+  proof odds_follow_scores(odds, curve, readings, youngest, scores, weights)
+  proof last_peak_is_best(odds, youngest, weights, best)
+  proof best_year_is_chosen(odds, ranges, youngest + best)
   prove meaning.weight_in(odds, youngest) == weights[0]
   prove meaning.weight_in(odds, oldest) == weights[weights.size - 1]
-  prove meaning.weight_in(odds, youngest + best) == peak_weight
-  prove odds.weights[youngest + best - odds.youngest] == peak_weight
-  prove meaning.is_best_year(odds, youngest + best)
-  prove ranges.size > 0
-  spec taken = ranges[0].youngest - odds.youngest
-  prove 0 <= taken < odds.weights.size and is_in(ranges, odds.youngest + taken)
-  prove is_in(ranges, odds.youngest + (youngest + best - odds.youngest))
   :dated(Dating {
     odds,
     ranges,
@@ -250,9 +219,7 @@ fn weights_of(scores: [F64]) -> List<Weight> {
 
 // Most of a long curve has no weight, and needn't be sorted or drawn.
 fn without_empty_ends(youngest: Int, weights: [Weight]) -> Odds {
-  claim every year: Int {
-    meaning.weight_in(result, year) == (weights.get(year - youngest) else 0)
-  }
+  claim has_weights(result, youngest, weights)
 
   from = weights.find_where(it => it > 0) else panic("no year has weight")
   to = weights.find_last_where(it => it > 0) else from

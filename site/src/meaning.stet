@@ -32,6 +32,8 @@ pub spec fn can_judge(curve: Curve, readings: [Reading], year: Int) -> Bool {
 
 // The logarithm of the product of the readings' normal densities, less a constant.
 pub spec fn score(curve: Curve, readings: [Reading], year: Int) -> F64 {
+  require can_judge(curve, readings, year)
+
   readings.sum(reading => {
     point = curve.at(year + reading.ring)
     -0.5 * (squared_miss(reading, point) + variance(reading, point).ln())
