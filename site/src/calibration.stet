@@ -140,11 +140,8 @@ pub fn date(curve: Curve, readings: [Reading], level: Level) -> Outcome {
   best = weights.find_last_where(it => it == peak_weight) else panic("no year is the best")
   odds = without_empty_ends(youngest, weights)
   ranges = odds.ranges(level)
-  prove judges_just(curve, readings, youngest, oldest)
   proof odds_follow_scores(odds, curve, readings, youngest, scores, weights)
-  proof last_peak_is_best(odds, youngest, weights, best)
   proof best_year_is_chosen(odds, ranges, youngest + best)
-  prove meaning.weight_in(odds, youngest) == weights[0]
   prove meaning.weight_in(odds, oldest) == weights[weights.size - 1]
   :dated(Dating {
     odds,

@@ -1,5 +1,5 @@
 // What a date means, for the claims in calibration.stet and linking.stet. Nothing here is built,
-// and it calls none of the code that it judges, so that one slip can't change both.
+// and of the page's code it calls only the curve's `at` and `oldest`. Keep it apart from the code that it judges, so that one slip can't change both.
 import ./calibration { Dating, Reading }
 import ./curve { Curve, Point }
 import ./ranges { Odds }
@@ -69,6 +69,7 @@ pub spec fn is_weighed_beside(odds: Odds, curve: Curve, readings: [Reading], bes
   }
 }
 
+// The years are weighed beside one that has the top score.
 pub spec fn are_right_odds(odds: Odds, curve: Curve, readings: [Reading]) -> Bool {
   any best: Int {
     is_likeliest(curve, readings, best) and is_weighed_beside(odds, curve, readings, best)

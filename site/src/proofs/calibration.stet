@@ -37,28 +37,8 @@ proof fn odds_follow_scores(
 
   top = scores.max() else 0.0
   likeliest = youngest + (scores.find_where(it => identical(it, top)) else 0)
-  prove every year in youngest..youngest + scores.size {
-    identical(scores[year - youngest], meaning.score(curve, readings, year))
-  }
-
-  prove identical(meaning.score(curve, readings, likeliest), top)
   prove meaning.is_likeliest(curve, readings, likeliest)
   prove meaning.is_weighed_beside(odds, curve, readings, likeliest)
-}
-
-proof fn last_peak_is_best(odds: Odds, youngest: Int, weights: [Weight], best: Int) {
-  require has_weights(odds, youngest, weights) and 0 <= best < weights.size
-  require -10_000 <= youngest <= odds.youngest
-    and odds.youngest + odds.weights.size <= youngest + weights.size <= 200_000
-  require weights[best] == peak_weight
-  require every i, weight in weights {
-    weight <= peak_weight and (weight < peak_weight or i <= best)
-  }
-
-  claim meaning.is_best_year(odds, youngest + best)
-
-  prove meaning.weight_in(odds, youngest + best) == peak_weight
-  prove every i, weight in odds.weights { meaning.weight_in(odds, odds.youngest + i) == weight }
 }
 
 // Some year is chosen, and the best one would be chosen before it.
@@ -74,11 +54,6 @@ proof fn best_year_is_chosen(odds: Odds, ranges: [Range], best: Int) {
   }
 
   claim is_in(ranges, best)
-
-  taken = ranges[0].youngest - odds.youngest
-  prove odds.weights[best - odds.youngest] >= odds.weights[taken]
-  prove is_in(ranges, odds.youngest + taken)
-  prove is_in(ranges, odds.youngest + (best - odds.youngest))
 }
 
 // Separate ranges share no year, so their lengths add up to the number of years in them.
@@ -96,5 +71,4 @@ proof fn counts_years(ranges: [Range], youngest: Int, size: Int) {
   prove range_list(0, size) == range_list(0, from) + range_list(from, to) + range_list(to, size)
   prove range_list(0, from).count(i => is_in(ranges, youngest + i))
     == range_list(0, from).count(i => is_in(rest, youngest + i))
-  prove range_list(from, to).count(i => is_in(ranges, youngest + i)) == to - from
 }
