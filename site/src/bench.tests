@@ -56,8 +56,12 @@ test "a saved survey that breaks the rules gives way to the example" {
   tab = open_tab("/")
   paste_curve(tab, "3000,3000,20\n2000,2000,20")
   text = tab.stored(:local, "survey") else panic("nothing was saved")
-  (good, bad) =
-    each((`"selected":0`, `"selected":3`), (`"year":3000`, `"year":2000`), (`"b"`, `"a"`))
+  (good, bad) = each(
+    (`"selected":0`, `"selected":3`),
+    (`"year":3000`, `"year":2000`),
+    (`"b"`, `"a"`),
+    (`"error":15`, `"error":0`),
+  )
   expect text.contains(good)
   tab.store(:local, "survey", text.replace(good, bad))
   tab.reload()

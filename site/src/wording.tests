@@ -54,3 +54,9 @@ test "only a share that would round to nothing is written as less than a tenth" 
   expect [4_900_000, 5_100_000, 40_000_000].map(weight => percent(dating, weight))
     == ["<0.1%", "0.1%", "0.4%"]
 }
+
+test "linking is only said to narrow a date that it has made shorter" {
+  ten = on_plateau(20, 500)
+  expect effect_of_linking(ten, on_plateau(18, 500)).contains("Linking narrows that to 9,")
+  expect effect_of_linking(ten, ten).contains("Linking makes that 10,")
+}

@@ -1,5 +1,5 @@
 import test_tabs { css, open_tab }
-import ../reading { ages_at, point_at_age, ranges, years_at }
+import ../reading { ages_at, paste_curve, point_at_age, ranges, years_at }
 
 with test_tabs
 
@@ -38,4 +38,14 @@ test "a bent curve isn't replaced by an experiment unasked, and a reset straight
   expect tab.texts(css(".curve-name b")) == ["Practice curve, reshaped"]
   tab.click("Reset the curve")
   expect tab.texts(css(".curve-name b")) == ["Practice curve"]
+}
+
+test "going back to a pasted curve while shaping takes the dots away" {
+  tab = open_tab("/")
+  paste_curve(tab, "3000,3000\n2000,2000")
+  tab.click("Practice")
+  tab.click("Shape the curve")
+  expect tab.count(css(".dot")) == 29 and tab.is_visible("Wiggle size")
+  tab.click("Pasted")
+  expect tab.count(css(".dot")) == 0 and not tab.is_visible("Wiggle size")
 }

@@ -33,3 +33,14 @@ test "the arrow keys move a pin the way that they point, as far as the outermost
   tab.press_in("Ring of sample A", "shift+right")
   expect tab.texts(css(".gap")) == ["46 years", "64 years"]
 }
+
+test "a touch that the browser cancels puts the pin back" {
+  tab = open_tab("/")
+  tab.click("Link all by tree rings")
+  pin = tab.bounding_box("Ring of sample C")
+  tab.finger_down("Ring of sample C", pin.width / 2.0, pin.height / 2.0)
+  tab.finger_move(css(".timber"), 0.8 * tab.bounding_box(css(".timber")).width, 30.0)
+  expect tab.texts(css(".gap")) == ["25 years", "15 years"]
+  tab.cancel_touch()
+  expect tab.texts(css(".gap")) == ["40 years", "65 years"]
+}
