@@ -22,30 +22,63 @@ experimental. It has only been tried in Chromium.
 
 ## The rules that it keeps
 
-Each year gets a whole-number weight for how well it matches. These are **proved**, for any weights:
+### Proved
+
+Each year gets a whole-number weight for how well it matches. For any weights:
 
 - Ranges are whole years, and no year in a range is less probable than a year outside. So no range
-  bridges an excluded year.
+  bridges an excluded year. Of two years that tie, the younger is never taken without the older.
 - The ranges cover the requested probability, and wouldn't if any one of their years were dropped.
-- A range's probability is exactly that of its own years, and none of those is impossible.
+- A range's weight is exactly that of its own years, and none of those is impossible.
 - Two ranges always have an excluded year between them.
 
-These are proved too:
+For any curve and any samples:
 
+- A sample alone is dated by its own measurement. A timber is dated by every linked sample, and by
+  no other.
+- There is a date unless a measurement is off the curve, or the rings outspan it.
+- Each year's weight is the formula's for that very year, and no year with weight is lost. The
+  formula, in meaning.stet, is a normal density with the laboratory's and the curve's errors
+  combined, multiplied over linked samples. The best year gets a billion, and the others are rounded
+  beside it. A year that would put a sample beyond the curve's end gets nothing.
+- The best year has the greatest weight, is the oldest that does, and is in a range.
+- No sample's range goes beyond the curve. The outermost ring's may, if it wasn't measured.
+- A date is marked as cut off, or as a poor fit, just when the rules below say so.
 - Linked samples keep their exact ring spacing. Their weights, their best years and both ends of every
   range differ by just their ring counts, and so do the outermost ring's. Either all have a date or
-  none has.
+  none has, and all have the same two marks.
+- The count of years in the ranges is right, and so is the count of tied years that were left out. A
+  date gets one caution for each mark, and one more if five or more tied years were left out.
+
+And besides:
+
+- A curve has every year from its first point to its last.
+- Editing or removing a sample changes no other, and only pasting changes a pasted curve. Undo and
+  other tabs replace the whole survey, and aren't covered.
 - A year is numbered BC or AD with no year zero.
 
-The proofs are about calls that return. They don't say that a sample gets a date, or that its
-weights are right. Those, and everything below, are **only tested**:
+### Where the proofs stop
 
-- The weights: a normal density with the laboratory's and the curve's errors combined, multiplied
-  over linked samples. The best year gets a billion, and the others are rounded beside it. A curve
-  runs straight between its points.
-- Reading a pasted curve. A row that can't be read is refused by its line number. The largest curve
-  tried is a made-up one of IntCal's size, and no date has been compared with OxCal's or CALIB's.
-- All that the page writes and draws, and dragging, Undo and saving.
+They are about calls that return, and they end at the values that the views are given. They take
+the curve's age and error at each year as they find them. They show that the code works out the
+formula and the limits in meaning.stet, and not that those are good statistics.
+
+### Only tested
+
+- That the formula is right. The weights of one to eight samples, on random curves, are compared
+  with a plain model in model.tests. The poor-fit limits are compared with the chi-squared
+  distribution, and are right to two decimals. No date has been compared with OxCal's or CALIB's.
+- That dating never panics, which depends on `exp` and `ln`. It's tried at the limits of what can be
+  entered, and in the page with a made-up curve of 101,000 years.
+- That a curve runs straight between its points.
+- Reading a pasted curve. A row that can't be read is refused by its line number.
+- All that the page writes, draws and copies, including percentages and the cautions' words.
+- Dragging, Undo and saving.
+
+### Checked as it runs
+
+A survey has one to eight samples with different letters, its numbers are within their limits, and a
+pasted curve's years are in order. A saved survey that breaks one of these gives way to the example.
 
 ## Where the brief was silent
 
@@ -54,12 +87,19 @@ weights are right. Those, and everything below, are **only tested**:
 - **Off the curve.** A measurement that is over four standard deviations from every year gets no date,
   and nor do the samples linked to it, or linked samples whose rings outspan the curve.
 - **Doubtful dates** are shown with a warning: if the curve ends while a year is still over a twentieth
-  as likely as the best, or if the best fit fails a chi-squared test at 5%.
+  as likely as the best, or if the best fit fails a chi-squared test at 5%. For a timber, the curve
+  ends as soon as one of its samples reaches the end.
+- **Lines that aren't rows.** In a pasted curve, blank lines and comments that begin with # or ! are
+  skipped, and so are headings with no cell that is a number, above the first row. A spreadsheet's
+  error, such as #N/A, isn't a comment, and is refused.
 - The probability can be from 0.1% to 99.9%. A pasted curve can't be shaped.
 
 ## The code
 
-In site/src, ranges.stet and linking.stet have the proved rules, and calibration.stet the weights.
+In site/src, calibration.stet weighs the years, ranges.stet chooses among them, and linking.stet dates
+a timber. Their claims use the definitions in meaning.stet, and the lemmas in proofs/. Keep
+meaning.stet and model.tests apart from the code that they check, however alike they look.
+
 The page's state is in bench.stet, viewing.stet and gesture.stet, and its views are in views/. To
 check it all, run `stet prove --thorough`, and then `stet test --thorough --scripts`.
 
