@@ -1,5 +1,6 @@
 // What a date means, for the claims in calibration.stet and linking.stet. Nothing here is built,
-// and of the page's code it calls only the curve's `at` and `oldest`. Keep it apart from the code that it judges, so that one slip can't change both.
+// and of the page's code it calls only the curve's `at` and `oldest`. Keep it apart from the code
+// that it judges, so that one slip can't change both.
 import ./calibration { Dating, Reading }
 import ./curve { Curve, Point }
 import ./ranges { Odds }
