@@ -83,6 +83,16 @@ test "a measurement at the curve's end gets a warning, and one beyond it gets no
   expect tab.has_text(css(".reason"), "22900 ± 15 BP")
 }
 
+test "a range that stops only because the curve does gets a warning" {
+  tab = open_tab("/")
+  tab.click("99.7%")
+  enter(tab, "Age, years BP", "2710")
+
+  // The practice curve ends in 901 BC.
+  expect ranges(tab) == ["901–823 BC"]
+  expect tab.has_text(css(".answer"), "may lie beyond")
+}
+
 test "an uncertainty that makes no sense is turned down" {
   tab = open_tab("/")
   enter(tab, "Uncertainty, ± 1σ", each("0", "-5", "", "5001"))
