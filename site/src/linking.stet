@@ -32,6 +32,11 @@ pub fn date_all(curve: Curve, samples: [Sample], level: Level) -> Findings {
     is_on(curve, finding.alone) and is_on(curve, finding.outcome)
   }
 
+  // The curve's end is never passed off as a limit of a sample's date.
+  claim every finding in result.samples {
+    is_marked_at_ends(curve, finding.alone) and is_marked_at_ends(curve, finding.outcome)
+  }
+
   // Every set of ranges is chosen at the level that was asked for, or is a moved copy of one that
   // is.
   claim every finding in result.samples { is_chosen_at(finding.alone, level) }
@@ -85,6 +90,13 @@ spec fn is_on(curve: Curve, outcome: Outcome) -> Bool {
   :dated(dating) = outcome else return true
   every range in dating.ranges {
     curve.youngest <= range.youngest and range.oldest <= curve.oldest()
+  }
+}
+
+spec fn is_marked_at_ends(curve: Curve, outcome: Outcome) -> Bool {
+  :dated(dating) = outcome else return true
+  dating.is_cut_off or every range in dating.ranges {
+    curve.youngest < range.youngest and range.oldest < curve.oldest()
   }
 }
 
