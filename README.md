@@ -43,7 +43,8 @@ For any curve and any samples:
   beside it. A year that would put a sample beyond the curve's end gets nothing.
 - The best year has the greatest weight, is the oldest that does, and is in a range.
 - No sample's range goes beyond the curve. The outermost ring's may, if it wasn't measured.
-- A date is marked as cut off, or as a poor fit, just when the rules below say so.
+- A date is marked as cut off, or as a poor fit, just when the rules below say so. A sample's
+  range never reaches the curve's end without the first mark.
 - Linked samples keep their exact ring spacing. Their weights, their best years and both ends of every
   range differ by just their ring counts, and so do the outermost ring's. Either all have a date or
   none has, and all have the same two marks.
@@ -86,9 +87,9 @@ pasted curve's years are in order. A saved survey that breaks one of these gives
   probability is covered. If that leaves out five or more tied years, the page says so.
 - **Off the curve.** A measurement that is over four standard deviations from every year gets no date,
   and nor do the samples linked to it, or linked samples whose rings outspan the curve.
-- **Doubtful dates** are shown with a warning: if the curve ends while a year is still over a twentieth
-  as likely as the best, or if the best fit fails a chi-squared test at 5%. For a timber, the curve
-  ends as soon as one of its samples reaches the end.
+- **Doubtful dates** are shown with a warning: if the curve ends in a range, or at a year that is over
+  a twentieth as likely as the best, or if the best fit fails a chi-squared test at 5%. For a timber,
+  the curve ends as soon as one of its samples reaches the end.
 - **Lines that aren't rows.** In a pasted curve, blank lines and comments that begin with # or ! are
   skipped, and so are headings with no cell that is a number, above the first row. A spreadsheet's
   error, such as #N/A, isn't a comment, and is refused.

@@ -119,6 +119,14 @@ pub fn date(curve: Curve, readings: [Reading], level: Level) -> Outcome {
     }
   }
 
+  // Unless a date is marked as cut off, the year beyond each end of a range was judged too.
+  claim if result is :dated(dating) and not dating.is_cut_off {
+    every range in dating.ranges {
+      meaning.can_judge(curve, readings, range.youngest - 1)
+        and meaning.can_judge(curve, readings, range.oldest + 1)
+    }
+  }
+
   // Each warning is given just when it's due.
   claim if result is :dated(dating) {
     dating.is_cut_off == meaning.is_cut_off(dating, curve, readings)
@@ -147,7 +155,8 @@ pub fn date(curve: Curve, readings: [Reading], level: Level) -> Outcome {
     odds,
     ranges,
     best_year: youngest + best,
-    is_cut_off: max(weights[0], weights[weights.size - 1]) > peak_weight / 20,
+    is_cut_off: max(weights[0], weights[weights.size - 1]) > peak_weight / 20
+      or ranges.any(range => range.has(youngest) or range.has(oldest)),
     is_poor_fit: fits_poorly(curve, readings, youngest + best),
   })
 }

@@ -77,6 +77,15 @@ test "either end of the curve cuts a date off once it's over a twentieth as like
   expect date_on_line(end + inward * 24.55).dating()?.is_cut_off == false
 }
 
+test "either end of the curve cuts a date off once a range reaches it" {
+  // At 99.9% a range runs 3.3 standard deviations each way, or 3.1 if one side is missing.
+  (end, inward) = each((1000.0, 1.0), (2000.0, -1.0))
+  for (distance, is_cut_off) in [(30.0, true), (35.0, false)] {
+    outcome = date(line(0.0), [Reading { age: end + inward * distance, error: 10.0 }], 999)
+    expect outcome.dating()?.is_cut_off == is_cut_off
+  }
+}
+
 test "a timber is cut off where its innermost or its outermost sample meets the curve's end" {
   // Two errors of 10 combine to 7.07, so a twentieth is 17.3 years away.
   (year, is_cut_off) = each((1017, true), (1018, false), (1882, false), (1883, true))

@@ -3,7 +3,7 @@
 // that it judges, so that one slip can't change both.
 import ./calibration { Dating, Reading }
 import ./curve { Curve, Point }
-import ./ranges { Odds }
+import ./ranges { Odds, is_in }
 
 // How many standard deviations a reading is from a point of the curve, squared.
 pub spec fn squared_miss(reading: Reading, point: Point) -> F64 {
@@ -85,12 +85,14 @@ pub spec fn is_best_year(odds: Odds, best: Int) -> Bool {
   }
 }
 
-// The first or the last year that can be judged is over a twentieth as likely as the best.
+// The first or the last year that can be judged is in a range, or is over a twentieth as likely as
+// the best.
 pub spec fn is_cut_off(dating: Dating, curve: Curve, readings: [Reading]) -> Bool {
   any year: Int {
     can_judge(curve, readings, year)
       and not (can_judge(curve, readings, year - 1) and can_judge(curve, readings, year + 1))
-      and 20 * weight_in(dating.odds, year) > weight_in(dating.odds, dating.best_year)
+      and (is_in(dating.ranges, year)
+        or 20 * weight_in(dating.odds, year) > weight_in(dating.odds, dating.best_year))
   }
 }
 
