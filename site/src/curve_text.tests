@@ -92,6 +92,26 @@ test "a spreadsheet's failed cell is refused, and not taken for a comment or a h
   expect rows("#NAME of the curve\n#2,20\n1,10\n3,30").size == 2
 }
 
+test "a failed cell is refused in any spreadsheet's language" {
+  cell = each("#NV", "#WERT!", "#Н/Д", "#¡REF!", "########")
+  expect rows("1\t10\n{cell}\t500\n3\t30") fails :bad_line(2, :not_numbers)
+  expect rows("1;10\n{cell};{cell}\n3;30") fails :bad_line(2, :not_numbers)
+}
+
+test "a first row with units or a note isn't taken for a heading" {
+  first = each("2450\t2400\t12\tSmith; Jones", "2450 BP,2400±12", "AD 500,1600 BP", "-500 AD;?")
+  expect rows("{first}\n1,2\n3,4") fails :bad_line(1, :not_numbers)
+}
+
+test "a carriage return ends a line, so a comment doesn't swallow the rows after it" {
+  expect rows("# note\r1,10\r3,30\n5,50\r\n7,70").size == 4
+  expect rows("1,10\r\n3,30\r5,x") fails :bad_line(3, :not_numbers)
+}
+
+test "a heading may be in any alphabet" {
+  expect rows("{each("Год;Возраст", "Жыл\tЖасы", "年代,年龄")}\n1,10\n3,30").size == 2
+}
+
 fn refused_line(text: Str) -> Int? {
   _ = rows(text) catch problem {
     return if problem is :bad_line(number, _) { number } else { none }
