@@ -112,6 +112,54 @@ test "a heading may be in any alphabet" {
   expect rows("{each("Год;Возраст", "Жыл\tЖасы", "年代,年龄")}\n1,10\n3,30").size == 2
 }
 
+type Damage = failed_year | failed_row | units | note
+
+// Spoils a row as a spreadsheet or a person might. Its words are in capitals, from three alphabets.
+fn damaged(knot: Knot, damage: Damage, gap: Str, edit rng: random.Rng) -> Text {
+  letters = ["N", "V", "Ü", "Д", "Σ", "/", "!", "#"]
+  word = List.filled_by(2 + rng.below(5), _ => letters[rng.below(letters.size)]).join("")
+  match damage {
+    :failed_year => "#{word}{gap}{knot.age}{gap}{knot.error}"
+    :failed_row => "#{word}{gap}#{word}"
+    :units => "{knot.year} {word}{gap}{knot.age} {word}"
+    :note => "{knot.year}{gap}{knot.age}{gap}{knot.error}{gap}{word}; {word}, {word}"
+  }
+}
+
+test "a damaged row is read right or refused by its number, and is never dropped" (
+  knots: Knots,
+  damage: Damage,
+  seed: u64,
+) {
+  (gap, ending) = (each("\t", ";", ","), each("\n", "\r\n", "\r"))
+  var rng = random.new(seed), lines = knots.map(it => "{it.year}{gap}{it.age}{gap}{it.error}")
+  at = rng.below(lines.size)
+  lines[at] = damaged(knots[at], damage, gap, edit rng)
+  text = "# a comment{ending}{lines.join(ending)}"
+  if refused_line(text) is some(number) {
+    expect number == at + 2
+  } else {
+    expect parse(text, :before_present) == knots
+  }
+}
+
+test "the comments and headings that curves come with are skipped" {
+  above = each(
+    "##########",
+    "## 2020 edition",
+    "#Reimer, 2020",
+    "#Реймер, 2020",
+    "# REIMER ET AL., 2020",
+    "#YEAR,AGE,ERROR",
+    "#\t2450\t2400",
+    "##-500;2400",
+    "14C calibration curve",
+    "cal BP,14C age,1σ",
+    "Year\t14 C age\t1-sigma",
+  )
+  expect rows("{above}\n1,10\n3,30").size == 2
+}
+
 fn refused_line(text: Str) -> Int? {
   _ = rows(text) catch problem {
     return if problem is :bad_line(number, _) { number } else { none }
