@@ -91,8 +91,9 @@ pasted curve's years are in order. A saved survey that breaks one of these gives
   a twentieth as likely as the best, or if the best fit fails a chi-squared test at 5%. For a timber,
   the curve ends as soon as one of its samples reaches the end.
 - **Lines that aren't rows.** In a pasted curve, blank lines and comments that begin with # or ! are
-  skipped, and so are headings with no cell that is a number, above the first row. A spreadsheet's
-  error, such as #N/A, isn't a comment, and is refused.
+  skipped. So are headings above the first row, if no cell is a number and neither of the first two
+  begins with one, other than 14C. A row whose year is a spreadsheet's error, such as #N/A or #ЗНАЧ!,
+  isn't a comment, and is refused.
 - The probability can be from 0.1% to 99.9%. A pasted curve can't be shaped.
 
 ## The code

@@ -1,5 +1,6 @@
 // Reads a curve from a .14c file, a CSV file or a spreadsheet's cells. A row that can't be read is
 // never skipped, since a missing row would quietly change the dates.
+import unicode
 import ./calendar { Notation }
 import ./curve { CurveAge, CurveError, Knot, Knots, Year }
 
@@ -22,24 +23,13 @@ pub fn Problem.message(self) -> Text {
   }
 }
 
-// A spreadsheet writes these in a cell whose formula failed. They look like comments, but are rows.
-const sheet_errors: List<Text> = [
-  "#N/A", "#REF!", "#VALUE!", "#DIV/0!", "#NAME?", "#NUM!", "#NULL!", "#ERROR!", "#SPILL!",
-  "#CALC!",
-]
-
 // `notation` says how the first column counts its years. The rows may be in any order.
 pub fn parse(text: Str, notation: Notation) -> Knots {
   var knots = List<Knot>(), years = Set<Int>()
-  for index, raw in (text.strip_prefix("\u{feff}") else text).lines() {
-    line = raw.trim()
-    if sheet_errors.any(error => line.starts_with(error)) {
-      fail Problem.bad_line(index + 1, :not_numbers)
-    }
-
-    if line.is_empty() or line.starts_with("#") or line.starts_with("!") { continue }
-    cells = cells_of(raw)
-    if cells.all(cell => cell.is_empty()) or (knots.is_empty() and is_heading(cells)) { continue }
+  for index, line in text.replace("\r\n", "\n").replace("\r", "\n").lines() {
+    cells = cells_of(line)
+    if cells.all(cell => cell.is_empty()) or is_comment(line.trim()) { continue }
+    if knots.is_empty() and is_heading(cells) { continue }
 
     knot = knot_of(cells, notation) catch fault { fail Problem.bad_line(index + 1, fault) }
     if years.has(knot.year) { fail Problem.bad_line(index + 1, :same_year) }
@@ -50,9 +40,11 @@ pub fn parse(text: Str, notation: Notation) -> Knots {
   Knots.of(knots.sorted_by(knot => knot.year)) else fail Problem.too_short
 }
 
+const separators: List<Text> = [";", "\t", ","]
+
 // A line has only one kind of separator, so that "2,450" between tabs isn't read as two cells.
 fn cells_of(line: Str) -> List<Str> {
-  for separator in [";", "\t", ","] {
+  for separator in separators {
     if line.trim().contains(separator) {
       return line.split_text(separator).list().map(cell => cell.trim())
     }
@@ -61,9 +53,45 @@ fn cells_of(line: Str) -> List<Str> {
   line.split(' ').list().filter(cell => not cell.is_blank()).map(cell => cell.trim())
 }
 
+fn is_comment(line: Str) -> Bool {
+  line.starts_with("!") or (line.starts_with("#") and not is_failed_row(line))
+}
+
+const english_errors: List<Text> = [
+  "#N/A", "#REF!", "#VALUE!", "#DIV/0!", "#NAME?", "#NUM!", "#NULL!", "#ERROR!", "#SPILL!",
+  "#CALC!",
+]
+
+// A spreadsheet writes a failed cell as # and a word in capitals, such as #NV or #ЗНАЧ!, and one
+// that is too narrow as a run of #. The word depends on its language, so such a row is told from a
+// comment by the next cell, which has an age or has failed too.
+fn is_failed_row(line: Str) -> Bool {
+  if english_errors.any(error => line.starts_with(error)) { return true }
+  if not separators.any(separator => line.contains(separator)) { return false }
+  [year, age, ..] = cells_of(line) else return false
+  is_failed_cell(year) and (is_failed_cell(age) or age.to_float() is not none)
+}
+
+// A number with # before it has been commented out.
+fn is_failed_cell(cell: Str) -> Bool {
+  cell.size > 1
+    and cell.starts_with("#")
+    and not cell.chars.any(char => char.is_space() or unicode.is_lower(char))
+    and cell.replace("#", "").to_float() is none
+}
+
+// If the year or the age has failed, or has units as "2450 BP" does, the line is a damaged row.
 fn is_heading(cells: [Str]) -> Bool {
-  cells.all(cell => cell.to_float() is none)
-    and cells[0].lower_ascii().bytes.any(byte => byte is 'a'..='z')
+  cells[0].chars.any(char => unicode.is_letter(char))
+    and cells.all(cell => cell.to_float() is none)
+    and not cells[..min(2, cells.size)].any(
+      cell => begins_with_number(cell) or is_failed_cell(cell)
+    )
+}
+
+fn begins_with_number(cell: Str) -> Bool {
+  is_isotope = ["14c", "14 c", "14-c"].any(name => cell.lower_ascii().starts_with(name))
+  not is_isotope and (cell.strip_prefix("-") else cell).bytes.first() is some('0'..='9')
 }
 
 // Any columns after the third are ignored.
