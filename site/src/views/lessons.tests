@@ -48,3 +48,33 @@ test "a lesson asks before it replaces named samples, keeps a pasted curve, and 
   tab.click("Undo")
   expect tab.value("Name") == "Kurgan 4"
 }
+
+test "a lesson asks before it replaces numbers that no story says to change" {
+  tab = open_tab("/")
+  (letter, field) =
+    each(("B", "Age, years BP"), ("C", "Uncertainty, ± 1σ"), ("A", "Rings from outside"))
+  tab.click("Select sample {letter}")
+  enter(tab, field, "2431")
+  tab.click("Three answers")
+  tab.click("Cancel")
+  expect tab.value(field) == "2431"
+}
+
+test "on a pasted curve, a lesson asks before it replaces even the first measurement" {
+  tab = open_tab("/")
+  paste_curve(tab, "3000,3000\n2000,2000")
+  enter(tab, "Age, years BP", "2431")
+  tab.click("Three answers")
+  tab.click("Cancel")
+  expect tab.value("Age, years BP") == "2431"
+}
+
+test "someone who only follows the stories is never asked" {
+  tab = open_tab("/")
+  for title in tab.texts(css(".choices button")) + ["Three answers"] {
+    tab.press_in("Center of the measurement", "up")
+    tab.press_in("Upper edge of the measurement", "up")
+    tab.click(title)
+    expect tab.count(css("dialog")) == 0
+  }
+}
