@@ -38,6 +38,19 @@ fn Lesson.change(self) -> Edit? {
 
 // Moving the example's samples about is only play, but naming samples or bending the curve is work.
 pub fn would_lose_work(current: Survey) -> Bool {
+  // Unasked, an experiment never takes a sample, a name, a ring count or a bend of the curve. The
+  // only measurement that it may take is the first, and only from the practice curve.
+  spec fresh = Survey.example()
+  claim result
+    or (current.samples.size == fresh.samples.size
+      and current.shape.pulls == fresh.shape.pulls
+      and every i, mine in current.samples {
+        given = fresh.samples[i]
+        (mine.name, mine.ring) == (given.name, given.ring)
+          and ((mine.age, mine.error) == (given.age, given.error)
+            or (i == 0 and not current.uses_pasted))
+      })
+
   example = Survey.example()
   current.samples.map(it => it.name) != example.samples.map(it => it.name)
     or current.shape.pulls != example.shape.pulls
