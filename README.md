@@ -56,6 +56,9 @@ And besides:
 - A curve has every year from its first point to its last.
 - Editing or removing a sample changes no other, and only pasting changes a pasted curve. Undo and
   other tabs replace the whole survey, and aren't covered.
+- The test that makes a Try button ask first passes over no added or removed sample, name, ring count
+  or bend of the curve, and no measurement but the first one on the practice curve. That the button
+  heeds it is only tested.
 - A year is numbered BC or AD with no year zero.
 
 ### Where the proofs stop

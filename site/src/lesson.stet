@@ -1,4 +1,5 @@
 // Experiments to try. Each one starts from the example's samples on the practice curve.
+import ./sample { Sample }
 import ./survey { Edit, Survey }
 
 pub table Lesson | title: Str {
@@ -36,7 +37,8 @@ fn Lesson.change(self) -> Edit? {
   }
 }
 
-// Moving the example's samples about is only play, but naming samples or bending the curve is work.
+// The stories invite moving the first measurement about on the practice curve, linking, and changing
+// the wiggles' size, so those are only play. Any other change to the samples or the curve is work.
 pub fn would_lose_work(current: Survey) -> Bool {
   // Unasked, an experiment never takes a sample, a name, a ring count or a bend of the curve. The
   // only measurement that it may take is the first, and only from the practice curve.
@@ -51,7 +53,12 @@ pub fn would_lose_work(current: Survey) -> Bool {
             or (i == 0 and not current.uses_pasted))
       })
 
-  example = Survey.example()
-  current.samples.map(it => it.name) != example.samples.map(it => it.name)
-    or current.shape.pulls != example.shape.pulls
+  var played = Survey.example()
+  if not current.uses_pasted {
+    played.samples[0].age = current.samples[0].age
+    played.samples[0].error = current.samples[0].error
+  }
+
+  current.samples.map(it => Sample { ..it, is_linked: false }) != played.samples
+    or current.shape.pulls != played.shape.pulls
 }
