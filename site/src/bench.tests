@@ -68,6 +68,23 @@ test "a saved survey that breaks the rules gives way to the example" {
   expect ranges(tab) == ["533–505 BC", "454–428 BC", "373–340 BC"]
 }
 
+test "Undo still reaches a removed sample after an arrow key has been held down" {
+  set_time_limit(120s)
+  tab = open_tab("/")
+
+  // A short curve keeps this quick.
+  paste_curve(tab, "2000,2200\n2001,2300")
+  tab.click("Remove this sample")
+  tab.click("Remove this sample")
+  tab.focus("Probability to cover")
+  tab.key_down("left")
+  for _ in 0..270 { tab.key_repeat("left") }
+  tab.key_up("left")
+  expect tab.texts(css(".level output")) == ["68.3%"]
+  for _ in 0..273 { tab.press("ctrl+z") }
+  expect tab.value("Name") == "Beam, outer wood"
+}
+
 type Step = raise_age | same_age | add | remove | undo | redo | reload
 
 // The samples' ages, and which one is selected.
