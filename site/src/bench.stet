@@ -10,7 +10,10 @@ live saved = storage.slot("survey", Survey.example(), on.outside_change: follow_
 
 // This runs ahead of what's saved during a drag, or if the browser's storage is full.
 pub var current: Survey = @saved.value
-var history = undo.History<Survey>.new(max_steps: 200)
+
+// Every repeat of a held key is a step, so a small limit would soon forget real work. This one is
+// over nine hours of that.
+var history = undo.History<Survey>.new(max_steps: 1_000_000)
 
 // The survey as it was when a drag began, for as long as that goes on.
 var before: Survey? = none
