@@ -37,8 +37,9 @@ fn Lesson.change(self) -> Edit? {
   }
 }
 
-// The stories invite moving the first measurement about on the practice curve, linking, and changing
-// the wiggles' size, so those are only play. Any other change to the samples or the curve is work.
+// The stories invite moving the first measurement about on the practice curve, linking, and
+// changing the wiggles' size, so those are only play. Any other change to the samples or the curve
+// is work.
 pub fn would_lose_work(current: Survey) -> Bool {
   // Unasked, an experiment never takes a sample, a name, a ring count or a bend of the curve. The
   // only measurement that it may take is the first, and only from the practice curve.

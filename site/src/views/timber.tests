@@ -44,3 +44,13 @@ test "a touch that the browser cancels puts the pin back" {
   tab.cancel_touch()
   expect tab.texts(css(".gap")) == ["40 years", "65 years"]
 }
+
+test "an age that is still being typed isn't lost when a finger takes another sample's pin" {
+  tab = open_tab("/")
+  tab.click("Link all by tree rings")
+  tab.type("Age, years BP", "2300")
+  tab.finger_down("Ring of sample C", 14.0, 14.0)
+  tab.finger_up()
+  expect tab.texts(css(".results td:nth-child(2)"))
+    == ["2300 ± 15 BP", "2220 ± 20 BP", "2355 ± 20 BP"]
+}
