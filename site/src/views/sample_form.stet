@@ -3,6 +3,22 @@ import icons { Icon }
 import widgets/tabs
 import ../bench
 
+var is_typing = false
+
+// A field only reports its entry as it loses the focus. Call this before it's taken away with no
+// such warning.
+pub fn finish_typing() {
+  if not @is_typing { return }
+  for id in ["name", "age", "error", "ring"] { Window.report_change(id) }
+}
+
+task finish_before_leaving {
+  loop {
+    await Window.wait_for(["pagehide", "visibilitychange"])
+    finish_typing()
+  }
+}
+
 pub view SampleForm() {
   <div class="sample-tabs">
     <tabs.Tabs
@@ -31,9 +47,15 @@ pub view SampleForm() {
 view Fields() {
   live sample = bench.sample
 
-  <div class="fields" key={@sample.letter}>
+  <div
+    class="fields"
+    key={@sample.letter}
+    on.input={@is_typing = true}
+    on.change={@is_typing = false}
+  >
     <div class="name">
       <input
+        id="name"
         aria-label="Name"
         placeholder="Name or laboratory number"
         maxlength="60"
@@ -51,11 +73,11 @@ view Fields() {
     </div>
     <label>
       "Age, years BP"
-      <input type="number" value={@sample.age} on.change={bench.make(:age(value))}/>
+      <input id="age" type="number" value={@sample.age} on.change={bench.make(:age(value))}/>
     </label>
     <label>
       "Uncertainty, ± 1σ"
-      <input type="number" value={@sample.error} on.change={bench.make(:error(value))}/>
+      <input id="error" type="number" value={@sample.error} on.change={bench.make(:error(value))}/>
     </label>
     <label class="link-switch">
       <input
@@ -68,7 +90,7 @@ view Fields() {
     </label>
     <label>
       "Rings from outside"
-      <input type="number" value={@sample.ring} on.change={bench.make(:ring(value))}/>
+      <input id="ring" type="number" value={@sample.ring} on.change={bench.make(:ring(value))}/>
     </label>
   </div>
 }

@@ -4,6 +4,7 @@ import ../gesture
 import ../sample { Sample, max_ring }
 import ../viewing
 import ../wording
+import ./sample_form
 
 // On a very old tree, a line stands for several rings.
 const max_lines = 200
@@ -51,6 +52,7 @@ view Gap(outer: Int, inner: Int) {
   </div>
 }
 
+// Taking a pin selects its sample, and a finger does that without first taking a field's focus.
 view Pin(sample: Sample) {
   <div
     class="letter pin sample-{sample.letter.name}"
@@ -61,6 +63,7 @@ view Pin(sample: Sample) {
     aria-valuemax={max_ring}
     aria-valuenow={sample.ring}
     style.left="{across(sample.ring)}%"
+    on.pointerenter={if event.touch or event.pen { sample_form.finish_typing() }}
     on.pointerdown={gesture.grab(:pin(sample.letter), event)}
     on.pointermove={}
     on.keydown={gesture.nudge(:pin(sample.letter), event)}
