@@ -1,5 +1,5 @@
 import test_tabs { BrowserTab, css, open_tab }
-import ./reading { ages_at, measurement, point_at_age, ranges }
+import ./reading { ages_at, measurement, paste_curve, point_at_age, ranges }
 
 with test_tabs
 
@@ -74,6 +74,29 @@ test "a touch that the browser cancels puts the measurement back" {
   expect measurement(tab) == "2800 ± 15 BP"
   tab.cancel_touch()
   expect measurement(tab) == "2290 ± 15 BP" and tab.is_disabled("Undo")
+}
+
+test "a touch that the browser cancels puts a slider back" {
+  tab = open_tab("/")
+  tab.finger_down("Probability to cover", 20.0, 8.0)
+  tab.finger_move("Probability to cover", 50.0, 8.0)
+  expect tab.texts(css(".level output")) != ["95.4%"]
+  tab.cancel_touch()
+  expect tab.texts(css(".level output")) == ["95.4%"]
+}
+
+test "a drag whose pin has vanished doesn't come back with its old axes" {
+  tab = open_tab("/")
+  tab.click("Link all by tree rings")
+  tab.hover("Ring of sample C")
+  tab.pointer_down()
+  tab.press("ctrl+z")
+  tab.pointer_up()
+  paste_curve(tab, "3000,3000\n2000,2000")
+  years = tab.texts(css(".year-axis span"))
+  tab.point_at("Probability to cover", 50.0, 8.0)
+  tab.pointer_down()
+  expect tab.texts(css(".year-axis span")) == years
 }
 
 test "the arrow keys work the handles" {
