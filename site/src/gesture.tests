@@ -99,6 +99,51 @@ test "a drag whose pin has vanished doesn't come back with its old axes" {
   expect tab.texts(css(".year-axis span")) == years
 }
 
+type Ending = lift | cancel | escape | undo
+
+test "however any drag ends, the page shows what it has saved, and can be pointed at" {
+  set_time_limit(120s)
+  ending = each(Ending.all)
+  tab = open_tab("/")
+  tab.resize(1280, 1400)
+  tab.click("Link all by tree rings")
+  for target in [
+    "Center of the measurement",
+    "Upper edge of the measurement",
+    "Ring of sample B",
+    "Probability to cover",
+    "Wiggle size",
+    "Curve at 451 BC",
+  ] {
+    tab.click("Shape the curve")
+    before = dates(tab)
+    tab.finger_down(target, 8.0, 8.0)
+    tab.finger_move(target, 48.0, -8.0)
+    expect dates(tab) != before
+    match ending {
+      :lift => {}
+      :cancel => tab.cancel_touch()
+      :escape => tab.press("escape")
+      :undo => tab.press("ctrl+z")
+    }
+
+    if ending != :cancel { tab.finger_up() }
+    shown = dates(tab)
+    expect (shown == before) == (ending != :lift)
+    sliders = (tab.value("Probability to cover"), tab.value("Wiggle size"))
+    tab.click("Shape the curve")
+    tab.point_at(css(".hills"), 20.0, 60.0)
+    expect tab.count(css(".trial")) == 1
+    tab.reload()
+    tab.click("Shape the curve")
+    expect dates(tab) == shown
+    expect (tab.value("Probability to cover"), tab.value("Wiggle size")) == sliders
+    tab.click("Shape the curve")
+  }
+}
+
+fn dates(tab: BrowserTab) -> List<Text> { tab.texts(css(".results td")) }
+
 test "the arrow keys work the handles" {
   tab = open_tab("/")
   tab.press_in("Center of the measurement", "shift+up")
