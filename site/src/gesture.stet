@@ -26,6 +26,13 @@ var drag: Drag? = none
 // Undo, Escape or any other edit ends the preview, and the drag ends with it.
 pub live active = if bench.is_previewing { @drag } else { none }
 
+// What was held may have gone from the page, and then it's never heard to be let go.
+task forget_drag {
+  run while not bench.is_previewing
+
+  @drag = none
+}
+
 pub fn grab(grip: Grip, event: PointerEvent) {
   if event.button != 0 or @active is not none { return }
   take_hold(grip)

@@ -22,6 +22,7 @@ pub view LevelPicker() {
       on.input={bench.preview(:level(value))}
       on.change={bench.settle()}
       on.pointerup={bench.settle()}
+      on.pointercancel={bench.cancel()}
     />
     <div class="segmented" role="group" aria-label="Usual probabilities">
       for level in usual_levels {

@@ -19,6 +19,7 @@ pub view ShapeTools(shape: Shape) {
         on.input={bench.preview(:wiggle(value))}
         on.change={bench.settle()}
         on.pointerup={bench.settle()}
+        on.pointercancel={bench.cancel()}
       />
       <output for="wiggle">"{shape.wiggle}%"</output>
     </div>
