@@ -52,6 +52,31 @@ test "a change in another tab ends a drag here, and isn't overwritten or undone"
   expect first.is_disabled("Undo")
 }
 
+test "a tab that slept through another's work doesn't save over it" {
+  tab = open_tab("/")
+  enter(tab, "Name", "Kurgan 4")
+  text = tab.stored(:local, "survey") else panic("nothing was saved")
+  tab.hide()
+  tab.store(:local, "survey", text.replace("Kurgan 4", "Kurgan 5"), is_heard: false)
+  tab.show()
+  tab.click(each("68.3%", "cal BP"))
+  tab.press("ctrl+z")
+  tab.reload()
+  expect tab.value("Name") == "Kurgan 5"
+}
+
+test "a look at another tab costs neither Undo nor work that couldn't be saved" {
+  tab = open_tab("/")
+  enter(tab, "Age, years BP", "2600")
+  tab.set_storage_full(each(false, true))
+  enter(tab, "Age, years BP", "2455")
+  tab.hide()
+  tab.show()
+  expect measurement(tab) == "2455 ± 15 BP"
+  tab.click("Undo")
+  expect measurement(tab) == "2600 ± 15 BP"
+}
+
 test "the page still works when it can't save" {
   tab = open_tab("/")
   tab.set_storage_full(true)
