@@ -84,6 +84,14 @@ pub fn go_forward() {
   if @history.redo(edit @current) { @saved.set(@current) }
 }
 
+// A tab that is frozen, or in the back/forward cache, doesn't hear other tabs save.
+task catch_up {
+  loop {
+    await Window.wait_for(["pageshow", "visibilitychange"])
+    if Window.is_visible() { @saved.read_again() }
+  }
+}
+
 // The history has to go, or Undo would erase the other tab's work.
 fn follow_other_tab() {
   (@current, @before) = (@saved.value, none)
