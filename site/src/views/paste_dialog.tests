@@ -32,6 +32,23 @@ test "the dialog says how it read the rows, and nothing changes if it's canceled
   expect tab.count(css("dialog")) == 0 and tab.is_disabled("Undo")
 }
 
+test "rows outlast a slip onto Escape, but not Cancel or their own use" {
+  tab = open_tab("/")
+  fields = ["Rows of the curve", "Name of the curve", "The years are"]
+  tab.click("Paste a curve")
+  blank = fields.map(field => tab.value(field))
+  tab.type("Rows of the curve", "-500,2400\n-400,2300")
+  tab.type("Name of the curve", "From the handout")
+  tab.type("The years are", "AD, or negative for BC")
+  typed = fields.map(field => tab.value(field))
+  tab.press("escape")
+  tab.click("Paste a curve")
+  expect fields.map(field => tab.value(field)) == typed
+  tab.click(each("Cancel", "Use this curve"))
+  tab.click("Paste a curve")
+  expect fields.map(field => tab.value(field)) == blank
+}
+
 test "a curve can come from a file, if that is text" {
   tab = open_tab("/")
   tab.add_file("sheet.xls", "application/octet-stream", [0xff, 0xfe, 0xd0])
