@@ -14,10 +14,12 @@ fn parse(text: Str, notation: Notation) -> Parsed {
   :good(curve_text.parse(text, notation) catch problem { return :bad(problem) })
 }
 
+// These outlive the dialog, so that Escape can't erase rows that were typed by hand.
+var text = ""
+var name = ""
+var notation = Notation.before_present
+
 pub view PasteDialog(on.close) {
-  var text = ""
-  var name = ""
-  var notation = Notation.before_present
   var unreadable_file: Text? = none
   live parsed = parse(@text, @notation)
 
@@ -38,6 +40,11 @@ pub view PasteDialog(on.close) {
     title = if @name.is_blank() { "Your curve" } else { @name.trim() }
     bench.make(:paste(Pasted { name: title, knots: Frozen.of(knots) }))
     viewing.set_zoom(none)
+    clear_and_close()
+  }
+
+  fn clear_and_close() {
+    (@text, @name, @notation) = ("", "", :before_present)
     on.close()
   }
 
@@ -81,7 +88,7 @@ pub view PasteDialog(on.close) {
         }
       </div>
       <footer>
-        <button type="button" on.click={on.close()}>"Cancel"</button>
+        <button type="button" on.click={clear_and_close()}>"Cancel"</button>
         <button class="primary" disabled={@parsed is :bad(_)}>"Use this curve"</button>
       </footer>
     </form>
