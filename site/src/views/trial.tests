@@ -39,3 +39,13 @@ test "pointing still works after a slider is let go where it began" {
   point_at_age(tab, 2600, bc: 700)
   expect tab.count(css(".trial")) == 1
 }
+
+test "the keyboard can try a year too, starting from the best one" {
+  tab = open_tab("/")
+  tab.press_in("Year to try", "right")
+  expect tab.texts(css(".trial b")) == ["436 BC"]
+  tab.press("shift+left")
+  expect tab.texts(css(".trial b")) == ["446 BC"]
+  tab.press("tab")
+  expect tab.count(css(".trial")) == 0
+}
