@@ -49,3 +49,18 @@ test "the keyboard can try a year too, starting from the best one" {
   tab.press("tab")
   expect tab.count(css(".trial")) == 0
 }
+
+test "the keyboard shows all that the pointer does, as far as each end of the chart" {
+  tab = open_tab("/")
+  tab.click("Link all by tree rings")
+
+  // The best year is 439 BC, and a page is 70 of the chart's 701 years.
+  (key, times, bc) =
+    each(("left", 3, 442), ("up", 1, 438), ("pageup", 4, 201), ("pagedown", 7, 901))
+  point_at_age(tab, 2600, bc: bc)
+  pointed = (tab.texts(css(".trial p > *")), years_at(tab, ".tooth .letter"))
+  tab.hover("Add a sample")
+  for _ in 0..times { tab.press_in("Year to try", key) }
+  expect (tab.texts(css(".trial p > *")), years_at(tab, ".tooth .letter")) == pointed
+  expect tab.attribute("Year to try", "aria-valuetext") == pointed.0.join(": ")
+}
