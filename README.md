@@ -12,6 +12,7 @@ experimental. It has only been tried in Chromium.
 - **Drag** the round handle to move the measurement, and a ± handle to change its uncertainty. You
   can also type the numbers, or use the arrow keys (with Shift, ten at a time). Escape cancels a drag.
 - **Point** at a year to see its probability, and how far the samples would miss the curve there.
+  Or Tab to the likely years, and use the arrow keys, Page Up and Page Down.
 - **Link** samples from one timber, each by its count of rings from the outside. The page narrows
   their dates, and dates the outermost ring. There can be eight samples, and one timber.
 - **Shape** the practice curve, which is invented and says so, or **paste** your own: a line for each

@@ -8,8 +8,10 @@ pub var notation = Notation.bc_ad
 var wants_to_shape = false
 var chosen_zoom: Zoom? = none
 
-// How far across the plot the pointer is, from 0 to 1.
-var pointed: F64? = none
+// The pointer is some share of the way across the plot, from 0 to 1. The keyboard picks a year.
+type Aim = across(F64) | at_year(Int)
+
+var pointed: Aim? = none
 
 // A pasted curve is somebody's data, so it can't be shaped.
 pub live is_shaping = @wants_to_shape and bench.pasted is none
@@ -25,8 +27,11 @@ pub live shown = gesture.active?.frame else @fitted
 
 live is_busy = bench.is_previewing or @is_shaping
 
-pub live tried_year: Int? = if @pointed is some(share) and not @is_busy {
-  @shown.year_at(share)
+pub live tried_year: Int? = if @pointed is some(aim) and not @is_busy {
+  match aim {
+    :across(share) => @shown.year_at(share)
+    :at_year(year) => year.clamp(@shown.youngest, @shown.oldest)
+  }
 } else {
   none
 }
@@ -44,6 +49,21 @@ pub fn set_shaping(is_on: Bool) { @wants_to_shape = is_on }
 // With none, the length of the curve decides.
 pub fn set_zoom(chosen: Zoom?) { (@chosen_zoom, @wants_to_shape) = (chosen, false) }
 
-pub fn point_at(event: PointerEvent) { @pointed = event.x / event.width }
+pub fn point_at(event: PointerEvent) { @pointed = :across(event.x / event.width) }
+
+// Older years are to the left.
+pub fn step_from(year: Int, event: KeyEvent) {
+  (step, leap) = (if event.shift { 10 } else { 1 }, max(1, @shown.year_count() / 10))
+  older = match event.key {
+    "ArrowLeft" | "ArrowDown" => step
+    "ArrowRight" | "ArrowUp" => -step
+    "PageDown" => leap
+    "PageUp" => -leap
+    else => return
+  }
+
+  event.prevent_default()
+  @pointed = :at_year(year + older)
+}
 
 pub fn stop_pointing() { @pointed = none }

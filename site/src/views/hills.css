@@ -20,3 +20,7 @@
 .chosen { fill: var(--ink); }
 
 .waterline { position: absolute; inset-inline: 0; border-top: 1px dashed var(--muted-foreground); }
+
+.year-picker { position: absolute; inset: 0; padding: .3rem .5rem; outline-offset: -2px; pointer-events: none; }
+.year-picker small { font-size: inherit; }
+.year-picker:not(:focus) small { display: none; }

@@ -29,9 +29,30 @@ pub view Hills() {
         <Bars dating={dating}/>
         <div class="waterline" style.top="{paths.top_of(dating.waterline())}%"></div>
       </div>
+      <YearPicker dating={dating}/>
     } else {
       <p>"No years fit."</p>
     }
+  </div>
+}
+
+// The keyboard's way to point at a year. Its value is negated, so that it rises to the right.
+view YearPicker(dating: Dating) {
+  year = viewing.tried_year else dating.best_year
+
+  <div
+    class="year-picker"
+    role="slider"
+    tabindex="0"
+    aria-label="Year to try"
+    aria-valuemin={-viewing.shown.oldest}
+    aria-valuemax={-viewing.shown.youngest}
+    aria-valuenow={-year}
+    aria-valuetext="{viewing.notation.year(year)}: {wording.verdict(dating, year)}"
+    on.keydown={viewing.step_from(year, event)}
+    on.blur={viewing.stop_pointing()}
+  >
+    <small>"Press ← or → to try a year."</small>
   </div>
 }
 
