@@ -135,6 +135,13 @@ test "the longest curve gives exact years, though its sums outgrow a JavaScript 
   expect ranges(tab) == ["100000–3647 cal BP"]
 }
 
+test "a jagged curve with thousands of ranges doesn't freeze the page" {
+  set_time_limit(60s)
+  tab = open_tab("/")
+  paste_curve(tab, List.filled_by(100_001, i => "{i},{2290 + i % 2 * 900}").join("\n"))
+  expect tab.texts(css(".answer h2")) == ["47,701 separate ranges"]
+}
+
 test "the busiest page fits a phone" {
   tab = open_tab("/")
   tab.resize(360, 740)
