@@ -1,4 +1,5 @@
 // Compares measurements with every year of a curve.
+import cost
 import ./curve { Curve, Point }
 import ./meaning
 import ./ranges { Level, Odds, Range, Weight, is_in, is_weighed_right }
@@ -50,6 +51,9 @@ pub fn Dating.waterline(self) -> Int {
 
 // A weight as a percentage of all the probability.
 pub fn Dating.percent_of(self, weight: Int) -> F64 {
+  // It's asked for each range, and there may be tens of thousands, so it can't go over the years.
+  claim cost.steps() <= 10
+
   100.0 * F64(weight) / F64(@odds.weights.sum())
 }
 
