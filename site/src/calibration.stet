@@ -19,7 +19,9 @@ pub type Dating {
   pub readonly is_cut_off: Bool,
   // No year matches the readings as well as their errors would lead one to expect.
   pub readonly is_poor_fit: Bool,
+  total_weight: Int,
 }
+  claim @total_weight == @odds.weights.sum()
   // The best year is the most probable one, and is never left out of the ranges.
   claim meaning.is_best_year(@odds, @best_year)
   claim is_in(@ranges, @best_year)
@@ -54,7 +56,7 @@ pub fn Dating.percent_of(self, weight: Int) -> F64 {
   // It's asked for each range, and there may be tens of thousands, so it can't go over the years.
   claim cost.steps() <= 10
 
-  100.0 * F64(weight) / F64(@odds.weights.sum())
+  100.0 * F64(weight) / F64(@total_weight)
 }
 
 pub fn Dating.year_count(self) -> Int {
@@ -162,6 +164,7 @@ pub fn date(curve: Curve, readings: [Reading], level: Level) -> Outcome {
     is_cut_off: max(weights[0], weights[weights.size - 1]) > peak_weight / 20
       or ranges.any(range => range.has(youngest) or range.has(oldest)),
     is_poor_fit: fits_poorly(curve, readings, youngest + best),
+    total_weight: odds.weights.sum(),
   })
 }
 
