@@ -55,8 +55,10 @@ For any curve and any samples:
 And besides:
 
 - A curve has every year from its first point to its last.
-- Editing or removing a sample changes no other, and only pasting changes a pasted curve. Undo and
-  other tabs replace the whole survey, and aren't covered.
+- Editing or removing a sample changes no other, and only pasting changes a pasted curve. Only Add
+  brings in a sample, and never a linked one. No edit of a sample changes the probability, the
+  practice curve's shape or the choice of curve. The Try buttons, Undo and other tabs replace the
+  samples and all three of those, and aren't covered.
 - The test that makes a Try button ask first passes over no added or removed sample, name, ring count
   or bend of the curve, and no measurement but the first one on the practice curve. That the button
   heeds it is only tested.

@@ -77,6 +77,31 @@ pub fn Survey.apply(edit self, change: Edit) {
     @samples == (old @samples).without(old @selected)
   }
 
+  // Only adding gives the survey another sample, and never a linked one, which would sway the
+  // timber.
+  claim if change is not :start_over(_) {
+    @samples.size <= old @samples.size
+      or (change is :add_sample
+        and @samples.size == old @samples.size + 1
+        and not @samples[@samples.size - 1].is_linked)
+  }
+
+  // The probability and the curve are the ones that were last chosen.
+  claim @level == match change {
+    :level(level) => level
+    :start_over(fresh) => fresh.level
+    else => old @level
+  }
+
+  claim @uses_pasted == match change {
+    :paste(_) => true
+    :use_pasted(uses_pasted) => uses_pasted
+    :start_over(fresh) => fresh.uses_pasted
+    else => old @uses_pasted
+  }
+
+  claim change is (:wiggle(_) | :pull(_, _) | :reset_shape | :start_over(_)) or @shape == old @shape
+
   match change {
     :name(name) => @samples[@selected].name = name.trim()
     :age(age) => @samples[@selected].age = age
