@@ -7,6 +7,27 @@ experimental. It has only been tried in Chromium.
     stet run --watch    # serves it at http://127.0.0.1:8080, and needs Node 22.15 or later
     stet release        # writes the site to site/dist
 
+## Questions for the owner
+
+The brief doesn't settle these. Each says what the page does today, and then the alternative.
+
+1. **Should an outermost ring in the future be refused?** Link only sample A and give it 3000 rings,
+   and the tree is felled in AD 2468 or later, with no warning. It could be marked, or such years
+   could be left out, which would also change the samples' own dates.
+2. **Should a Try button always ask?** On the practice curve it replaces sample A's measurement, the
+   links, the wiggle size and the probability unasked, since the experiments invite changing those.
+   So a real result typed into A is lost, unless Undo is pressed before a reload. Always asking would
+   interrupt nearly every experiment.
+3. **Should doubtful rows of a pasted curve be refused?** A row with no error among rows that have
+   one gets an error of 0, even if it was only cut short, as in `2455,24`. Thousands separators in a
+   comma-separated row, as in `10,000, 8,900, 20`, make it the year 10. Only the dialog's summary and
+   the chart show either. Refusing rows with missing cells would catch the first, and would also
+   refuse curves that give only some errors.
+4. **Should more than one pasted curve be kept?** A second replaces the first unasked, though Undo
+   brings it back until a reload.
+5. **Should the page say when a saved survey can't be read?** It shows the example without a word.
+6. **Should the copy for a spreadsheet include the outermost ring?** It has only the samples.
+
 ## Using it
 
 - **Drag** the round handle to move the measurement, and a ± handle to change its uncertainty. You
@@ -59,9 +80,9 @@ And besides:
   brings in a sample, and never a linked one. No edit of a sample changes the probability, the
   practice curve's shape or the choice of curve. The Try buttons, Undo and other tabs replace the
   samples and all three of those, and aren't covered.
-- The test that makes a Try button ask first passes over no added or removed sample, name, ring count
-  or bend of the curve, and no measurement but the first one on the practice curve. That the button
-  heeds it is only tested.
+- A survey counts as work if a sample was added or removed, the curve was bent, or a name, ring count
+  or measurement isn't the example's, other than the first measurement on the practice curve. That
+  a Try button then asks before replacing it, and doesn't otherwise, is only tested.
 - A year is numbered BC or AD with no year zero.
 
 ### Where the proofs stop
@@ -80,7 +101,7 @@ formula and the limits in meaning.stet, and not that those are good statistics.
 - That a curve runs straight between its points.
 - Reading a pasted curve. A row that can't be read is refused by its line number.
 - All that the page writes, draws and copies, including percentages and the cautions' words.
-- Dragging, Undo and saving.
+- Dragging, the keyboard, Undo and saving.
 
 ### Checked as it runs
 
@@ -100,6 +121,9 @@ pasted curve's years are in order. A saved survey that breaks one of these gives
   skipped. So are headings above the first row, if no cell is a number and neither of the first two
   begins with one, other than 14C. A row whose year is a spreadsheet's error, such as #N/A or #ЗНАЧ!,
   isn't a comment, and is refused.
+- **Unfinished entries.** What's being typed for a sample is kept if the page is reloaded or closed.
+  The paste dialog keeps its rows through Escape, but not through Cancel or a reload.
+- **Undo** goes back to the start of the visit, or to the last edit that another tab made.
 - The probability can be from 0.1% to 99.9%. A pasted curve can't be shaped.
 
 ## The code

@@ -17,7 +17,7 @@ pub type Dating {
   pub readonly best_year: Int,
   // The curve ends while its years are still probable, so the true year may lie beyond it.
   pub readonly is_cut_off: Bool,
-  // No year matches the readings as well as their errors would lead one to expect.
+  // The best year doesn't match the readings as well as their errors would lead one to expect.
   pub readonly is_poor_fit: Bool,
   total_weight: Int,
 }
