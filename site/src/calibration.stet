@@ -1,5 +1,4 @@
 // Compares measurements with every year of a curve.
-import cost
 import ./curve { Curve, Point }
 import ./meaning
 import ./ranges { Level, Odds, Range, Weight, is_in, is_weighed_right }
@@ -19,6 +18,7 @@ pub type Dating {
   pub readonly is_cut_off: Bool,
   // The best year doesn't match the readings as well as their errors would lead one to expect.
   pub readonly is_poor_fit: Bool,
+  // Each range's percentage needs this, and there may be tens of thousands of them.
   total_weight: Int,
 }
   claim @total_weight == @odds.weights.sum()
@@ -52,12 +52,7 @@ pub fn Dating.waterline(self) -> Int {
 }
 
 // A weight as a percentage of all the probability.
-pub fn Dating.percent_of(self, weight: Int) -> F64 {
-  // It's asked for each range, and there may be tens of thousands, so it can't go over the years.
-  claim cost.steps() <= 10
-
-  100.0 * F64(weight) / F64(@total_weight)
-}
+pub fn Dating.percent_of(self, weight: Int) -> F64 { 100.0 * F64(weight) / F64(@total_weight) }
 
 pub fn Dating.year_count(self) -> Int {
   claim result == range_list(0, @odds.weights.size).count(i => is_in(@ranges, @odds.youngest + i))
