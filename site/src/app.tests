@@ -138,6 +138,9 @@ test "the longest curve gives exact years, though its sums outgrow a JavaScript 
 test "a jagged curve with thousands of ranges doesn't freeze the page" {
   set_time_limit(60s)
   tab = open_tab("/")
+  tab.click("Select sample C")
+  tab.click("Remove this sample")
+  tab.click("Remove this sample")
   paste_curve(tab, List.filled_by(100_001, i => "{i},{2290 + i % 2 * 900}").join("\n"))
   expect tab.texts(css(".answer h2")) == ["47,701 separate ranges"]
 }
