@@ -1,6 +1,6 @@
 // These tests check that each story comes true.
-import test_tabs { css, open_tab }
-import ../reading { enter, paste_curve, ranges }
+import test_tabs { BrowserTab, css, open_tab }
+import ../reading { enter, measurement, paste_curve, point_at_age, ranges }
 
 with test_tabs
 
@@ -77,4 +77,28 @@ test "someone who only follows the stories is never asked" {
     tab.click(title)
     expect tab.count(css("dialog")) == 0
   }
+}
+
+fn drag_center_to(tab: BrowserTab, age: Int) {
+  tab.hover("Center of the measurement")
+  tab.pointer_down()
+  point_at_age(tab, age)
+  tab.pointer_up()
+}
+
+test "a typed age is work through a drag and a reload, until a lesson replaces it" {
+  tab = open_tab("/")
+  enter(tab, "Age, years BP", "2412")
+  drag_center_to(tab, 2420)
+  tab.reload()
+  tab.click("A lucky sample")
+  tab.click("Cancel")
+  expect measurement(tab) == "2420 ± 15 BP"
+  tab.click("A lucky sample")
+  tab.click("Replace")
+  expect measurement(tab) == "2600 ± 15 BP"
+  drag_center_to(tab, 2500)
+  expect measurement(tab) == "2500 ± 15 BP"
+  tab.click("Three answers")
+  expect tab.count(css("dialog")) == 0 and measurement(tab) == "2290 ± 15 BP"
 }
