@@ -1,4 +1,5 @@
 // These tests check that each story comes true.
+import random
 import test_tabs { BrowserTab, css, open_tab }
 import ../reading { enter, measurement, paste_curve, point_at_age, ranges }
 
@@ -101,4 +102,110 @@ test "a typed age is work through a drag and a reload, until a lesson replaces i
   expect measurement(tab) == "2500 ± 15 BP"
   tab.click("Three answers")
   expect tab.count(css("dialog")) == 0 and measurement(tab) == "2290 ± 15 BP"
+}
+
+type Step = type_age | type_error | nudge_age | nudge_error | undo | redo | reload | experiment
+
+// Sample A's measurement, and whether a number has been typed since the last experiment.
+data State { age: Int, error: Int, is_typed: Bool = false }
+
+test "whatever came before, a lesson asks just when a typed number hasn't been undone or replaced" (
+  seed: u64,
+) {
+  set_time_limit(120s)
+  tab = open_tab("/")
+  var rng = random.new(seed), states: List<State> = [State { age: 2290, error: 15 }], at = 0
+  for _ in 0..25 {
+    var next = states[at]
+    step = Step.all[rng.below(Step.all.size)]
+    match step {
+      // The experiments' own numbers can be typed too.
+      :type_age => {
+        next.age = [2290, 2600, 2412][rng.below(3)]
+        enter(tab, "Age, years BP", "{next.age}")
+      }
+      :type_error => {
+        next.error = [15, 23][rng.below(2)]
+        enter(tab, "Uncertainty, ± 1σ", "{next.error}")
+      }
+      :nudge_age => {
+        next.age += 1
+        tab.press_in("Center of the measurement", "up")
+      }
+      :nudge_error => {
+        next.error += 1
+        tab.press_in("Upper edge of the measurement", "up")
+      }
+      :undo | :redo => {
+        tab.press_in(
+          "Center of the measurement",
+          if step == :undo { "ctrl+z" } else { "ctrl+shift+z" },
+        )
+        at = (at + if step == :undo { -1 } else { 1 }).clamp(0, states.size - 1)
+        next = states[at]
+      }
+      :reload => {
+        tab.reload()
+        (states, at) = ([next], 0)
+      }
+      :experiment => {
+        tab.click("A lucky sample")
+        expect tab.is_visible("Replace") == next.is_typed
+        keeps = next.is_typed and rng.below(2) == 0
+        if next.is_typed {
+          tab.click(if keeps { "Cancel" } else { "Replace" })
+        }
+
+        if not keeps { next = State { age: 2600, error: 15 } }
+      }
+    }
+
+    if next != states[at] {
+      if step is (:type_age | :type_error) { next.is_typed = true }
+      (states, at) = (states[..at + 1] + [next], at + 1)
+    }
+
+    expect measurement(tab) == "{next.age} ± {next.error} BP"
+  }
+}
+
+type Interruption = nothing | mouse_drag | finger_drag
+
+test "a number that is still in its field is work too, by mouse or by finger" {
+  set_time_limit(120s)
+  (field, interruption) = (each("Age, years BP", "Uncertainty, ± 1σ"), each(Interruption.all))
+  tab = open_tab("/")
+  tab.type(field, "2300")
+  match interruption {
+    :nothing => {}
+    :mouse_drag => drag_center_to(tab, 2310)
+    :finger_drag => {
+      tab.finger_down("Center of the measurement", 14.0, 14.0)
+      tab.finger_move("Center of the measurement", 14.0, 4.0)
+      tab.finger_up()
+    }
+  }
+
+  if interruption == :mouse_drag { tab.click("Three answers") } else { tab.tap("Three answers") }
+  expect tab.is_visible("Replace")
+}
+
+test "in a survey that was saved before typing was recorded, only the example's numbers are play" {
+  (age, error) = (each(2290, 2600), each(15, 16))
+  tab = open_tab("/")
+  samples = [
+    `{"letter":"a","name":"Beam, outer wood","age":AGE,"error":ERROR,"ring":5,"is_linked":false}`,
+    `{"letter":"b","name":"Beam, middle wood","age":2220,"error":20,"ring":45,"is_linked":true}`,
+    `{"letter":"c","name":"Beam, heartwood","age":2355,"error":20,"ring":110,"is_linked":false}`,
+  ].join(",")
+    .replace("AGE", "{age}")
+    .replace("ERROR", "{error}")
+  tab.store(:local, "survey", `{"samples":[` + samples + `],"selected":0,"level":683}`)
+  tab.reload()
+  expect tab.texts(css(".level output")) == ["68.3%"]
+  tab.press_in("Center of the measurement", "up")
+  tab.reload()
+  expect measurement(tab) == "{age + 1} ± {error} BP"
+  tab.click("Three answers")
+  expect tab.is_visible("Replace") == ((age, error) != (2290, 15))
 }
