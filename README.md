@@ -14,10 +14,6 @@ The brief doesn't settle these. Each says what the page does today, and then the
 1. **Should an outermost ring in the future be refused?** Link only sample A and give it 3000 rings,
    and the tree is felled in AD 2468 or later, with no warning. It could be marked, or such years
    could be left out, which would also change the samples' own dates.
-2. **Should a Try button always ask?** On the practice curve it replaces sample A's measurement, the
-   links, the wiggle size and the probability unasked, since the experiments invite changing those.
-   So a real result typed into A is lost, unless Undo is pressed before a reload. Always asking would
-   interrupt nearly every experiment.
 3. **Should doubtful rows of a pasted curve be refused?** A row with no error among rows that have
    one gets an error of 0, even if it was only cut short, as in `2455,24`. Thousands separators in a
    comma-separated row, as in `10,000, 8,900, 20`, make it the year 10. Only the dialog's summary and
@@ -80,9 +76,11 @@ And besides:
   brings in a sample, and never a linked one. No edit of a sample changes the probability, the
   practice curve's shape or the choice of curve. The Try buttons, Undo and other tabs replace the
   samples and all three of those, and aren't covered.
-- A survey counts as work if a sample was added or removed, the curve was bent, or a name, ring count
-  or measurement isn't the example's, other than the first measurement on the practice curve. That
-  a Try button then asks before replacing it, and doesn't otherwise, is only tested.
+- Typing a different age or uncertainty marks the survey, and no edit but a Try button's clears the
+  mark. A survey counts as work if it has that mark, a sample was added or removed, the curve was
+  bent, or a name, ring count or measurement isn't the example's, other than the first measurement
+  on the practice curve. It's only tested that the fields set the mark, that Undo and reloads keep
+  it right, and that a Try button asks before replacing work, and doesn't otherwise.
 - A year is numbered BC or AD with no year zero.
 
 ### Where the proofs stop
@@ -121,6 +119,11 @@ pasted curve's years are in order. A saved survey that breaks one of these gives
   skipped. So are headings above the first row, if no cell is a number and neither of the first two
   begins with one, other than 14C. A row whose year is a spreadsheet's error, such as #N/A or #ЗНАЧ!,
   isn't a comment, and is refused.
+- **Typed results.** An age or uncertainty that was changed in its field is work, so a Try button
+  asks. That lasts through drags and reloads, until the entry is undone or a Try button replaces it.
+  Moving sample A by its handles on the practice curve isn't work, and nor is retyping the number
+  that a field already has. In a survey that was saved before typing was recorded, any measurement
+  but the example's counts as typed.
 - **Unfinished entries.** What's being typed for a sample is kept if the page is reloaded or closed.
   The paste dialog keeps its rows through Escape, but not through Cancel or a reload.
 - **Undo** goes back to the start of the visit, or to the last edit that another tab made.

@@ -37,9 +37,9 @@ fn Lesson.change(self) -> Edit? {
   }
 }
 
-// The stories invite moving the first measurement about on the practice curve, linking, and
-// changing the wiggles' size, so those are only play. Any other change to the samples or the curve
-// is work.
+// The stories invite moving the first measurement by its handles on the practice curve, linking,
+// and changing the wiggles' size, so those are only play. Any other change to the samples or the
+// curve is work.
 pub fn would_lose_work(current: Survey) -> Bool {
   // Unasked, an experiment never takes a sample, a name, a ring count or a bend of the curve. The
   // only measurement that it may take is the first, and only from the practice curve.
@@ -54,12 +54,16 @@ pub fn would_lose_work(current: Survey) -> Bool {
             or (i == 0 and not current.uses_pasted))
       })
 
+  // Nor does it take a measurement that was typed, even one that has been dragged since.
+  claim result or not current.has_typed_measurement
+
   var played = Survey.example()
   if not current.uses_pasted {
     played.samples[0].age = current.samples[0].age
     played.samples[0].error = current.samples[0].error
   }
 
-  current.samples.map(it => Sample { ..it, is_linked: false }) != played.samples
+  current.has_typed_measurement
+    or current.samples.map(it => Sample { ..it, is_linked: false }) != played.samples
     or current.shape.pulls != played.shape.pulls
 }

@@ -17,9 +17,40 @@ pub data Survey {
   samples: List<Sample>,
   selected: Size = 0,
   level: Level = 954,
+  // An age or an uncertainty has been changed in its field, whatever has become of it since.
+  has_typed_measurement: Bool = false,
 } where selected < samples.size and has_distinct_letters(samples)
 
-pub Survey is Json
+pub Survey is Json {
+  is_saved = true
+  version = 2
+
+  // Any measurement but the example's may have been typed.
+  fn upgrade(take old: SurveyV1) -> Survey {
+    given = Survey.example().samples.map(it => (it.letter, it.age, it.error))
+    Survey {
+      shape: old.shape,
+      pasted: old.pasted,
+      uses_pasted: old.uses_pasted,
+      samples: old.samples,
+      selected: old.selected,
+      level: old.level,
+      has_typed_measurement: old.samples.any(it => not given.has((it.letter, it.age, it.error))),
+    }
+  }
+}
+
+// A survey as it was saved before typing was told from dragging.
+data SurveyV1 {
+  shape: Shape = Shape {},
+  pasted: Pasted? = none,
+  uses_pasted: Bool = false,
+  samples: List<Sample>,
+  selected: Size = 0,
+  level: Level = 954,
+} where selected < samples.size and has_distinct_letters(samples)
+
+pub SurveyV1 is Json
 
 fn has_distinct_letters(samples: [Sample]) -> Bool {
   every later in 0..samples.size {
@@ -38,11 +69,14 @@ pub fn Survey.example() -> Survey {
   }
 }
 
-// The edits of one sample apply to the one that is selected.
+// The edits of one sample apply to the one that is selected. Its handles send `age` and `error`,
+// and its fields send `typed_age` and `typed_error`.
 pub type Edit =
   | name(Text)
   | age(Age)
   | error(Uncertainty)
+  | typed_age(Age)
+  | typed_error(Uncertainty)
   | ring(Ring)
   | link(Bool)
   | link_all(Bool)
@@ -102,10 +136,19 @@ pub fn Survey.apply(edit self, change: Edit) {
 
   claim change is (:wiggle(_) | :pull(_, _) | :reset_shape | :start_over(_)) or @shape == old @shape
 
+  // Typing another number is remembered, and only starting over forgets it.
+  claim @has_typed_measurement == match change {
+    :typed_age(_) | :typed_error(_) => old @has_typed_measurement or @samples != old @samples
+    :start_over(fresh) => fresh.has_typed_measurement
+    else => old @has_typed_measurement
+  }
+
   match change {
     :name(name) => @samples[@selected].name = name.trim()
     :age(age) => @samples[@selected].age = age
     :error(error) => @samples[@selected].error = error
+    :typed_age(age) => @type_in(Sample { ..@samples[@selected], age })
+    :typed_error(error) => @type_in(Sample { ..@samples[@selected], error })
     :ring(ring) => @samples[@selected].ring = ring
     :link(is_linked) => @samples[@selected].is_linked = is_linked
     :link_all(is_linked) => for edit sample in @samples { sample.is_linked = is_linked }
@@ -124,12 +167,19 @@ pub fn Survey.apply(edit self, change: Edit) {
 spec fn edited(sample: Sample, change: Edit) -> Sample {
   match change {
     :name(name) => Sample { ..sample, name: name.trim() }
-    :age(age) => Sample { ..sample, age }
-    :error(error) => Sample { ..sample, error }
+    :age(age) | :typed_age(age) => Sample { ..sample, age }
+    :error(error) | :typed_error(error) => Sample { ..sample, error }
     :ring(ring) => Sample { ..sample, ring }
     :link(is_linked) => Sample { ..sample, is_linked }
     else => sample
   }
+}
+
+fn Survey.type_in(edit self, sample: Sample) {
+  require sample.letter == @samples[@selected].letter
+
+  if sample != @samples[@selected] { @has_typed_measurement = true }
+  @samples[@selected] = sample
 }
 
 pub fn Survey.free_letter(self) -> Letter? {

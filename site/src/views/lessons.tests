@@ -25,6 +25,7 @@ test "precision doesn't help on the plateau, and the slope gives 23 years" {
   enter(tab, "Uncertainty, ± 1σ", "1")
   expect tab.texts(css(".extent"))[0] == "160 years"
   tab.click("A lucky sample")
+  tab.click("Replace")
   expect tab.texts(css(".extent"))[0] == "23 years"
 }
 
@@ -109,10 +110,9 @@ type Step = type_age | type_error | nudge_age | nudge_error | undo | redo | relo
 // Sample A's measurement, and whether a number has been typed since the last experiment.
 data State { age: Int, error: Int, is_typed: Bool = false }
 
-test "whatever came before, a lesson asks just when a typed number hasn't been undone or replaced" (
-  seed: u64,
-) {
+test "whatever came before, a lesson asks just when a typed number hasn't been undone or replaced" {
   set_time_limit(120s)
+  seed: u64 = each(0, 1, 2, 3)
   tab = open_tab("/")
   var rng = random.new(seed), states: List<State> = [State { age: 2290, error: 15 }], at = 0
   for _ in 0..25 {

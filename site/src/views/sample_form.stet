@@ -7,9 +7,14 @@ var is_typing = false
 
 // A field only reports its entry as it loses the focus. Call this before it's taken away with no
 // such warning.
-pub fn finish_typing() {
+fn finish_typing() {
   if not @is_typing { return }
   for id in ["name", "age", "error", "ring"] { Window.report_change(id) }
+}
+
+// A finger or a pen takes hold of a handle or a pin without first taking a field's focus.
+pub fn finish_before_touch(event: PointerEvent) {
+  if event.touch or event.pen { finish_typing() }
 }
 
 task finish_before_leaving {
@@ -73,11 +78,11 @@ view Fields() {
     </div>
     <label>
       "Age, years BP"
-      <input id="age" type="number" value={@sample.age} on.change={bench.make(:age(value))}/>
+      <input id="age" type="number" value={@sample.age} on.change={bench.make(:typed_age(value))}/>
     </label>
     <label>
       "Uncertainty, ± 1σ"
-      <input id="error" type="number" value={@sample.error} on.change={bench.make(:error(value))}/>
+      <input id="error" type="number" value={@sample.error} on.change={bench.make(:typed_error(value))}/>
     </label>
     <label class="link-switch">
       <input

@@ -52,7 +52,7 @@ view Gap(outer: Int, inner: Int) {
   </div>
 }
 
-// Taking a pin selects its sample, and a finger does that without first taking a field's focus.
+// Taking a pin selects its sample.
 view Pin(sample: Sample) {
   <div
     class="letter pin sample-{sample.letter.name}"
@@ -63,7 +63,7 @@ view Pin(sample: Sample) {
     aria-valuemax={max_ring}
     aria-valuenow={sample.ring}
     style.left="{across(sample.ring)}%"
-    on.pointerenter={if event.touch or event.pen { sample_form.finish_typing() }}
+    on.pointerenter={sample_form.finish_before_touch(event)}
     on.pointerdown={gesture.grab(:pin(sample.letter), event)}
     on.pointermove={}
     on.keydown={gesture.nudge(:pin(sample.letter), event)}
