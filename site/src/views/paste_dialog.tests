@@ -80,3 +80,23 @@ test "the page lists every range and every caution at once" {
   expect tab.texts(css(".answer .alert")).map(it => it.first_bytes(14))
     == ["Even the best ", "The curve ends", "6 years that w"]
 }
+
+// What the dialog says of some lines. They can be used just if it counts their points.
+fn verdict_on(lines: [Str]) -> Text {
+  tab = open_tab("/")
+  tab.click("Paste a curve")
+  tab.paste("Rows of the curve", lines.join("\n"))
+  verdict = tab.texts(css(".verdict")).join("")
+  expect tab.is_disabled("Use this curve") == not verdict.contains(" points, ")
+  verdict
+}
+
+test "a row that was cut short is refused, unless no row gives an error" {
+  advice = "gives no error, though other rows do. Give it one, which may be written as 0."
+  expect verdict_on(["2465,2430,14", "2460,2425,14", "2455,24", "2450,2420,14"])
+    == "Line 3 {advice}"
+  expect verdict_on(["2465,2430,14", "2460,2425,14", "2455,2422,0", "2450,2420,14"])
+    == "4 points, covering 516–501 BC."
+  expect verdict_on(["2465,2430", "2460,2425,", "2455,2422,14"]) == "Line 1 {advice}"
+  expect verdict_on(["2465,2430", "2460,2425,"]) == "2 points, covering 516–511 BC."
+}
