@@ -143,6 +143,30 @@ test "a damaged row is read right or refused by its number, and is never dropped
   }
 }
 
+test "a curve is read only if all of its rows give an error, or none does" (
+  knots: Knots,
+  seed: u64,
+) {
+  (gap, percent_lacking) = (each("\t", ";", ",", ", ", " "), each(0, 20, 80, 100))
+  var rng = random.new(seed)
+  lacks = knots.map(_ => rng.below(100) < percent_lacking)
+
+  // Only a separator that can be seen can leave a cell empty.
+  endings: List<Text> = if gap == " " { ["", " "] } else { ["", gap, "{gap}{gap}7"] }
+  lines = List.filled_by(knots.size, i => {
+    ending = if lacks[i] { endings[rng.below(endings.size)] } else { "{gap}{knots[i].error}" }
+    "{knots[i].year}{gap}{knots[i].age}{ending}"
+  })
+
+  text = "year{gap}age\n\n{lines.join("\n")}"
+  match (lacks.find(true), lacks.has(false)) {
+    (none, _) => expect parse(text, :before_present) == knots
+    (some(first), true) => expect refused_line(text) == first + 3
+    (some(_), false) =>
+      expect parse(text, :before_present) == knots.map(it => Knot { ..it, error: 0.0 })
+  }
+}
+
 test "the comments and headings that curves come with are skipped" {
   above = each(
     "##########",
