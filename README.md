@@ -119,6 +119,8 @@ pasted curve's years are in order. A saved survey that breaks one of these gives
   skipped. So are headings above the first row, if no cell is a number and neither of the first two
   begins with one, other than 14C. A row whose year is a spreadsheet's error, such as #N/A or #ЗНАЧ!,
   isn't a comment, and is refused.
+- **Missing errors.** Either every row of a pasted curve gives an error, or none does and they're all
+  0. Otherwise it's refused at the first line that lacks one. An empty cell gives none.
 - **Typed results.** An age or uncertainty that was changed in its field is work, so a Try button
   asks. That lasts through drags and reloads, until the entry is undone or a Try button replaces it.
   Moving sample A by its handles on the practice curve isn't work, and nor is retyping the number

@@ -11,6 +11,7 @@ pub table Fault | advice: Str {
   far_year      | "has a year that radiocarbon can't reach"
   far_age       | "has an age that radiocarbon can't reach"
   bad_error     | "needs an error from 0 to 10000"
+  no_error      | "gives no error, though other rows do. Give it one, which may be written as 0"
   same_year     | "repeats a year"
 }
 
@@ -26,6 +27,7 @@ pub fn Problem.message(self) -> Text {
 // `notation` says how the first column counts its years. The rows may be in any order.
 pub fn parse(text: Str, notation: Notation) -> Knots {
   var knots = List<Knot>(), years = Set<Int>()
+  var has_errors = false, first_without_error: Int? = none
   for index, line in text.replace("\r\n", "\n").replace("\r", "\n").lines() {
     cells = cells_of(line)
     if cells.all(cell => cell.is_empty()) or is_comment(line.trim()) { continue }
@@ -35,6 +37,17 @@ pub fn parse(text: Str, notation: Notation) -> Knots {
     if years.has(knot.year) { fail Problem.bad_line(index + 1, :same_year) }
     years.add(knot.year)
     knots.push(knot)
+
+    // Among rows with errors, one without may have been cut short in the middle of its age.
+    if gives_error(cells) {
+      has_errors = true
+    } else if first_without_error is none {
+      first_without_error = index + 1
+    }
+
+    if has_errors and first_without_error is some(number) {
+      fail Problem.bad_line(number, :no_error)
+    }
   }
 
   Knots.of(knots.sorted_by(knot => knot.year)) else fail Problem.too_short
@@ -98,13 +111,15 @@ fn begins_with_number(cell: Str) -> Bool {
 fn knot_of(cells: [Str], notation: Notation) -> Knot {
   if cells.size < 2 { fail Fault.not_numbers }
   (year, age) = (number_of(cells[0]), number_of(cells[1]))
-  error = if cells.size < 3 or cells[2].is_empty() { 0.0 } else { number_of(cells[2]) }
+  error = if gives_error(cells) { number_of(cells[2]) } else { 0.0 }
   Knot {
     year: year_of(year, notation),
     age: CurveAge.of(age) else fail Fault.far_age,
     error: CurveError.of(error) else fail Fault.bad_error,
   }
 }
+
+fn gives_error(cells: [Str]) -> Bool { cells.size >= 3 and not cells[2].is_empty() }
 
 fn number_of(cell: Str) -> F64 { cell.to_float() else fail Fault.not_numbers }
 

@@ -11,7 +11,7 @@ test "reads a .14c file, with its comments, extra columns and oldest year first"
 
 test "reads any of the usual separators, under a heading" {
   gap = each("\t", ";", ", ", "   ")
-  expect rows("year{gap}14C age\n5{gap}70.5{gap}8\n\n10{gap}60")
+  expect rows("year{gap}14C age\n5{gap}70.5{gap}8\n\n10{gap}60{gap}0")
     == [(5, 70.5, 8.0), (10, 60.0, 0.0)]
 }
 
@@ -45,9 +45,10 @@ test "any two knots read back as they were written" (a: Knot, b: Knot) {
   }
 }
 
-test "comments, empty rows and blank errors are no fault, and later columns are ignored" {
-  expect rows("! note\n1,2,\n,,\n  # more\n3,4,5,6\n7,8,,9")
-    == [(1, 2.0, 0.0), (3, 4.0, 5.0), (7, 8.0, 0.0)]
+test "comments, empty rows and a blank error column are no fault, and later columns are ignored" {
+  expect rows("! note\n1,2,\n,,\n  # more\n7,8,,9") == [(1, 2.0, 0.0), (7, 8.0, 0.0)]
+  expect rows("! note\n1,2,0\n,,\n  # more\n3,4,5,6") == [(1, 2.0, 0.0), (3, 4.0, 5.0)]
+  expect rows("! note\n1,2,\n,,\n  # more\n3,4,5,6\n7,8,,9") fails :bad_line(2, :no_error)
 }
 
 test "the years may reach each limit, and no further" {
