@@ -100,3 +100,10 @@ test "a row that was cut short is refused, unless no row gives an error" {
   expect verdict_on(["2465,2430", "2460,2425,", "2455,2422,14"]) == "Line 1 {advice}"
   expect verdict_on(["2465,2430", "2460,2425,"]) == "2 points, covering 516–511 BC."
 }
+
+test "thousands separators are refused, and a .14c file's rows aren't taken for them" {
+  expect verdict_on(["10,000, 8,900, 20", "11,500, 10,000, 25"])
+    == "Line 1 seems to have a comma inside a number. Remove the thousands separators."
+  expect verdict_on(["10, 126, 9,-14.4,1.1", "0,199,11,-24.5,1.3"])
+    == "2 points, covering AD 1940–1950."
+}
