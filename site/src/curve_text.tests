@@ -168,6 +168,30 @@ test "a curve is read only if all of its rows give an error, or none does" (
   }
 }
 
+test "a year with a thousands separator is refused by its line, and is read once that's removed" (
+  year: Year,
+  age: u16,
+  error: u8,
+) {
+  var lines: List<Text> = ["year, age, error", "-999, 10, 1", "", "-998, 20, 2"]
+  (at, far) = (each(1..=4), max(year, 1000))
+  lines.insert(at, "{far.with_commas()}, {Int(age).with_commas()}, {error}")
+  expect refused_line(lines.join("\n")) == at + 1
+  lines[at] = "{far}, {age}, {error}"
+  expect rows(lines.join("\n"))[2] == (Int(far), F64(age), F64(error))
+}
+
+test "only three digits between the first comma and a comma with a space look like thousands" {
+  (before, after) = (each(",", ", "), each(",", ", "))
+  age = each("12", "123", "1234", "-12", "1.5", "1e3")
+  is_refused = before == "," and age == "123" and after == ", "
+  expect refused_line("1,10,1\n7{before}{age}{after}9,100, 5")
+    == if is_refused { some(2) } else { none }
+
+  // A comment, or a note in a row with another separator, may have any commas.
+  expect rows("# 10,000, or so\n1;10;1;10,000, or so\n3\t30\t3\t10,000, or so").size == 2
+}
+
 test "the comments and headings that curves come with are skipped" {
   above = each(
     "##########",
