@@ -14,11 +14,6 @@ The brief doesn't settle these. Each says what the page does today, and then the
 1. **Should an outermost ring in the future be refused?** Link only sample A and give it 3000 rings,
    and the tree is felled in AD 2468 or later, with no warning. It could be marked, or such years
    could be left out, which would also change the samples' own dates.
-3. **Should doubtful rows of a pasted curve be refused?** A row with no error among rows that have
-   one gets an error of 0, even if it was only cut short, as in `2455,24`. Thousands separators in a
-   comma-separated row, as in `10,000, 8,900, 20`, make it the year 10. Only the dialog's summary and
-   the chart show either. Refusing rows with missing cells would catch the first, and would also
-   refuse curves that give only some errors.
 4. **Should more than one pasted curve be kept?** A second replaces the first unasked, though Undo
    brings it back until a reload.
 5. **Should the page say when a saved survey can't be read?** It shows the example without a word.
@@ -121,6 +116,11 @@ pasted curve's years are in order. A saved survey that breaks one of these gives
   isn't a comment, and is refused.
 - **Missing errors.** Either every row of a pasted curve gives an error, or none does and they're all
   0. Otherwise it's refused at the first line that lacks one. An empty cell gives none.
+- **Thousands separators.** A comma-separated row is refused if its first comma is followed at once
+  by exactly three digits, a comma and a space, as in `10,000, 8,900, 20`. That's the only check.
+  Without the spaces, as in `10,000,8,900,20`, such a row may still be misread, and so may one that
+  has the separator only in its age, as in `950, 1,020, 15`. Curves that were already saved aren't
+  checked again, for this or for missing errors.
 - **Typed results.** An age or uncertainty that was changed in its field is work, so a Try button
   asks. That lasts through drags and reloads, until the entry is undone or a Try button replaces it.
   Moving sample A by its handles on the practice curve isn't work, and nor is retyping the number

@@ -6,6 +6,7 @@ import ./curve { CurveAge, CurveError, Knot, Knots, Year }
 
 pub table Fault | advice: Str {
   not_numbers   | "needs a year, a radiocarbon age and perhaps an error, as plain numbers such as 2450 or 12.5"
+  thousands     | "seems to have a comma inside a number. Remove the thousands separators"
   part_year     | "has a year that isn't whole"
   year_zero     | "has the year 0, but 1 BC is followed by AD 1"
   far_year      | "has a year that radiocarbon can't reach"
@@ -33,6 +34,7 @@ pub fn parse(text: Str, notation: Notation) -> Knots {
     if cells.all(cell => cell.is_empty()) or is_comment(line.trim()) { continue }
     if knots.is_empty() and is_heading(cells) { continue }
 
+    if has_thousands_separator(line) { fail Problem.bad_line(index + 1, :thousands) }
     knot = knot_of(cells, notation) catch fault { fail Problem.bad_line(index + 1, fault) }
     if years.has(knot.year) { fail Problem.bad_line(index + 1, :same_year) }
     years.add(knot.year)
@@ -56,14 +58,23 @@ pub fn parse(text: Str, notation: Notation) -> Knots {
 const separators: List<Text> = [";", "\t", ","]
 
 // A line has only one kind of separator, so that "2,450" between tabs isn't read as two cells.
+fn separator_of(line: Str) -> Text? { separators.first_where(it => line.trim().contains(it)) }
+
 fn cells_of(line: Str) -> List<Str> {
-  for separator in separators {
-    if line.trim().contains(separator) {
-      return line.split_text(separator).list().map(cell => cell.trim())
-    }
+  if separator_of(line) is some(separator) {
+    return line.split_text(separator).list().map(cell => cell.trim())
   }
 
   line.split(' ').list().filter(cell => not cell.is_blank()).map(cell => cell.trim())
+}
+
+// In "10,000, 8,900", only the space tells the comma that ends the year from the one inside it.
+fn has_thousands_separator(line: Str) -> Bool {
+  [_, group, next, ..] = line.split(',').list() else return false
+  separator_of(line) == ","
+    and group.size == 3
+    and group.bytes.all(it => it.is_digit())
+    and next.starts_with(" ")
 }
 
 fn is_comment(line: Str) -> Bool {
