@@ -1,5 +1,5 @@
 import test_tabs { css, open_tab }
-import ../reading { years_under }
+import ../reading { enter, ranges, years_under }
 
 with test_tabs
 
@@ -53,4 +53,29 @@ test "an age that is still being typed isn't lost when a finger takes another sa
   tab.finger_up()
   expect tab.texts(css(".results td:nth-child(2)"))
     == ["2300 ± 15 BP", "2220 ± 20 BP", "2355 ± 20 BP"]
+}
+
+test "an outermost ring that passes AD 1950 warns itself and its own samples, and moves no year" {
+  mark = " (the outermost ring has years later than AD 1950: check the ring counts)"
+  caution = "The outermost ring's ranges have years later than AD 1950. Check the ring counts."
+  tab = open_tab("/")
+  tab.click("Link by rings")
+  enter(tab, "Rings from outside", "2289")
+  expect tab.texts(css(".felling b")) == ["AD 1757–1785, AD 1836–1862, AD 1917–1950"]
+  expect not tab.has_text(css("main"), "later than AD 1950")
+  tab.click("Copy for a spreadsheet")
+  expect not (tab.copied() else "").contains("later than AD 1950")
+
+  enter(tab, "Rings from outside", "2290")
+  expect tab.texts(css(".felling b")) == ["AD 1758–1786, AD 1837–1863, AD 1918–1951{mark}"]
+  expect ranges(tab) == ["533–505 BC", "454–428 BC", "373–340 BC"]
+  expect tab.texts(css(".answer .alert")) == [caution]
+  expect tab.texts(css(".results td:nth-child(4)"))
+    == ["533–505 BC, 454–428 BC, 373–340 BC{mark}", "Not linked", "Not linked"]
+  expect tab.texts(css(".results td:nth-child(3)")).all(it => not it.contains("1950"))
+  tab.click("Copy for a spreadsheet")
+  warned = (tab.copied() else "").lines().filter(it => it.ends_with(caution))
+  expect warned.map(it => it.first_bytes(1)) == ["A", "A", "A"]
+  tab.click("Select sample {each("B", "C")}")
+  expect tab.count(css(".answer .alert")) == 0
 }
