@@ -18,6 +18,8 @@ pub type Dating {
   pub readonly is_cut_off: Bool,
   // The best year doesn't match the readings as well as their errors would lead one to expect.
   pub readonly is_poor_fit: Bool,
+  // This is a timber's date, or one of its samples', and the outermost ring passes AD 1950.
+  pub readonly is_felled_late: Bool,
   // Each range's percentage needs this, and there may be tens of thousands of them.
   total_weight: Int,
 }
@@ -159,6 +161,7 @@ pub fn date(curve: Curve, readings: [Reading], level: Level) -> Outcome {
     is_cut_off: max(weights[0], weights[weights.size - 1]) > peak_weight / 20
       or ranges.any(range => range.has(youngest) or range.has(oldest)),
     is_poor_fit: fits_poorly(curve, readings, youngest + best),
+    is_felled_late: false,
     total_weight: odds.weights.sum(),
   })
 }

@@ -37,6 +37,15 @@ pub fn date_all(curve: Curve, samples: [Sample], level: Level) -> Findings {
     is_marked_at_ends(curve, finding.alone) and is_marked_at_ends(curve, finding.outcome)
   }
 
+  // The outermost ring and the linked samples are marked just when that ring has a year later than
+  // AD 1950. No other date is ever marked.
+  spec is_late = result.outermost_ring is some(outer) and passes_1950(outer)
+  claim if result.outermost_ring is some(outer) { is_marked_late(outer) == is_late }
+  claim every finding in result.samples {
+    is_marked_late(finding.outcome) == (finding.sample.is_linked and is_late)
+      and not is_marked_late(finding.alone)
+  }
+
   // Every set of ranges is chosen at the level that was asked for, or is a moved copy of one that
   // is.
   claim every finding in result.samples { is_chosen_at(finding.alone, level) }
@@ -98,6 +107,18 @@ spec fn is_marked_at_ends(curve: Curve, outcome: Outcome) -> Bool {
   dating.is_cut_off or every range in dating.ranges {
     curve.youngest < range.youngest and range.oldest < curve.oldest()
   }
+}
+
+// AD 1950 is the year 0, and later years are negative.
+spec fn passes_1950(outcome: Outcome) -> Bool {
+  :dated(dating) = outcome else return false
+  any range in dating.ranges {
+    any year in range.youngest..=range.oldest { year < 0 }
+  }
+}
+
+spec fn is_marked_late(outcome: Outcome) -> Bool {
+  outcome is :dated(dating) and dating.is_felled_late
 }
 
 spec fn is_chosen_at(outcome: Outcome, level: Level) -> Bool {

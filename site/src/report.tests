@@ -27,3 +27,31 @@ test "a poor fit is blamed on the links only in the rows of samples that have th
   cautions = rows(findings.samples, "", 954, :bc_ad)[1..].map(row => row[10].first_bytes(18))
   expect cautions == ["The linked samples", "The linked samples", "Even the best year"]
 }
+
+test "on a curve that passes AD 1950, the warning is written for a late timber and nothing else" (
+  age: u8,
+  ring: u8,
+  level: Level,
+) {
+  // The years run from AD 2050 to AD 1650, so a sample alone can be later than AD 1950 too.
+  recent = curve_through([(-100, 0.0, 0.0), (300, 400.0, 0.0)])
+  linked = Sample { letter: :a, age, error: 5, ring, is_linked: true }
+  stray = Sample { ..linked, letter: :b, is_linked: false }
+  findings = linking.date_all(recent, [linked, stray], level)
+  some(:dated(outer)) = findings.outermost_ring else panic("undated")
+  is_late =
+    outer.ranges.any(range => calendar.era_of(range.youngest) is :ad(number) and number > 1950)
+
+  warning = "later than AD 1950"
+  for row in rows(findings.samples, "", level, :bc_ad)[1..] {
+    expect row[10].contains(warning) == (is_late and row[0] != "B")
+  }
+
+  notation = each(Notation.all)
+  expect wording.spans(:dated(outer), notation).contains(warning) == is_late
+  for finding in findings.samples {
+    expect not wording.spans(finding.alone, notation).contains(warning)
+    expect wording.spans(finding.outcome, notation).contains(warning)
+      == (is_late and finding.sample.is_linked)
+  }
+}

@@ -81,7 +81,12 @@ const notable_ties = 5
 pub fn cautions(dating: Dating, has_partners: Bool) -> List<Text> {
   // There is a sentence for each doubt, and ties are a doubt once five years are left out.
   claim result.size
-    == [dating.is_poor_fit, dating.is_cut_off, dating.ties_left_out() >= 5].count(it => it)
+    == [
+      dating.is_poor_fit,
+      dating.is_cut_off,
+      dating.is_felled_late,
+      dating.ties_left_out() >= 5,
+    ].count(it => it)
 
   var found = List<Text>()
   if dating.is_poor_fit {

@@ -82,7 +82,12 @@ view Fields() {
     </label>
     <label>
       "Uncertainty, ± 1σ"
-      <input id="error" type="number" value={@sample.error} on.change={bench.make(:typed_error(value))}/>
+      <input
+        id="error"
+        type="number"
+        value={@sample.error}
+        on.change={bench.make(:typed_error(value))}
+      />
     </label>
     <label class="link-switch">
       <input
