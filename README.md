@@ -11,9 +11,6 @@ experimental. It has only been tried in Chromium.
 
 The brief doesn't settle these. Each says what the page does today, and then the alternative.
 
-1. **Should an outermost ring in the future be refused?** Link only sample A and give it 3000 rings,
-   and the tree is felled in AD 2468 or later, with no warning. It could be marked, or such years
-   could be left out, which would also change the samples' own dates.
 4. **Should more than one pasted curve be kept?** A second replaces the first unasked, though Undo
    brings it back until a reload.
 5. **Should the page say when a saved survey can't be read?** It shows the example without a word.
@@ -58,9 +55,11 @@ For any curve and any samples:
 - No sample's range goes beyond the curve. The outermost ring's may, if it wasn't measured.
 - A date is marked as cut off, or as a poor fit, just when the rules below say so. A sample's
   range never reaches the curve's end without the first mark.
+- The outermost ring and every linked sample get a third mark just when that ring's ranges have a
+  year later than AD 1950. A sample that isn't linked never gets it, and nor does a date alone.
 - Linked samples keep their exact ring spacing. Their weights, their best years and both ends of every
   range differ by just their ring counts, and so do the outermost ring's. Either all have a date or
-  none has, and all have the same two marks.
+  none has, and all have the same three marks.
 - The count of years in the ranges is right, and so is the count of tied years that were left out. A
   date gets one caution for each mark, and one more if five or more tied years were left out.
 
@@ -110,6 +109,9 @@ pasted curve's years are in order. A saved survey that breaks one of these gives
 - **Doubtful dates** are shown with a warning: if the curve ends in a range, or at a year that is over
   a twentieth as likely as the best, or if the best fit fails a chi-squared test at 5%. For a timber,
   the curve ends as soon as one of its samples reaches the end.
+- **An outermost ring later than AD 1950** changes no year and no probability. If any year in its
+  ranges is that late, the page says so, and to check the ring counts. That's shown wherever those
+  ranges are written, and among each linked sample's cautions, on the page and in the copy.
 - **Lines that aren't rows.** In a pasted curve, blank lines and comments that begin with # or ! are
   skipped. So are headings above the first row, if no cell is a number and neither of the first two
   begins with one, other than 14C. A row whose year is a spreadsheet's error, such as #N/A or #ЗНАЧ!,

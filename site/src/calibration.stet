@@ -101,8 +101,9 @@ pub const peak_weight = 1_000_000_000
 // A reading is off the curve if no year comes within four standard deviations of it.
 const off_curve_misfit = 16.0
 
-// Dates the year from which the readings' rings are counted.
-pub fn date(curve: Curve, readings: [Reading], level: Level) -> Outcome {
+// Dates the year from which the readings' rings are counted. For a timber, that's its outermost
+// ring.
+pub fn date(curve: Curve, readings: [Reading], level: Level, is_timber: Bool = false) -> Outcome {
   require not readings.is_empty()
 
   // There is always a date, unless a reading is off the curve or the rings outspan it.
@@ -139,6 +140,10 @@ pub fn date(curve: Curve, readings: [Reading], level: Level) -> Outcome {
     dating.is_poor_fit == meaning.fails_chi_squared(curve, readings, dating.best_year)
   }
 
+  claim if result is :dated(dating) {
+    dating.is_felled_late == (is_timber and any range in dating.ranges { range.youngest < 0 })
+  }
+
   if not readings.all(reading => meets(curve, reading)) { return :off_curve }
 
   // Only the years that put every ring on the curve can be judged.
@@ -161,7 +166,7 @@ pub fn date(curve: Curve, readings: [Reading], level: Level) -> Outcome {
     is_cut_off: max(weights[0], weights[weights.size - 1]) > peak_weight / 20
       or ranges.any(range => range.has(youngest) or range.has(oldest)),
     is_poor_fit: fits_poorly(curve, readings, youngest + best),
-    is_felled_late: false,
+    is_felled_late: is_timber and ranges.any(range => range.youngest < 0),
     total_weight: odds.weights.sum(),
   })
 }

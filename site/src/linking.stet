@@ -24,7 +24,7 @@ pub fn date_all(curve: Curve, samples: [Sample], level: Level) -> Findings {
   spec timber = samples.filter(it => it.is_linked).map(it => measured(it, it.ring))
   claim (result.outermost_ring is none) == timber.is_empty()
   claim if result.outermost_ring is some(outer) {
-    identical(outer, calibration.date(curve, timber, level))
+    identical(outer, calibration.date(curve, timber, level, is_timber: true))
   }
 
   // No sample is ever given a year that the curve says nothing about.
@@ -74,7 +74,7 @@ pub fn date_all(curve: Curve, samples: [Sample], level: Level) -> Findings {
   outermost_ring = if linked.is_empty() {
     none
   } else {
-    some(calibration.date(curve, linked, level))
+    some(calibration.date(curve, linked, level, is_timber: true))
   }
 
   findings = samples.map(sample => {

@@ -22,6 +22,10 @@ pub fn spans(outcome: Outcome, notation: Notation) -> Text {
   var text = dating.ranges.reversed().map(it => notation.span(it.oldest, it.youngest)).join(", ")
   if dating.is_poor_fit { text += " (poor fit)" }
   if dating.is_cut_off { text += " (cut off by the curve's end)" }
+  if dating.is_felled_late {
+    text += " (the outermost ring has years later than AD 1950: check the ring counts)"
+  }
+
   text
 }
 
@@ -103,6 +107,10 @@ pub fn cautions(dating: Dating, has_partners: Bool) -> List<Text> {
     found.push(
       "The curve ends while its years are still likely, so the true date may lie beyond it."
     )
+  }
+
+  if dating.is_felled_late {
+    found.push("The outermost ring has years later than AD 1950. Check the ring counts.")
   }
 
   ties = dating.ties_left_out()

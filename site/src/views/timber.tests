@@ -1,4 +1,5 @@
 import test_tabs { css, open_tab }
+import extra/data_table/clipboard_text
 import ../reading { enter, ranges, years_under }
 
 with test_tabs
@@ -57,7 +58,7 @@ test "an age that is still being typed isn't lost when a finger takes another sa
 
 test "an outermost ring that passes AD 1950 warns itself and its own samples, and moves no year" {
   mark = " (the outermost ring has years later than AD 1950: check the ring counts)"
-  caution = "The outermost ring's ranges have years later than AD 1950. Check the ring counts."
+  caution = "The outermost ring has years later than AD 1950. Check the ring counts."
   tab = open_tab("/")
   tab.click("Link by rings")
   enter(tab, "Rings from outside", "2289")
@@ -74,8 +75,8 @@ test "an outermost ring that passes AD 1950 warns itself and its own samples, an
     == ["533–505 BC, 454–428 BC, 373–340 BC{mark}", "Not linked", "Not linked"]
   expect tab.texts(css(".results td:nth-child(3)")).all(it => not it.contains("1950"))
   tab.click("Copy for a spreadsheet")
-  warned = (tab.copied() else "").lines().filter(it => it.ends_with(caution))
-  expect warned.map(it => it.first_bytes(1)) == ["A", "A", "A"]
+  warned = clipboard_text.read(tab.copied() else "").filter(row => row[10] == caution)
+  expect warned.map(row => row[0]) == ["A", "A", "A"]
   tab.click("Select sample {each("B", "C")}")
   expect tab.count(css(".answer .alert")) == 0
 }
