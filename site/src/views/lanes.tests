@@ -71,3 +71,24 @@ test "two linked samples are partners, and the third isn't" {
   tab.click("Select sample B")
   expect tab.has_text(css(".reason"), "Linking narrows") and tab.texts(css(".tooth")) == ["B", "C"]
 }
+
+test "a short range from samples that disagree is called a compromise, and not a narrower date" {
+  tab = open_tab("/")
+  tab.click("Link all by tree rings")
+  enter(tab, "Age, years BP", "2420")
+  expect ranges(tab) == ["426–411 BC"]
+  expect tab.has_text(css(".answer .alert"), "The linked samples disagree")
+  expect not tab.has_text(css("main"), "narrow")
+  expect tab.has_text(css(".reason"), "this short range is a compromise, and isn't a better date")
+  enter(tab, "Age, years BP", "2290")
+  expect tab.has_text(css("main"), "narrow") and not tab.has_text(css("main"), "compromise")
+}
+
+test "a steep curve is said to tighten a date, whose 70 years aren't called few" {
+  tab = open_tab("/")
+  enter(tab, "Age, years BP", "2600")
+  enter(tab, "Uncertainty, ± 1σ", "40")
+  expect ranges(tab) == ["835–766 BC"]
+  expect not tab.has_text(css("main"), "few")
+  expect tab.has_text(css(".reason"), "a steep curve tightens the date")
+}
