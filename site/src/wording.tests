@@ -1,5 +1,7 @@
 import ./calibration { Reading }
-import ./fixtures { curve_through, line }
+import ./fixtures { curve_through, line, zigzag }
+import ./linking
+import ./sample { Sample }
 
 fn dated(curve: Curve, readings: [Reading], at: Level) -> Dating {
   calibration.date(curve, readings, at).dating() else panic("undated")
@@ -59,4 +61,39 @@ test "linking is only said to narrow a date that it has made shorter" {
   ten = on_plateau(20, 500)
   expect effect_of_linking(ten, on_plateau(18, 500)).contains("Linking narrows that to 9,")
   expect effect_of_linking(ten, ten).contains("Linking makes that 10,")
+}
+
+test "linking is called narrowing only with a good fit, and a compromise just with a poor one" (
+  first: u8,
+  second: u8,
+  ring: u8,
+  at: Level,
+) {
+  error = each(5, 40)
+  outer = Sample { letter: :a, age: 1000 + Int(first), error, is_linked: true }
+  inner = Sample { ..outer, letter: :b, age: 1000 + Int(second), ring }
+  for finding in linking.date_all(zigzag(), [outer, inner], at).samples {
+    (:dated(alone), :dated(linked)) = (finding.alone, finding.outcome) else panic("undated")
+    is_shorter = linked.year_count() < alone.year_count()
+    words = reason(finding, zigzag(), true)
+    expect words.contains("narrow") == (is_shorter and not linked.is_poor_fit)
+    expect words.contains("a compromise, and isn't a better date") == linked.is_poor_fit
+    expect words.contains("short range") == (is_shorter and linked.is_poor_fit)
+  }
+}
+
+test "a steep curve is said to tighten a date of any length, and its years are never called few" (
+  error: u8,
+  at: Level,
+) {
+  steep = curve_through([(0, 0.0, 10.0), (1000, 4000.0, 10.0)])
+  sample = Sample { letter: :a, age: 2000, error: 1 + Int(error) }
+  finding = linking.date_all(steep, [sample], at).samples[0]
+  words = reason(finding, steep, false)
+  expect not words.contains("few")
+
+  // A single year has no slope.
+  if finding.outcome is :dated(dating) and dating.year_count() > 1 {
+    expect words.contains("a steep curve tightens the date")
+  }
 }
