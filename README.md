@@ -109,6 +109,9 @@ pasted curve's years are in order. A saved survey that breaks one of these gives
 - **Doubtful dates** are shown with a warning: if the curve ends in a range, or at a year that is over
   a twentieth as likely as the best, or if the best fit fails a chi-squared test at 5%. For a timber,
   the curve ends as soon as one of its samples reaches the end.
+- **Explanations.** Linking is only said to narrow a date that it shortens with a good fit. With a
+  poor fit, the page says that the range is a compromise, and isn't a better date. A steep curve is
+  said to tighten a date, however many years that still has.
 - **An outermost ring later than AD 1950** changes no year and no probability. If any year in its
   ranges is that late, the page says so, and to check the ring counts. That's shown wherever those
   ranges are written, and among each linked sample's cautions, on the page and in the copy.

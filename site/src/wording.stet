@@ -54,7 +54,7 @@ pub fn reason(finding: Finding, curve: Curve, has_partners: Bool) -> Text {
   rise = (curve.at(range.oldest).age - curve.at(range.youngest).age).abs()
   slope = rise / F64(range.year_count())
   if slope > 1.5 {
-    "The curve is steep here, so it passes this measurement in only a few years."
+    "The curve is steep here, and a steep curve tightens the date. On a flatter stretch, the same measurement would match more years."
   } else if slope < 0.6 and range.year_count() > 4 * finding.sample.error {
     "The curve lingers near this measurement. Wood from any of these years would measure much the same, so the date is vaguer than the measurement."
   } else {
@@ -63,8 +63,15 @@ pub fn reason(finding: Finding, curve: Curve, has_partners: Bool) -> Text {
 }
 
 fn effect_of_linking(alone: Dating, linked: Dating) -> Text {
-  verb = if linked.year_count() < alone.year_count() { "narrows that to" } else { "makes that" }
-  "Alone, this sample has {years(alone.year_count())} in {range_count(alone)}. Linking {verb} {linked.year_count()}, because a year now has to put every linked sample near the curve at once."
+  before = "Alone, this sample has {years(alone.year_count())} in {range_count(alone)}."
+  is_shorter = linked.year_count() < alone.year_count()
+  if linked.is_poor_fit {
+    answer = if is_shorter { "this short range" } else { "the result" }
+    return "{before} Linked, it has {linked.year_count()}, but {answer} is a compromise, and isn't a better date."
+  }
+
+  verb = if is_shorter { "narrows that to" } else { "makes that" }
+  "{before} Linking {verb} {linked.year_count()}, because a year now has to put every linked sample near the curve at once."
 }
 
 pub fn why_undated(finding: Finding) -> Text {
