@@ -1,5 +1,8 @@
-import test_tabs { css, open_tab }
+import json
+import test_tabs { BrowserTab, css, open_tab }
+import ../curve { Curve }
 import ../reading { ages_at, paste_curve, point_at_age, ranges, years_at }
+import ../survey { Survey }
 
 with test_tabs
 
@@ -48,4 +51,22 @@ test "going back to a pasted curve while shaping takes the dots away" {
   expect tab.count(css(".dot")) == 29 and tab.is_visible("Wiggle size")
   tab.click("Pasted")
   expect tab.count(css(".dot")) == 0 and not tab.is_visible("Wiggle size")
+}
+
+// The page writes the curve's age only at its dots, so the rest is read from what it has saved.
+fn saved_curve(tab: BrowserTab) -> Curve {
+  text = tab.stored(:local, "survey") else return Curve(Shape {}.knots())
+  Curve((json.try_decode<Survey>(text) else panic("unreadable")).shape.knots())
+}
+
+test "fifty presses of Up raise a smooth bump, and not a step" {
+  tab = open_tab("/")
+  tab.click("Shape the curve")
+  before = saved_curve(tab)
+  for _ in 0..50 { tab.press_in("Curve at 701 BC", "up") }
+  after = saved_curve(tab)
+  rises = [741, 731, 721, 701, 681, 671, 661].map(
+    bc => after.at(bc + 1949).age - before.at(bc + 1949).age
+  )
+  expect rises == [0.0, 10.0, 28.0, 50.0, 28.0, 10.0, 0.0]
 }
