@@ -1,4 +1,5 @@
 import json
+import random
 import test_tabs { BrowserTab, css, open_tab }
 import ../curve { Curve }
 import ../reading { ages_at, paste_curve, point_at_age, ranges, years_at }
@@ -54,19 +55,65 @@ test "going back to a pasted curve while shaping takes the dots away" {
 }
 
 // The page writes the curve's age only at its dots, so the rest is read from what it has saved.
-fn saved_curve(tab: BrowserTab) -> Curve {
-  text = tab.stored(:local, "survey") else return Curve(Shape {}.knots())
-  Curve((json.try_decode<Survey>(text) else panic("unreadable")).shape.knots())
+fn saved_shape(tab: BrowserTab) -> Shape {
+  text = tab.stored(:local, "survey") else return Shape {}
+  (json.try_decode<Survey>(text) else panic("unreadable")).shape
 }
 
 test "fifty presses of Up raise a smooth bump, and not a step" {
   tab = open_tab("/")
   tab.click("Shape the curve")
-  before = saved_curve(tab)
+  before = Curve(saved_shape(tab).knots())
   for _ in 0..50 { tab.press_in("Curve at 701 BC", "up") }
-  after = saved_curve(tab)
+  after = Curve(saved_shape(tab).knots())
   rises = [741, 731, 721, 701, 681, 671, 661].map(
     bc => after.at(bc + 1949).age - before.at(bc + 1949).age
   )
   expect rises == [0.0, 10.0, 28.0, 50.0, 28.0, 10.0, 0.0]
+}
+
+type Interruption = nothing | undo | reload
+
+test "each run of arrow presses on a dot ends within 2 years of one drag by that amount" {
+  set_time_limit(120s)
+  interruption = each(Interruption.all)
+  tab = open_tab("/")
+  tab.click("Shape the curve")
+  var rng = random.new(u64(Int(interruption)))
+
+  // Neighboring dots share some of the curve, and the last dot is at its end.
+  for bc in [701, 676, 701, 201] {
+    var dragged = saved_shape(tab), amount = 0
+    dot = "Curve at {bc} BC"
+    for press in 0..20 {
+      (key, step) = [
+        ("up", 1), ("up", 1), ("up", 1), ("up", 1), ("down", -1), ("shift+down", -10),
+      ][rng.below(6)]
+      tab.press_in(dot, key)
+      amount += step
+      if press == 10 and interruption == :undo {
+        tab.press("ctrl+z")
+        amount -= step
+      } else if press == 10 and interruption == :reload {
+        tab.reload()
+        tab.click("Shape the curve")
+      }
+    }
+
+    dragged.pull(bc + 1949, amount)
+    pressed = saved_shape(tab)
+    for i, pull in dragged.pulls { expect (pressed.pulls[i] - pull).abs() <= 2 }
+  }
+}
+
+test "presses start afresh from a curve that was reset, and keep a new wiggle size" {
+  tab = open_tab("/")
+  tab.click("Shape the curve")
+  tab.press_in("Curve at 701 BC", "shift+up")
+  tab.click("Reset the curve")
+  tab.press_in("Curve at 701 BC", "shift+up")
+  tab.type("Wiggle size", "50")
+  tab.press_in("Curve at 701 BC", "up")
+  shape = saved_shape(tab)
+  expect shape.pulls.max() == 11 and shape.wiggle == 50
 }
