@@ -133,6 +133,9 @@ pasted curve's years are in order. A saved survey that breaks one of these gives
   but the example's counts as typed.
 - **Unfinished entries.** What's being typed for a sample is kept if the page is reloaded or closed.
   The paste dialog keeps its rows through Escape, but not through Cancel or a reload.
+- **Arrow presses on a dot** of the practice curve add up, and give the bump of one drag by their
+  total. As in a drag, no point moves over 500 years, though presses beyond that still count. A run
+  ends at a press on another dot, a reload, or any other change to the curve.
 - **Undo** goes back to the start of the visit, or to the last edit that another tab made.
 - The probability can be from 0.1% to 99.9%. A pasted curve can't be shaped.
 

@@ -2,6 +2,7 @@
 import page
 import ./bench
 import ./frame { Frame }
+import ./practice { Shape }
 import ./sample { Letter, Sample, max_age, max_error, max_ring }
 import ./survey { Edit }
 import ./viewing
@@ -22,6 +23,18 @@ pub data Drag {
 }
 
 var drag: Drag? = none
+
+// A run of arrow presses on one dot is measured from where it began too. If each press pulled the
+// curve afresh, its neighbors' shares would round to all or nothing, and build a step.
+data Presses { year: Int, start: Shape, amount: Int = 0 }
+
+fn Presses.shape(self) -> Shape {
+  var pulled = @start
+  pulled.pull(@year, @amount)
+  pulled
+}
+
+var presses: Presses? = none
 
 // Undo, Escape or any other edit ends the preview, and the drag ends with it.
 pub live active = if bench.is_previewing { @drag } else { none }
@@ -78,7 +91,20 @@ pub fn nudge(grip: Grip, event: KeyEvent) {
 
   event.prevent_default()
   take_hold(grip)
-  bench.make(increased(grip, bench.sample, amount))
+  if grip is :dot(year, _) {
+    press_dot(year, amount)
+  } else {
+    bench.make(increased(grip, bench.sample, amount))
+  }
+}
+
+// A run ends at another dot, or when anything else changes the curve.
+fn press_dot(year: Int, amount: Int) {
+  var so_far = Presses { year, start: bench.shape }
+  if @presses is some(last) and last.year == year and last.shape() == bench.shape { so_far = last }
+  so_far.amount += amount
+  @presses = so_far
+  bench.make(:reshape(so_far.shape()))
 }
 
 fn take_hold(grip: Grip) {

@@ -85,7 +85,7 @@ pub type Edit =
   | level(Level)
   | wiggle(Wiggle)
   | pull(year: Int, amount: Int)
-  | reset_shape
+  | reshape(Shape)
   | paste(Pasted)
   | use_pasted(Bool)
   | start_over(Survey)
@@ -134,7 +134,7 @@ pub fn Survey.apply(edit self, change: Edit) {
     else => old @uses_pasted
   }
 
-  claim change is (:wiggle(_) | :pull(_, _) | :reset_shape | :start_over(_)) or @shape == old @shape
+  claim change is (:wiggle(_) | :pull(_, _) | :reshape(_) | :start_over(_)) or @shape == old @shape
 
   // Typing another number is remembered, and only starting over forgets it.
   claim @has_typed_measurement == match change {
@@ -157,7 +157,7 @@ pub fn Survey.apply(edit self, change: Edit) {
     :level(level) => @level = level
     :wiggle(wiggle) => @shape.wiggle = wiggle
     :pull(year, amount) => @shape.pull(year, amount)
-    :reset_shape => @shape = Shape {}
+    :reshape(shape) => @shape = shape
     :paste(pasted) => (@pasted, @uses_pasted) = (pasted, true)
     :use_pasted(uses_pasted) => @uses_pasted = uses_pasted
     :start_over(fresh) => self = Survey { ..fresh, pasted: @pasted }

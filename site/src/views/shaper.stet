@@ -23,7 +23,7 @@ pub view ShapeTools(shape: Shape) {
       />
       <output for="wiggle">"{shape.wiggle}%"</output>
     </div>
-    <button class="small" disabled={shape == Shape {}} on.click={bench.make(:reset_shape)}>
+    <button class="small" disabled={shape == Shape {}} on.click={bench.make(:reshape(Shape {}))}>
       "Reset the curve"
     </button>
   </div>
