@@ -100,6 +100,22 @@ test "a saved survey that breaks the rules gives way to the example" {
   expect ranges(tab) == ["533–505 BC", "454–428 BC", "373–340 BC"]
 }
 
+const unreadable = "Your saved survey couldn't be read, so this is the example. The next edit will replace what was saved."
+
+test "the page says that a saved survey couldn't be read, until the edit that replaces it" {
+  tab = open_tab("/")
+  expect not tab.is_visible(unreadable)
+  tab.store(:local, "survey", "garbage")
+  tab.reload()
+  expect tab.is_visible(unreadable) and measurement(tab) == "2290 ± 15 BP"
+  tab.reload()
+  expect tab.is_visible(unreadable)
+  enter(tab, "Name", "Kurgan 4")
+  expect not tab.is_visible(unreadable)
+  tab.reload()
+  expect not tab.is_visible(unreadable) and tab.value("Name") == "Kurgan 4"
+}
+
 test "Undo still reaches a removed sample after an arrow key has been held down" {
   set_time_limit(120s)
   tab = open_tab("/")
