@@ -116,6 +116,48 @@ test "the page says that a saved survey couldn't be read, until the edit that re
   expect not tab.is_visible(unreadable) and tab.value("Name") == "Kurgan 4"
 }
 
+type Damage = emptied | cut_short | not_a_survey | out_of_limits | from_a_later_page
+
+test "however a survey is damaged, every tab says so for just as long as the damage is saved" {
+  set_time_limit(120s)
+  tab = open_tab("/")
+  enter(tab, "Name", "Kurgan 4")
+  text = tab.stored(:local, "survey") else panic("nothing was saved")
+  damaged = match each(Damage.all) {
+    :emptied => ""
+    :cut_short => text.first_bytes(text.size - 1)
+    :not_a_survey => "null"
+    :out_of_limits => text.replace(`"age":2290`, `"age":-1`)
+    :from_a_later_page => text.replace(`"stet_version":2`, `"stet_version":99`)
+  }
+
+  expect damaged != text
+  tab.store(:local, "survey", damaged)
+  other = open_tab("/")
+
+  // None of these is an edit.
+  for button in ["Select sample B", "cal BP", "95.4%", "Shape the curve"] {
+    tab.click(button)
+    expect tab.is_visible(unreadable) and other.is_visible(unreadable)
+    expect tab.stored(:local, "survey") == damaged
+  }
+
+  tab.click(each("68.3%", "A lucky sample"))
+  expect not tab.is_visible(unreadable) and not other.is_visible(unreadable)
+  tab.click("Undo")
+  expect not tab.is_visible(unreadable) and not other.is_visible(unreadable)
+}
+
+test "the notice goes at the next edit even if that can't be saved, and is back after a reload" {
+  tab = open_tab("/")
+  tab.store(:local, "survey", "garbage")
+  tab.set_storage_full(true)
+  enter(tab, "Name", "Kurgan 4")
+  expect not tab.is_visible(unreadable)
+  tab.reload()
+  expect tab.is_visible(unreadable)
+}
+
 test "Undo still reaches a removed sample after an arrow key has been held down" {
   set_time_limit(120s)
   tab = open_tab("/")
