@@ -13,7 +13,6 @@ The brief doesn't settle these. Each says what the page does today, and then the
 
 4. **Should more than one pasted curve be kept?** A second replaces the first unasked, though Undo
    brings it back until a reload.
-5. **Should the page say when a saved survey can't be read?** It shows the example without a word.
 6. **Should the copy for a spreadsheet include the outermost ring?** It has only the samples.
 
 ## Using it
@@ -133,6 +132,9 @@ pasted curve's years are in order. A saved survey that breaks one of these gives
   but the example's counts as typed.
 - **Unfinished entries.** What's being typed for a sample is kept if the page is reloaded or closed.
   The paste dialog keeps its rows through Escape, but not through Cancel or a reload.
+- **A saved survey that can't be read** gives way to the example, though a tab that's already open
+  keeps what it has. The page says that it couldn't be read, and that the next edit will replace it.
+  The notice goes at that edit.
 - **Arrow presses on a dot** of the practice curve add up, and give the bump of one drag by their
   total. As in a drag, no point moves over 500 years, though presses beyond that still count. A run
   ends at a press on another dot, a reload, or any other change to the curve.

@@ -30,6 +30,11 @@ view Page() {
     on.keydown={if @listener.press(event, commands) is some(command) { run(command) }}
   >
     <Masthead/>
+    if bench.is_save_unreadable {
+      <p class="alert warning" role="alert">
+        "Your saved survey couldn't be read. The next edit will replace it."
+      </p>
+    }
     <Lessons/>
     <div class="workbench">
       <section class="panel figure" aria-label="Calibration chart"><Toolbar/><Chart/></section>

@@ -11,6 +11,9 @@ live saved = storage.slot("survey", Survey.example(), on.outside_change: follow_
 // This runs ahead of what's saved during a drag, or if the browser's storage is full.
 pub var current: Survey = @saved.value
 
+// This lasts until the next edit, even if that can't be saved.
+pub live is_save_unreadable = @saved.is_unreadable and not @saved.has_failed
+
 // Every repeat of a held key is a step, so a small limit would soon forget real work. This one is
 // over nine hours of that.
 var history = undo.History<Survey>.new(max_steps: 1_000_000)

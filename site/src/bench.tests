@@ -100,7 +100,7 @@ test "a saved survey that breaks the rules gives way to the example" {
   expect ranges(tab) == ["533–505 BC", "454–428 BC", "373–340 BC"]
 }
 
-const unreadable = "Your saved survey couldn't be read, so this is the example. The next edit will replace what was saved."
+const unreadable = "Your saved survey couldn't be read. The next edit will replace it."
 
 test "the page says that a saved survey couldn't be read, until the edit that replaces it" {
   tab = open_tab("/")
@@ -134,17 +134,18 @@ test "however a survey is damaged, every tab says so for just as long as the dam
   expect damaged != text
   tab.store(:local, "survey", damaged)
   other = open_tab("/")
+  expect tab.value("Name") == "Kurgan 4" and other.value("Name") == "Beam, outer wood"
 
   // None of these is an edit.
   for button in ["Select sample B", "cal BP", "95.4%", "Shape the curve"] {
-    tab.click(button)
+    other.click(button)
     expect tab.is_visible(unreadable) and other.is_visible(unreadable)
     expect tab.stored(:local, "survey") == damaged
   }
 
-  tab.click(each("68.3%", "A lucky sample"))
+  other.click(each("68.3%", "A lucky sample"))
   expect not tab.is_visible(unreadable) and not other.is_visible(unreadable)
-  tab.click("Undo")
+  other.click("Undo")
   expect not tab.is_visible(unreadable) and not other.is_visible(unreadable)
 }
 
