@@ -46,6 +46,19 @@ test "the copy of a linked sample has its ring and its linked dates" {
     == "B|Beam, middle wood|2220|20|45|Practice curve (invented)|95.4%|489 BC|469 BC|96.2%|"
 }
 
+test "the copy ends with the outermost ring, if anything is linked" {
+  tab = open_tab("/")
+  tab.click("Link all by tree rings")
+  tab.click("Copy for a spreadsheet")
+  rows = clipboard_text.read(tab.copied() else "")[1..]
+  expect rows.map(row => row[0]) == ["A", "B", "C", ""]
+  expect rows[3].join("|")
+    == "|Outermost ring|||0|Practice curve (invented)|95.4%|444 BC|424 BC|96.2%|"
+  tab.click("Unlink all")
+  tab.click("Copy for a spreadsheet")
+  expect not (tab.copied() else "").contains("Outermost ring")
+}
+
 test "if the eighth sample disagrees, the whole timber is warned, on the page and in the copy" {
   tab = open_tab("/")
   paste_curve(tab, "3000,3000\n2000,2000")
