@@ -55,3 +55,24 @@ test "on a curve that passes AD 1950, the warning is written for a late timber a
       == (is_late and finding.sample.is_linked)
   }
 }
+
+type Linked = nobody | one | both
+
+test "the copy ends with the rows that a linked sample at ring 0 would have, dated or not" (
+  age: u8,
+  level: Level,
+) {
+  (linked, notation) = (each(Linked.all), each(Notation.all))
+
+  // The second sample may fit, disagree, be off the curve, or be further in than the curve is long.
+  (other_age, ring) = each((1150, 40), (1290, 0), (9000, 40), (1150, 600))
+  outer = Sample { letter: :a, age: 1000 + Int(age), error: 5, is_linked: linked != :nobody }
+  inner = Sample { letter: :b, age: other_age, error: 5, ring, is_linked: linked == :both }
+  findings = linking.date_all(zigzag(), [outer, inner], level)
+  found = rows(findings.samples, "Zigzag", level, notation)[1..]
+  due = found
+    .filter(row => row[0] == "A" and outer.is_linked)
+    .map(row => "|Outermost ring|||0|{row[5..].join("|")}")
+  sample_rows = found.count(row => row[0] != "")
+  expect found[sample_rows..].map(row => row.join("|")) == due
+}
