@@ -13,7 +13,6 @@ The brief doesn't settle these. Each says what the page does today, and then the
 
 4. **Should more than one pasted curve be kept?** A second replaces the first unasked, though Undo
    brings it back until a reload.
-6. **Should the copy for a spreadsheet include the outermost ring?** It has only the samples.
 
 ## Using it
 
@@ -135,6 +134,9 @@ pasted curve's years are in order. A saved survey that breaks one of these gives
 - **A saved survey that can't be read** gives way to the example, though a tab that's already open
   keeps what it has. The page says that it couldn't be read, and that the next edit will replace it.
   The notice goes at that edit.
+- **The copy** has a row for each range of each sample. If anything is linked, it ends with a row for
+  each range of the outermost ring, oldest first. Those are named "Outermost ring", are at ring 0, and
+  have no letter or measurement. Their other cells are as for a linked sample, even with no date.
 - **Arrow presses on a dot** of the practice curve add up, and give the bump of one drag by their
   total. As in a drag, no point moves over 500 years, though presses beyond that still count. A run
   ends at a press on another dot, a reload, or any other change to the curve.

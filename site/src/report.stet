@@ -1,7 +1,8 @@
 // The results as rows for a spreadsheet, with one for each range. Each row names its curve and
 // carries its cautions, so that a practice date can't be passed on as a real one.
 import ./calendar { Notation }
-import ./linking { Finding }
+import ./calibration { Outcome }
+import ./linking { Findings }
 import ./ranges { Level }
 import ./wording
 
@@ -11,14 +12,14 @@ const headings: List<Text> = [
 ]
 
 pub fn rows(
-  findings: [Finding],
+  findings: Findings,
   curve_name: Str,
   level: Level,
   notation: Notation,
 ) -> List<List<Text>> {
-  are_several_linked = findings.count(it => it.sample.is_linked) > 1
+  are_several_linked = findings.samples.count(it => it.sample.is_linked) > 1
   var found: List<List<Text>> = [headings]
-  for finding in findings {
+  for finding in findings.samples {
     sample = finding.sample
     ring = if sample.is_linked { "{sample.ring}" } else { "" }
     start: List<Text> = [
@@ -30,16 +31,27 @@ pub fn rows(
       curve_name,
       wording.level(level),
     ]
-    for cells in range_cells(finding, sample.is_linked and are_several_linked, notation) {
-      found.push(start + cells)
-    }
+    has_partners = sample.is_linked and are_several_linked
+    ends = range_cells(finding.outcome, has_partners, notation, () => wording.why_undated(finding))
+    for cells in ends { found.push(start + cells) }
+  }
+
+  if findings.outermost_ring is some(outer) {
+    start: List<Text> = ["", "Outermost ring", "", "", "0", curve_name, wording.level(level)]
+    ends = range_cells(outer, are_several_linked, notation, () => wording.why_timber_is_undated(outer))
+    for cells in ends { found.push(start + cells) }
   }
 
   found
 }
 
-fn range_cells(finding: Finding, has_partners: Bool, notation: Notation) -> List<List<Text>> {
-  :dated(dating) = finding.outcome else return [["", "", "", wording.why_undated(finding)]]
+fn range_cells(
+  outcome: Outcome,
+  has_partners: Bool,
+  notation: Notation,
+  why_undated: fn() -> Text,
+) -> List<List<Text>> {
+  :dated(dating) = outcome else return [["", "", "", why_undated()]]
   cautions = wording.cautions(dating, has_partners).join(" ")
   dating.ranges.reversed().map(range => [
     notation.year(range.oldest),

@@ -8,7 +8,7 @@ test "every range gets a row under the right headings, however many there are" {
   )
   findings =
     linking.date_all(saw, [Sample { letter: :b, name: "Peg", age: 500, error: 5, ring: 9 }], 900)
-  lines = rows(findings.samples, "Saw", 900, :before_present).map(row => row.join("|"))
+  lines = rows(findings, "Saw", 900, :before_present).map(row => row.join("|"))
   expect lines[0]
     == "Sample|Name|Age BP|Uncertainty|Linked at ring|Curve|Probability asked for|From|To|Probability|Cautions"
   expect lines[1..]
@@ -24,8 +24,8 @@ test "a poor fit is blamed on the links only in the rows of samples that have th
   second = Sample { ..first, letter: :b, age: 1080 }
   stray = Sample { letter: :c, age: 1315, error: 5 }
   findings = linking.date_all(zigzag(), [first, second, stray], 954)
-  cautions = rows(findings.samples, "", 954, :bc_ad)[1..].map(row => row[10].first_bytes(18))
-  expect cautions == ["The linked samples", "The linked samples", "Even the best year"]
+  cautions = rows(findings, "", 954, :bc_ad)[1..].map(row => row[10].first_bytes(18))
+  expect cautions == ["The linked samples", "The linked samples", "Even the best year", "The linked samples"]
 }
 
 test "on a curve that passes AD 1950, the warning is written for a late timber and nothing else" (
@@ -43,7 +43,7 @@ test "on a curve that passes AD 1950, the warning is written for a late timber a
     outer.ranges.any(range => calendar.era_of(range.youngest) is :ad(number) and number > 1950)
 
   warning = "later than AD 1950"
-  for row in rows(findings.samples, "", level, :bc_ad)[1..] {
+  for row in rows(findings, "", level, :bc_ad)[1..] {
     expect row[10].contains(warning) == (is_late and row[0] != "B")
   }
 
@@ -69,7 +69,7 @@ test "the copy ends with the rows that a linked sample at ring 0 would have, dat
   outer = Sample { letter: :a, age: 1000 + Int(age), error: 5, is_linked: linked != :nobody }
   inner = Sample { letter: :b, age: other_age, error: 5, ring, is_linked: linked == :both }
   findings = linking.date_all(zigzag(), [outer, inner], level)
-  found = rows(findings.samples, "Zigzag", level, notation)[1..]
+  found = rows(findings, "Zigzag", level, notation)[1..]
   due = found
     .filter(row => row[0] == "A" and outer.is_linked)
     .map(row => "|Outermost ring|||0|{row[5..].join("|")}")

@@ -75,15 +75,16 @@ fn effect_of_linking(alone: Dating, linked: Dating) -> Text {
 }
 
 pub fn why_undated(finding: Finding) -> Text {
-  if finding.outcome == :longer_than_curve {
-    return "The linked samples are more rings apart than this curve has years. Check the ring counts, or use a longer curve."
-  }
-
-  if finding.alone is :dated(_) {
-    return "A sample that is linked to this one is off the curve. Correct that one, or unlink it."
-  }
-
+  if finding.alone is :dated(_) { return why_timber_is_undated(finding.outcome) }
   "No year of this curve comes near {finding.sample.measurement()}. Check the measurement, or use a curve that reaches it."
+}
+
+pub fn why_timber_is_undated(outcome: Outcome) -> Text {
+  if outcome == :longer_than_curve {
+    "The linked samples are more rings apart than this curve has years. Check the ring counts, or use a longer curve."
+  } else {
+    "A sample that is linked to this one is off the curve. Correct that one, or unlink it."
+  }
 }
 
 // A tie of a year or two at a range's edge is too common, and too slight, to mention.

@@ -34,7 +34,7 @@ action copy_results() {
   skip if running
 
   curve_name = bench.pasted?.name else "Practice curve (invented)"
-  rows = report.rows(bench.findings.samples, curve_name, bench.level, viewing.notation)
+  rows = report.rows(bench.findings, curve_name, bench.level, viewing.notation)
   if await Clipboard.write(clipboard_text.write(rows)) {
     toasts.show("Copied, with a row for each range.", kind: :success)
   } else {

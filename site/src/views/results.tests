@@ -83,7 +83,8 @@ test "if the eighth sample disagrees, the whole timber is warned, on the page an
   expect tab.has_text(css(".answer .alert"), "The linked samples disagree")
   tab.click("Copy for a spreadsheet")
   rows = clipboard_text.read(tab.copied() else "")[1..]
-  expect rows.map(row => row[7]) == List.filled_by(8, i => "{2380 + 20 * i} cal BP")
+  expect rows.map(row => row[7])
+    == List.filled_by(8, i => "{2380 + 20 * i} cal BP") + ["2270 cal BP"]
   expect rows.all(
     row => row[5] == "Your curve" and row[10].starts_with("The linked samples disagree")
   )

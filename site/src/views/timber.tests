@@ -76,7 +76,12 @@ test "an outermost ring that passes AD 1950 warns itself and its own samples, an
   expect tab.texts(css(".results td:nth-child(3)")).all(it => not it.contains("1950"))
   tab.click("Copy for a spreadsheet")
   warned = clipboard_text.read(tab.copied() else "").filter(row => row[10] == caution)
-  expect warned.map(row => row[0]) == ["A", "A", "A"]
+  expect warned.map(row => row[0]) == ["A", "A", "A", "", "", ""]
+  expect warned[3..].map(row => "{row[1]} {row[7]} to {row[8]}") == [
+    "Outermost ring AD 1758 to AD 1786",
+    "Outermost ring AD 1837 to AD 1863",
+    "Outermost ring AD 1918 to AD 1951",
+  ]
   tab.click("Select sample {each("B", "C")}")
   expect tab.count(css(".answer .alert")) == 0
 }
