@@ -7,13 +7,6 @@ experimental. It has only been tried in Chromium.
     stet run --watch    # serves it at http://127.0.0.1:8080, and needs Node 22.15 or later
     stet release        # writes the site to site/dist
 
-## Questions for the owner
-
-The brief doesn't settle these. Each says what the page does today, and then the alternative.
-
-4. **Should more than one pasted curve be kept?** A second replaces the first unasked, though Undo
-   brings it back until a reload.
-
 ## Using it
 
 - **Drag** the round handle to move the measurement, and a ± handle to change its uncertainty. You
@@ -23,8 +16,8 @@ The brief doesn't settle these. Each says what the page does today, and then the
 - **Link** samples from one timber, each by its count of rings from the outside. The page narrows
   their dates, and dates the outermost ring. There can be eight samples, and one timber.
 - **Shape** the practice curve, which is invented and says so, or **paste** your own: a line for each
-  point, with its calendar year, its radiocarbon age and, optionally, its error. No real curve is
-  included.
+  point, with its calendar year, its radiocarbon age and, on every line or none, its error. No real
+  curve is included.
 - The **Try** buttons set up six experiments. Your work is kept in the browser, edits can be undone,
   and the dates can be copied for a spreadsheet.
 
@@ -91,7 +84,7 @@ formula and the limits in meaning.stet, and not that those are good statistics.
 - That a curve runs straight between its points.
 - Reading a pasted curve. A row that can't be read is refused by its line number.
 - All that the page writes, draws and copies, including percentages and the cautions' words.
-- Dragging, the keyboard, Undo and saving.
+- Dragging, the keyboard, Undo and saving, including surveys that an earlier version saved.
 
 ### Checked as it runs
 
@@ -141,6 +134,8 @@ pasted curve's years are in order. A saved survey that breaks one of these gives
   total. As in a drag, no point moves over 500 years, though presses beyond that still count. A run
   ends at a press on another dot, a reload, or any other change to the curve.
 - **Undo** goes back to the start of the visit, or to the last edit that another tab made.
+- **One pasted curve** is kept. A second replaces it unasked, though Undo brings it back until a
+  reload.
 - The probability can be from 0.1% to 99.9%. A pasted curve can't be shaped.
 
 ## The code
