@@ -100,6 +100,26 @@ test "a saved survey that breaks the rules gives way to the example" {
   expect ranges(tab) == ["533–505 BC", "454–428 BC", "373–340 BC"]
 }
 
+test "the first version's survey opens whole, with a curve that could no longer be pasted" {
+  pulls = List.filled_by(141, i => if i == 100 { "10" } else { "0" }).join(",")
+  knots = `[{"year":2000,"age":2000,"error":0},{"year":3000,"age":3000,"error":20}]`
+  text = [
+    `{"shape":{"wiggle":50,"pulls":[` + pulls + `]}`,
+    `"pasted":{"name":"Handout","knots":` + knots + `},"uses_pasted":true`,
+    `"samples":[{"letter":"a","name":"Peg","age":2290,"error":15,"ring":5,"is_linked":false}`,
+    `{"letter":"b","name":"Post","age":2220,"error":20,"ring":45,"is_linked":false}]`,
+    `"selected":1,"level":683}`,
+  ].join(",")
+  tab = open_tab("/")
+  tab.store(:local, "survey", text)
+  tab.reload()
+  expect ranges(tab) == ["292–251 BC"] and tab.value("Name") == "Post"
+  expect tab.texts(css(".curve-name b")) == ["Handout"] and not tab.is_visible(unreadable)
+  tab.click("Practice")
+  tab.click("Shape the curve")
+  expect tab.value("Wiggle size") == "50"
+}
+
 const unreadable = "Your saved survey couldn't be read. The next edit will replace it."
 
 test "the page says that a saved survey couldn't be read, until the edit that replaces it" {
