@@ -38,7 +38,8 @@ pub fn rows(
 
   if findings.outermost_ring is some(outer) {
     start: List<Text> = ["", "Outermost ring", "", "", "0", curve_name, wording.level(level)]
-    ends = range_cells(outer, are_several_linked, notation, () => wording.why_timber_is_undated(outer))
+    ends =
+      range_cells(outer, are_several_linked, notation, () => wording.why_timber_is_undated(outer))
     for cells in ends { found.push(start + cells) }
   }
 

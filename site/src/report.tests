@@ -25,7 +25,8 @@ test "a poor fit is blamed on the links only in the rows of samples that have th
   stray = Sample { letter: :c, age: 1315, error: 5 }
   findings = linking.date_all(zigzag(), [first, second, stray], 954)
   cautions = rows(findings, "", 954, :bc_ad)[1..].map(row => row[10].first_bytes(18))
-  expect cautions == ["The linked samples", "The linked samples", "Even the best year", "The linked samples"]
+  expect cautions
+    == ["The linked samples", "The linked samples", "Even the best year", "The linked samples"]
 }
 
 test "on a curve that passes AD 1950, the warning is written for a late timber and nothing else" (
