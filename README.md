@@ -14,14 +14,24 @@ experimental. It has only been tried in Chromium.
 - **Point** at a year to see its probability, and how far the samples would miss the curve there.
   Or Tab to the likely years, and use the arrow keys, Page Up and Page Down.
 - **Link** samples from one timber, each by its count of rings from the outside. The page narrows
-  their dates, and dates the outermost ring. There can be eight samples, and one timber.
+  their dates, and dates the outermost ring. There can be twelve samples, in four timbers. Choose a
+  sample's timber beside its ring count, and name a timber above its slice.
+- **Compare** two timbers or samples under "Which came first?", to see how probable each order is and
+  how many years lie between them. **The two dates are treated as independent,** unless they're from
+  one timber, whose rings settle it. Errors that they share, such as the curve's, aren't allowed for.
 - **Shape** the practice curve, which is invented and says so, or **paste** your own: a line for each
   point, with its calendar year, its radiocarbon age and, on every line or none, its error. No real
   curve is included.
-- The **Try** buttons set up six experiments. Your work is kept in the browser, edits can be undone,
+- The **Try** buttons set up seven experiments. Your work is kept in the browser, edits can be undone,
   and the dates can be copied for a spreadsheet.
 
 ## The rules that it keeps
+
+Three must always hold:
+
+- A timber's dates and warnings depend on its own linked samples, and on no other sample.
+- Two dates from one timber are always exactly their ring difference apart, with certainty.
+- Swapping the two choices swaps older and younger, and changes no number.
 
 ### Proved
 
@@ -127,9 +137,25 @@ pasted curve's years are in order. A saved survey that breaks one of these gives
 - **A saved survey that can't be read** gives way to the example, though a tab that's already open
   keeps what it has. The page says that it couldn't be read, and that the next edit will replace it.
   The notice goes at that edit.
-- **The copy** has a row for each range of each sample. If anything is linked, it ends with a row for
-  each range of the outermost ring, oldest first. Those are named "Outermost ring", are at ring 0, and
-  have no letter or measurement. Their other cells are as for a linked sample, even with no date.
+- **The copy** has a row for each range of each sample. It ends with a row for each range of each
+  timber's outermost ring, by the timber's number and then oldest first. Those are named "Outermost
+  ring", are at ring 0, and have no letter or measurement. Their other cells are as for a linked
+  sample, even with no date. The last column is the timber, and is empty for an unlinked sample.
+- **Timbers.** A timber is in use while a sample is linked in it, and only then has a slice, with the
+  field for its name. The name, of up to 60 characters, is kept while it's empty. A name is work, and
+  so is a choice other than Timber 1, even if nothing is linked. A new sample takes the selected
+  one's choice, and a survey that was saved before there were several has everything in Timber 1.
+- **The two menus** list the timbers in use by number, and then the samples as their tabs do. The
+  choices are saved and can be undone, but aren't work. One is cleared when its sample is removed or
+  its timber is emptied, and by every Try button but "Which came first?".
+- **The order** uses every year that has weight. Unless the rings settle it, a probability that would
+  round to 0% or 100% is written "<0.1%" or ">99.9%", and so is one of the gap's.
+- **The gap** is chosen in whole years, from most probable downward, and its ranges are listed from
+  younger to older. Of gaps that tie, the first taken is the one most in favor of the choice that's
+  higher in the menus being older. Independent dates get no gap if either has over 5,000 years from
+  its first year with weight to its last, counting both.
+- **A comparison with an undated choice** says which and why, and has no numbers, even within one
+  timber. The other choice's cautions are still repeated.
 - **Arrow presses on a dot** of the practice curve add up, and give the bump of one drag by their
   total. As in a drag, no point moves over 500 years, though presses beyond that still count. A run
   ends at a press on another dot, a reload, or any other change to the curve.
