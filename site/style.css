@@ -20,6 +20,10 @@
 .sample-f { --ink: light-dark(#00756a, #63d1c2); }
 .sample-g { --ink: light-dark(#b92d62, #f793b8); }
 .sample-h { --ink: light-dark(#565f70, #b6bfd0); }
+.sample-i { --ink: light-dark(#0b6c99, #74c7f0); }
+.sample-j { --ink: light-dark(#5f44c4, #b9a6fb); }
+.sample-k { --ink: light-dark(#646b00, #c6cf5c); }
+.sample-l { --ink: light-dark(#8f2a2a, #eba3a3); }
 .outermost { --ink: light-dark(#6b4a2b, #cfa77c); }
 
 html, body { background: var(--paper); }

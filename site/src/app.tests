@@ -148,7 +148,7 @@ test "a jagged curve with thousands of ranges doesn't freeze the page" {
 test "the busiest page fits a phone" {
   tab = open_tab("/")
   tab.resize(360, 740)
-  for _ in 0..5 { tab.click("Add a sample") }
+  for _ in 0..9 { tab.click("Add a sample") }
   tab.click("Link all by tree rings")
   tab.click("Shape the curve")
   tab.click("cal BP")

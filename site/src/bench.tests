@@ -215,7 +215,7 @@ test "Undo, Redo and saving agree with a plain list of every state" {
         if step == :raise_age { next.ages[next.selected] += 7 }
         enter(tab, "Age, years BP", "{next.ages[next.selected]}")
       }
-      :add => if next.ages.size < 8 {
+      :add => if next.ages.size < 12 {
         tab.click("Add a sample")
         next = Kept { ages: next.ages + [next.ages[next.selected]], selected: next.ages.size }
       }

@@ -181,7 +181,7 @@ fn fits_poorly(curve: Curve, readings: [Reading], year: Int) -> Bool {
   misfit > tolerable_misfit(readings.size)
 }
 
-// The 5% points of chi-squared, for up to eight readings. Choosing the year uses up one degree of
+// The 5% points of chi-squared, for up to twelve readings. Choosing the year uses up one degree of
 // freedom.
 table tolerable_misfit(reading_count: Int) -> F64 {
   1..=2 => 3.84
@@ -190,7 +190,11 @@ table tolerable_misfit(reading_count: Int) -> F64 {
   5     => 9.49
   6     => 11.07
   7     => 12.59
-  else  => 14.07
+  8     => 14.07
+  9     => 15.51
+  10    => 16.92
+  11    => 18.31
+  else  => 19.68
 }
 
 fn meets(curve: Curve, reading: Reading) -> Bool {

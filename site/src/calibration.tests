@@ -51,20 +51,26 @@ test "rings that disagree are flagged, and rings that outspan the curve aren't d
 }
 
 test "each poor-fit limit is the 5% point of chi-squared, to two decimals" {
-  count = each(1..=8)
+  count = each(1..=12)
   (limit, freedom) = (tolerable_misfit(count), max(1, count - 1))
   expect model.chance_of_exceeding(limit - 0.005, freedom) > 0.05
   expect model.chance_of_exceeding(limit + 0.005, freedom) < 0.05
 }
 
 test "a fit turns poor at the published limit, whichever reading is the one that misses" {
-  count = each(1..=8)
+  count = each(1..=12)
   (odd_one, direction) = (each(0..count), each(-1.0, 1.0))
-  published = [3.841, 3.841, 5.991, 7.815, 9.488, 11.070, 12.592, 14.067][count - 1]
+  published = [
+    3.841, 3.841, 5.991, 7.815, 9.488, 11.070, 12.592, 14.067, 15.507, 16.919, 18.307, 19.675,
+  ][count - 1]
   for (chi_squared, is_poor) in [(published - 0.01, false), (published + 0.01, true)] {
     // The errors combine to 50, and on a flat curve no year can hide the miss.
     var readings = List.filled_by(count, i => Reading { age: 500.0, error: 40.0, ring: 3 * i })
-    readings[odd_one].age += direction * 50.0 * chi_squared.sqrt()
+
+    // A miss of over 16 is off the curve, so the next reading takes whatever is too much for one.
+    most = min(chi_squared, 15.9)
+    readings[odd_one].age += direction * 50.0 * most.sqrt()
+    readings[(odd_one + 1) % count].age += direction * 50.0 * (chi_squared - most).sqrt()
     outcome = date(curve_through([(0, 500.0, 30.0), (50, 500.0, 30.0)]), readings, 954)
     expect outcome.dating()?.is_poor_fit == is_poor
   }

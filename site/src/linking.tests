@@ -30,14 +30,14 @@ test "one sample off the curve leaves all that are linked to it undated" {
   expect findings.samples.all(it => it.outcome == :off_curve)
 }
 
-test "up to eight linked samples have the plain model's weights" (seed: u64) {
-  (knots, samples) = model.invent(seed, each(1..=8))
+test "up to twelve linked samples have the plain model's weights" (seed: u64) {
+  (knots, samples) = model.invent(seed, each(1..=12))
   outer_ring = date_all(Curve(knots), samples, 954).outermost_ring else panic("nothing is linked")
   expect model.wrong_years(outer_ring.dating() else panic("undated"), knots, samples) == []
 }
 
 test "a sample alone has the model's weights, and an unlinked one sways no other" (seed: u64) {
-  (knots, invented) = model.invent(seed, 8)
+  (knots, invented) = model.invent(seed, 12)
   samples = invented.map(it => Sample { ..it, is_linked: it.letter == :h or it.age % 2 == 0 })
   findings = date_all(Curve(knots), samples, 954)
   for finding in findings.samples {
@@ -61,7 +61,7 @@ test "the eighth sample alone can settle which crossing is right" {
 }
 
 test "every sample of a timber is warned if its best fit fails a chi-squared test" (seed: u64) {
-  (knots, samples) = model.invent(seed, each(1..=8))
+  (knots, samples) = model.invent(seed, each(1..=12))
   findings = date_all(Curve(knots), samples, 954)
   for finding in findings.samples {
     dating = finding.outcome.dating() else panic("undated")

@@ -96,11 +96,11 @@ pub spec fn is_cut_off(dating: Dating, curve: Curve, readings: [Reading]) -> Boo
   }
 }
 
-// The 5% points of chi-squared, for one to seven degrees of freedom.
-const five_percent_points: List<F64> = [3.84, 5.99, 7.81, 9.49, 11.07, 12.59, 14.07]
+// The 5% points of chi-squared, for one to eleven degrees of freedom.
+const five_percent_points: List<F64> = [3.84, 5.99, 7.81, 9.49, 11.07, 12.59, 14.07, 15.51, 16.92, 18.31, 19.68]
 
 pub spec fn fails_chi_squared(curve: Curve, readings: [Reading], year: Int) -> Bool {
-  freedom = (readings.size - 1).clamp(1, 7)
+  freedom = (readings.size - 1).clamp(1, 11)
   chi_squared(curve, readings, year) > five_percent_points[freedom - 1]
 }
 

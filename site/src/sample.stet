@@ -1,7 +1,7 @@
 import json { Json }
 
 // A sample keeps its letter, and the color that goes with it, for as long as it exists.
-pub type Letter = a | b | c | d | e | f | g | h
+pub type Letter = a | b | c | d | e | f | g | h | i | j | k | l
 pub Letter is Json
 
 pub fn Letter.capital(self) -> Text { @name.upper_ascii() }

@@ -55,7 +55,7 @@ test "samples on any curve that can be pasted are dated, described and drawn" (
   show_everything(Curve([younger, older]), samples, level, closeness)
 }
 
-test "eight samples are dated, described and drawn at the very limits of what can be entered" {
+test "twelve samples are dated, described and drawn at the very limits of what can be entered" {
   set_time_limit(120s)
   (oldest, curve_error) = each((-999, 0.0), (-999, 10_000.0), (100_000, 0.0))
   (age, error) = each((0, 1), (60_000, 5000))
@@ -92,11 +92,11 @@ fn show_everything(on: Curve, samples: [Sample], level: Level, closeness: Zoom) 
   }
 }
 
-test "samples can be added up to eight and removed down to one, even at the innermost ring" {
+test "samples can be added up to twelve and removed down to one, even at the innermost ring" {
   var edited = Survey.example()
   edited.apply(:ring(5000))
-  for _ in 0..6 { edited.apply(:add_sample) }
-  expect edited.samples.map(it => Int(it.ring)) == [5000, 45, 110, 5000, 5000, 5000, 5000, 5000]
-  for _ in 0..8 { edited.apply(:remove_sample) }
+  for _ in 0..10 { edited.apply(:add_sample) }
+  expect edited.samples.map(it => Int(it.ring)) == [5000, 45, 110] + List.filled(9, 5000)
+  for _ in 0..12 { edited.apply(:remove_sample) }
   expect edited.samples.map(it => it.letter) == [Letter.a]
 }

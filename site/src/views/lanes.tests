@@ -45,14 +45,14 @@ test "an age that is still being typed goes to the sample that it was typed for"
   expect measurement(tab) == "2300 ± 15 BP"
 }
 
-test "there are from one to eight samples, and each keeps its letter" {
+test "there are from one to twelve samples, and each keeps its letter" {
   tab = open_tab("/")
   tab.click("Remove this sample")
   expect measurement(tab) == "2220 ± 20 BP"
-  for _ in 0..6 { tab.click("Add a sample") }
-  expect tab.texts(role(:tab)) == ["B", "C", "A", "D", "E", "F", "G", "H"]
+  for _ in 0..10 { tab.click("Add a sample") }
+  expect tab.texts(role(:tab)) == ["B", "C", "A", "D", "E", "F", "G", "H", "I", "J", "K", "L"]
   expect tab.is_disabled("Add a sample")
-  for _ in 0..7 { tab.click("Remove this sample") }
+  for _ in 0..11 { tab.click("Remove this sample") }
   expect tab.texts(role(:tab)) == ["B"] and tab.is_disabled("Remove this sample")
 }
 

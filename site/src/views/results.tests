@@ -1,4 +1,4 @@
-import test_tabs { css, open_tab }
+import test_tabs { css, open_tab, role }
 import ../reading { enter, paste_curve }
 
 with test_tabs
@@ -99,4 +99,27 @@ test "the table and the copy follow the probability and the way of counting year
   tab.click("Copy for a spreadsheet")
   expect clipboard_text.read(tab.copied() else "")[1][6..9].join("|")
     == "68.3%|2472 cal BP|2463 cal BP"
+}
+
+test "twelve linked samples are judged by the limit for twelve" {
+  set_time_limit(120s)
+  tab = open_tab("/")
+  paste_curve(tab, "0,0,0\n20000,20000,0")
+  for _ in 0..9 { tab.click("Add a sample") }
+  expect tab.is_disabled("Add a sample")
+
+  // Chi-squared is 17.28 or 20.28, and the limit is 19.68.
+  (miss, mark) = each((12, ""), (13, " (poor fit)"))
+  for i, letter in tab.texts(role(:tab)) {
+    tab.click("Select sample {letter}")
+    enter(tab, "Age, years BP", "{if i < 6 { 2000 + miss } else { 2000 - miss }}")
+    enter(tab, "Uncertainty, ± 1σ", "10")
+    enter(tab, "Rings from outside", "0")
+  }
+
+  tab.click("Link all by tree rings")
+  expect tab.texts(css(".felling b")) == ["57–46 BC{mark}"]
+  expect tab.texts(css(".ranges .share")) == ["96.0%"]
+  expect tab.texts(css(".answer .alert")).map(it => it.first_bytes(27))
+    == if miss == 13 { ["The linked samples disagree"] } else { [] }
 }

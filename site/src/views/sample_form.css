@@ -3,5 +3,5 @@
 .link-switch { align-self: end; margin-bottom: .45rem; }
 
 .sample-tabs { display: grid; grid-template-columns: minmax(0, 1fr) auto; align-items: center; margin-top: -.4rem; }
-.sample-tabs :global([role=tablist]) { gap: 0; margin: 0; }
-.sample-tabs :global([role=tab]) { flex: 0 1 2.5rem; justify-content: center; min-width: 0; padding-inline: 0; }
+.sample-tabs :global([role=tablist]) { flex-wrap: wrap; gap: 0; margin: 0; }
+.sample-tabs :global([role=tab]) { flex: 0 0 calc(100% / 6); justify-content: center; min-width: 0; padding-inline: 0; }
