@@ -11,7 +11,7 @@ import ./views/masthead { Masthead }
 import ./views/notes { Notes }
 import ./views/results { Results }
 import ./views/sample_form { SampleForm }
-import ./views/timber { Timber }
+import ./views/timber { Timbers }
 import ./views/toolbar { Toolbar }
 
 type Command = undo | redo | cancel
@@ -43,7 +43,7 @@ view Page() {
         <Answer/>
         <Notes/>
       </div>
-      <div class="below"><Timber/><Results/></div>
+      <div class="below"><Timbers/><Results/></div>
     </div>
     <dialog.ConfirmDialog/>
     <toasts.ToastList/>

@@ -3,8 +3,9 @@ import storage
 import extra/undo
 import ./curve { Curve }
 import ./linking
-import ./sample { Letter }
+import ./sample { Letter, Sample }
 import ./survey { Edit, Survey }
+import ./timber { Timber }
 
 live saved = storage.slot("survey", Survey.example(), on.outside_change: follow_other_tab())
 
@@ -42,8 +43,10 @@ pub live level = @current.level
 pub live findings = linking.date_all(@calibration_curve, @samples, @level)
 
 pub live sample = @samples[@current.selected]
-pub live has_partners = @sample.is_linked and @linked.size > 1
+pub live has_partners = @findings.has_partners(@sample)
 pub live finding = @findings.samples[@current.selected]
+
+pub fn linked_in(timber: Timber) -> List<Sample> { @samples.filter(it => it.is_in(timber)) }
 
 // Selecting isn't a step of Undo.
 pub fn select(letter: Letter) {

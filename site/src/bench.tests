@@ -120,6 +120,20 @@ test "the first version's survey opens whole, with a curve that could no longer 
   expect tab.value("Wiggle size") == "50"
 }
 
+test "a survey that was saved when there was one timber opens with everything in Timber 1" {
+  rows = [
+    `{"letter":"a","name":"","age":2290,"error":15,"ring":5,"is_linked":true}`,
+    `{"letter":"b","name":"","age":2220,"error":20,"ring":45,"is_linked":true}`,
+    `{"letter":"c","name":"","age":2355,"error":20,"ring":110,"is_linked":true}`,
+  ].join(",")
+  version = each("", `"stet_version":2,"has_typed_measurement":false,`)
+  tab = open_tab("/")
+  tab.store(:local, "survey", `{` + version + `"samples":[` + rows + `],"selected":0,"level":954}`)
+  tab.reload()
+  expect tab.texts(css(".slice h2")) == ["Timber 1"] and tab.texts(css(".pin")) == ["A", "B", "C"]
+  expect tab.texts(css(".felling b")) == ["444–424 BC"] and not tab.is_visible(unreadable)
+}
+
 const unreadable = "Your saved survey couldn't be read. The next edit will replace it."
 
 test "the page says that a saved survey couldn't be read, until the edit that replaces it" {

@@ -1,4 +1,4 @@
-// Dragging things on the chart and along the timber.
+// Dragging things on the chart and along a timber.
 import page
 import ./bench
 import ./frame { Frame }
@@ -56,7 +56,7 @@ pub fn grab(grip: Grip, event: PointerEvent) {
     y: event.client_y,
     start: bench.sample,
     frame: viewing.shown,
-    ring_count: viewing.ring_count,
+    ring_count: viewing.ring_count(bench.sample.timber),
   }
 
   bench.preview(increased(grip, bench.sample, 0))
@@ -122,6 +122,7 @@ fn distance(held: Drag, event: PointerEvent) -> Int? {
     :lower_edge => -ages / 2
     :dot(_, age) => ages.clamp(frame.low_age - age, frame.high_age - age)
     :pin(_) => {
+      // Every timber's slice is as wide as the first.
       rings = F64(held.ring_count) * (held.x - event.client_x) / (try page.rect(".timber")).width
       rings.round().to_int_clamped(-start.ring, held.ring_count - start.ring)
     }

@@ -1,6 +1,7 @@
 // Experiments to try. Each one starts from the example's samples on the practice curve.
 import ./sample { Sample }
 import ./survey { Edit, Survey }
+import ./timber { Timber }
 
 pub table Lesson | title: Str {
   wiggle         | "Three answers"
@@ -41,15 +42,16 @@ fn Lesson.change(self) -> Edit? {
 // and changing the wiggles' size, so those are only play. Any other change to the samples or the
 // curve is work.
 pub fn would_lose_work(current: Survey) -> Bool {
-  // Unasked, an experiment never takes a sample, a name, a ring count or a bend of the curve. The
-  // only measurement that it may take is the first, and only from the practice curve.
+  // Unasked, an experiment never takes a sample, a name, a ring count, a choice of timber or a bend
+  // of the curve. The only measurement that it may take is the first, and only from the practice
+  // curve.
   spec fresh = Survey.example()
   claim result
     or (current.samples.size == fresh.samples.size
       and current.shape.pulls == fresh.shape.pulls
       and every i, mine in current.samples {
         given = fresh.samples[i]
-        (mine.name, mine.ring) == (given.name, given.ring)
+        (mine.name, mine.ring, mine.timber) == (given.name, given.ring, Timber.one)
           and ((mine.age, mine.error) == (given.age, given.error)
             or (i == 0 and not current.uses_pasted))
       })

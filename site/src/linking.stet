@@ -1,30 +1,50 @@
-// Dates a set of samples. The linked ones have a single unknown between them, which is the year of
-// the timber's outermost ring. That is dated once, and each sample's answer is the same answer
-// moved by its ring count, so no rounding can ever change their spacing.
+// Dates a set of samples. Those that are linked in one timber have a single unknown between them,
+// which is the year of its outermost ring. That is dated once, and each sample's answer is the same
+// answer moved by its ring count, so no rounding can ever change their spacing.
 import ./calibration { Outcome, Reading }
 import ./curve { Curve }
 import ./ranges { Level }
 import ./sample { Ring, Sample }
+import ./timber { Timber }
 
 // `alone` is what the sample would give if it weren't linked.
 pub data Finding { sample: Sample, alone: Outcome, outcome: Outcome }
 
-// `outermost_ring` is none if no sample is linked.
-pub data Findings { samples: List<Finding>, outermost_ring: Outcome? }
+pub data Findings { samples: List<Finding>, outermost_rings: List<Outcome?> }
+  where outermost_rings.size == Timber.all.size
+
+// This is none if no sample is linked in that timber.
+pub fn Findings.outermost_ring(self, timber: Timber) -> read Outcome? {
+  if @outermost_rings[Int(timber)] is some(outcome) { outcome } else { none }
+}
+
+pub fn Findings.are_several_in(self, timber: Timber) -> Bool {
+  @samples.count(it => it.sample.is_in(timber)) > 1
+}
+
+pub fn Findings.has_partners(self, sample: Sample) -> Bool {
+  sample.is_linked and @are_several_in(sample.timber)
+}
 
 pub fn date_all(curve: Curve, samples: [Sample], level: Level) -> Findings {
   claim result.samples.size == samples.size
   claim every i, finding in result.samples { finding.sample == samples[i] }
 
-  // A sample alone is dated by its own measurement, and the outermost ring by every linked one.
+  // A sample alone is dated by its own measurement.
   claim every finding in result.samples {
     identical(finding.alone, calibration.date(curve, [measured(finding.sample, 0)], level))
   }
 
-  spec timber = samples.filter(it => it.is_linked).map(it => measured(it, it.ring))
-  claim (result.outermost_ring is none) == timber.is_empty()
-  claim if result.outermost_ring is some(outer) {
-    identical(outer, calibration.date(curve, timber, level, is_timber: true))
+  // An outermost ring is dated by every sample that is linked in its timber, and by no other.
+  claim every timber: Timber {
+    own = samples
+      .filter(it => it.is_linked and it.timber == timber)
+      .map(it => measured(it, it.ring))
+    match result.outermost_ring(timber) {
+      none => own.is_empty()
+      some(outer) => not own.is_empty()
+        and identical(outer, calibration.date(curve, own, level, is_timber: true))
+    }
   }
 
   // No sample is ever given a year that the curve says nothing about.
@@ -37,11 +57,14 @@ pub fn date_all(curve: Curve, samples: [Sample], level: Level) -> Findings {
     is_marked_at_ends(curve, finding.alone) and is_marked_at_ends(curve, finding.outcome)
   }
 
-  // The outermost ring and the linked samples are marked just when that ring has a year later than
+  // An outermost ring and its timber's samples are marked just when that ring has a year later than
   // AD 1950. No other date is ever marked.
-  spec is_late = result.outermost_ring is some(outer) and passes_1950(outer)
-  claim if result.outermost_ring is some(outer) { is_marked_late(outer) == is_late }
+  claim every timber: Timber {
+    if result.outermost_ring(timber) is some(outer) { is_marked_late(outer) == passes_1950(outer) }
+  }
+
   claim every finding in result.samples {
+    is_late = result.outermost_ring(finding.sample.timber) is some(outer) and passes_1950(outer)
     is_marked_late(finding.outcome) == (finding.sample.is_linked and is_late)
       and not is_marked_late(finding.alone)
   }
@@ -49,12 +72,14 @@ pub fn date_all(curve: Curve, samples: [Sample], level: Level) -> Findings {
   // Every set of ranges is chosen at the level that was asked for, or is a moved copy of one that
   // is.
   claim every finding in result.samples { is_chosen_at(finding.alone, level) }
-  claim if result.outermost_ring is some(outer) { is_chosen_at(outer, level) }
+  claim every timber: Timber {
+    if result.outermost_ring(timber) is some(outer) { is_chosen_at(outer, level) }
+  }
 
-  // Any two linked samples are exactly as many years apart as they are rings apart.
+  // Any two samples in one timber are exactly as many years apart as they are rings apart.
   claim every a in result.samples {
     every b in result.samples {
-      if a.sample.is_linked and b.sample.is_linked {
+      if a.sample.is_linked and b.sample.is_linked and a.sample.timber == b.sample.timber {
         is_older_by(a.outcome, b.outcome, a.sample.ring - b.sample.ring)
       }
     }
@@ -63,23 +88,17 @@ pub fn date_all(curve: Curve, samples: [Sample], level: Level) -> Findings {
   // The same goes for the outermost ring, and linking never touches a sample that isn't linked.
   claim every finding in result.samples {
     if finding.sample.is_linked {
-      result.outermost_ring is some(outer)
+      result.outermost_ring(finding.sample.timber) is some(outer)
         and is_older_by(finding.outcome, outer, finding.sample.ring)
     } else {
       identical(finding.outcome, finding.alone)
     }
   }
 
-  linked = samples.filter(it => it.is_linked).map(it => reading_of(it, ring: it.ring))
-  outermost_ring = if linked.is_empty() {
-    none
-  } else {
-    some(calibration.date(curve, linked, level, is_timber: true))
-  }
-
+  outermost_rings = Timber.all.map(timber => date_timber(curve, samples, timber, level))
   findings = samples.map(sample => {
     alone = calibration.date(curve, [reading_of(sample)], level)
-    outcome = if sample.is_linked and outermost_ring is some(outer) {
+    outcome = if sample.is_linked and outermost_rings[Int(sample.timber)] is some(outer) {
       outer.older_by(sample.ring)
     } else {
       alone
@@ -88,7 +107,13 @@ pub fn date_all(curve: Curve, samples: [Sample], level: Level) -> Findings {
     Finding { sample, alone, outcome }
   })
 
-  Findings { samples: findings, outermost_ring }
+  Findings { samples: findings, outermost_rings }
+}
+
+fn date_timber(curve: Curve, samples: [Sample], timber: Timber, level: Level) -> Outcome? {
+  linked = samples.filter(it => it.is_in(timber)).map(it => reading_of(it, ring: it.ring))
+  if linked.is_empty() { return none }
+  calibration.date(curve, linked, level, is_timber: true)
 }
 
 spec fn measured(sample: Sample, ring: Ring) -> Reading {

@@ -1,3 +1,4 @@
+import random
 import ./fixtures { spans, zigzag }
 import ./model
 import ./sample { Letter }
@@ -11,7 +12,7 @@ test "linking narrows three ranges to one, and leaves a sample that isn't linked
   expect spans(findings.samples[0].alone).size == 3
   expect spans(findings.samples[0].outcome) == [(1243, 1257)]
   expect spans(findings.samples[1].outcome) == [(1273, 1287)]
-  expect findings.outermost_ring.map(spans) == [(1233, 1247)]
+  expect findings.outermost_ring(:one).map(spans) == [(1233, 1247)]
   expect findings.samples[2].outcome == findings.samples[0].alone
 }
 
@@ -21,7 +22,7 @@ test "a sample that is linked to no other keeps its own dates, even at the curve
 }
 
 test "with nothing linked, the outermost ring has no date" {
-  expect date_all(zigzag(), [stray], 954).outermost_ring is none
+  expect date_all(zigzag(), [stray], 954).outermost_ring(:one) is none
 }
 
 test "one sample off the curve leaves all that are linked to it undated" {
@@ -32,7 +33,8 @@ test "one sample off the curve leaves all that are linked to it undated" {
 
 test "up to twelve linked samples have the plain model's weights" (seed: u64) {
   (knots, samples) = model.invent(seed, each(1..=12))
-  outer_ring = date_all(Curve(knots), samples, 954).outermost_ring else panic("nothing is linked")
+  outer_ring =
+    date_all(Curve(knots), samples, 954).outermost_ring(:one) else panic("nothing is linked")
   expect model.wrong_years(outer_ring.dating() else panic("undated"), knots, samples) == []
 }
 
@@ -45,7 +47,7 @@ test "a sample alone has the model's weights, and an unlinked one sways no other
     expect model.wrong_years(alone, knots, [Sample { ..finding.sample, ring: 0 }]) == []
   }
 
-  outer_ring = findings.outermost_ring else panic("nothing is linked")
+  outer_ring = findings.outermost_ring(:one) else panic("nothing is linked")
   linked = samples.filter(it => it.is_linked)
   expect model.wrong_years(outer_ring.dating() else panic("undated"), knots, linked) == []
 }
@@ -70,5 +72,32 @@ test "every sample of a timber is warned if its best fit fails a chi-squared tes
 
     // The limits have two decimals, so either answer will do within a hair of 5%.
     expect if dating.is_poor_fit { chance < 0.0502 } else { chance > 0.0498 }
+  }
+}
+
+test "each timber has the model's weights for its own samples, whatever the others are" (
+  seed: u64,
+) {
+  (knots, invented) = model.invent(seed, 12)
+  var rng = random.new(seed)
+  samples = invented.map(it => Sample {
+    ..it,
+    timber: Timber.all[rng.below(4)],
+    is_linked: rng.below(4) > 0,
+  })
+
+  findings = date_all(Curve(knots), samples, 954)
+  for timber in Timber.all {
+    own = samples.filter(it => it.is_linked and it.timber == timber)
+    expect (findings.outermost_ring(timber) is none) == own.is_empty()
+    outer_ring = findings.outermost_ring(timber) else continue
+    expect model.wrong_years(outer_ring.dating() else panic("undated"), knots, own) == []
+
+    // Every other sample is taken off the curve, and no date or mark of this timber's changes.
+    spoiled = samples.map(it => if own.has(it) { it } else { Sample { ..it, age: 9000 } })
+    after = date_all(Curve(knots), spoiled, 954)
+    expect after.outermost_ring(timber) == outer_ring
+    expect after.samples.filter(it => own.has(it.sample))
+      == findings.samples.filter(it => own.has(it.sample))
   }
 }

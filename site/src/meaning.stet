@@ -97,7 +97,9 @@ pub spec fn is_cut_off(dating: Dating, curve: Curve, readings: [Reading]) -> Boo
 }
 
 // The 5% points of chi-squared, for one to eleven degrees of freedom.
-const five_percent_points: List<F64> = [3.84, 5.99, 7.81, 9.49, 11.07, 12.59, 14.07, 15.51, 16.92, 18.31, 19.68]
+const five_percent_points: List<F64> = [
+  3.84, 5.99, 7.81, 9.49, 11.07, 12.59, 14.07, 15.51, 16.92, 18.31, 19.68,
+]
 
 pub spec fn fails_chi_squared(curve: Curve, readings: [Reading], year: Int) -> Bool {
   freedom = (readings.size - 1).clamp(1, 11)

@@ -50,3 +50,16 @@ pub fn paste_curve(tab: BrowserTab, rows: Str) {
   tab.paste("Rows of the curve", rows)
   tab.click("Use this curve")
 }
+
+// Links the example in Timber 1, and D, E and F in Timber 2. F is left selected.
+pub fn link_two_timbers(tab: BrowserTab) {
+  for i, (age, ring) in [(2350, 0), (2270, 30), (2225, 70)] {
+    tab.click("Add a sample")
+    if i == 0 { tab.type("Timber", "Timber 2") }
+    enter(tab, "Age, years BP", "{age}")
+    enter(tab, "Uncertainty, ± 1σ", "20")
+    enter(tab, "Rings from outside", "{ring}")
+  }
+
+  tab.click("Link all by tree rings")
+}

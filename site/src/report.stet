@@ -4,6 +4,7 @@ import ./calendar { Notation }
 import ./calibration { Outcome }
 import ./linking { Findings }
 import ./ranges { Level }
+import ./timber { Timber }
 import ./wording
 
 const headings: List<Text> = [
@@ -17,7 +18,6 @@ pub fn rows(
   level: Level,
   notation: Notation,
 ) -> List<List<Text>> {
-  are_several_linked = findings.samples.count(it => it.sample.is_linked) > 1
   var found: List<List<Text>> = [headings]
   for finding in findings.samples {
     sample = finding.sample
@@ -31,12 +31,14 @@ pub fn rows(
       curve_name,
       wording.level(level),
     ]
-    has_partners = sample.is_linked and are_several_linked
+    has_partners = findings.has_partners(sample)
     ends = range_cells(finding.outcome, has_partners, notation, () => wording.why_undated(finding))
     for cells in ends { found.push(start + cells) }
   }
 
-  if findings.outermost_ring is some(outer) {
+  for timber in Timber.all {
+    outer = findings.outermost_ring(timber) else continue
+    are_several_linked = findings.are_several_in(timber)
     start: List<Text> = ["", "Outermost ring", "", "", "0", curve_name, wording.level(level)]
     ends =
       range_cells(outer, are_several_linked, notation, () => wording.why_timber_is_undated(outer))

@@ -39,7 +39,7 @@ test "on a curve that passes AD 1950, the warning is written for a late timber a
   linked = Sample { letter: :a, age, error: 5, ring, is_linked: true }
   stray = Sample { ..linked, letter: :b, is_linked: false }
   findings = linking.date_all(recent, [linked, stray], level)
-  some(:dated(outer)) = findings.outermost_ring else panic("undated")
+  some(:dated(outer)) = findings.outermost_ring(:one) else panic("undated")
   is_late =
     outer.ranges.any(range => calendar.era_of(range.youngest) is :ad(number) and number > 1950)
 

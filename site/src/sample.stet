@@ -1,4 +1,5 @@
 import json { Json }
+import ./timber { Timber }
 
 // A sample keeps its letter, and the color that goes with it, for as long as it exists.
 pub type Letter = a | b | c | d | e | f | g | h | i | j | k | l
@@ -15,7 +16,8 @@ pub type Uncertainty = Int where 1 <= it <= max_error, "Enter an uncertainty fro
 pub type Ring = Int where 0 <= it <= max_ring, "Enter a ring count from 0 to 5000."
 
 // The laboratory reports `age` ± `error`, which is one standard deviation. `ring` counts inward
-// from the timber's outermost ring, which is 0, and only matters while the sample is linked.
+// from the timber's outermost ring, which is 0. It and `timber` only matter while the sample is
+// linked.
 pub data Sample {
   key letter: Letter,
   name: Text = "",
@@ -23,8 +25,11 @@ pub data Sample {
   error: Uncertainty,
   ring: Ring = 0,
   is_linked: Bool = false,
+  timber: Timber = :one,
 }
 
 pub Sample is Json
 
 pub fn Sample.measurement(self) -> Text { "{@age} ± {@error} BP" }
+
+pub fn Sample.is_in(self, timber: Timber) -> Bool { @is_linked and @timber == timber }

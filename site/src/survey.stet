@@ -4,6 +4,7 @@ import ./curve { Knots }
 import ./practice { Shape, Wiggle }
 import ./ranges { Level }
 import ./sample { Age, Letter, Ring, Sample, Uncertainty, max_ring }
+import ./timber { Timber }
 
 // A real curve has thousands of knots. They're frozen so that every step of Undo can share them.
 pub data Pasted { name: Text, knots: Frozen<Knots> }
@@ -78,6 +79,7 @@ pub type Edit =
   | typed_age(Age)
   | typed_error(Uncertainty)
   | ring(Ring)
+  | timber(Timber)
   | link(Bool)
   | link_all(Bool)
   | add_sample
@@ -111,13 +113,14 @@ pub fn Survey.apply(edit self, change: Edit) {
     @samples == (old @samples).without(old @selected)
   }
 
-  // Only adding gives the survey another sample, and never a linked one, which would sway the
-  // timber.
+  // Only adding gives the survey another sample, and never a linked one, which would sway a
+  // timber. It has the selected one's choice of timber.
   claim if change is not :start_over(_) {
     @samples.size <= old @samples.size
       or (change is :add_sample
         and @samples.size == old @samples.size + 1
-        and not @samples[@samples.size - 1].is_linked)
+        and not @samples[@samples.size - 1].is_linked
+        and @samples[@samples.size - 1].timber == old @samples[@selected].timber)
   }
 
   // The probability and the curve are the ones that were last chosen.
@@ -150,6 +153,7 @@ pub fn Survey.apply(edit self, change: Edit) {
     :typed_age(age) => @type_in(Sample { ..@samples[@selected], age })
     :typed_error(error) => @type_in(Sample { ..@samples[@selected], error })
     :ring(ring) => @samples[@selected].ring = ring
+    :timber(timber) => @samples[@selected].timber = timber
     :link(is_linked) => @samples[@selected].is_linked = is_linked
     :link_all(is_linked) => for edit sample in @samples { sample.is_linked = is_linked }
     :add_sample => @add_sample()
@@ -170,6 +174,7 @@ spec fn edited(sample: Sample, change: Edit) -> Sample {
     :age(age) | :typed_age(age) => Sample { ..sample, age }
     :error(error) | :typed_error(error) => Sample { ..sample, error }
     :ring(ring) => Sample { ..sample, ring }
+    :timber(timber) => Sample { ..sample, timber }
     :link(is_linked) => Sample { ..sample, is_linked }
     else => sample
   }
@@ -190,8 +195,9 @@ pub fn Survey.free_letter(self) -> Letter? {
 fn Survey.add_sample(edit self) {
   letter = @free_letter() else return
   (age, error) = (@samples[@selected].age, @samples[@selected].error)
+  timber = @samples[@selected].timber
   innermost = @samples.map(it => Int(it.ring)).max() else 0
-  @samples.push(Sample { letter, age, error, ring: min(innermost + 20, max_ring) })
+  @samples.push(Sample { letter, age, error, ring: min(innermost + 20, max_ring), timber })
   @selected = @samples.size - 1
 }
 

@@ -2,6 +2,7 @@
 import ./bench
 import ./calendar { Notation }
 import ./gesture
+import ./timber { Timber }
 import ./zoom { Zoom }
 
 pub var notation = Notation.bc_ad
@@ -36,11 +37,12 @@ pub live tried_year: Int? = if @pointed is some(aim) and not @is_busy {
   none
 }
 
-live innermost_ring = bench.linked.map(it => Int(it.ring)).max() else 0
-
-// How many rings of the timber are drawn, which leaves room to drag the innermost pin further in.
-pub live ring_count: Int =
-  gesture.active?.ring_count else ((@innermost_ring + 20).ceil_div(50) * 50)
+// How many rings of a timber are drawn, which leaves room to drag the innermost pin further in.
+pub fn ring_count(timber: Timber) -> Int {
+  if gesture.active is some(held) and held.start.timber == timber { return held.ring_count }
+  innermost = bench.linked_in(timber).map(it => Int(it.ring)).max() else 0
+  (innermost + 20).ceil_div(50) * 50
+}
 
 pub fn set_notation(notation: Notation) { @notation = notation }
 

@@ -25,7 +25,9 @@ pub fn Zoom.frame(self, curve: Curve, findings: Findings, selected: Size) -> Fra
   var years = shown.flat_map(finding => ends_of(finding.outcome))
   if self != :this_sample {
     years += shown.flat_map(finding => ends_of(finding.alone))
-    if findings.outermost_ring is some(outcome) { years += ends_of(outcome) }
+    for outer in findings.outermost_rings {
+      if outer is some(outcome) { years += ends_of(outcome) }
+    }
   }
 
   (oldest, youngest) = (years.max() else curve.oldest(), years.min() else curve.youngest)

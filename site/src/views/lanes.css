@@ -8,3 +8,7 @@
 .track { position: relative; height: 2rem; margin-top: .3rem; }
 .alone { fill: var(--ink); fill-opacity: .08; stroke: var(--ink); stroke-opacity: .5; }
 .extent { position: absolute; top: .35rem; padding: 0 .3rem; border-radius: .25rem; background: color-mix(in srgb, var(--sheet) 75%, transparent); color: var(--muted-foreground); }
+
+.outermost .lane-title { display: grid; align-content: center; gap: 0; line-height: 1.25; }
+.outermost b { overflow: hidden; font-weight: inherit; text-overflow: ellipsis; white-space: nowrap; }
+.outermost small { font-size: .9em; font-weight: 400; }

@@ -3,6 +3,7 @@ import icons { Icon }
 import ../bench
 import ../calibration { Outcome }
 import ../paths
+import ../timber { Timber }
 import ../viewing
 import ../wording
 import ./hills { Bars }
@@ -41,14 +42,15 @@ pub view Lanes() {
       <span class="lane-title">
         <span class="letter">{sample.letter.capital()}</span>
         <span class="wide-only">"{sample.age} ± {sample.error}"</span>
-        if sample.is_linked { <Icon name={icons.link}/> }
+        if sample.is_linked { <Icon name={icons.link}/>"{sample.timber.number}" }
       </span>
       <Track outcome={finding.outcome} alone={if sample.is_linked { finding.alone } else { none }}/>
     </button>
   }
-  if bench.findings.outermost_ring is some(outcome) {
+  for timber in Timber.all {
+    outcome = bench.findings.outermost_ring(timber) else continue
     <div class="chart-row lane outermost">
-      <span class="lane-title">"Outermost ring"</span>
+      <span class="lane-title"><b>"Timber {timber.number}"</b><small>"Outermost ring"</small></span>
       <Track outcome={outcome} alone={none}/>
     </div>
   }

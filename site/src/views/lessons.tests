@@ -209,3 +209,13 @@ test "in a survey that was saved before typing was recorded, only the example's 
   tab.click("Three answers")
   expect tab.is_visible("Replace") == ((age, error) != (2290, 15))
 }
+
+test "choosing a timber for a sample that isn't linked changes no date, but is work" {
+  tab = open_tab("/")
+  dates = tab.texts(css(".results td"))
+  tab.click("Select sample B")
+  tab.type("Timber", "Timber 3")
+  expect tab.texts(css(".results td")) == dates and tab.count(css(".slice")) == 0
+  tab.click("Three answers")
+  expect tab.is_visible("Replace")
+}

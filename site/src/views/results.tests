@@ -105,6 +105,11 @@ test "twelve linked samples are judged by the limit for twelve" {
   set_time_limit(120s)
   tab = open_tab("/")
   paste_curve(tab, "0,0,0\n20000,20000,0")
+  for letter in ["A", "B", "C"] {
+    tab.click("Select sample {letter}")
+    tab.type("Timber", "Timber 4")
+  }
+
   for _ in 0..9 { tab.click("Add a sample") }
   expect tab.is_disabled("Add a sample")
 
@@ -118,6 +123,7 @@ test "twelve linked samples are judged by the limit for twelve" {
   }
 
   tab.click("Link all by tree rings")
+  expect tab.texts(css(".slice h2")) == ["Timber 4"]
   expect tab.texts(css(".felling b")) == ["57–46 BC{mark}"]
   expect tab.texts(css(".ranges .share")) == ["96.0%"]
   expect tab.texts(css(".answer .alert")).map(it => it.first_bytes(27))

@@ -1,5 +1,6 @@
 .fields { display: grid; grid-template-columns: repeat(2, minmax(0, 1fr)); gap: .6rem; }
 .name { display: grid; grid-template-columns: minmax(0, 1fr) auto; grid-column: 1 / -1; gap: .25rem; }
+select { grid-column: 1 / -1; width: 100%; text-overflow: ellipsis; }
 .link-switch { align-self: end; margin-bottom: .45rem; }
 
 .sample-tabs { display: grid; grid-template-columns: minmax(0, 1fr) auto; align-items: center; margin-top: -.4rem; }

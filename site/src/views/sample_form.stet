@@ -2,6 +2,7 @@
 import icons { Icon }
 import widgets/tabs
 import ../bench
+import ../timber { Timber }
 
 var is_typing = false
 
@@ -102,5 +103,10 @@ view Fields() {
       "Rings from outside"
       <input id="ring" type="number" value={@sample.ring} on.change={bench.make(:ring(value))}/>
     </label>
+    <select aria-label="Timber" value={@sample.timber} on.change={bench.make(:timber(value))}>
+      for timber in Timber.all {
+        <option value={timber.name}>"Timber {timber.number}"</option>
+      }
+    </select>
   </div>
 }

@@ -1,7 +1,8 @@
-// A slice of the timber, with its outermost ring on the right and a pin for each linked sample.
+// A slice of each timber, with its outermost ring on the right and a pin for each linked sample.
 import ../bench
 import ../gesture
 import ../sample { Sample, max_ring }
+import ../timber { Timber }
 import ../viewing
 import ../wording
 import ./sample_form
@@ -9,22 +10,30 @@ import ./sample_form
 // On a very old tree, a line stands for several rings.
 const max_lines = 200
 
-pub view Timber() {
-  live pins = bench.linked.sorted_by(it => it.ring)
+pub view Timbers() {
+  for timber in Timber.all { <Slice timber={timber}/> }
+}
 
-  outcome = bench.findings.outermost_ring else return
+view Slice(timber: Timber) {
+  live samples = bench.linked_in(timber)
+  live pins = @samples.sorted_by(it => it.ring)
+  live ring_count = viewing.ring_count(timber)
 
-  <section class="panel" aria-label="The timber">
-    <h2>"The timber"</h2>
+  outcome = bench.findings.outermost_ring(timber) else return
+
+  <section class="panel slice" aria-label="Timber {timber.number}">
+    <h2>"Timber {timber.number}"</h2>
     <div
       class="timber"
       on.pointermove={gesture.follow(event)}
       on.pointerup={gesture.release(event, keeps: true)}
       on.pointercancel={gesture.release(event, keeps: false)}
     >
-      <Rings/>
-      for i in 1..@pins.size { <Gap outer={@pins[i - 1].ring} inner={@pins[i].ring}/> }
-      for sample in bench.linked { <Pin sample={sample}/> }
+      <Rings ring_count={@ring_count}/>
+      for i in 1..@pins.size {
+        <Gap outer={@pins[i - 1].ring} inner={@pins[i].ring} ring_count={@ring_count}/>
+      }
+      for sample in @samples { <Pin sample={sample} ring_count={@ring_count}/> }
     </div>
     <p class="felling">"Outermost ring: " <b>{wording.spans(outcome, viewing.notation)}</b></p>
     <p class="muted">
@@ -33,27 +42,32 @@ pub view Timber() {
   </section>
 }
 
-fn across(ring: Int) -> F64 { 100.0 - 100.0 * F64(ring) / F64(viewing.ring_count) }
+fn across(ring: Int, ring_count: Int) -> F64 { 100.0 - 100.0 * F64(ring) / F64(ring_count) }
 
-view Rings() {
+view Rings(ring_count: Int) {
   <div class="wood">
     <svg class="layer" viewBox="0 0 100 100" preserveAspectRatio="none" aria-hidden="true">
-      step = viewing.ring_count.ceil_div(max_lines)
-      for line in 0..=viewing.ring_count / step {
-        <path class.tenth={line % 10 == 0} d="M{across(line * step) - 1.0},0 q2,50 0,100"/>
+      step = ring_count.ceil_div(max_lines)
+      for line in 0..=ring_count / step {
+        <path
+          class.tenth={line % 10 == 0}
+          d="M{across(line * step, ring_count) - 1.0},0 q2,50 0,100"
+        />
       }
     </svg>
   </div>
 }
 
-view Gap(outer: Int, inner: Int) {
-  <div class="gap" style.left="{across(inner)}%" style.width="{across(outer) - across(inner)}%">
+view Gap(outer: Int, inner: Int, ring_count: Int) {
+  left = across(inner, ring_count)
+
+  <div class="gap" style.left="{left}%" style.width="{across(outer, ring_count) - left}%">
     <span>{wording.years(inner - outer)}</span>
   </div>
 }
 
 // Taking a pin selects its sample.
-view Pin(sample: Sample) {
+view Pin(sample: Sample, ring_count: Int) {
   <div
     class="letter pin sample-{sample.letter.name}"
     role="slider"
@@ -62,7 +76,7 @@ view Pin(sample: Sample) {
     aria-valuemin="0"
     aria-valuemax={max_ring}
     aria-valuenow={sample.ring}
-    style.left="{across(sample.ring)}%"
+    style.left="{across(sample.ring, ring_count)}%"
     on.pointerenter={sample_form.finish_before_touch(event)}
     on.pointerdown={gesture.grab(:pin(sample.letter), event)}
     on.pointermove={}

@@ -1,6 +1,6 @@
 import test_tabs { css, open_tab }
 import extra/data_table/clipboard_text
-import ../reading { enter, ranges, years_under }
+import ../reading { enter, link_two_timbers, ranges, years_under }
 
 with test_tabs
 
@@ -84,4 +84,48 @@ test "an outermost ring that passes AD 1950 warns itself and its own samples, an
   ]
   tab.click("Select sample {each("B", "C")}")
   expect tab.count(css(".answer .alert")) == 0
+}
+
+test "two timbers each have their own slice, lane, comb and outermost ring" {
+  tab = open_tab("/")
+  link_two_timbers(tab)
+  expect tab.texts(css(".slice h2")) == ["Timber 1", "Timber 2"]
+  expect tab.texts(css(".felling b")) == ["444–424 BC", "429–402 BC"]
+  expect tab.texts(css(".gap")) == ["40 years", "65 years", "30 years", "40 years"]
+  expect tab.texts(css(".outermost b")) == ["Timber 1", "Timber 2"]
+  expect years_under(tab, ".outermost .chosen") == [(444, 424), (429, 402)]
+  expect tab.texts(css(".tooth")) == ["D", "E", "F"] and tab.texts(css(".share")) == ["95.9%"]
+  tab.click("Select sample A")
+  expect tab.texts(css(".tooth")) == ["A", "B", "C"] and tab.texts(css(".share")) == ["96.2%"]
+}
+
+test "a pin is dragged by its own timber's scale, and moves no other timber" {
+  tab = open_tab("/")
+  link_two_timbers(tab)
+  (first, second) = (css("[aria-label='Timber 1'] .pin"), css("[aria-label='Timber 2'] .timber"))
+  tab.hover("Ring of sample F")
+  others = tab.bounding_boxes(first).map(it => it.x)
+  tab.pointer_down()
+
+  // Timber 2 shows 100 rings, and Timber 1 shows 150.
+  tab.point_at(second, 0.5 * tab.bounding_box(second).width, 30.0)
+  expect tab.bounding_boxes(first).map(it => it.x) == others
+  tab.pointer_up()
+  expect tab.value("Rings from outside") == "50"
+  expect tab.texts(css(".felling b"))[0] == "444–424 BC"
+}
+
+test "a timber that passes AD 1950 warns no other, and a sample alone in one isn't narrowed" {
+  tab = open_tab("/")
+  tab.click("Link by rings")
+  enter(tab, "Rings from outside", "2290")
+  tab.click("Select sample B")
+  tab.type("Timber", "Timber 2")
+  tab.click("Link by rings")
+  expect tab.texts(css(".felling b")).map(it => it.contains("later than AD 1950")) == [true, false]
+  for (letter, is_late) in [("A", true), ("B", false)] {
+    tab.click("Select sample {letter}")
+    expect tab.has_text(css(".answer"), "later than AD 1950") == is_late
+    expect tab.has_text(css(".reason"), "in 3 stretches") and tab.count(css(".tooth")) == 0
+  }
 }

@@ -1,4 +1,4 @@
-// Pointing at a year tries it as the selected sample's true year. Linked samples move with it like
+// Pointing at a year tries it as the selected sample's true year. Its partners move with it like
 // the teeth of a comb, which shows why most years stop fitting.
 import ../bench
 import ../sample { Sample }
@@ -22,7 +22,7 @@ pub view Trial() {
 view Comb(year: Int) {
   <div class="comb" aria-hidden="true">
     if bench.has_partners {
-      for sample in bench.linked {
+      for sample in bench.linked_in(bench.sample.timber) {
         <Tooth sample={sample} year={year + sample.ring - bench.sample.ring}/>
       }
     } else {
