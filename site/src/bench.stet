@@ -39,6 +39,7 @@ pub live calibration_curve = if @pasted is some(it) {
 
 pub live samples = @current.samples
 pub live linked = @samples.filter(it => it.is_linked)
+pub live timber_names = @current.timber_names
 pub live level = @current.level
 pub live findings = linking.date_all(@calibration_curve, @samples, @level)
 

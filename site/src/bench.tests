@@ -93,6 +93,8 @@ test "a saved survey that breaks the rules gives way to the example" {
     (`"year":3000`, `"year":2000`),
     (`"b"`, `"a"`),
     (`"error":15`, `"error":0`),
+    (`"timber":"one"`, `"timber":"five"`),
+    (`"timber_names":["",`, `"timber_names":[`),
   )
   expect text.contains(good)
   tab.store(:local, "survey", text.replace(good, bad))

@@ -39,8 +39,8 @@ fn Lesson.change(self) -> Edit? {
 }
 
 // The stories invite moving the first measurement by its handles on the practice curve, linking,
-// and changing the wiggles' size, so those are only play. Any other change to the samples or the
-// curve is work.
+// and changing the wiggles' size, so those are only play. Any other change to the samples, the
+// timbers or the curve is work.
 pub fn would_lose_work(current: Survey) -> Bool {
   // Unasked, an experiment never takes a sample, a name, a ring count, a choice of timber or a bend
   // of the curve. The only measurement that it may take is the first, and only from the practice
@@ -59,6 +59,9 @@ pub fn would_lose_work(current: Survey) -> Bool {
   // Nor does it take a measurement that was typed, even one that has been dragged since.
   claim result or not current.has_typed_measurement
 
+  // Nor a timber's name, even if the timber is empty.
+  claim result or every name in current.timber_names { name == "" }
+
   var played = Survey.example()
   if not current.uses_pasted {
     played.samples[0].age = current.samples[0].age
@@ -67,5 +70,6 @@ pub fn would_lose_work(current: Survey) -> Bool {
 
   current.has_typed_measurement
     or current.samples.map(it => Sample { ..it, is_linked: false }) != played.samples
+    or current.timber_names != played.timber_names
     or current.shape.pulls != played.shape.pulls
 }

@@ -4,16 +4,17 @@ import ./calendar { Notation }
 import ./calibration { Outcome }
 import ./linking { Findings }
 import ./ranges { Level }
-import ./timber { Timber }
+import ./timber { Timber, TimberNames }
 import ./wording
 
 const headings: List<Text> = [
   "Sample", "Name", "Age BP", "Uncertainty", "Linked at ring", "Curve", "Probability asked for",
-  "From", "To", "Probability", "Cautions",
+  "From", "To", "Probability", "Cautions", "Timber",
 ]
 
 pub fn rows(
   findings: Findings,
+  timber_names: TimberNames,
   curve_name: Str,
   level: Level,
   notation: Notation,
@@ -33,7 +34,8 @@ pub fn rows(
     ]
     has_partners = findings.has_partners(sample)
     ends = range_cells(finding.outcome, has_partners, notation, () => wording.why_undated(finding))
-    for cells in ends { found.push(start + cells) }
+    label = if sample.is_linked { sample.timber.label(timber_names) } else { "" }
+    for cells in ends { found.push(start + cells + [label]) }
   }
 
   for timber in Timber.all {
@@ -42,7 +44,7 @@ pub fn rows(
     start: List<Text> = ["", "Outermost ring", "", "", "0", curve_name, wording.level(level)]
     ends =
       range_cells(outer, are_several_linked, notation, () => wording.why_timber_is_undated(outer))
-    for cells in ends { found.push(start + cells) }
+    for cells in ends { found.push(start + cells + [timber.label(timber_names)]) }
   }
 
   found

@@ -1,5 +1,6 @@
 import ./fixtures { curve_through, zigzag }
 import ./sample { Sample }
+import ./timber { no_names }
 
 test "every range gets a row under the right headings, however many there are" {
   // Only the odd years match, and each is a range of its own.
@@ -8,12 +9,12 @@ test "every range gets a row under the right headings, however many there are" {
   )
   findings =
     linking.date_all(saw, [Sample { letter: :b, name: "Peg", age: 500, error: 5, ring: 9 }], 900)
-  lines = rows(findings, "Saw", 900, :before_present).map(row => row.join("|"))
+  lines = rows(findings, no_names, "Saw", 900, :before_present).map(row => row.join("|"))
   expect lines[0]
-    == "Sample|Name|Age BP|Uncertainty|Linked at ring|Curve|Probability asked for|From|To|Probability|Cautions"
+    == "Sample|Name|Age BP|Uncertainty|Linked at ring|Curve|Probability asked for|From|To|Probability|Cautions|Timber"
   expect lines[1..]
     == [11, 9, 7, 5, 3, 1].map(
-      year => "B|Peg|500|5||Saw|90.0%|{year} cal BP|{year} cal BP|16.7%|"
+      year => "B|Peg|500|5||Saw|90.0%|{year} cal BP|{year} cal BP|16.7%||"
     )[..]
   expect wording.spans(findings.samples[0].outcome, :before_present)
     == "11 cal BP, 9 cal BP, 7 cal BP, 5 cal BP, 3 cal BP, 1 cal BP"
@@ -24,7 +25,7 @@ test "a poor fit is blamed on the links only in the rows of samples that have th
   second = Sample { ..first, letter: :b, age: 1080 }
   stray = Sample { letter: :c, age: 1315, error: 5 }
   findings = linking.date_all(zigzag(), [first, second, stray], 954)
-  cautions = rows(findings, "", 954, :bc_ad)[1..].map(row => row[10].first_bytes(18))
+  cautions = rows(findings, no_names, "", 954, :bc_ad)[1..].map(row => row[10].first_bytes(18))
   expect cautions
     == ["The linked samples", "The linked samples", "Even the best year", "The linked samples"]
 }
@@ -44,7 +45,7 @@ test "on a curve that passes AD 1950, the warning is written for a late timber a
     outer.ranges.any(range => calendar.era_of(range.youngest) is :ad(number) and number > 1950)
 
   warning = "later than AD 1950"
-  for row in rows(findings, "", level, :bc_ad)[1..] {
+  for row in rows(findings, no_names, "", level, :bc_ad)[1..] {
     expect row[10].contains(warning) == (is_late and row[0] != "B")
   }
 
@@ -70,10 +71,27 @@ test "the copy ends with the rows that a linked sample at ring 0 would have, dat
   outer = Sample { letter: :a, age: 1000 + Int(age), error: 5, is_linked: linked != :nobody }
   inner = Sample { letter: :b, age: other_age, error: 5, ring, is_linked: linked == :both }
   findings = linking.date_all(zigzag(), [outer, inner], level)
-  found = rows(findings, "Zigzag", level, notation)[1..]
+  found = rows(findings, no_names, "Zigzag", level, notation)[1..]
   due = found
     .filter(row => row[0] == "A" and outer.is_linked)
     .map(row => "|Outermost ring|||0|{row[5..].join("|")}")
   sample_rows = found.count(row => row[0] != "")
   expect found[sample_rows..].map(row => row.join("|")) == due
+}
+
+test "timbers end the copy in order of number, each with its own cautions" {
+  first = Sample { letter: :a, age: 1050, error: 5, is_linked: true, timber: :four }
+  second = Sample { ..first, letter: :b, age: 1080 }
+  lone = Sample { ..first, letter: :c, age: 1315, timber: :two }
+  stray = Sample { ..first, letter: :d, is_linked: false }
+  findings = linking.date_all(zigzag(), [first, second, lone, stray], 954)
+  found = rows(findings, ["Unused", "", "", "Lid"], "", 954, :bc_ad)[1..]
+  expect found.map(row => "{row[0]}|{row[10].first_bytes(18)}|{row[11]}") == [
+    "A|The linked samples|Timber 4: Lid",
+    "B|The linked samples|Timber 4: Lid",
+    "C|Even the best year|Timber 2",
+    "D||",
+    "|Even the best year|Timber 2",
+    "|The linked samples|Timber 4: Lid",
+  ]
 }

@@ -4,7 +4,7 @@ import ./curve { Knots }
 import ./practice { Shape, Wiggle }
 import ./ranges { Level }
 import ./sample { Age, Letter, Ring, Sample, Uncertainty, max_ring }
-import ./timber { Timber }
+import ./timber { Timber, TimberName, TimberNames, no_names }
 
 // A real curve has thousands of knots. They're frozen so that every step of Undo can share them.
 pub data Pasted { name: Text, knots: Frozen<Knots> }
@@ -20,6 +20,7 @@ pub data Survey {
   level: Level = 954,
   // An age or an uncertainty has been changed in its field, whatever has become of it since.
   has_typed_measurement: Bool = false,
+  timber_names: TimberNames = no_names,
 } where selected < samples.size and has_distinct_letters(samples)
 
 pub Survey is Json {
@@ -82,6 +83,7 @@ pub type Edit =
   | timber(Timber)
   | link(Bool)
   | link_all(Bool)
+  | timber_name(Timber, TimberName)
   | add_sample
   | remove_sample
   | level(Level)
@@ -139,6 +141,15 @@ pub fn Survey.apply(edit self, change: Edit) {
 
   claim change is (:wiggle(_) | :pull(_, _) | :reshape(_) | :start_over(_)) or @shape == old @shape
 
+  // A timber keeps its name until it's given another, even while it's empty.
+  claim every timber: Timber {
+    @timber_names[Int(timber)] == match change {
+      :timber_name(named, name) if named == timber => name.trim()
+      :start_over(fresh) => fresh.timber_names[Int(timber)]
+      else => old @timber_names[Int(timber)]
+    }
+  }
+
   // Typing another number is remembered, and only starting over forgets it.
   claim @has_typed_measurement == match change {
     :typed_age(_) | :typed_error(_) => old @has_typed_measurement or @samples != old @samples
@@ -156,6 +167,7 @@ pub fn Survey.apply(edit self, change: Edit) {
     :timber(timber) => @samples[@selected].timber = timber
     :link(is_linked) => @samples[@selected].is_linked = is_linked
     :link_all(is_linked) => for edit sample in @samples { sample.is_linked = is_linked }
+    :timber_name(timber, name) => @timber_names[Int(timber)] = name.trim()
     :add_sample => @add_sample()
     :remove_sample => @remove_sample()
     :level(level) => @level = level

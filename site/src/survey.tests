@@ -28,7 +28,7 @@ test "any measurement near the practice curve can be dated, described and drawn"
   shaped = Curve(edited.shape.knots())
   findings = linking.date_all(shaped, edited.samples, level)
   shown = closeness.frame(shaped, findings, 0)
-  expect report.rows(findings, "", level, :bc_ad).count(row => row[0] != "") > 3
+  expect report.rows(findings, no_names, "", level, :bc_ad).count(row => row[0] != "") > 3
   expect not wording.reason(findings.samples[0], shaped, is_linked).is_empty()
   expect not shown.year_ticks(:bc_ad).is_empty() and not shown.age_ticks().is_empty()
   :dated(dating) = findings.samples[0].outcome else return
@@ -79,7 +79,8 @@ test "twelve samples are dated, described and drawn at the very limits of what c
 fn show_everything(on: Curve, samples: [Sample], level: Level, closeness: Zoom) {
   findings = linking.date_all(on, samples, level)
   shown = closeness.frame(on, findings, 0)
-  expect report.rows(findings, "", level, :bc_ad).count(row => row[0] != "") > samples.size
+  expect report.rows(findings, no_names, "", level, :bc_ad).count(row => row[0] != "")
+    > samples.size
   expect not shown.year_ticks(:bc_ad).is_empty() and not shown.age_ticks().is_empty()
   for finding in findings.samples {
     expect not wording.reason(finding, on, finding.sample.is_linked).is_empty()

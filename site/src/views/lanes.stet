@@ -50,7 +50,9 @@ pub view Lanes() {
   for timber in Timber.all {
     outcome = bench.findings.outermost_ring(timber) else continue
     <div class="chart-row lane outermost">
-      <span class="lane-title"><b>"Timber {timber.number}"</b><small>"Outermost ring"</small></span>
+      <span class="lane-title">
+        <b>{timber.label(bench.timber_names)}</b><small>"Outermost ring"</small>
+      </span>
       <Track outcome={outcome} alone={none}/>
     </div>
   }

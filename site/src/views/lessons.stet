@@ -42,7 +42,7 @@ pub view Lessons() {
 fn confirm_replacing() -> Bool {
   await dialog.confirm(
     "Replace your samples with the example's?",
-    detail: "This also resets the practice curve. A pasted curve is kept, and Undo brings back the rest until you leave the page.",
+    detail: "This also resets the practice curve and the timbers' names. A pasted curve is kept, and Undo brings back the rest until you leave the page.",
     accept: "Replace",
   )
 }

@@ -11,7 +11,16 @@ import ../sample { Letter }
 import ../viewing
 import ../wording
 
-data Row { letter: Letter, name: Text, age: Int, measurement: Text, alone: Text, linked: Text }
+data Row {
+  letter: Letter,
+  name: Text,
+  age: Int,
+  measurement: Text,
+  alone: Text,
+  linked: Text,
+  timber: Text,
+}
+
 Row is fields.Fields
 
 fn row_of(finding: Finding) -> Row {
@@ -27,6 +36,7 @@ fn row_of(finding: Finding) -> Row {
     } else {
       "Not linked"
     },
+    timber: if sample.is_linked { sample.timber.label(bench.timber_names) } else { "None" },
   }
 }
 
@@ -34,7 +44,7 @@ action copy_results() {
   skip if running
 
   curve_name = bench.pasted?.name else "Practice curve (invented)"
-  rows = report.rows(bench.findings, curve_name, bench.level, viewing.notation)
+  rows = report.rows(bench.findings, bench.timber_names, curve_name, bench.level, viewing.notation)
   if await Clipboard.write(clipboard_text.write(rows)) {
     toasts.show("Copied, with a row for each range.", kind: :success)
   } else {
@@ -48,6 +58,7 @@ pub view Results() {
     column("age", "Measurement"),
     column("alone", "Alone", sortable: false, cell_class: "wrap"),
     column("linked", "Linked", sortable: false, cell_class: "wrap"),
+    column("timber", "Timber", sortable: false, cell_class: "wrap"),
   ]
   live rows = bench.findings.samples.map(finding => row_of(finding))
   live table = data_table.table(@rows, row => row.letter.capital(), @columns)

@@ -1,5 +1,5 @@
 import test_tabs { css, open_tab, role }
-import ../reading { enter, paste_curve }
+import ../reading { enter, link_two_timbers, paste_curve }
 
 with test_tabs
 
@@ -33,7 +33,7 @@ test "the copy has a row for each range, and says that the curve is invented" {
   lines = (tab.copied() else "").lines()
   expect lines.size == 8
   expect lines[1]
-    == "A\tKurgan 4\t2290\t15\t\tPractice curve (invented)\t95.4%\t533 BC\t505 BC\t26.8%\t"
+    == "A\tKurgan 4\t2290\t15\t\tPractice curve (invented)\t95.4%\t533 BC\t505 BC\t26.8%\t\t"
   expect lines[7].contains("No year of this curve comes near 9000 ± 20 BP")
 }
 
@@ -43,7 +43,7 @@ test "the copy of a linked sample has its ring and its linked dates" {
   tab.click("Copy for a spreadsheet")
   cells = clipboard_text.read(tab.copied() else "")[2]
   expect cells.join("|")
-    == "B|Beam, middle wood|2220|20|45|Practice curve (invented)|95.4%|489 BC|469 BC|96.2%|"
+    == "B|Beam, middle wood|2220|20|45|Practice curve (invented)|95.4%|489 BC|469 BC|96.2%||Timber 1"
 }
 
 test "the copy ends with the outermost ring, if anything is linked" {
@@ -53,7 +53,7 @@ test "the copy ends with the outermost ring, if anything is linked" {
   rows = clipboard_text.read(tab.copied() else "")[1..]
   expect rows.map(row => row[0]) == ["A", "B", "C", ""]
   expect rows[3].join("|")
-    == "|Outermost ring|||0|Practice curve (invented)|95.4%|444 BC|424 BC|96.2%|"
+    == "|Outermost ring|||0|Practice curve (invented)|95.4%|444 BC|424 BC|96.2%||Timber 1"
   tab.click("Unlink all")
   tab.click("Copy for a spreadsheet")
   expect not (tab.copied() else "").contains("Outermost ring")
@@ -128,4 +128,22 @@ test "twelve linked samples are judged by the limit for twelve" {
   expect tab.texts(css(".ranges .share")) == ["96.0%"]
   expect tab.texts(css(".answer .alert")).map(it => it.first_bytes(27))
     == if miss == 13 { ["The linked samples disagree"] } else { [] }
+}
+
+test "the table and the copy say which timber each sample is in, by a name that outlasts a reload" {
+  tab = open_tab("/")
+  link_two_timbers(tab)
+  enter(tab, "Name of Timber 2", " North mound ")
+  tab.click("Link by rings")
+  tab.reload()
+  north = "Timber 2: North mound"
+  expect tab.texts(css(".results td:nth-child(5)"))
+    == ["Timber 1", "Timber 1", "Timber 1", north, north, "None"]
+  tab.click("Link by rings")
+  tab.click("Copy for a spreadsheet")
+  rows = clipboard_text.read(tab.copied() else "")
+  expect rows[7..].map(row => row.join("|")) == [
+    "|Outermost ring|||0|Practice curve (invented)|95.4%|444 BC|424 BC|96.2%||Timber 1",
+    "|Outermost ring|||0|Practice curve (invented)|95.4%|429 BC|402 BC|95.9%||{north}",
+  ]
 }

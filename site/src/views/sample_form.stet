@@ -6,11 +6,17 @@ import ../timber { Timber }
 
 var is_typing = false
 
+// The timbers' name fields report here too.
+pub fn set_typing(is_on: Bool) { @is_typing = is_on }
+
 // A field only reports its entry as it loses the focus. Call this before it's taken away with no
 // such warning.
 fn finish_typing() {
   if not @is_typing { return }
   for id in ["name", "age", "error", "ring"] { Window.report_change(id) }
+  for timber in Timber.all {
+    if bench.linked.any(it => it.timber == timber) { Window.report_change("timber-{timber.name}") }
+  }
 }
 
 // A finger or a pen takes hold of a handle or a pin without first taking a field's focus.
@@ -105,7 +111,7 @@ view Fields() {
     </label>
     <select aria-label="Timber" value={@sample.timber} on.change={bench.make(:timber(value))}>
       for timber in Timber.all {
-        <option value={timber.name}>"Timber {timber.number}"</option>
+        <option value={timber.name}>{timber.label(bench.timber_names)}</option>
       }
     </select>
   </div>

@@ -1,4 +1,6 @@
 p { margin: 0; }
+h2 { min-width: 0; overflow-wrap: anywhere; }
+input { width: 14rem; max-width: 100%; }
 
 .timber { position: relative; height: 5.25rem; margin-right: .75rem; user-select: none; }
 

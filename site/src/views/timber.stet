@@ -22,7 +22,14 @@ view Slice(timber: Timber) {
   outcome = bench.findings.outermost_ring(timber) else return
 
   <section class="panel slice" aria-label="Timber {timber.number}">
-    <h2>"Timber {timber.number}"</h2>
+    <div
+      class="row"
+      on.input={sample_form.set_typing(true)}
+      on.change={sample_form.set_typing(false)}
+    >
+      <h2>{timber.label(bench.timber_names)}</h2>
+      <NameField timber={timber}/>
+    </div>
     <div
       class="timber"
       on.pointermove={gesture.follow(event)}
@@ -40,6 +47,18 @@ view Slice(timber: Timber) {
       "If bark lies on that ring, that is when the tree was felled. If wood is missing, it was felled later. Drag a pin to change its ring count."
     </p>
   </section>
+}
+
+view NameField(timber: Timber) {
+  <input
+    id="timber-{timber.name}"
+    class="end"
+    aria-label="Name of Timber {timber.number}"
+    placeholder="Name this timber"
+    maxlength="60"
+    value={bench.timber_names[Int(timber)]}
+    on.change={bench.make(:timber_name(timber, value))}
+  />
 }
 
 fn across(ring: Int, ring_count: Int) -> F64 { 100.0 - 100.0 * F64(ring) / F64(ring_count) }

@@ -129,3 +129,40 @@ test "a timber that passes AD 1950 warns no other, and a sample alone in one isn
     expect tab.has_text(css(".reason"), "in 3 stretches") and tab.count(css(".tooth")) == 0
   }
 }
+
+test "a timber keeps its name while it's empty, and the name is work" {
+  tab = open_tab("/")
+  tab.click("Link all by tree rings")
+  name = each("North mound", "я".repeat(60))
+  enter(tab, "Name of Timber 1", name)
+  tab.click("Unlink all")
+  expect tab.count(css(".slice")) == 0
+  tab.click("Three answers")
+  tab.click("Cancel")
+  tab.click("Link all by tree rings")
+  expect tab.texts(css(".slice h2")) == ["Timber 1: {name}"]
+  expect tab.texts(css(".outermost b")) == ["Timber 1: {name}"]
+  tab.click("Count the rings")
+  tab.click("Replace")
+  expect tab.texts(css(".slice h2")) == ["Timber 1"] and tab.value("Name of Timber 1") == ""
+}
+
+type Exit = reload | touch_pin | touch_unlink
+
+test "a timber's name that is still being typed is kept, however the field is left" {
+  set_time_limit(120s)
+  exit = each(Exit.all)
+  tab = open_tab("/")
+  tab.click("Link all by tree rings")
+  tab.type("Name of Timber 1", "Lid")
+  match exit {
+    :reload => tab.reload()
+    :touch_pin => tab.tap("Ring of sample C")
+    :touch_unlink => {
+      tab.tap("Unlink all")
+      tab.click("Link all by tree rings")
+    }
+  }
+
+  expect tab.texts(css(".slice h2")) == ["Timber 1: Lid"]
+}
