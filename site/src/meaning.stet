@@ -1,6 +1,6 @@
-// What a date means, for the claims in calibration.stet and linking.stet. Nothing here is built,
-// and of the page's code it calls only the curve's `at` and `oldest`. Keep it apart from the code
-// that it judges, so that one slip can't change both.
+// What a date means, for the claims in calibration.stet, linking.stet and difference.stet. Nothing
+// here is built, and of the page's code it calls only the curve's `at` and `oldest`. Keep it apart
+// from the code that it judges, so that one slip can't change both.
 import ./calibration { Dating, Reading }
 import ./curve { Curve, Point }
 import ./ranges { Odds, is_in }
@@ -108,4 +108,25 @@ pub spec fn fails_chi_squared(curve: Curve, readings: [Reading], year: Int) -> B
 
 pub spec fn chi_squared(curve: Curve, readings: [Reading], year: Int) -> F64 {
   readings.sum(reading => squared_miss(reading, curve.at(year + reading.ring)))
+}
+
+// The weight of the pairs of years in which the first date is older by `gap`.
+pub spec fn weigh_gap(first: Odds, second: Odds, gap: Int) -> Int {
+  range_list(0, first.weights.size)
+    .sum(i => weight_in(first, first.youngest + i) * weight_in(second, first.youngest + i - gap))
+}
+
+// The weight of the pairs of years in which the first date is older (1), the same (0) or younger
+// (-1).
+pub spec fn weigh_pairs(first: Odds, second: Odds, sign: Int) -> Int {
+  range_list(0, first.weights.size)
+    .sum(i => weight_in(first, first.youngest + i) * weigh_years(second, first.youngest + i, sign))
+}
+
+// The weight of the years that `year` is older than (1), the same as (0) or younger than (-1).
+pub spec fn weigh_years(odds: Odds, year: Int, sign: Int) -> Int {
+  range_list(0, odds.weights.size).sum(j => {
+    other = odds.youngest + j
+    if (year - other).clamp(-1, 1) == sign { weight_in(odds, other) } else { 0 }
+  })
 }

@@ -3,6 +3,7 @@
 import random
 import ./calibration { Dating }
 import ./curve { Knot, Point }
+import ./ranges { Odds }
 import ./sample { Letter, Sample }
 
 // The curve at one year, or none beyond its ends.
@@ -81,4 +82,16 @@ pub fn chi_squared(knots: [Knot], samples: [Sample], year: Int) -> F64 {
     point = point_on(knots, year + sample.ring) else panic("the ring is off the curve")
     ((F64(sample.age) - point.age) / F64(sample.error).hypot(point.error)).powi(2)
   })
+}
+
+// The weight of each number of years by which the first date may be older, from every pair of years.
+pub fn gap_weights(first: Odds, second: Odds) -> Map<Int, i128> {
+  var found = Map<Int, i128>()
+  for i, mine in first.weights {
+    for j, theirs in second.weights {
+      found.get_or_insert(first.youngest + i - (second.youngest + j), 0) += i128(mine) * theirs
+    }
+  }
+
+  found
 }
