@@ -20,19 +20,8 @@ test "the order and the gaps are those of trying every pair of years" (a: Few, b
   (first, second) = (odds_from(Int(offset) % 100 - 50, a), odds_from(0, b))
   (found, unit) = (gaps(first, second), unit_for(first, second))
   due = model.gap_weights(first, second)
-  var tally = Order { older: 0, same: 0, younger: 0 }
-  for gap, weight in due {
-    expect found.weights[gap - found.youngest] == weight / unit
-    if gap > 0 {
-      tally.older += weight
-    } else if gap < 0 {
-      tally.younger += weight
-    } else {
-      tally.same += weight
-    }
-  }
-
-  expect found.weights.size == due.size and order(first, second) == tally
+  for gap, weight in due { expect found.weights[gap - found.youngest] == weight / unit }
+  expect found.weights.size == due.size and order(first, second) == model.order(due)
 }
 
 test "the longest and heaviest dates have exact gaps, whose ranges can be chosen" {

@@ -3,6 +3,7 @@
 import random
 import ./calibration { Dating }
 import ./curve { Knot, Point }
+import ./difference { Order }
 import ./ranges { Odds }
 import ./sample { Letter, Sample }
 
@@ -94,4 +95,29 @@ pub fn gap_weights(first: Odds, second: Odds) -> Map<Int, i128> {
   }
 
   found
+}
+
+pub fn order(gaps: Map<Int, i128>) -> Order {
+  var tally = Order { older: 0, same: 0, younger: 0 }
+  for gap, weight in gaps {
+    if gap > 0 { tally.older += weight }
+    if gap == 0 { tally.same += weight }
+    if gap < 0 { tally.younger += weight }
+  }
+
+  tally
+}
+
+// Takes the most probable gap that is left until `tenths` of a percent are covered. A tie goes to
+// the gap that makes the choice that is higher in the menus older.
+pub fn chosen_gaps(gaps: Map<Int, i128>, tenths: Int, is_first_higher: Bool = true) -> List<Int> {
+  total = order(gaps).total()
+  var chosen = List<Int>(), covered: i128 = 0
+  for gap in gaps.keys().sorted_by(it => (-gaps[it], if is_first_higher { -it } else { it })) {
+    if covered * 1000 >= total * tenths { break }
+    chosen.push(gap)
+    covered += gaps[gap]
+  }
+
+  chosen.sorted()
 }

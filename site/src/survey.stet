@@ -1,5 +1,6 @@
 // Everything that a person can change, as one value.
 import json { Json }
+import ./choice { Choice, Choices }
 import ./curve { Knots }
 import ./practice { Shape, Wiggle }
 import ./ranges { Level }
@@ -21,6 +22,7 @@ pub data Survey {
   // An age or an uncertainty has been changed in its field, whatever has become of it since.
   has_typed_measurement: Bool = false,
   timber_names: TimberNames = no_names,
+  compared: Choices = Choices {},
 } where selected < samples.size and has_distinct_letters(samples)
 
 pub Survey is Json {
@@ -86,6 +88,7 @@ pub type Edit =
   | timber_name(Timber, TimberName)
   | add_sample
   | remove_sample
+  | compare(Choices)
   | level(Level)
   | wiggle(Wiggle)
   | pull(year: Int, amount: Int)
@@ -150,6 +153,17 @@ pub fn Survey.apply(edit self, change: Edit) {
     }
   }
 
+  // A choice lasts just as long as its sample exists, or its timber has a linked sample. So a new
+  // sample never inherits the place of an old one that had its letter.
+  spec wanted = match change {
+    :compare(choices) => choices
+    :start_over(fresh) => fresh.compared
+    else => old @compared
+  }
+
+  claim @compared.first == surviving(wanted.first, @samples)
+  claim @compared.second == surviving(wanted.second, @samples)
+
   // Typing another number is remembered, and only starting over forgets it.
   claim @has_typed_measurement == match change {
     :typed_age(_) | :typed_error(_) => old @has_typed_measurement or @samples != old @samples
@@ -170,6 +184,7 @@ pub fn Survey.apply(edit self, change: Edit) {
     :timber_name(timber, name) => @timber_names[Int(timber)] = name.trim()
     :add_sample => @add_sample()
     :remove_sample => @remove_sample()
+    :compare(choices) => @compared = choices
     :level(level) => @level = level
     :wiggle(wiggle) => @shape.wiggle = wiggle
     :pull(year, amount) => @shape.pull(year, amount)
@@ -178,6 +193,17 @@ pub fn Survey.apply(edit self, change: Edit) {
     :use_pasted(uses_pasted) => @uses_pasted = uses_pasted
     :start_over(fresh) => self = Survey { ..fresh, pasted: @pasted }
   }
+
+  @compared = @compared.among(@samples)
+}
+
+spec fn surviving(chosen: Choice?, samples: [Sample]) -> Choice? {
+  is_there = any sample in samples {
+    chosen == some(Choice.sample(sample.letter))
+      or (sample.is_linked and chosen == some(Choice.timber(sample.timber)))
+  }
+
+  if is_there { chosen } else { none }
 }
 
 spec fn edited(sample: Sample, change: Edit) -> Sample {

@@ -101,3 +101,18 @@ test "samples can be added up to twelve and removed down to one, even at the inn
   for _ in 0..12 { edited.apply(:remove_sample) }
   expect edited.samples.map(it => it.letter) == [Letter.a]
 }
+
+test "a chosen timber is cleared however it's emptied, and a chosen sample only if it's removed" {
+  var edited = Survey.example()
+  chosen = Choices { first: Choice.timber(:two), second: Choice.sample(:a) }
+  for change in [Edit.timber(:two), :link(true), :compare(chosen)] { edited.apply(change) }
+  expect edited.compared == chosen
+  emptying = each(Edit.link(false), Edit.link_all(false), Edit.timber(:three), Edit.remove_sample)
+  edited.apply(emptying)
+  left = Choices { second: if emptying == :remove_sample { none } else { chosen.second } }
+  expect edited.compared == left
+
+  // Neither comes back with a new sample in that timber.
+  for change in [Edit.add_sample, :timber(:two), :link(true)] { edited.apply(change) }
+  expect edited.compared == left
+}
