@@ -13,6 +13,7 @@ import ./views/results { Results }
 import ./views/sample_form { SampleForm }
 import ./views/timber { Timbers }
 import ./views/toolbar { Toolbar }
+import ./views/which_first { WhichFirst }
 
 type Command = undo | redo | cancel
 
@@ -43,7 +44,7 @@ view Page() {
         <Answer/>
         <Notes/>
       </div>
-      <div class="below"><Timbers/><Results/></div>
+      <div class="below"><Timbers/><WhichFirst/><Results/></div>
     </div>
     <dialog.ConfirmDialog/>
     <toasts.ToastList/>

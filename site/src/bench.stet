@@ -1,6 +1,7 @@
 // The survey that is being worked on, and the dates that follow from it.
 import storage
 import extra/undo
+import ./comparison { Side }
 import ./curve { Curve }
 import ./linking
 import ./sample { Letter, Sample }
@@ -46,6 +47,20 @@ pub live findings = linking.date_all(@calibration_curve, @samples, @level)
 pub live sample = @samples[@current.selected]
 pub live has_partners = @findings.has_partners(@sample)
 pub live finding = @findings.samples[@current.selected]
+
+pub live compared = @current.compared
+
+// This is empty until there are two different choices.
+pub live sides: List<Side> = if @compared.first is some(first)
+  and @compared.second is some(second)
+  and first != second {
+  [first, second].filter_map(it => comparison.side_of(@findings, it))
+} else {
+  []
+}
+
+// This is slow for long dates, so it follows just the two sides, and not every finding.
+pub live verdict = if @sides is [first, second] { comparison.compare(first, second, @level) } else { none }
 
 pub fn linked_in(timber: Timber) -> List<Sample> { @samples.filter(it => it.is_in(timber)) }
 

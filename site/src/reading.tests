@@ -63,3 +63,16 @@ pub fn link_two_timbers(tab: BrowserTab) {
 
   tab.click("Link all by tree rings")
 }
+
+pub fn compare(tab: BrowserTab, first: Str, second: Str) {
+  tab.type("First", first)
+  tab.type("Second", second)
+}
+
+// The probabilities that the first is older, of the same year and younger.
+pub fn order(tab: BrowserTab) -> List<Text> { tab.texts(css(".order dd")) }
+
+pub fn gaps(tab: BrowserTab) -> List<Text> {
+  chances = tab.texts(css(".gaps span"))
+  List.filled_by(chances.size, i => "{tab.texts(css(".gaps b"))[i]} ({chances[i]})")
+}

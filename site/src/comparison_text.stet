@@ -1,0 +1,129 @@
+// A comparison in words.
+import ./choice { Choice }
+import ./comparison { Comparison, Side }
+import ./difference { max_years }
+import ./linking { Finding, Findings }
+import ./sample { Letter }
+import ./timber { TimberNames }
+import ./wording
+
+pub const reminder = "This compares when the samples grew. A burial may be later."
+
+pub fn label(chosen: Choice, findings: Findings, names: TimberNames) -> Text {
+  match chosen {
+    :timber(timber) => timber.label(names)
+    :sample(letter) => {
+      name = finding_of(letter, findings).sample.name
+      if name.is_empty() {
+        "Sample {letter.capital()}"
+      } else {
+        "Sample {letter.capital()}: {name}"
+      }
+    }
+  }
+}
+
+fn finding_of(letter: Letter, findings: Findings) -> read Finding {
+  findings.samples.first_where(it => it.sample.letter == letter) else panic("no such sample")
+}
+
+// Only the rings can make anything certain.
+fn percent(share: F64, is_by_rings: Bool) -> Text {
+  if is_by_rings { return "{share.to_fixed(0)}%" }
+  if share < 0.05 { return "<0.1%" }
+  if share >= 99.95 { ">99.9%" } else { "{share.to_fixed(1)}%" }
+}
+
+// `share` is the percentage that `chance` writes.
+pub data Line { words: Text, share: F64, chance: Text }
+
+fn line(words: Str, weight: i128, total: i128, is_by_rings: Bool) -> Line {
+  share = 100.0 * F64(weight) / F64(total)
+  Line { words, share, chance: percent(share, is_by_rings) }
+}
+
+pub fn order_lines(found: Comparison) -> List<Line> {
+  total = found.order.total()
+  [
+    line("The first is older", found.order.older, total, found.is_by_rings),
+    line("The same year", found.order.same, total, found.is_by_rings),
+    line("The first is younger", found.order.younger, total, found.is_by_rings),
+  ]
+}
+
+// There is a line for each range, from younger to older.
+pub fn gap_lines(found: Comparison) -> List<Line> {
+  gap = found.gap else return []
+  total = gap.odds.weights.sum()
+  gap.ranges.map(range => {
+    words = span(range.youngest, range.oldest)
+    is_exact = found.is_by_rings and range.youngest != 0
+    line(if is_exact { "exactly {words}" } else { words }, range.weight, total, found.is_by_rings)
+  })
+}
+
+// Each end is a number of years older.
+fn span(least: Int, most: Int) -> Text {
+  if least == most { return single(least) }
+  if least >= 0 { return "{least}–{most} years older" }
+  if most <= 0 { return "{-most}–{-least} years younger" }
+  "from {single(least)} to {single(most)}"
+}
+
+fn single(gap: Int) -> Text {
+  if gap == 0 { return "the same year" }
+  "{gap.abs()} {if gap.abs() == 1 { "year" } else { "years" }} {if gap > 0 { "older" } else { "younger" }}"
+}
+
+// Says what the numbers rest on, or why some or all of them are missing.
+pub fn reasons(
+  sides: [Side],
+  found: Comparison?,
+  findings: Findings,
+  names: TimberNames,
+) -> List<Text> {
+  var said = List<Text>()
+  if found is some(it) {
+    said.push(
+      if it.is_by_rings {
+        "Both are from one timber, so the rings settle it."
+      } else {
+        "The two dates are treated as independent."
+      }
+    )
+  }
+
+  for side in sides {
+    whose = label(side.choice, findings, names)
+    :dated(dating) = side.outcome else {
+      said.push("{whose} has no date. {why_undated(side, findings)}")
+      continue
+    }
+
+    if found is some(it) and it.gap is none and dating.odds.weights.size > max_years {
+      said.push(
+        "The possible years of {whose} stretch over more than {max_years.with_commas()} years, which is too long to work out the gap."
+      )
+    }
+  }
+
+  said
+}
+
+fn why_undated(side: Side, findings: Findings) -> Text {
+  match side.choice {
+    :sample(letter) => wording.why_undated(finding_of(letter, findings))
+    :timber(timber) => {
+      lost = findings.samples.first_where(it => it.sample.is_in(timber) and it.alone == :off_curve)
+        else return wording.why_timber_is_undated(side.outcome)
+      "Its sample {lost.sample.letter.capital()} is off the curve. Correct that one, or unlink it."
+    }
+  }
+}
+
+pub fn cautions(side: Side, findings: Findings, names: TimberNames) -> List<Text> {
+  :dated(dating) = side.outcome else return []
+  has_partners = side.timber is some(timber) and findings.are_several_in(timber)
+  whose = label(side.choice, findings, names)
+  wording.cautions(dating, has_partners).map(caution => "{whose} — {caution}")
+}

@@ -1,0 +1,165 @@
+import test_tabs { BrowserTab, css, open_tab }
+import ../reading { compare, enter, gaps, link_two_timbers, order, paste_curve, point_at_age }
+
+with test_tabs
+
+const a = "Sample A: Beam, outer wood"
+const b = "Sample B: Beam, middle wood"
+
+fn choices(tab: BrowserTab) -> (Text, Text) { (tab.value("First"), tab.value("Second")) }
+
+test "the menus start empty, and list the timbers in use before the samples" {
+  tab = open_tab("/")
+  expect choices(tab) == ("", "") and order(tab).is_empty()
+  link_two_timbers(tab)
+  enter(tab, "Name of Timber 2", "North mound")
+  expect tab.texts(css(".menus label:first-child option")).filter(it => it != "") == [
+    "Timber 1",
+    "Timber 2: North mound",
+    a,
+    b,
+    "Sample C: Beam, heartwood",
+    "Sample D",
+    "Sample E",
+    "Sample F",
+  ]
+  compare(tab, a, a)
+  expect order(tab).is_empty() and tab.has_text(css(".comparison"), "two different dates")
+}
+
+test "two timbers whose ranges overlap have a clear order, which swapping only turns round" {
+  tab = open_tab("/")
+  link_two_timbers(tab)
+  compare(tab, "Timber 1", "Timber 2")
+  expect order(tab) == ["98.4%", "0.4%", "1.1%"] and gaps(tab) == ["2–36 years older (95.6%)"]
+  expect tab.has_text(css(".comparison"), "A burial may be later")
+  tab.click("68.3%")
+  expect order(tab) == ["98.4%", "0.4%", "1.1%"] and gaps(tab) == ["10–27 years older (69.2%)"]
+  tab.click("95.4%")
+  compare(tab, "Timber 2", "Timber 1")
+  expect order(tab) == ["1.1%", "0.4%", "98.4%"] and gaps(tab) == ["2–36 years younger (95.6%)"]
+}
+
+test "samples of two timbers compare at their linked dates, and still do after a reload" {
+  tab = open_tab("/")
+  link_two_timbers(tab)
+  compare(tab, a, "Sample E")
+  for _ in 0..2 {
+    expect order(tab) == ["21.4%", "3.4%", "75.2%"]
+    expect gaps(tab) == ["from 23 years younger to 11 years older (95.6%)"]
+    enter(tab, "Name of Timber 2", "North mound")
+    tab.reload()
+  }
+
+  expect choices(tab) == ("sample-a", "sample-e") and tab.value("Name of Timber 2") == "North mound"
+}
+
+test "the rings settle two choices from one timber" {
+  tab = open_tab("/")
+  link_two_timbers(tab)
+  (first, second, chances, gap) = each(
+    (b, "Timber 1", "100% 0% 0%", "exactly 45 years older"),
+    (a, b, "0% 0% 100%", "exactly 40 years younger"),
+    ("Timber 2", "Sample D", "0% 100% 0%", "the same year"),
+  )
+  compare(tab, first, second)
+  expect order(tab).join(" ") == chances and gaps(tab) == ["{gap} (100%)"]
+  expect tab.texts(css(".basis")) == ["Both are from one timber, so the rings settle it."]
+}
+
+test "trouble in one timber is said to be its own, and leaves the other as it was" {
+  tab = open_tab("/")
+  link_two_timbers(tab)
+  compare(tab, "Timber 1", "Timber 2")
+  tab.click("Select sample E")
+  enter(tab, "Age, years BP", "2450")
+  expect tab.texts(css(".felling b")) == ["444–424 BC", "392–373 BC (poor fit)"]
+  expect order(tab) == [">99.9%", "<0.1%", "<0.1%"] and gaps(tab) == ["38–66 years older (95.9%)"]
+  expect tab.texts(css(".comparison .alert")).map(it => it.cut(':').0)
+    == ["Timber 2 — The linked samples disagree"]
+
+  enter(tab, "Age, years BP", "5000")
+  expect tab.texts(css(".felling b")) == ["444–424 BC", "No date"]
+  expect not tab.has_text(css(".comparison"), "%")
+  expect tab.texts(css(".basis"))
+    == ["Timber 2 has no date. Its sample E is off the curve. Correct that one, or unlink it."]
+}
+
+test "each undated choice has its own reason" {
+  tab = open_tab("/")
+  tab.click("Link all by tree rings")
+  tab.click("Link by rings")
+  enter(tab, "Age, years BP", "9000")
+  tab.click("Select sample C")
+  enter(tab, "Rings from outside", "900")
+  compare(tab, a, "Timber 1")
+  [first, second] = tab.texts(css(".basis")) else panic("there aren't two reasons")
+  expect first.starts_with("{a} has no date. No year of this curve comes near")
+  expect second.starts_with("Timber 1 has no date. The linked samples are more rings apart")
+}
+
+test "a removed sample leaves its menu, and only Undo brings it back" {
+  tab = open_tab("/")
+  link_two_timbers(tab)
+  compare(tab, a, "Sample F")
+  before = (order(tab), gaps(tab))
+  tab.click("Remove this sample")
+  expect choices(tab) == ("sample-a", "") and order(tab).is_empty()
+  tab.click("Add a sample")
+  expect tab.is_visible("Select sample F") and choices(tab) == ("sample-a", "")
+  for _ in 0..2 { tab.click("Undo") }
+  expect (order(tab), gaps(tab)) == before and before.0.size == 3
+  tab.click("Undo")
+  expect choices(tab) == ("sample-a", "")
+}
+
+fn measure(tab: BrowserTab, letter: Str, age: Int, error: Int) {
+  tab.click("Select sample {letter}")
+  enter(tab, "Age, years BP", "{age}")
+  enter(tab, "Uncertainty, ± 1σ", "{error}")
+}
+
+test "equal dates tie by the menus' order, and a very long date has an order but no gap" {
+  set_time_limit(120s)
+  tab = open_tab("/")
+  paste_curve(tab, "0,0,0\n20000,20000,0")
+  measure(tab, "A", 2000, 12)
+  measure(tab, "B", 2000, 12)
+  compare(tab, a, b)
+  expect order(tab) == ["48.8%", "2.4%", "48.8%"]
+  expect gaps(tab) == ["from 33 years younger to 34 years older (95.5%)"]
+  compare(tab, b, a)
+  expect gaps(tab) == ["from 34 years younger to 33 years older (95.5%)"]
+
+  measure(tab, "A", 10_000, 500)
+  measure(tab, "B", 9500, 100)
+  compare(tab, a, b)
+  expect order(tab) == ["83.6%", "<0.1%", "16.3%"] and gaps(tab).is_empty()
+  expect tab.texts(css(".basis")) == [
+    "The two dates are treated as independent.",
+    "The possible years of {a} stretch over more than 5,000 years, which is too long to work out the gap.",
+  ]
+}
+
+test "the comparison follows a drag, and goes back when that is canceled" {
+  tab = open_tab("/")
+  tab.resize(1280, 1400)
+  compare(tab, a, b)
+  before = order(tab)
+  tab.hover("Center of the measurement")
+  tab.pointer_down()
+  point_at_age(tab, 2600)
+  expect order(tab) == [">99.9%", "<0.1%", "<0.1%"]
+  tab.press("escape")
+  expect order(tab) == before
+}
+
+test "the keyboard works the menus" {
+  tab = open_tab("/")
+  tab.press_in("First", "down")
+  tab.press("tab")
+  for _ in 0..2 { tab.press("down") }
+  expect order(tab) == ["59.1%", "0.1%", "40.9%"]
+  tab.press("home")
+  expect choices(tab) == ("sample-a", "")
+}
