@@ -47,10 +47,7 @@ pub fn Dating.waterline(self) -> Int {
 
   claim any i, weight in @odds.weights { is_in(@ranges, @odds.youngest + i) and weight == result }
 
-  lows = @ranges.filter_map(
-    range => @odds.weights[range.youngest - @odds.youngest..range.oldest - @odds.youngest + 1].min()
-  )
-  lows.min() else panic("a dating has no ranges")
+  @odds.lowest_in(@ranges)
 }
 
 // A weight as a percentage of all the probability.

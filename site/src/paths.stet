@@ -58,17 +58,17 @@ pub fn bell(frame: Frame, sample: Sample) -> Text {
 }
 
 // How far down the box a weight's top is.
-pub fn top_of(weight: Int) -> F64 { 100.0 - 100.0 * F64(weight) / F64(peak_weight) }
+pub fn top_of(weight: Int, peak: Int) -> F64 { 100.0 - 100.0 * F64(weight) / F64(peak) }
 
 // A bar for each year from `oldest` to `youngest`. Where several years share a bar it's as tall as
 // the tallest of them, so that a narrow peak can't vanish.
-pub fn bars(frame: Frame, odds: Odds, oldest: Int, youngest: Int) -> Text {
+pub fn bars(frame: Frame, odds: Odds, oldest: Int, youngest: Int, peak: Int = peak_weight) -> Text {
   from = max(youngest, max(frame.youngest, odds.youngest))
   to = min(oldest, min(frame.oldest, odds.youngest + odds.weights.size - 1))
   if to < from { return "" }
   var points: List<Text> = [point(frame.right(from), 100.0)], year = from
   for weights in odds.weights[from - odds.youngest..to - odds.youngest + 1].chunks(stride(frame)) {
-    top = top_of(weights.max() else 0)
+    top = top_of(weights.max() else 0, peak)
     points.push(point(frame.right(year), top))
     year += weights.size
     points.push(point(frame.right(year), top))

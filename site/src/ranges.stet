@@ -71,6 +71,14 @@ pub fn Odds.ranges(self, level: Level) -> List<Range> {
   join_neighbors(self, choose(@weights, level))
 }
 
+// The weight of the least probable year in these ranges.
+pub fn Odds.lowest_in(self, ranges: [Range]) -> Int {
+  lows = ranges.filter_map(
+    range => @weights[range.youngest - @youngest..range.oldest - @youngest + 1].min()
+  )
+  lows.min() else panic("there are no ranges")
+}
+
 // The weight of the chosen years among the first `count`.
 spec fn chosen_weight(weights: [Weight], is_chosen: [Bool], count: Int) -> Int {
   range_list(0, count).sum(i => weight_if_chosen(weights, is_chosen, i))

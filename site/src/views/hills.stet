@@ -1,34 +1,27 @@
 // How probable each year is for the selected sample. The years that stand above the waterline are
 // the ones in its ranges.
 import ../bench
-import ../calibration { Dating }
+import ../calibration { Dating, peak_weight }
+import ../frame { Frame }
 import ../paths
+import ../ranges { Odds, Range }
 import ../viewing
 import ../wording
 
 pub view Hills() {
-  live frame = viewing.shown
-
   <div
     class="hills"
     on.pointermove={viewing.point_at(event)}
     on.pointerleave={viewing.stop_pointing()}
   >
     if bench.finding.outcome is :dated(dating) {
-      for i, range in dating.ranges.reversed() key i {
-        left = @frame.left(range.oldest)
-        <div
-          class="column"
-          style.left="{left}%"
-          style.width="{@frame.right(range.youngest) - left}%"
-        >
-          <b>{wording.percent(dating, range.weight)}</b>
-        </div>
-      }
-      <div class="ground">
-        <Bars dating={dating}/>
-        <div class="waterline" style.top="{paths.top_of(dating.waterline())}%"></div>
-      </div>
+      <Landscape
+        frame={viewing.shown}
+        odds={dating.odds}
+        ranges={dating.ranges}
+        chances={dating.ranges.map(range => wording.percent(dating, range.weight))}
+        waterline={dating.waterline()}
+      />
       <YearPicker dating={dating}/>
     } else {
       <p>"No years fit."</p>
@@ -56,14 +49,26 @@ view YearPicker(dating: Dating) {
   </div>
 }
 
-// Every year in gray, and over those the chosen years in the sample's color.
-pub view Bars(dating: Dating) {
-  live frame = viewing.shown
+// The bars, the waterline, and a column for each range with its chance at the top.
+pub view Landscape(frame: Frame, odds: Odds, ranges: [Range], chances: [Text], waterline: Int, peak: Int = peak_weight) {
+  for i, range in ranges.reversed() key i {
+    left = frame.left(range.oldest)
+    <div class="column" style.left="{left}%" style.width="{frame.right(range.youngest) - left}%">
+      <b>{chances[ranges.size - 1 - i]}</b>
+    </div>
+  }
+  <div class="ground">
+    <Bars frame={frame} odds={odds} ranges={ranges} peak={peak}/>
+    <div class="waterline" style.top="{paths.top_of(waterline, peak)}%"></div>
+  </div>
+}
 
+// Every year in gray, and over those the chosen years in color.
+pub view Bars(frame: Frame, odds: Odds, ranges: [Range], peak: Int = peak_weight) {
   <svg class="layer" viewBox="0 0 100 100" preserveAspectRatio="none" aria-hidden="true">
-    <path class="excluded" d={paths.bars(@frame, dating.odds, @frame.oldest, @frame.youngest)}/>
-    for i, range in dating.ranges.reversed() key i {
-      <path class="chosen" d={paths.bars(@frame, dating.odds, range.oldest, range.youngest)}/>
+    <path class="excluded" d={paths.bars(frame, odds, frame.oldest, frame.youngest, peak: peak)}/>
+    for i, range in ranges.reversed() key i {
+      <path class="chosen" d={paths.bars(frame, odds, range.oldest, range.youngest, peak: peak)}/>
     }
   </svg>
 }

@@ -68,7 +68,7 @@ view Track(outcome: Outcome, alone: Outcome?) {
       </svg>
     }
     if outcome is :dated(dating) {
-      <Bars dating={dating}/>
+      <Bars frame={@frame} odds={dating.odds} ranges={dating.ranges}/>
       <span class="extent">
         {wording.years(dating.year_count())}
         if not dating.ranges.all(it => @frame.has(it.oldest) and @frame.has(it.youngest)) {

@@ -4,6 +4,7 @@ import ../choice { Choice, Choices }
 import ../comparison { Comparison }
 import ../comparison_text
 import ../wording
+import ./gap_chart { GapChart }
 
 pub view WhichFirst() {
   <section class="panel comparison" aria-label="Comparison">
@@ -63,7 +64,9 @@ view Numbers(found: Comparison) {
       <div><dt>{line.words}</dt><dd>{line.chance}</dd></div>
     }
   </dl>
-  if found.gap is not none {
+  if found.gap is some(gap) {
+    lines = comparison_text.gap_lines(found)
+    <GapChart gap={gap} chances={lines.map(it => it.chance)}/>
     <h3>
       if found.is_by_rings {
         "The first is"
@@ -72,7 +75,7 @@ view Numbers(found: Comparison) {
       }
     </h3>
     <ol class="gaps">
-      for i, line in comparison_text.gap_lines(found) key i {
+      for i, line in lines key i {
         <li style.background-size="{line.share}%"><b>{line.words}</b><span>{line.chance}</span></li>
       }
     </ol>

@@ -163,3 +163,32 @@ test "the keyboard works the menus" {
   tab.press("home")
   expect choices(tab) == ("sample-a", "")
 }
+
+// The least and the greatest gap under each match, measured in pixels from the ticks at 0 and +100.
+fn gaps_under(tab: BrowserTab, selector: Str) -> List<(Int, Int)> {
+  [zero, hundred] = ["0", "+100"].map(text => {
+    tick = tab.bounding_box(css(".gap-axis span", text: text))
+    tick.x + tick.width / 2.0
+  }) else panic("a tick is missing")
+
+  year = (zero - hundred) / 100.0
+  tab.bounding_boxes(css(selector)).map(
+    box => (
+      ((zero - box.x - box.width) / year + 0.5).round().to_int_clamped(),
+      ((zero - box.x) / year - 0.5).round().to_int_clamped(),
+    )
+  )
+}
+
+test "the chart draws the gaps that the words give, with older to the left" {
+  tab = open_tab("/")
+  compare(tab, a, b)
+  due = [(233, 249), (152, 214), (3, 135), (-72, -7), (-158, -88)]
+  expect gaps_under(tab, ".gap-hills .chosen") == due
+    and gaps_under(tab, ".gap-hills .column") == due
+  expect tab.texts(css(".gap-hills .column b")) == ["1.7%", "11.6%", "42.8%", "17.1%", "22.3%"]
+  expect tab.bounding_boxes(css(".gap-hills .chosen")).map(it => it.height.round()).max()
+    == tab.bounding_box(css(".gap-hills .ground")).height.round()
+  compare(tab, b, a)
+  expect gaps_under(tab, ".gap-hills .chosen") == due.reversed().map(((from, to)) => (-to, -from))
+}

@@ -1,0 +1,48 @@
+// How probable each gap is, drawn as the likely years are. Older is to the left here too.
+import ../comparison { Gap }
+import ../frame { Frame }
+import ./hills { Landscape }
+
+pub view GapChart(gap: Gap, chances: [Text]) {
+  peak = gap.odds.weights.max() else panic("there are no gaps")
+  waterline = gap.odds.lowest_in(gap.ranges)
+  shown = frame_for(gap, min(waterline, peak / 1000))
+
+  <div class="gap-chart" role="img" aria-label="How probable each gap is">
+    <div class="gap-hills">
+      <Landscape
+        frame={shown}
+        odds={gap.odds}
+        ranges={gap.ranges}
+        chances={chances}
+        waterline={waterline}
+        peak={peak}
+      />
+      if shown.has(0) { <div class="no-gap" style.left="{shown.x(0)}%"></div> }
+    </div>
+    <div class="gap-axis">
+      for years in shown.year_ticks(:before_present) {
+        <span style.left="{shown.x(years)}%">{signed(years)}</span>
+      }
+    </div>
+    <p>"Years by which the first is older (+) or younger (−)"</p>
+  </div>
+}
+
+// Shows every gap that weighs at least `least`, with a margin. There are no ages to show.
+fn frame_for(gap: Gap, least: Int) -> Frame {
+  from = gap.odds.weights.find_where(it => it >= least) else panic("no gap is in a range")
+  to = gap.odds.weights.find_last_where(it => it >= least) else from
+  margin = 10 + (to - from) / 20
+  Frame {
+    oldest: gap.odds.youngest + to + margin,
+    youngest: gap.odds.youngest + from - margin,
+    low_age: 0,
+    high_age: 1,
+  }
+}
+
+fn signed(years: Int) -> Text {
+  if years > 0 { return "+{years}" }
+  if years < 0 { "−{-years}" } else { "0" }
+}
