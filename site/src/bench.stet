@@ -32,6 +32,9 @@ pub live shape = @current.shape
 // This is none while the practice curve is in use.
 pub live pasted = if @current.uses_pasted { @current.pasted } else { none }
 
+// A copy names its curve, so that a practice date can't be passed on as a real one.
+pub live curve_name = @pasted?.name else "Practice curve (invented)"
+
 pub live calibration_curve = if @pasted is some(it) {
   Curve(it.knots.value)
 } else {

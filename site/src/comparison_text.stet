@@ -3,6 +3,7 @@ import ./choice { Choice }
 import ./comparison { Comparison, Side }
 import ./difference { max_years }
 import ./linking { Finding, Findings }
+import ./ranges { Level }
 import ./sample { Letter }
 import ./timber { TimberNames }
 import ./wording
@@ -126,4 +127,36 @@ pub fn cautions(side: Side, findings: Findings, names: TimberNames) -> List<Text
   has_partners = side.timber is some(timber) and findings.are_several_in(timber)
   whose = label(side.choice, findings, names)
   wording.cautions(dating, has_partners).map(caution => "{whose} — {caution}")
+}
+
+// All that the panel says, as text to copy.
+pub fn whole(
+  sides: [Side],
+  found: Comparison?,
+  findings: Findings,
+  names: TimberNames,
+  curve_name: Str,
+  level: Level,
+) -> Text {
+  var lines: List<Text> = ["Which came first?"]
+  for i, side in sides {
+    detail = match (side.choice, side.timber) {
+      (:timber(_), _) => "outermost ring"
+      (_, some(timber)) => "linked in {timber.label(names)}"
+      else => "not linked"
+    }
+
+    lines.push("{["First", "Second"][i]}: {label(side.choice, findings, names)} ({detail})")
+  }
+
+  lines += ["Curve: {curve_name}", "Probability asked for: {wording.level(level)}"]
+  if found is some(it) {
+    lines += order_lines(it).map(part => "{part.words}: {part.chance}")
+    lines += gap_lines(it).map(part => "Gap: {part.words} ({part.chance})")
+  }
+
+  lines += reasons(sides, found, findings, names)
+  lines += sides.flat_map(side => cautions(side, findings, names))
+  lines.push(reminder)
+  lines.join("\n")
 }

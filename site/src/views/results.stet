@@ -43,8 +43,8 @@ fn row_of(finding: Finding) -> Row {
 action copy_results() {
   skip if running
 
-  curve_name = bench.pasted?.name else "Practice curve (invented)"
-  rows = report.rows(bench.findings, bench.timber_names, curve_name, bench.level, viewing.notation)
+  rows =
+    report.rows(bench.findings, bench.timber_names, bench.curve_name, bench.level, viewing.notation)
   if await Clipboard.write(clipboard_text.write(rows)) {
     toasts.show("Copied, with a row for each range.", kind: :success)
   } else {

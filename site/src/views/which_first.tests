@@ -192,3 +192,44 @@ test "the chart draws the gaps that the words give, with older to the left" {
   compare(tab, b, a)
   expect gaps_under(tab, ".gap-hills .chosen") == due.reversed().map(((from, to)) => (-to, -from))
 }
+
+test "the copy has the curve, the probability, the numbers and whose cautions they are" {
+  tab = open_tab("/")
+  expect tab.is_disabled("Copy the comparison")
+  link_two_timbers(tab)
+  compare(tab, "Timber 1", "Timber 2")
+  tab.click("Select sample E")
+  enter(tab, "Age, years BP", "2450")
+  tab.click("Copy the comparison")
+  expect (tab.copied() else "").lines() == [
+    "Which came first?",
+    "First: Timber 1 (outermost ring)",
+    "Second: Timber 2 (outermost ring)",
+    "Curve: Practice curve (invented)",
+    "Probability asked for: 95.4%",
+    "The first is older: >99.9%",
+    "The same year: <0.1%",
+    "The first is younger: <0.1%",
+    "Gap: 38–66 years older (95.9%)",
+    "The two dates are treated as independent.",
+    "Timber 2 — The linked samples disagree: no year fits them all well. Check the measurements and ring counts before you trust these years.",
+    "This compares when the samples grew. A burial may be later.",
+  ]
+}
+
+test "the copy of a comparison with no numbers says why, and has the other choice's cautions" {
+  tab = open_tab("/")
+  paste_curve(tab, "2000,2000\n2250,2225")
+  tab.click("68.3%")
+  tab.click("Link by rings")
+  compare(tab, a, b)
+  tab.click("Copy the comparison")
+  expect (tab.copied() else "").lines()[1..7] == [
+    "First: {a} (linked in Timber 1)",
+    "Second: {b} (not linked)",
+    "Curve: Your curve",
+    "Probability asked for: 68.3%",
+    "{a} has no date. No year of this curve comes near 2290 ± 15 BP. Check the measurement, or use a curve that reaches it.",
+    "{b} — The curve ends while its years are still likely, so the true date may lie beyond it.",
+  ]
+}
