@@ -1,5 +1,7 @@
 import test_tabs { css, open_tab }
-import ./reading { ages_at, enter, measurement, paste_curve, ranges, years_at, years_under }
+import ./reading {
+  ages_at, compare, enter, measurement, paste_curve, ranges, years_at, years_under,
+}
 
 with test_tabs
 
@@ -146,10 +148,18 @@ test "a jagged curve with thousands of ranges doesn't freeze the page" {
 }
 
 test "the busiest page fits a phone" {
+  set_time_limit(120s)
   tab = open_tab("/")
   tab.resize(360, 740)
-  for _ in 0..9 { tab.click("Add a sample") }
+  for i in 0..9 {
+    tab.click("Add a sample")
+    tab.type("Timber", "Timber {i % 4 + 1}")
+  }
+
   tab.click("Link all by tree rings")
+  name = "W".repeat(60)
+  enter(tab, "Name of Timber 2", name)
+  compare(tab, "Timber 2: {name}", "Timber 1")
   tab.click("Shape the curve")
   tab.click("cal BP")
   expect not tab.overflows_horizontally(css("html"))

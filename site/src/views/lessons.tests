@@ -1,7 +1,7 @@
 // These tests check that each story comes true.
 import random
 import test_tabs { BrowserTab, css, open_tab }
-import ../reading { enter, measurement, paste_curve, point_at_age, ranges }
+import ../reading { enter, gaps, measurement, order, paste_curve, point_at_age, ranges }
 
 with test_tabs
 
@@ -218,4 +218,21 @@ test "choosing a timber for a sample that isn't linked changes no date, but is w
   expect tab.texts(css(".results td")) == dates and tab.count(css(".slice")) == 0
   tab.click("Three answers")
   expect tab.is_visible("Replace")
+}
+
+test "A or B could be the older until they're linked, and the next lesson clears both unasked" {
+  tab = open_tab("/")
+  tab.click("Which came first?")
+  expect order(tab) == ["59.1%", "0.1%", "40.9%"]
+  expect gaps(tab) == [
+    "88–158 years younger (22.3%)",
+    "7–72 years younger (17.1%)",
+    "3–135 years older (42.8%)",
+    "152–214 years older (11.6%)",
+    "233–249 years older (1.7%)",
+  ]
+  tab.click("Link all by tree rings")
+  expect order(tab) == ["0%", "0%", "100%"] and gaps(tab) == ["exactly 40 years younger (100%)"]
+  tab.click(each("Three answers", "Count the rings"))
+  expect tab.count(css("dialog")) == 0 and (tab.value("First"), tab.value("Second")) == ("", "")
 }
