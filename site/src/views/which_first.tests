@@ -233,3 +233,18 @@ test "the copy of a comparison with no numbers says why, and has the other choic
     "{b} — The curve ends while its years are still likely, so the true date may lie beyond it.",
   ]
 }
+
+test "the longest dates that have a gap can be compared and nudged" {
+  set_time_limit(120s)
+  tab = open_tab("/")
+  paste_curve(tab, "0,0,0\n20000,20000,0")
+
+  // Weight runs out at 6.54 standard deviations, so each of these has 4,987 years.
+  measure(tab, "A", 10_000, 381)
+  measure(tab, "B", 10_000, 381)
+  compare(tab, a, b)
+  tab.press_in("Center of the measurement", "shift+up")
+
+  // The errors combine to 538.8, and 95.4% lies within 1.995 of those.
+  expect gaps(tab) == ["from 1085 years younger to 1065 years older (95.4%)"]
+}
