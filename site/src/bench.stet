@@ -55,15 +55,19 @@ pub live compared = @current.compared
 
 // This is empty until there are two different choices.
 pub live sides: List<Side> = if @compared.first is some(first)
-  and @compared.second is some(second)
-  and first != second {
+    and @compared.second is some(second)
+    and first != second {
   [first, second].filter_map(it => comparison.side_of(@findings, it))
 } else {
   []
 }
 
 // This is slow for long dates, so it follows just the two sides, and not every finding.
-pub live verdict = if @sides is [first, second] { comparison.compare(first, second, @level) } else { none }
+pub live verdict = if @sides is [first, second] {
+  comparison.compare(first, second, @level)
+} else {
+  none
+}
 
 pub fn linked_in(timber: Timber) -> List<Sample> { @samples.filter(it => it.is_in(timber)) }
 

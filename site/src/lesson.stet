@@ -21,7 +21,7 @@ pub table story(lesson: Lesson) -> Str {
   :slope    => "The same ± 15 lands on a steep stretch, and gives just 23 years. Drag it down toward the plateau, and watch the date spread."
   :straight => "If the curve were straight, one measurement would always give one range. Turn the wiggle size up, and watch the range split."
   :rings    => "Three samples from one roof beam are a counted number of rings apart. Point along the chart to slide them together: only one place puts all three on the curve."
-  :order    => "Under the chart, A is compared with B, and either could be the older. But they come from one beam: link them by their tree rings, and the rings settle it."
+  :order    => "Further down the page, A is compared with B, and either could be the older. But they come from one beam: link them by their tree rings, and the rings settle it."
 }
 
 pub fn Lesson.survey(self) -> Survey {
@@ -43,8 +43,8 @@ fn Lesson.change(self) -> Edit? {
 }
 
 // The stories invite moving the first measurement by its handles on the practice curve, linking,
-// comparing and changing the wiggles' size, so those are only play. Any other change to the samples,
-// the timbers or the curve is work.
+// comparing and changing the wiggles' size, so those are only play. Any other change to the
+// samples, the timbers or the curve is work.
 pub fn would_lose_work(current: Survey) -> Bool {
   // Unasked, an experiment never takes a sample, a name, a ring count, a choice of timber or a bend
   // of the curve. The only measurement that it may take is the first, and only from the practice

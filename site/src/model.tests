@@ -85,7 +85,8 @@ pub fn chi_squared(knots: [Knot], samples: [Sample], year: Int) -> F64 {
   })
 }
 
-// The weight of each number of years by which the first date may be older, from every pair of years.
+// The weight of each number of years by which the first date may be older, from every pair of
+// years.
 pub fn gap_weights(first: Odds, second: Odds) -> Map<Int, i128> {
   var found = Map<Int, i128>()
   for i, mine in first.weights {

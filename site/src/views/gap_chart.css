@@ -14,5 +14,5 @@ p { margin: 0; text-align: center; }
 }
 
 @media (width < 40rem) {
-  .gap-axis span:nth-child(odd):not(:only-child) { color: transparent; }
+  .minor { color: transparent; }
 }

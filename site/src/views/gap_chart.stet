@@ -21,8 +21,12 @@ pub view GapChart(gap: Gap, chances: [Text]) {
       if shown.has(0) { <div class="no-gap" style.left="{shown.x(0)}%"></div> }
     </div>
     <div class="gap-axis">
-      for years in shown.year_ticks(:before_present) {
-        <span style.left="{shown.x(years)}%">{signed(years)}</span>
+      ticks = shown.year_ticks(:before_present)
+      zero_at = ticks.find(0) else 0
+      for i, years in ticks key years {
+        <span class.minor={(i - zero_at) % 2 != 0} style.left="{shown.x(years)}%">
+          {signed(years)}
+        </span>
       }
     </div>
     <p>"Years by which the first is older (+) or younger (−)"</p>

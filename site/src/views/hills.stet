@@ -50,7 +50,14 @@ view YearPicker(dating: Dating) {
 }
 
 // The bars, the waterline, and a column for each range with its chance at the top.
-pub view Landscape(frame: Frame, odds: Odds, ranges: [Range], chances: [Text], waterline: Int, peak: Int = peak_weight) {
+pub view Landscape(
+  frame: Frame,
+  odds: Odds,
+  ranges: [Range],
+  chances: [Text],
+  waterline: Int,
+  peak: Int = peak_weight,
+) {
   for i, range in ranges.reversed() key i {
     left = frame.left(range.oldest)
     <div class="column" style.left="{left}%" style.width="{frame.right(range.youngest) - left}%">
