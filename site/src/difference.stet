@@ -4,6 +4,8 @@ import ./calibration { peak_weight }
 import ./meaning
 import ./ranges { Odds, Weight }
 
+part proofs/difference
+
 // The weights of the pairs in which the first date's year is older, the same and younger.
 pub data Order { older: i128, same: i128, younger: i128 }
 
@@ -22,6 +24,12 @@ pub fn order(first: Odds, second: Odds) -> Order {
   var passed = second.weights[..offset.clamp(0, second.weights.size)].sum()
   var found = Order { older: 0, same: 0, younger: 0 }
   for i, weight in first.weights {
+    invariant passed == second.weights[..(offset + i).clamp(0, second.weights.size)].sum()
+    invariant found.older == weigh_pairs_so_far(first, second, 1, i)
+    invariant found.same == weigh_pairs_so_far(first, second, 0, i)
+    invariant found.younger == weigh_pairs_so_far(first, second, -1, i)
+
+    proof years_split(second, first.youngest + i, second.weights.size)
     same = second.weights.get(offset + i) else 0
     found.older += i128(weight) * passed
     found.same += i128(weight) * same
@@ -48,6 +56,13 @@ pub fn gaps(first: Odds, second: Odds) -> Odds {
   unit = unit_for(first, second)
   (whole, digits) = (first.weights.map(it => Factor(it)), Digits.of(second.weights))
   last = second.weights.size - 1
+  prove every shift: Int {
+    products_so_far(whole, digits, shift, whole.size)
+      == meaning.weigh_gap(first, second, first.youngest - second.youngest + shift)
+  } by {
+    products_are_pairs(first, second, whole, digits, shift)
+  }
+
   Odds {
     youngest: first.youngest - second.youngest - last,
     weights: List.filled_by(whole.size + last, k => Int(overlap(whole, digits, k - last) / unit)),
@@ -76,6 +91,9 @@ data Digits { ones: List<Digit>, thousands: List<Digit>, millions: List<Digit> }
   where ones.size == thousands.size == millions.size
 
 fn Digits.of(weights: [Weight]) -> Digits {
+  claim result.ones.size == weights.size
+  claim every j: Int { result.value_at(j) == (weights.get(j) else 0) }
+
   Digits {
     ones: weights.map(it => it % 1000),
     thousands: weights.map(it => it / 1000 % 1000),
@@ -87,9 +105,13 @@ fn Digits.of(weights: [Weight]) -> Digits {
 fn overlap(first: [Factor], second: Digits, shift: Int) -> i128 {
   require first.size <= max_years and second.ones.size <= max_years
   require -max_years < shift < max_years
+  claim result == products_so_far(first, second, shift, first.size)
 
   var ones: Subtotal = 0, thousands: Subtotal = 0, millions: Subtotal = 0
   for i in max(0, shift)..min(first.size, second.ones.size + shift) {
+    invariant 1_000_000 * millions + 1000 * thousands + ones
+      == products_so_far(first, second, shift, i)
+
     ones += first[i] * second.ones[i - shift]
     thousands += first[i] * second.thousands[i - shift]
     millions += first[i] * second.millions[i - shift]

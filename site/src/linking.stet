@@ -111,9 +111,28 @@ pub fn date_all(curve: Curve, samples: [Sample], level: Level) -> Findings {
 }
 
 fn date_timber(curve: Curve, samples: [Sample], timber: Timber, level: Level) -> Outcome? {
+  claim if result is some(outer) { is_marked_late(outer) == passes_1950(outer) }
+  claim every sample in samples {
+    if sample.is_in(timber) {
+      result is some(outer) and stays_on(curve, outer, sample.ring)
+    }
+  }
+
   linked = samples.filter(it => it.is_in(timber)).map(it => reading_of(it, ring: it.ring))
   if linked.is_empty() { return none }
   calibration.date(curve, linked, level, is_timber: true)
+}
+
+// The ranges of a ring that is `ring` years older are on the curve, and clear of its ends if
+// unmarked.
+spec fn stays_on(curve: Curve, outcome: Outcome, ring: Int) -> Bool {
+  :dated(dating) = outcome else return true
+  every range in dating.ranges {
+    curve.youngest <= range.youngest + ring
+      and range.oldest + ring <= curve.oldest()
+      and (dating.is_cut_off
+        or (curve.youngest < range.youngest + ring and range.oldest + ring < curve.oldest()))
+  }
 }
 
 spec fn measured(sample: Sample, ring: Ring) -> Reading {
