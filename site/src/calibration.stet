@@ -24,6 +24,10 @@ pub type Dating {
   total_weight: Int,
 }
   claim @total_weight == @odds.weights.sum()
+  // The odds run from the first year that has weight to the last.
+  claim @odds.weights.size > 0
+    and @odds.weights[0] > 0
+    and @odds.weights[@odds.weights.size - 1] > 0
   // The best year is the most probable one, and is never left out of the ranges.
   claim meaning.is_best_year(@odds, @best_year)
   claim is_in(@ranges, @best_year)
@@ -237,6 +241,9 @@ fn weights_of(scores: [F64]) -> List<Weight> {
 // Most of a long curve has no weight, and needn't be sorted or drawn.
 fn without_empty_ends(youngest: Int, weights: [Weight]) -> Odds {
   claim has_weights(result, youngest, weights)
+  claim result.weights.size > 0
+    and result.weights[0] > 0
+    and result.weights[result.weights.size - 1] > 0
 
   from = weights.find_where(it => it > 0) else panic("no year has weight")
   to = weights.find_last_where(it => it > 0) else from

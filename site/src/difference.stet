@@ -47,7 +47,7 @@ pub const max_years = 5000
 pub fn gaps(first: Odds, second: Odds) -> Odds {
   require 1 <= first.weights.size <= max_years and 1 <= second.weights.size <= max_years
 
-  // Each gap has the weight of just its own pairs, and no gap with weight is lost.
+  // Each gap has the weight of just its own pairs, in whole units.
   claim every gap: Int {
     meaning.weight_in(result, gap)
       == meaning.weigh_gap(first, second, gap) / unit_for(first, second)
