@@ -45,8 +45,8 @@ Each year gets a whole-number weight for how well it matches. For any weights:
 
 For any curve and any samples:
 
-- A sample alone is dated by its own measurement. A timber is dated by every linked sample, and by
-  no other.
+- A sample alone is dated by its own measurement. A timber is dated by every sample that is linked
+  in it, and by no other, and those samples take their dates and marks from it.
 - There is a date unless a measurement is off the curve, or the rings outspan it.
 - Each year's weight is the formula's for that very year, and no year with weight is lost. The
   formula, in meaning.stet, is a normal density with the laboratory's and the curve's errors
@@ -56,13 +56,23 @@ For any curve and any samples:
 - No sample's range goes beyond the curve. The outermost ring's may, if it wasn't measured.
 - A date is marked as cut off, or as a poor fit, just when the rules below say so. A sample's
   range never reaches the curve's end without the first mark.
-- The outermost ring and every linked sample get a third mark just when that ring's ranges have a
+- A timber's outermost ring and its samples get a third mark just when that ring's ranges have a
   year later than AD 1950. A sample that isn't linked never gets it, and nor does a date alone.
-- Linked samples keep their exact ring spacing. Their weights, their best years and both ends of every
-  range differ by just their ring counts, and so do the outermost ring's. Either all have a date or
-  none has, and all have the same three marks.
+- A timber's samples keep their exact ring spacing. Their weights, their best years and both ends of
+  every range differ by just their ring counts, and so do the outermost ring's. Either all have a
+  date or none has, and all have the same three marks.
 - The count of years in the ranges is right, and so is the count of tied years that were left out. A
   date gets one caution for each mark, and one more if five or more tied years were left out.
+
+For any two different choices:
+
+- A timber is compared at its outermost ring, and a sample at its linked date if it's linked. There
+  are numbers just when both have a date.
+- Two from one timber are exactly their ring difference apart, with all of the probability.
+- For any others, the order counts every pair of years, by the product of their weights. There is a
+  gap unless a date's weight stretches over more than 5,000 years. Each gap has the weight of just its
+  own pairs, less any digits beyond the total's first 15, and the ranges are chosen as for years.
+- Swapping the two swaps older and younger, and changes no weight and no range's length or distance.
 
 And besides:
 
@@ -73,9 +83,13 @@ And besides:
   samples and all three of those, and aren't covered.
 - Typing a different age or uncertainty marks the survey, and no edit but a Try button's clears the
   mark. A survey counts as work if it has that mark, a sample was added or removed, the curve was
-  bent, or a name, ring count or measurement isn't the example's, other than the first measurement
-  on the practice curve. It's only tested that the fields set the mark, that Undo and reloads keep
-  it right, and that a Try button asks before replacing work, and doesn't otherwise.
+  bent, a timber has a name, or a sample's name, ring count, timber or measurement isn't the
+  example's, other than the first measurement on the practice curve. It's only tested that the fields
+  set the mark, that Undo and reloads keep it right, and that a Try button asks before replacing
+  work, and doesn't otherwise.
+- A new sample has the selected one's choice of timber. No edit changes a timber's name but naming it
+  and a Try button's. After any edit, a choice in the two menus is kept just if its sample exists, or
+  its timber has a linked sample.
 - A year is numbered BC or AD with no year zero.
 
 ### Where the proofs stop
@@ -86,11 +100,13 @@ formula and the limits in meaning.stet, and not that those are good statistics.
 
 ### Only tested
 
-- That the formula is right. The weights of one to eight samples, on random curves, are compared
+- That the formula is right. The weights of one to twelve samples, on random curves, are compared
   with a plain model in model.tests. The poor-fit limits are compared with the chi-squared
   distribution, and are right to two decimals. No date has been compared with OxCal's or CALIB's.
 - That dating never panics, which depends on `exp` and `ln`. It's tried at the limits of what can be
   entered, and in the page with a made-up curve of 101,000 years.
+- The menus' order, and so which way a tie between gaps goes. Comparisons in random surveys are
+  checked against the plain model, and the longest dates are tried for panics.
 - That a curve runs straight between its points.
 - Reading a pasted curve. A row that can't be read is refused by its line number.
 - All that the page writes, draws and copies, including percentages and the cautions' words.
@@ -98,8 +114,9 @@ formula and the limits in meaning.stet, and not that those are good statistics.
 
 ### Checked as it runs
 
-A survey has one to eight samples with different letters, its numbers are within their limits, and a
-pasted curve's years are in order. A saved survey that breaks one of these gives way to the example.
+A survey has one to twelve samples with different letters, its numbers and its timbers' names are
+within their limits, and a pasted curve's years are in order. A saved survey that breaks one of these
+gives way to the example.
 
 ## Where the brief was silent
 
@@ -151,9 +168,10 @@ pasted curve's years are in order. A saved survey that breaks one of these gives
 - **The order** uses every year that has weight. Unless the rings settle it, a probability that would
   round to 0% or 100% is written "<0.1%" or ">99.9%", and so is one of the gap's.
 - **The gap** is chosen in whole years, from most probable downward, and its ranges are listed from
-  younger to older. Of gaps that tie, the first taken is the one most in favor of the choice that's
-  higher in the menus being older. Independent dates get no gap if either has over 5,000 years from
-  its first year with weight to its last, counting both.
+  younger to older. One that ends at the same year reads "0–5 years older". The drawing has older on
+  the left, as the chart does. Of gaps that tie, the first taken is the one most in favor of the
+  choice that's higher in the menus being older. Independent dates get no gap if either has over
+  5,000 years from its first year with weight to its last, counting both.
 - **A comparison with an undated choice** says which and why, and has no numbers, even within one
   timber. The other choice's cautions are still repeated.
 - **Arrow presses on a dot** of the practice curve add up, and give the bump of one drag by their
@@ -167,16 +185,18 @@ pasted curve's years are in order. A saved survey that breaks one of these gives
 ## The code
 
 In site/src, calibration.stet weighs the years, ranges.stet chooses among them, and linking.stet dates
-a timber. Their claims use the definitions in meaning.stet, and the lemmas in proofs/. Keep
-meaning.stet and model.tests apart from the code that they check, however alike they look.
+the timbers. comparison.stet compares two dates, and difference.stet does its sums. Their claims use
+the definitions in meaning.stet, and the lemmas in proofs/. Keep meaning.stet and model.tests apart
+from the code that they check, however alike they look.
 
 The page's state is in bench.stet, viewing.stet and gesture.stet, and its views are in views/. To
 check it all, run `stet prove --thorough`, and then `stet test --thorough --scripts`.
 
 It uses Stet's look, icons, tabs, dialog, toasts, shortcuts, uploads, data_table and undo. It leaves
-out three parts that might seem to fit:
+out four parts that might seem to fit:
 
 - zoomable enlarges a picture, but here zooming has to redraw the axes, and a drag moves the
   measurement.
 - range_slider has two free thumbs, but a measurement's edges mirror each other on a vertical axis.
 - tooltips belong to an element, but the year's readout follows the pointer.
+- menus has a select for options that need markup, but the timbers and the choices are plain text.
