@@ -7,6 +7,13 @@ experimental. It has only been tried in Chromium.
     stet run --watch    # serves it at http://127.0.0.1:8080, and needs Node 22.15 or later
     stet release        # writes the site to site/dist
 
+## Open question
+
+Should a report's rounded ranges be allowed to overlap, or to lose a timber's ring spacing? The
+brief says that ranges are never merged and that the spacing is exact, so for now those outrank
+rounding, and such years are left exact. That's common with linked samples. The example's are at
+rings 5, 45 and 110, so their linked dates can be rounded to 5 years, but not to 10.
+
 ## Using it
 
 - **Drag** the round handle to move the measurement, and a ± handle to change its uncertainty. You
@@ -19,6 +26,9 @@ experimental. It has only been tried in Chromium.
 - **Compare** two timbers or samples under "Which came first?", to see how probable each order is and
   how many years lie between them. **The two dates are treated as independent,** unless they're from
   one timber, whose rings settle it. Errors that they share, such as the curve's, aren't allowed for.
+- **Round years** outward to 5 or 10 in "All the dates" and its copy, for a report. The probabilities
+  are still those of the exact ranges, and the rest of the page stays exact. Like BC / AD, it's a way
+  of viewing: it isn't saved, undone or counted as work, and the Try buttons leave it alone.
 - **Shape** the practice curve, which is invented and says so, or **paste** your own: a line for each
   point, with its calendar year, its radiocarbon age and, on every line or none, its error. No real
   curve is included.
@@ -27,11 +37,13 @@ experimental. It has only been tried in Chromium.
 
 ## The rules that it keeps
 
-Three must always hold:
+Five must always hold:
 
 - A timber's dates and warnings depend on its own linked samples, and on no other sample.
 - Two dates from one timber are always exactly their ring difference apart, with certainty.
 - Swapping the two choices swaps older and younger, and changes no number.
+- A rounded range contains its exact range, and neither end moves as far as a whole step.
+- Rounding changes no probability and no caution, and nothing outside the table and its copy.
 
 ### Proved
 
@@ -157,7 +169,17 @@ gives way to the example.
 - **The copy** has a row for each range of each sample. It ends with a row for each range of each
   timber's outermost ring, by the timber's number and then oldest first. Those are named "Outermost
   ring", are at ring 0, and have no letter or measurement. Their other cells are as for a linked
-  sample, even with no date. The last column is the timber, and is empty for an unlinked sample.
+  sample, even with no date. The Timber column is empty for an unlinked sample. The last, Rounding,
+  is empty for Exact, and otherwise begins "Outward to 5 years" or "Outward to 10 years" in every row.
+- **Rounding** takes each end outward to the next multiple of the step, in the numbers that are
+  shown. 1 BC and AD 1 count as round, and an end that's round stays. An end is left exact if:
+  - It would take a sample past the curve's end. It may land on the curve's last year, and an
+    outermost ring that wasn't measured may pass it.
+  - Two ranges would touch or overlap. Both of the ends that face each other then stay.
+  - A timber's samples and its outermost ring wouldn't all move by the same number of years, or one
+    of them can't move. That end then stays for all of them. Their dates alone are still rounded.
+
+  The table says so if it shows such an end, and so does each row of the copy that has one.
 - **Timbers.** A timber is in use while a sample is linked in it, and only then has a slice, with the
   field for its name. The name, of up to 60 characters, is kept while it's empty. A name is work, and
   so is a choice other than Timber 1, even if nothing is linked. A new sample takes the selected
