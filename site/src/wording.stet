@@ -3,7 +3,7 @@ import ./calendar { Notation }
 import ./calibration { Dating, Outcome }
 import ./curve { Curve }
 import ./linking { Finding }
-import ./ranges { Level }
+import ./ranges { Level, Range }
 
 pub fn percent(dating: Dating, weight: Int) -> Text {
   share = dating.percent_of(weight)
@@ -19,7 +19,16 @@ pub fn years(count: Int) -> Text { count.with_noun("year", "years") }
 // Lists the ranges from the oldest.
 pub fn spans(outcome: Outcome, notation: Notation) -> Text {
   :dated(dating) = outcome else return "No date"
-  var text = dating.ranges.reversed().map(it => notation.span(it.oldest, it.youngest)).join(", ")
+  span_list(dating.ranges, notation).join(", ") + marks(dating)
+}
+
+pub fn span_list(ranges: [Range], notation: Notation) -> List<Text> {
+  ranges.reversed().map(it => notation.span(it.oldest, it.youngest))
+}
+
+// These follow a doubtful date's last range.
+pub fn marks(dating: Dating) -> Text {
+  var text = ""
   if dating.is_poor_fit { text += " (poor fit)" }
   if dating.is_cut_off { text += " (cut off by the curve's end)" }
   if dating.is_felled_late {

@@ -5,19 +5,25 @@ import extra/data_table { column }
 import extra/data_table/clipboard_text
 import widgets/toasts
 import ../bench
+import ../calibration { Outcome }
 import ../linking { Finding }
 import ../report
 import ../sample { Letter }
 import ../viewing
 import ../wording
 
+// A date's ranges are kept apart, so that a line only breaks between them.
+data Listing { spans: List<Text> = [], words: Text }
+
+Listing is fields.Fields
+
 data Row {
   letter: Letter,
   name: Text,
   age: Int,
   measurement: Text,
-  alone: Text,
-  linked: Text,
+  alone: Listing,
+  linked: Listing,
   timber: Text,
 }
 
@@ -30,13 +36,21 @@ fn row_of(finding: Finding) -> Row {
     name: sample.name,
     age: sample.age,
     measurement: sample.measurement(),
-    alone: wording.spans(finding.alone, viewing.notation),
+    alone: listing_of(finding.alone),
     linked: if sample.is_linked {
-      wording.spans(finding.outcome, viewing.notation)
+      listing_of(finding.outcome)
     } else {
-      "Not linked"
+      Listing { words: "Not linked" }
     },
     timber: if sample.is_linked { sample.timber.label(bench.timber_names) } else { "None" },
+  }
+}
+
+fn listing_of(outcome: Outcome) -> Listing {
+  :dated(dating) = outcome else return Listing { words: "No date" }
+  Listing {
+    spans: wording.span_list(dating.ranges, viewing.notation),
+    words: wording.marks(dating),
   }
 }
 
@@ -56,8 +70,8 @@ pub view Results() {
   live columns = [
     column("letter", "Sample", cell_class: "wrap"),
     column("age", "Measurement"),
-    column("alone", "Alone", sortable: false, cell_class: "wrap"),
-    column("linked", "Linked", sortable: false, cell_class: "wrap"),
+    column("alone", "Alone", cell_class: "wrap", has_data: false),
+    column("linked", "Linked", cell_class: "wrap", has_data: false),
     column("timber", "Timber", sortable: false, cell_class: "wrap"),
   ]
   live rows = bench.findings.samples.map(finding => row_of(finding))
@@ -78,9 +92,21 @@ pub view Results() {
             " {row.name}"
           }
           "age" => "{row.measurement}"
+          "alone" => <Dates listing={row.alone}/>
+          "linked" => <Dates listing={row.linked}/>
           else => "{@table.cell_text(row, field)}"
         }
       }
     </data_table.Table>
   </section>
+}
+
+view Dates(listing: Listing) {
+  for i, span in listing.spans key i {
+    if i > 0 { " " }
+    <span class="range">
+      {if i < listing.spans.size - 1 { "{span}," } else { span }}
+    </span>
+  }
+  {listing.words}
 }

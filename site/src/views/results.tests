@@ -1,4 +1,4 @@
-import test_tabs { css, open_tab, role }
+import test_tabs { BrowserTab, css, open_tab, role }
 import ../reading { enter, link_two_timbers, paste_curve }
 
 with test_tabs
@@ -146,4 +146,20 @@ test "the table and the copy say which timber each sample is in, by a name that 
     "|Outermost ring|||0|Practice curve (invented)|95.4%|444 BC|424 BC|96.2%||Timber 1",
     "|Outermost ring|||0|Practice curve (invented)|95.4%|429 BC|402 BC|95.9%||{north}",
   ]
+}
+
+test "no range is split between two lines, on a desktop or a phone" {
+  tab = open_tab("/")
+  tab.resize(each(1280, 390), 900)
+  expect_whole_ranges(tab, 8)
+  tab.click("cal BP")
+  tab.click("Link all by tree rings")
+  expect_whole_ranges(tab, 11)
+}
+
+fn expect_whole_ranges(tab: BrowserTab, count: Int) {
+  // One line is under 20 pixels high.
+  heights = tab.bounding_boxes(css(".results .range")).map(box => box.height)
+  expect heights.size == count and heights.all(height => height < 25.0)
+  expect not tab.overflows_horizontally(css("html"))
 }
