@@ -122,3 +122,33 @@ pub fn chosen_gaps(gaps: Map<Int, i128>, tenths: Int, is_first_higher: Bool = tr
 
   chosen.sorted()
 }
+
+// Rounds the number that is written for a year. With BC / AD, 500 BC is -500 here, and AD 500 is 500.
+fn round_year(year: Int, step: Int, is_bp: Bool, is_older_end: Bool) -> Int {
+  if is_bp { return step * if is_older_end { year.ceil_div(step) } else { year.floor_div(step) } }
+  shown = if year >= 1950 { 1949 - year } else { 1950 - year }
+  if shown.abs() == 1 { return year }
+  var round = step * if is_older_end { shown.floor_div(step) } else { shown.ceil_div(step) }
+  if round == 0 { round = shown.clamp(-1, 1) }
+  if round < 0 { 1949 - round } else { 1950 - round }
+}
+
+// Rounds the dates of one timber, or one date alone, and then takes back each end that breaks a
+// rule. A date is its ranges' ends, from the youngest. The first date needn't be on the curve.
+pub fn round_dates(dates: [List<Int>], step: Int, is_bp: Bool, knots: [Knot]) -> List<List<Int>> {
+  (first_year, last_year) = (knots[0].year, knots[knots.size - 1].year)
+  var moves = List<Int>()
+  for i in 0..dates[0].size {
+    wanted = dates.map(ends => round_year(ends[i], step, is_bp, i % 2 == 1) - ends[i])
+    is_spaced = wanted.min() == wanted.max()
+    is_on_curve = dates[1..].all(ends => first_year <= ends[i] + wanted[0] <= last_year)
+    moves.push(if is_spaced and is_on_curve { wanted[0] } else { 0 })
+  }
+
+  for i in 2..moves.size by 2 {
+    years_between = (dates[0][i] + moves[i]) - (dates[0][i - 1] + moves[i - 1]) - 1
+    if years_between < 1 { (moves[i - 1], moves[i]) = (0, 0) }
+  }
+
+  dates.map(ends => List.filled_by(ends.size, i => ends[i] + moves[i]))
+}
