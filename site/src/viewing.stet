@@ -2,10 +2,12 @@
 import ./bench
 import ./calendar { Notation }
 import ./gesture
+import ./rounding { Rounding, Scale }
 import ./timber { Timber }
 import ./zoom { Zoom }
 
 pub var notation = Notation.bc_ad
+var report_rounding = Rounding.exact
 var wants_to_shape = false
 var chosen_zoom: Zoom? = none
 
@@ -13,6 +15,9 @@ var chosen_zoom: Zoom? = none
 type Aim = across(F64) | at_year(Int)
 
 var pointed: Aim? = none
+
+// Only the table of all the dates and its copy are rounded.
+pub live report_scale = Scale { notation: @notation, rounding: @report_rounding }
 
 // A pasted curve is somebody's data, so it can't be shaped.
 pub live is_shaping = @wants_to_shape and bench.pasted is none
@@ -45,6 +50,8 @@ pub fn ring_count(timber: Timber) -> Int {
 }
 
 pub fn set_notation(notation: Notation) { @notation = notation }
+
+pub fn set_rounding(chosen: Rounding) { @report_rounding = chosen }
 
 pub fn set_shaping(is_on: Bool) { @wants_to_shape = is_on }
 

@@ -1,5 +1,6 @@
 .results { --background: var(--sheet); }
 .letter { margin-right: .25rem; vertical-align: middle; }
+.rounding-note { margin: 0; }
 .range { white-space: nowrap; }
 
 /* The dates need the room more than a timber's name does. */

@@ -7,13 +7,15 @@ import widgets/toasts
 import ../bench
 import ../calibration { Outcome }
 import ../linking { Finding }
+import ../ranges { Range }
 import ../report
+import ../rounding { Rounding, Scale }
 import ../sample { Letter }
 import ../viewing
 import ../wording
 
 // A date's ranges are kept apart, so that a line only breaks between them.
-data Listing { spans: List<Text> = [], words: Text }
+data Listing { spans: List<Text> = [], words: Text, is_left_exact: Bool = false }
 
 Listing is fields.Fields
 
@@ -30,15 +32,15 @@ data Row {
 Row is fields.Fields
 
 fn row_of(finding: Finding) -> Row {
-  sample = finding.sample
+  (sample, scale, curve) = (finding.sample, viewing.report_scale, bench.calibration_curve)
   Row {
     letter: sample.letter,
     name: sample.name,
     age: sample.age,
     measurement: sample.measurement(),
-    alone: listing_of(finding.alone),
+    alone: listing_of(finding.alone, scale.alone(finding, curve), scale),
     linked: if sample.is_linked {
-      listing_of(finding.outcome)
+      listing_of(finding.outcome, scale.outcome(bench.findings, finding, curve), scale)
     } else {
       Listing { words: "Not linked" }
     },
@@ -46,11 +48,12 @@ fn row_of(finding: Finding) -> Row {
   }
 }
 
-fn listing_of(outcome: Outcome) -> Listing {
+fn listing_of(outcome: Outcome, rounded: [Range], scale: Scale) -> Listing {
   :dated(dating) = outcome else return Listing { words: "No date" }
   Listing {
-    spans: wording.span_list(dating.ranges, viewing.notation),
+    spans: wording.span_list(rounded, scale.notation),
     words: wording.marks(dating),
+    is_left_exact: rounded.any(it => scale.leaves_exact(it)),
   }
 }
 
@@ -80,7 +83,8 @@ pub view Results() {
   <section class="panel results" aria-label="All the dates">
     <div class="row">
       <h2>"All the dates, at {wording.level(bench.level)}"</h2>
-      <button class="small end" on.click={copy_results()}>
+      <RoundingButtons/>
+      <button class="small" on.click={copy_results()}>
         <Icon name={icons.clipboard_copy}/>"Copy for a spreadsheet"
       </button>
     </div>
@@ -98,7 +102,34 @@ pub view Results() {
         }
       }
     </data_table.Table>
+    if viewing.report_scale.rounding != :exact {
+      <p class="muted rounding-note">
+        "Rounded outward to {viewing.report_scale.rounding.step} years. The probabilities are still those of the exact ranges."
+      </p>
+    }
+    if @rows.any(row => row.alone.is_left_exact or row.linked.is_left_exact) {
+      <p class="muted rounding-note">
+        "Some years were left exact, since rounding them would pass the curve's end, join two ranges or change a timber's ring spacing."
+      </p>
+    }
   </section>
+}
+
+view RoundingButtons() {
+  <div class="row end">
+    <span id="round-years">"Round years"</span>
+    <div class="segmented" role="group" aria-labelledby="round-years">
+      for choice in Rounding.all {
+        <button
+          class="small"
+          aria-pressed={choice == viewing.report_scale.rounding}
+          on.click={viewing.set_rounding(choice)}
+        >
+          {choice.label}
+        </button>
+      }
+    </div>
+  </div>
 }
 
 view Dates(listing: Listing) {

@@ -1,5 +1,5 @@
 import test_tabs { BrowserTab, css, open_tab, role }
-import ../reading { enter, link_two_timbers, paste_curve }
+import ../reading { compare, enter, gaps, link_two_timbers, paste_curve, ranges }
 
 with test_tabs
 
@@ -151,6 +151,7 @@ test "the table and the copy say which timber each sample is in, by a name that 
 test "no range is split between two lines, on a desktop or a phone" {
   tab = open_tab("/")
   tab.resize(each(1280, 390), 900)
+  tab.click(each("Exact", "10"))
   expect_whole_ranges(tab, 8)
   tab.click("cal BP")
   tab.click("Link all by tree rings")
@@ -162,4 +163,126 @@ fn expect_whole_ranges(tab: BrowserTab, count: Int) {
   heights = tab.bounding_boxes(css(".results .range")).map(box => box.height)
   expect heights.size == count and heights.all(height => height < 25.0)
   expect not tab.overflows_horizontally(css("html"))
+}
+
+fn alone(tab: BrowserTab) -> List<Text> { tab.texts(css(".results td:nth-child(3)")) }
+
+fn linked(tab: BrowserTab) -> List<Text> { tab.texts(css(".results td:nth-child(4)")) }
+
+fn chosen_rounding(tab: BrowserTab) -> List<Text> {
+  tab.texts(css(".results button[aria-pressed=true]"))
+}
+
+fn says_left_exact(tab: BrowserTab) -> Bool {
+  tab.has_text(css(".results"), "Some years were left exact")
+}
+
+const example_in_tens: List<Text> = [
+  "540–500 BC, 460–420 BC, 380–340 BC",
+  "520–440 BC, 350–300 BC, 290–260 BC",
+  "560–520 BC, 440–360 BC",
+]
+
+test "the table is rounded to 10 years and says so, until Exact is chosen again" {
+  tab = open_tab("/")
+  before = tab.screen()
+  expect chosen_rounding(tab) == ["Exact"] and tab.count(css(".rounding-note")) == 0
+  tab.click("10")
+  expect alone(tab) == example_in_tens and ranges(tab)[0] == "533–505 BC"
+  expect tab.texts(css(".rounding-note"))
+    == ["Rounded outward to 10 years. The probabilities are still those of the exact ranges."]
+  tab.click("Exact")
+  expect tab.screen() == before
+}
+
+test "linked dates are rounded to 5 years, and nothing outside the table changes" {
+  tab = open_tab("/")
+  tab.click("Count the rings")
+  compare(tab, "Timber 1", "Sample B: Beam, middle wood")
+  before = tab.screen().cut_text("All the dates").0
+  tab.click("5")
+  expect linked(tab) == ["450–425 BC", "490–465 BC", "555–530 BC"]
+  expect alone(tab)[0] == "535–505 BC, 455–425 BC, 375–340 BC" and not says_left_exact(tab)
+  expect tab.texts(css(".felling b")) == ["444–424 BC"]
+  expect tab.screen().cut_text("All the dates").0 == before
+}
+
+test "linked dates stay exact if rounding would change their ring spacing" {
+  // A and C are 105 rings apart, which no two multiples of 10 are.
+  tab = open_tab("/")
+  tab.click("Count the rings")
+  tab.click("10")
+  expect linked(tab) == ["449–429 BC", "489–469 BC", "554–534 BC"]
+  expect alone(tab) == example_in_tens and says_left_exact(tab)
+}
+
+test "rounding doesn't join two ranges across an excluded year" {
+  tab = open_tab("/")
+  enter(tab, "Uncertainty, ± 1σ", "60")
+  tab.click("10")
+  expect alone(tab)[0] == "570–297 BC, 295–250 BC" and says_left_exact(tab)
+}
+
+test "cal BP is rounded in its own numbers" {
+  tab = open_tab("/")
+  tab.click("10")
+  tab.click("cal BP")
+  expect alone(tab)[0] == "2490–2450 cal BP, 2410–2370 cal BP, 2330–2280 cal BP"
+  expect alone(tab)[2] == "2510–2470 cal BP, 2380–2310 cal BP"
+}
+
+test "rounding gives no year zero" {
+  tab = open_tab("/")
+  paste_curve(tab, "0,0,0\n20000,20000,0")
+  for (letter, age) in [("A", 1926), ("B", 1972), ("C", 1950)] {
+    tab.click("Select sample {letter}")
+    enter(tab, "Age, years BP", "{age}")
+    enter(tab, "Uncertainty, ± 1σ", "10")
+  }
+
+  expect alone(tab) == ["AD 4–43", "43–4 BC", "21 BC–AD 19"]
+  tab.click("10")
+  expect alone(tab) == ["AD 1–50", "50–1 BC", "30 BC–AD 20"] and not says_left_exact(tab)
+}
+
+test "an end at the curve's end is left exact, and keeps its mark" {
+  tab = open_tab("/")
+  enter(tab, "Age, years BP", "2760")
+  expect alone(tab)[0] == "901–857 BC (cut off by the curve's end)" and not says_left_exact(tab)
+  tab.click("10")
+  expect alone(tab)[0] == "901–850 BC (cut off by the curve's end)" and says_left_exact(tab)
+  enter(tab, "Age, years BP", "5000")
+  expect alone(tab)[..2] == ["No date", example_in_tens[1]] and not says_left_exact(tab)
+}
+
+test "a single year widens to a step, unless it's round" {
+  tab = open_tab("/")
+  tab.type("Probability to cover", "1")
+  expect alone(tab) == ["437 BC", "482 BC", "545 BC"]
+  tab.click("5")
+  expect alone(tab) == ["440–435 BC", "485–480 BC", "545 BC"]
+}
+
+test "rounding isn't work, isn't undone or saved, and outlasts a Try button" {
+  tab = open_tab("/")
+  tab.click("10")
+  expect tab.is_disabled("Undo")
+  tab.click("Which came first?")
+  expect tab.count(css("dialog")) == 0 and alone(tab) == example_in_tens
+  expect gaps(tab)[0] == "88–158 years younger (22.3%)"
+  tab.click("Undo")
+  expect chosen_rounding(tab) == ["10"] and alone(tab) == example_in_tens
+  tab.reload()
+  expect chosen_rounding(tab) == ["Exact"] and alone(tab)[2] == "559–525 BC, 431–367 BC"
+}
+
+test "the keyboard chooses the rounding" {
+  tab = open_tab("/")
+  expect tab.is_visible(role(:group, "Round years"))
+  tab.press_in("Exact", "tab")
+  tab.press("enter")
+  expect chosen_rounding(tab) == ["5"]
+  tab.press("tab")
+  tab.press("space")
+  expect alone(tab) == example_in_tens
 }
