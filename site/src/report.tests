@@ -1,6 +1,10 @@
+import ./calendar { Notation }
 import ./fixtures { curve_through, zigzag }
+import ./rounding { Rounding }
 import ./sample { Sample }
 import ./timber { no_names }
+
+fn exact(notation: Notation) -> Scale { Scale { notation, rounding: :exact } }
 
 test "every range gets a row under the right headings, however many there are" {
   // Only the odd years match, and each is a range of its own.
@@ -9,12 +13,13 @@ test "every range gets a row under the right headings, however many there are" {
   )
   findings =
     linking.date_all(saw, [Sample { letter: :b, name: "Peg", age: 500, error: 5, ring: 9 }], 900)
-  lines = rows(findings, no_names, "Saw", 900, :before_present).map(row => row.join("|"))
+  lines =
+    rows(findings, no_names, saw, "Saw", 900, exact(:before_present)).map(row => row.join("|"))
   expect lines[0]
-    == "Sample|Name|Age BP|Uncertainty|Linked at ring|Curve|Probability asked for|From|To|Probability|Cautions|Timber"
+    == "Sample|Name|Age BP|Uncertainty|Linked at ring|Curve|Probability asked for|From|To|Probability|Cautions|Timber|Rounding"
   expect lines[1..]
     == [11, 9, 7, 5, 3, 1].map(
-      year => "B|Peg|500|5||Saw|90.0%|{year} cal BP|{year} cal BP|16.7%||"
+      year => "B|Peg|500|5||Saw|90.0%|{year} cal BP|{year} cal BP|16.7%|||"
     )[..]
   expect wording.spans(findings.samples[0].outcome, :before_present)
     == "11 cal BP, 9 cal BP, 7 cal BP, 5 cal BP, 3 cal BP, 1 cal BP"
@@ -25,7 +30,8 @@ test "a poor fit is blamed on the links only in the rows of samples that have th
   second = Sample { ..first, letter: :b, age: 1080 }
   stray = Sample { letter: :c, age: 1315, error: 5 }
   findings = linking.date_all(zigzag(), [first, second, stray], 954)
-  cautions = rows(findings, no_names, "", 954, :bc_ad)[1..].map(row => row[10].first_bytes(18))
+  cautions = rows(findings, no_names, zigzag(), "", 954, exact(:bc_ad))[1..]
+    .map(row => row[10].first_bytes(18))
   expect cautions
     == ["The linked samples", "The linked samples", "Even the best year", "The linked samples"]
 }
@@ -45,7 +51,7 @@ test "on a curve that passes AD 1950, the warning is written for a late timber a
     outer.ranges.any(range => calendar.era_of(range.youngest) is :ad(number) and number > 1950)
 
   warning = "later than AD 1950"
-  for row in rows(findings, no_names, "", level, :bc_ad)[1..] {
+  for row in rows(findings, no_names, recent, "", level, exact(:bc_ad))[1..] {
     expect row[10].contains(warning) == (is_late and row[0] != "B")
   }
 
@@ -63,6 +69,7 @@ type Linked = nobody | one | both
 test "the copy ends with the rows that a linked sample at ring 0 would have, dated or not" (
   age: u8,
   level: Level,
+  rounding: Rounding,
 ) {
   (linked, notation) = (each(Linked.all), each(Notation.all))
 
@@ -71,7 +78,7 @@ test "the copy ends with the rows that a linked sample at ring 0 would have, dat
   outer = Sample { letter: :a, age: 1000 + Int(age), error: 5, is_linked: linked != :nobody }
   inner = Sample { letter: :b, age: other_age, error: 5, ring, is_linked: linked == :both }
   findings = linking.date_all(zigzag(), [outer, inner], level)
-  found = rows(findings, no_names, "Zigzag", level, notation)[1..]
+  found = rows(findings, no_names, zigzag(), "Zigzag", level, Scale { notation, rounding })[1..]
   due = found
     .filter(row => row[0] == "A" and outer.is_linked)
     .map(row => "|Outermost ring|||0|{row[5..].join("|")}")
@@ -85,7 +92,7 @@ test "timbers end the copy in order of number, each with its own cautions" {
   lone = Sample { ..first, letter: :c, age: 1315, timber: :two }
   stray = Sample { ..first, letter: :d, is_linked: false }
   findings = linking.date_all(zigzag(), [first, second, lone, stray], 954)
-  found = rows(findings, ["Unused", "", "", "Lid"], "", 954, :bc_ad)[1..]
+  found = rows(findings, ["Unused", "", "", "Lid"], zigzag(), "", 954, exact(:bc_ad))[1..]
   expect found.map(row => "{row[0]}|{row[10].first_bytes(18)}|{row[11]}") == [
     "A|The linked samples|Timber 4: Lid",
     "B|The linked samples|Timber 4: Lid",
@@ -94,4 +101,29 @@ test "timbers end the copy in order of number, each with its own cautions" {
     "|Even the best year|Timber 2",
     "|The linked samples|Timber 4: Lid",
   ]
+}
+
+test "rounding changes only the years and the last column" (
+  age: u8,
+  ring: u8,
+  level: Level,
+  scale: Scale,
+) {
+  // These may be cut off, a poor fit, later than AD 1950 or undated.
+  recent = curve_through([(-97, 0.0, 0.0), (60, 150.0, 0.0), (110, 100.0, 0.0), (203, 220.0, 0.0)])
+  first = Sample { letter: :a, age, error: 5, ring: ring / 10 * 5, is_linked: true }
+  second = Sample { ..first, letter: :b, age: 130, error: 20, ring: 100 }
+  findings = linking.date_all(
+    recent,
+    [first, second, Sample { ..first, letter: :c, is_linked: false }],
+    level,
+  )
+  before = rows(findings, no_names, recent, "", level, exact(scale.notation))[1..]
+  after = rows(findings, no_names, recent, "", level, scale)[1..]
+  expect after.size == before.size
+  for i, row in after {
+    expect row[..7] == before[i][..7] and row[9..12] == before[i][9..12] and before[i][12] == ""
+    expect row[12].starts_with("Outward to {scale.rounding.label} years")
+      == (scale.rounding != :exact)
+  }
 }

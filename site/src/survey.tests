@@ -2,6 +2,7 @@ import ./curve { Curve, Knot }
 import ./linking
 import ./paths
 import ./report
+import ./rounding { Rounding, Scale }
 import ./wording
 import ./zoom { Zoom }
 
@@ -28,7 +29,11 @@ test "any measurement near the practice curve can be dated, described and drawn"
   shaped = Curve(edited.shape.knots())
   findings = linking.date_all(shaped, edited.samples, level)
   shown = closeness.frame(shaped, findings, 0)
-  expect report.rows(findings, no_names, "", level, :bc_ad).count(row => row[0] != "") > 3
+  expect report.rows(findings, no_names, shaped, "", level, Scale {
+    notation: :bc_ad,
+    rounding: :exact,
+  }).count(row => row[0] != "") > 3
+
   expect not wording.reason(findings.samples[0], shaped, is_linked).is_empty()
   expect not shown.year_ticks(:bc_ad).is_empty() and not shown.age_ticks().is_empty()
   :dated(dating) = findings.samples[0].outcome else return
@@ -79,8 +84,11 @@ test "twelve samples are dated, described and drawn at the very limits of what c
 fn show_everything(on: Curve, samples: [Sample], level: Level, closeness: Zoom) {
   findings = linking.date_all(on, samples, level)
   shown = closeness.frame(on, findings, 0)
-  expect report.rows(findings, no_names, "", level, :bc_ad).count(row => row[0] != "")
-    > samples.size
+  for rounding in Rounding.all {
+    rows = report.rows(findings, no_names, on, "", level, Scale { notation: :bc_ad, rounding })
+    expect rows.count(row => row[0] != "") > samples.size
+  }
+
   expect not shown.year_ticks(:bc_ad).is_empty() and not shown.age_ticks().is_empty()
   for finding in findings.samples {
     expect not wording.reason(finding, on, finding.sample.is_linked).is_empty()

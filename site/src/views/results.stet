@@ -60,8 +60,10 @@ fn listing_of(outcome: Outcome, rounded: [Range], scale: Scale) -> Listing {
 action copy_results() {
   skip if running
 
-  rows =
-    report.rows(bench.findings, bench.timber_names, bench.curve_name, bench.level, viewing.notation)
+  rows = report.rows(
+    bench.findings, bench.timber_names, bench.calibration_curve, bench.curve_name, bench.level,
+    viewing.report_scale,
+  )
   if await Clipboard.write(clipboard_text.write(rows)) {
     toasts.show("Copied, with a row for each range.", kind: :success)
   } else {

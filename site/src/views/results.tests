@@ -33,7 +33,7 @@ test "the copy has a row for each range, and says that the curve is invented" {
   lines = (tab.copied() else "").lines()
   expect lines.size == 8
   expect lines[1]
-    == "A\tKurgan 4\t2290\t15\t\tPractice curve (invented)\t95.4%\t533 BC\t505 BC\t26.8%\t\t"
+    == "A\tKurgan 4\t2290\t15\t\tPractice curve (invented)\t95.4%\t533 BC\t505 BC\t26.8%\t\t\t"
   expect lines[7].contains("No year of this curve comes near 9000 ± 20 BP")
 }
 
@@ -43,7 +43,7 @@ test "the copy of a linked sample has its ring and its linked dates" {
   tab.click("Copy for a spreadsheet")
   cells = clipboard_text.read(tab.copied() else "")[2]
   expect cells.join("|")
-    == "B|Beam, middle wood|2220|20|45|Practice curve (invented)|95.4%|489 BC|469 BC|96.2%||Timber 1"
+    == "B|Beam, middle wood|2220|20|45|Practice curve (invented)|95.4%|489 BC|469 BC|96.2%||Timber 1|"
 }
 
 test "the copy ends with the outermost ring, if anything is linked" {
@@ -53,7 +53,7 @@ test "the copy ends with the outermost ring, if anything is linked" {
   rows = clipboard_text.read(tab.copied() else "")[1..]
   expect rows.map(row => row[0]) == ["A", "B", "C", ""]
   expect rows[3].join("|")
-    == "|Outermost ring|||0|Practice curve (invented)|95.4%|444 BC|424 BC|96.2%||Timber 1"
+    == "|Outermost ring|||0|Practice curve (invented)|95.4%|444 BC|424 BC|96.2%||Timber 1|"
   tab.click("Unlink all")
   tab.click("Copy for a spreadsheet")
   expect not (tab.copied() else "").contains("Outermost ring")
@@ -143,8 +143,8 @@ test "the table and the copy say which timber each sample is in, by a name that 
   tab.click("Copy for a spreadsheet")
   rows = clipboard_text.read(tab.copied() else "")
   expect rows[7..].map(row => row.join("|")) == [
-    "|Outermost ring|||0|Practice curve (invented)|95.4%|444 BC|424 BC|96.2%||Timber 1",
-    "|Outermost ring|||0|Practice curve (invented)|95.4%|429 BC|402 BC|95.9%||{north}",
+    "|Outermost ring|||0|Practice curve (invented)|95.4%|444 BC|424 BC|96.2%||Timber 1|",
+    "|Outermost ring|||0|Practice curve (invented)|95.4%|429 BC|402 BC|95.9%||{north}|",
   ]
 }
 
@@ -285,4 +285,49 @@ test "the keyboard chooses the rounding" {
   tab.press("tab")
   tab.press("space")
   expect alone(tab) == example_in_tens
+}
+
+// The From, To, Probability and Rounding of each row.
+fn copied_years(tab: BrowserTab) -> List<Text> {
+  tab.click("Copy for a spreadsheet")
+  clipboard_text.read(tab.copied() else "")[1..].map(row => "{row[7..10].join("|")}|{row[12]}")
+}
+
+test "the copy is rounded as the table is, with the exact ranges' probabilities" {
+  tab = open_tab("/")
+  before = copied_years(tab)
+  tab.click("10")
+  expect copied_years(tab)[0] == "540 BC|500 BC|26.8%|Outward to 10 years"
+  tab.click("Exact")
+  expect copied_years(tab) == before and before[0] == "533 BC|505 BC|26.8%|"
+  tab.type("Probability to cover", "1")
+  tab.click("5")
+  expect copied_years(tab)[0] == "440 BC|435 BC|1.8%|Outward to 5 years"
+}
+
+test "the copy's outermost ring is rounded just when its samples are" {
+  tab = open_tab("/")
+  tab.click("Count the rings")
+  tab.click("5")
+  expect copied_years(tab)
+    == ["450 BC|425 BC", "490 BC|465 BC", "555 BC|530 BC", "445 BC|420 BC"].map(
+      years => "{years}|96.2%|Outward to 5 years"
+    )
+  tab.click("10")
+  expect copied_years(tab)
+    == ["449 BC|429 BC", "489 BC|469 BC", "554 BC|534 BC", "444 BC|424 BC"].map(
+      years => "{years}|96.2%|Outward to 10 years, but some years were left exact"
+    )
+}
+
+test "the copy says which rows have a year that was left exact" {
+  tab = open_tab("/")
+  tab.click("10")
+  enter(tab, "Age, years BP", "2760")
+  rows = copied_years(tab)
+  expect rows[0].starts_with("901 BC|850 BC|")
+  expect rows[0].ends_with("|Outward to 10 years, but some years were left exact")
+  expect rows[1].starts_with("520 BC|440 BC|") and rows[1..].all(it => it.ends_with("10 years"))
+  enter(tab, "Age, years BP", "5000")
+  expect copied_years(tab) == ["|||Outward to 10 years"] + rows[1..]
 }
