@@ -172,7 +172,7 @@ spec fn is_chosen_at(outcome: Outcome, level: Level) -> Bool {
 
 // Every year's weight, both ends of every range and the best year are all `years` older, and the
 // warnings are the same.
-spec fn is_older_by(older: Outcome, younger: Outcome, years: Int) -> Bool {
+pub spec fn is_older_by(older: Outcome, younger: Outcome, years: Int) -> Bool {
   (:dated(a), :dated(b)) = (older, younger) else return older == younger
   a.best_year == b.best_year + years
     and a.is_cut_off == b.is_cut_off

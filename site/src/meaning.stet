@@ -1,9 +1,10 @@
-// What a date means, for the claims in calibration.stet, linking.stet and difference.stet. Nothing
-// here is built, and of the page's code it calls only the curve's `at` and `oldest`. Keep it apart
-// from the code that it judges, so that one slip can't change both.
+// What a date means, for the claims in calibration.stet, linking.stet, difference.stet and
+// rounding.stet. Nothing here is built, and of the page's code it calls only the curve's `at` and
+// `oldest`. Keep it apart from the code that it judges, so that one slip can't change both.
 import ./calibration { Dating, Reading }
 import ./curve { Curve, Point }
-import ./ranges { Odds, is_in }
+import ./ranges { Odds, Range, is_in }
+import ./rounding { Scale }
 
 // How many standard deviations a reading is from a point of the curve, squared.
 pub spec fn squared_miss(reading: Reading, point: Point) -> F64 {
@@ -129,4 +130,55 @@ pub spec fn weigh_years(odds: Odds, year: Int, sign: Int) -> Int {
     other = odds.youngest + j
     if (year - other).clamp(-1, 1) == sign { weight_in(odds, other) } else { 0 }
   })
+}
+
+pub spec fn step_of(scale: Scale) -> Int {
+  match scale.rounding {
+    :exact => 1
+    :five => 5
+    :ten => 10
+  }
+}
+
+// The number that is shown is a multiple of the step, or is that of 1 BC or AD 1.
+pub spec fn is_round(scale: Scale, year: Int) -> Bool {
+  shown = if scale.notation == :before_present {
+    year
+  } else if year >= 1950 {
+    year - 1949
+  } else {
+    1950 - year
+  }
+
+  is_multiple = match scale.rounding {
+    :exact => true
+    :five => shown % 5 == 0
+    :ten => shown % 10 == 0
+  }
+
+  is_multiple or (scale.notation == :bc_ad and shown == 1)
+}
+
+// Going from `year` to `rounded`, that is the first round year.
+pub spec fn is_first_round(scale: Scale, year: Int, rounded: Int) -> Bool {
+  is_round(scale, rounded) and every passed in min(year, rounded)..=max(year, rounded) {
+    passed == rounded or not is_round(scale, passed)
+  }
+}
+
+// Each range holds its exact one and has its weight, and each end stays or goes to the first round
+// year, which is less than a step away.
+pub spec fn is_widened(scale: Scale, exact: [Range], rounded: [Range]) -> Bool {
+  rounded.size == exact.size and every k, range in rounded {
+    range.weight == exact[k].weight
+      and 0 <= range.oldest - exact[k].oldest < step_of(scale)
+      and 0 <= exact[k].youngest - range.youngest < step_of(scale)
+      and (range.oldest == exact[k].oldest or is_first_round(scale, exact[k].oldest, range.oldest))
+      and (range.youngest == exact[k].youngest
+        or is_first_round(scale, exact[k].youngest, range.youngest))
+  }
+}
+
+pub spec fn are_apart(ranges: [Range]) -> Bool {
+  every k in 1..ranges.size { ranges[k - 1].oldest + 1 < ranges[k].youngest }
 }

@@ -123,9 +123,13 @@ pub fn chosen_gaps(gaps: Map<Int, i128>, tenths: Int, is_first_higher: Bool = tr
   chosen.sorted()
 }
 
-// Rounds the number that is written for a year. With BC / AD, 500 BC is -500 here, and AD 500 is 500.
+// Rounds the number that is written for a year. With BC / AD, 500 BC is -500 here, and AD 500
+// is 500.
 fn round_year(year: Int, step: Int, is_bp: Bool, is_older_end: Bool) -> Int {
-  if is_bp { return step * if is_older_end { year.ceil_div(step) } else { year.floor_div(step) } }
+  if is_bp {
+    return step * if is_older_end { year.ceil_div(step) } else { year.floor_div(step) }
+  }
+
   shown = if year >= 1950 { 1949 - year } else { 1950 - year }
   if shown.abs() == 1 { return year }
   var round = step * if is_older_end { shown.floor_div(step) } else { shown.ceil_div(step) }
