@@ -1,5 +1,6 @@
 .results { --background: var(--sheet); }
 .letter { margin-right: .25rem; vertical-align: middle; }
+h2 { margin-inline-end: auto; }
 .rounding-note { margin: 0; }
 .range { white-space: nowrap; }
 

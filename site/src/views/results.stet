@@ -118,7 +118,7 @@ pub view Results() {
 }
 
 view RoundingButtons() {
-  <div class="row end">
+  <div class="row">
     <span id="round-years">"Round years"</span>
     <div class="segmented" role="group" aria-labelledby="round-years">
       for choice in Rounding.all {
