@@ -55,7 +55,7 @@ Each year gets a whole-number weight for how well it matches. For any weights:
 - A range's weight is exactly that of its own years, and none of those is impossible.
 - Two ranges always have an excluded year between them.
 
-For any curve and any samples:
+For any curve and any samples, before any rounding:
 
 - A sample alone is dated by its own measurement. A timber is dated by every sample that is linked
   in it, and by no other, and those samples take their dates and marks from it.
@@ -85,6 +85,16 @@ For any two different choices:
   gap unless a date's weight stretches over more than 5,000 years. Each gap has the weight of just its
   own pairs, less any digits beyond the total's first 15, and the ranges are chosen as for years.
 - Swapping the two swaps older and younger, and changes no weight and no range's length or distance.
+
+For any of those dates, rounded in either way of counting years:
+
+- Each range contains its exact range and has its weight. Each end stays, or goes outward to the
+  first round year, which is less than a step away. With Exact, none moves.
+- Two ranges still have a year between them, and no sample's range goes beyond the curve.
+- Both ends of a linked sample's ranges are still just its ring count from the outermost ring's.
+- A range counts as left exact just when one of its ends isn't round.
+- Given a date and its samples' ring counts, an end is only left exact for the three reasons below.
+  It's only tested that each date is rounded with its own ring counts.
 
 And besides:
 
@@ -119,6 +129,8 @@ formula and the limits in meaning.stet, and not that those are good statistics.
   entered, and in the page with a made-up curve of 101,000 years.
 - The menus' order, and so which way a tie between gaps goes. Comparisons in random surveys are
   checked against the plain model, and the longest dates are tried for panics.
+- That rounding changes no caution and nothing outside the table and its copy, and never panics.
+  Rounded ranges in random surveys are checked against the plain model.
 - That a curve runs straight between its points.
 - Reading a pasted curve. A row that can't be read is refused by its line number.
 - All that the page writes, draws and copies, including percentages and the cautions' words.
@@ -173,8 +185,8 @@ gives way to the example.
   is empty for Exact, and otherwise begins "Outward to 5 years" or "Outward to 10 years" in every row.
 - **Rounding** takes each end outward to the next multiple of the step, in the numbers that are
   shown. 1 BC and AD 1 count as round, and an end that's round stays. An end is left exact if:
-  - It would take a sample past the curve's end. It may land on the curve's last year, and an
-    outermost ring that wasn't measured may pass it.
+  - It would take a sample past the curve's end. It may land on the curve's last year, which adds
+    no caution, and an outermost ring that wasn't measured may pass it.
   - Two ranges would touch or overlap. Both of the ends that face each other then stay.
   - A timber's samples and its outermost ring wouldn't all move by the same number of years, or one
     of them can't move. That end then stays for all of them. Their dates alone are still rounded.
@@ -207,9 +219,10 @@ gives way to the example.
 ## The code
 
 In site/src, calibration.stet weighs the years, ranges.stet chooses among them, and linking.stet dates
-the timbers. comparison.stet compares two dates, and difference.stet does its sums. Their claims use
-the definitions in meaning.stet, and the lemmas in proofs/. Keep meaning.stet and model.tests apart
-from the code that they check, however alike they look.
+the timbers. comparison.stet compares two dates, and difference.stet does its sums. rounding.stet
+rounds ranges for a report. Their claims use the definitions in meaning.stet, and the lemmas in
+proofs/. Keep meaning.stet and model.tests apart from the code that they check, however alike they
+look.
 
 The page's state is in bench.stet, viewing.stet and gesture.stet, and its views are in views/. To
 check it all, run `stet prove --thorough`, and then `stet test --thorough --scripts`.
