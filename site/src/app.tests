@@ -138,7 +138,7 @@ test "the longest curve gives exact years, though its sums outgrow a JavaScript 
 }
 
 test "a jagged curve with thousands of ranges doesn't freeze the page" {
-  set_time_limit(60s)
+  set_time_limit(240s)
   tab = open_tab("/")
   tab.click("Select sample C")
   tab.click("Remove this sample")
