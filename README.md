@@ -47,78 +47,88 @@ Five must always hold:
 
 ### Proved
 
-Each year gets a whole-number weight for how well it matches. For any weights:
+Each year gets a *weight*, which is a whole number for how well it matches. The best year's is a
+billion, and the others are rounded in proportion. A year whose weight is 0 is impossible.
 
-- Ranges are whole years, and no year in a range is less probable than a year outside. So no range
-  bridges an excluded year. Of two years that tie, the younger is never taken without the older.
+Choosing ranges, for any weights:
+
+- Ranges are whole years, and no year in a range is less probable than a year outside. Of two years
+  that tie, the younger is never taken without the older.
 - The ranges cover the requested probability, and wouldn't if any one of their years were dropped.
 - A range's weight is exactly that of its own years, and none of those is impossible.
-- Two ranges always have an excluded year between them.
+- No range bridges an excluded year, and two ranges always have one between them.
 
-For any curve and any samples, before any rounding:
+Dating, for any curve and any samples, before years are rounded:
 
 - A sample alone is dated by its own measurement. A timber is dated by every sample that is linked
-  in it, and by no other, and those samples take their dates and marks from it.
-- There is a date unless a measurement is off the curve, or the rings outspan it.
-- Each year's weight is the formula's for that very year, and no year with weight is lost. The
-  formula, in meaning.stet, is a normal density with the laboratory's and the curve's errors
-  combined, multiplied over linked samples. The best year gets a billion, and the others are rounded
-  beside it. A year that would put a sample beyond the curve's end gets nothing.
-- The best year has the greatest weight, is the oldest that does, and is in a range.
+  in it, and by no other.
+- There is a date unless a measurement is off the curve, or the rings span more years than it has.
+- Every year's weight follows the formula in meaning.stet. That's a normal density with the
+  laboratory's and the curve's errors combined, multiplied over linked samples. A year that would
+  put a sample beyond the curve's end is impossible.
+- The best year is the most probable, or the oldest of several that tie, and is in a range.
 - No sample's range goes beyond the curve. The outermost ring's may, if it wasn't measured.
-- A date is marked as cut off, or as a poor fit, just when the rules below say so. A sample's
-  range never reaches the curve's end without the first mark.
-- A timber's outermost ring and its samples get a third mark just when that ring's ranges have a
-  year later than AD 1950. A sample that isn't linked never gets it, and nor does a date alone.
-- A timber's samples keep their exact ring spacing. Their weights, their best years and both ends of
-  every range differ by just their ring counts, and so do the outermost ring's. Either all have a
-  date or none has, and all have the same three marks.
-- The count of years in the ranges is right, and so is the count of tied years that were left out. A
-  date gets one caution for each mark, and one more if five or more tied years were left out.
+- Linked samples keep their exact ring spacing. Each has the outermost ring's date, moved by its
+  ring count, with the same probabilities and marks. If that ring has no date, none of them has.
+- A date is marked "cut off" or "poor fit" just when the rules under "Doubtful dates" say so. A
+  sample's range that reaches the curve's end is always marked "cut off".
+- An outermost ring and its linked samples are marked "later than AD 1950" just when that ring's
+  ranges have such a year. No other date gets that mark.
+- The count of years in the ranges is right, and so is the count of tied years that were left out.
+- A date has as many cautions as marks, and one more if five or more tied years were left out. That
+  they're the right cautions is only tested.
 
-For any two different choices:
+Comparing any two different choices:
 
 - A timber is compared at its outermost ring, and a sample at its linked date if it's linked. There
   are numbers just when both have a date.
-- Two from one timber are exactly their ring difference apart, with all of the probability.
-- For any others, the order counts every pair of years, by the product of their weights. There is a
-  gap unless a date's weight stretches over more than 5,000 years. Each gap has the weight of just its
-  own pairs, less any digits beyond the total's first 15, and the ranges are chosen as for years.
-- Swapping the two swaps older and younger, and changes no weight and no range's length or distance.
+- Two from one timber are exactly their ring difference apart, with certainty.
+- Any others are treated as independent. Every pair of years, one from each, counts towards "older",
+  "the same year" or "younger", by the product of their weights.
+- Each gap between those is weighed by just its own pairs, to 15 digits of the total, and its ranges
+  are chosen as for years. There is a gap unless either date's possible years stretch over more than
+  5,000 years.
+- Swapping the two swaps older and younger, and changes no number.
 
-For any of those dates, rounded in either way of counting years:
+Rounding any of those dates, in BC / AD or in cal BP:
 
-- Each range contains its exact range and has its weight. Each end stays, or goes outward to the
-  first round year, which is less than a step away. With Exact, none moves.
+- A rounded range contains its exact range, and keeps its weight. Each end stays, or goes outward to
+  the first round year, which is less than a step away. With Exact, none moves.
 - Two ranges still have a year between them, and no sample's range goes beyond the curve.
-- Both ends of a linked sample's ranges are still just its ring count from the outermost ring's.
-- A range counts as left exact just when one of its ends isn't round.
-- Given a date and its samples' ring counts, an end is only left exact for the three reasons below.
-  It's only tested that each date is rounded with its own ring counts.
+- Linked samples and their outermost ring still have their exact ring spacing.
+- A range counts as "left exact" just when one of its ends isn't round.
+- An end is only left exact for the three reasons under "Rounding" below. That's proved of the step
+  that rounds one date. It's only tested that every date goes through that step, with its own ring
+  counts.
 
-And besides:
+Editing a survey, which is the samples, the curves and the settings that are saved with them:
 
-- A curve has every year from its first point to its last.
-- Editing or removing a sample changes no other, and only pasting changes a pasted curve. Only Add
-  brings in a sample, and never a linked one. No edit of a sample changes the probability, the
-  practice curve's shape or the choice of curve. The Try buttons, Undo and other tabs replace the
-  samples and all three of those, and aren't covered.
-- Typing a different age or uncertainty marks the survey, and no edit but a Try button's clears the
-  mark. A survey counts as work if it has that mark, a sample was added or removed, the curve was
-  bent, a timber has a name, or a sample's name, ring count, timber or measurement isn't the
-  example's, other than the first measurement on the practice curve. It's only tested that the fields
-  set the mark, that Undo and reloads keep it right, and that a Try button asks before replacing
-  work, and doesn't otherwise.
-- A new sample has the selected one's choice of timber. No edit changes a timber's name but naming it
-  and a Try button's. After any edit, a choice in the two menus is kept just if its sample exists, or
-  its timber has a linked sample.
-- A year is numbered BC or AD with no year zero.
+- Editing or removing a sample changes no other sample, and leaves the probability and the curves as
+  they were. Only pasting changes a pasted curve, and a Try button keeps it.
+- Apart from the Try buttons, only Add brings in a sample. The new one isn't linked, and has the
+  selected one's choice of timber.
+- A timber keeps its name until it's renamed, or a Try button replaces it.
+- A choice in the two menus is cleared once its sample is gone, or its timber has no linked sample.
+  No other edit of a sample clears it.
+- These count as work, which a Try button is to ask about. That it does ask, and asks about nothing
+  else, is only tested.
+  - An age or uncertainty that was changed by typing, even if it has been dragged since.
+  - More or fewer samples than the example has, a bend in the practice curve, or a timber's name.
+  - A sample's name, ring count, timber or measurement that isn't the example's. The exception is
+    dragging the first sample's measurement on the practice curve.
+
+And besides, a curve has every year from its first point to its last, and BC and AD have no year
+zero.
 
 ### Where the proofs stop
 
-They are about calls that return, and they end at the values that the views are given. They take
-the curve's age and error at each year as they find them. They show that the code works out the
-formula and the limits in meaning.stet, and not that those are good statistics.
+- They cover the calculations, and not the page around them. It's only tested that what you type or
+  drag reaches the survey, that the page dates it with the curve and the probability that you chose,
+  and that it shows and copies the answers rightly. REVIEWS.md has cases where the page goes wrong.
+- The rules for editing don't cover Undo, a reload or another tab. Each replaces the whole survey.
+- They take the curve's age and error at each year as given, so they say nothing of a misread curve.
+- They show that the code follows the formula and the limits in meaning.stet, and not that those are
+  good statistics. Nor do they show that a calculation always finishes.
 
 ### Only tested
 
@@ -127,13 +137,13 @@ formula and the limits in meaning.stet, and not that those are good statistics.
   distribution, and are right to two decimals. No date has been compared with OxCal's or CALIB's.
 - That dating never panics, which depends on `exp` and `ln`. It's tried at the limits of what can be
   entered, and in the page with a made-up curve of 101,000 years.
-- The menus' order, and so which way a tie between gaps goes. Comparisons in random surveys are
-  checked against the plain model, and the longest dates are tried for panics.
+- What the menus offer and in which order, and so which way a tie between gaps goes. Comparisons in
+  random surveys are checked against the plain model, and the longest dates are tried for panics.
 - That rounding changes no caution and nothing outside the table and its copy, and never panics.
   Rounded ranges in random surveys are checked against the plain model.
 - That a curve runs straight between its points.
 - Reading a pasted curve. A row that can't be read is refused by its line number.
-- All that the page writes, draws and copies, including percentages and the cautions' words.
+- All that the page writes, draws and copies, including percentages, cautions and explanations.
 - Dragging, the keyboard, Undo and saving, including surveys that an earlier version saved.
 
 ### Checked as it runs
