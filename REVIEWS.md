@@ -61,3 +61,59 @@ README.md allows each of these, but they could hurt a student.
   to get it back.
 
 README.md doesn't mention that a negative cal BP year is copied with an apostrophe, as `'-4 cal BP`.
+
+## 2027-01-09, of f4ac63c
+
+A second look at the same code, in Chromium, where the first review didn't go. Its bugs aren't
+repeated here.
+
+- 2,300 random steps of editing, dragging, linking, comparing, sorting, Undo and Redo. After every
+  25, the fields, the dates and the comparison were just what a reload gave.
+- Buttons and sliders straight after typing, Escape and Ctrl+Z with the focus in various places, and
+  Try buttons after a change of curve.
+- A pasted curve of 55,001 rows, which took 2.5 seconds to paste, and a comparison of two dates of
+  ± 350 near 30000 BP. An edit took under half a second with either.
+- The table in windows 320 to 1500 wide, long names, twelve samples, and dark mode.
+
+### Bugs
+
+1. **Copy can miss the first click after typing, which leaves the old dates to be pasted.** In a
+   window of 1280 × 800, press "Which came first?", and then "Copy for a spreadsheet". Type 2600 in
+   A's age. Without pressing Enter, scroll down until that button is just in view, and click it.
+   - Right: the copy has A as 2600 ± 15 and 813–791 BC, as the table now does.
+   - Seen: the button jumps from under the pointer, and nothing is copied. The clipboard still has A
+     as 2290 and 533–505 BC, so a student who corrects a number and copies again pastes the old
+     dates. The only sign is that "Copied" doesn't appear. A second click works.
+   - It depends on how far the page is scrolled: at the very bottom, the click worked. It also
+     happens at 1920 × 950, and by touch at 390 × 800. There it happens to "Copy the comparison"
+     too, and to the spreadsheet's button on a fresh page, with nothing compared.
+
+2. **A Try button replaces, unasked, a measurement that was set on a pasted curve.** Paste the rows
+   `2000,2000` and `5000,4500`. Move A to 2340 by its round handle, as with five presses of Shift+Up.
+   Press "Practice", and then "Three answers".
+   - Right: it asks first, as it does if "Practice" isn't pressed. README.md says under "Proved" that
+     such a measurement is work, except for "dragging the first sample's measurement on the practice
+     curve". This one was never moved there.
+   - Seen: nothing asks, and A is 2290 again, on either curve. Undo brings 2340 back, but only until
+     a reload.
+
+### For the owner to decide
+
+README.md allows each of these, or is silent, but they could hurt or mislead a student.
+
+- **The curve's end can remove a whole range from a timber, with no "cut off" warning.** On a fresh
+  page, link A. Set B to 2750 ± 30 at ring 425, and link it. A is now just 454–428 BC, with 95.7% and
+  no caution, and the page says that the other years don't put both samples near the curve. But they
+  were never tried, since B would be older than the curve. On the same curve with one more row,
+  `2950,2840,12`, A has 531–503 BC too, with 33.7%. The warning looks only at the last year that can
+  be judged, which here lies between two ranges.
+- **A curve's heading isn't checked against "The years are".** Under `cal BC,14C age,error`, the rows
+  `800,2600,15`, `600,2480,15`, `400,2330,15` and `200,2150,15` are read as cal BP, and date A to
+  AD 1546–1642. With the years negative and the menu left alone, A is AD 2258–2354, with no caution.
+  The only hint is the span in the dialog's green message.
+- **Escape doesn't end a drag of the probability's slider,** as it does a handle's. The value goes
+  back to 95.4%, but one more pixel of movement before letting go takes it away again, and it's kept.
+- **Pointing shows no year on the measurement's line,** or within 6 pixels of it, since the line can
+  be dragged. That's where the curve matches, and where "Count the rings" draws A.
+- **Undo leaves a Try button's story behind.** After "A lucky sample" and Undo, it still says that the
+  measurement "gives just 23 years", beside three ranges of 90 years in all.
