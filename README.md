@@ -7,13 +7,6 @@ experimental. It has only been tried in Chromium.
     stet run --watch    # serves it at http://127.0.0.1:8080, and needs Node 22.15 or later
     stet release        # writes the site to site/dist
 
-## Open question
-
-Should a report's rounded ranges be allowed to overlap, or to lose a timber's ring spacing? The
-brief says that ranges are never merged and that the spacing is exact, so for now those outrank
-rounding, and such years are left exact. That's common with linked samples. The example's are at
-rings 5, 45 and 110, so their linked dates can be rounded to 5 years, but not to 10.
-
 ## Using it
 
 - **Drag** the round handle to move the measurement, and a ± handle to change its uncertainty. You
@@ -37,13 +30,16 @@ rings 5, 45 and 110, so their linked dates can be rounded to 5 years, but not to
 
 ## The rules that it keeps
 
-Five must always hold:
+These must always hold:
 
 - A timber's dates and warnings depend on its own linked samples, and on no other sample.
 - Two dates from one timber are always exactly their ring difference apart, with certainty.
 - Swapping the two choices swaps older and younger, and changes no number.
 - A rounded range contains its exact range, and neither end moves as far as a whole step.
 - Rounding changes no probability and no caution, and nothing outside the table and its copy.
+- The brief's rules outrank rounding: rounded ranges never touch, and never lose their ring spacing.
+  So most timbers with several samples keep some exact years. The example's are at rings 5, 45 and
+  110, so their linked dates can be rounded to 5 years, but not to 10.
 
 ### Proved
 
