@@ -1,6 +1,6 @@
 // To `type` here is to leave the entry unfinished, without pressing Enter.
 import test_tabs { BrowserTab, css, open_tab }
-import ../reading { measurement, point_at_age }
+import ../reading { enter, measurement, point_at_age }
 
 with test_tabs
 
@@ -40,4 +40,75 @@ test "the first drag after typing moves the handle, and each is a step of Undo" 
   expect measurement(tab) == "2290 ± 30 BP"
   tab.click("Undo")
   expect measurement(tab) == "2290 ± 15 BP"
+}
+
+type Pointer = mouse | finger
+
+const entries: List<(Text, Text)> = [
+  ("Name", "Post"),
+  ("Age, years BP", "2600"),
+  ("Uncertainty, ± 1σ", "30"),
+  ("Rings from outside", "20"),
+  ("Name of Timber 1", "Lid"),
+]
+
+// Drags up and to the left, by the same distance even if the target moves when it's pressed.
+fn drag(tab: BrowserTab, target: Str, pointer: Pointer) {
+  box = tab.bounding_box(target)
+  (x, y) = (box.width / 2.0, box.height / 2.0)
+  (to_x, to_y) = (box.x + x - 30.0, box.y + y - 20.0)
+  match pointer {
+    :mouse => {
+      tab.point_at(target, x, y)
+      tab.pointer_down()
+      tab.point_at(css("html"), to_x, to_y)
+      tab.pointer_up()
+    }
+    :finger => {
+      tab.finger_down(target, x, y)
+      tab.finger_move(css("html"), to_x, to_y)
+      tab.finger_up()
+    }
+  }
+}
+
+// What is saved now, and after each of two presses of Undo.
+fn undo_twice(tab: BrowserTab) -> List<Text?> {
+  var saved: List<Text?> = [tab.stored(:local, "survey")]
+  for _ in 0..2 {
+    tab.click("Undo")
+    saved.push(tab.stored(:local, "survey"))
+  }
+
+  saved
+}
+
+test "any drag that leaves any field does what it would have done after Enter" {
+  set_time_limit(180s)
+  pointer = each(Pointer.all)
+  target = each(
+    "Center of the measurement",
+    "Upper edge of the measurement",
+    css(".center"),
+    "Curve at 451 BC",
+    "Ring of sample A",
+    "Ring of sample C",
+    "Probability to cover",
+    "Wiggle size",
+  )
+
+  // The whole page is in view, so nothing scrolls.
+  tab = open_tab("/")
+  tab.resize(1280, 2000)
+  tab.click("Count the rings")
+  tab.click("Shape the curve")
+  for (field, text) in entries {
+    enter(tab, field, text)
+    drag(tab, target, pointer)
+    after_enter = undo_twice(tab)
+    expect after_enter[0] != after_enter[1] and after_enter[1] != after_enter[2]
+    tab.type(field, text)
+    drag(tab, target, pointer)
+    expect undo_twice(tab) == after_enter
+  }
 }
