@@ -32,6 +32,8 @@ experimental. It has only been tried in Chromium.
 
 These must always hold:
 
+- Leaving a field by a click, a tap or a drag keeps a valid entry, just as Enter would, and that same
+  click, tap or drag does its own job.
 - A timber's dates and warnings depend on its own linked samples, and on no other sample.
 - Two dates from one timber are always exactly their ring difference apart, with certainty.
 - Swapping the two choices swaps older and younger, and changes no number.

@@ -5,13 +5,12 @@ import ../gesture { Grip }
 import ../paths
 import ../sample { max_age, max_error }
 import ../viewing
-import ./sample_form
 
 pub view Measurement() {
   live frame = viewing.shown
   live sample = bench.sample
 
-  <div class="measurement" on.pointerenter={sample_form.finish_before_touch(event)}>
+  <div class="measurement">
     for sigmas in [2, 1] {
       <div
         class="beam"

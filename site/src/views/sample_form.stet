@@ -3,33 +3,7 @@ import icons { Icon }
 import widgets/tabs
 import ../bench
 import ../timber { Timber }
-
-var is_typing = false
-
-// The timbers' name fields report here too.
-pub fn set_typing(is_on: Bool) { @is_typing = is_on }
-
-// A field only reports its entry as it loses the focus. Call this before it's taken away with no
-// such warning.
-fn finish_typing() {
-  if not @is_typing { return }
-  for id in ["name", "age", "error", "ring"] { Window.report_change(id) }
-  for timber in Timber.all {
-    if bench.linked.any(it => it.timber == timber) { Window.report_change("timber-{timber.name}") }
-  }
-}
-
-// A finger or a pen takes hold of a handle or a pin without first taking a field's focus.
-pub fn finish_before_touch(event: PointerEvent) {
-  if event.touch or event.pen { finish_typing() }
-}
-
-task finish_before_leaving {
-  loop {
-    await Window.wait_for(["pagehide", "visibilitychange"])
-    finish_typing()
-  }
-}
+import ./typing
 
 pub view SampleForm() {
   <div class="sample-tabs">
@@ -62,8 +36,8 @@ view Fields() {
   <div
     class="fields"
     key={@sample.letter}
-    on.input={@is_typing = true}
-    on.change={@is_typing = false}
+    on.input={typing.set_typing(true)}
+    on.change={typing.set_typing(false)}
   >
     <div class="name">
       <input

@@ -5,7 +5,7 @@ import ../sample { Sample, max_ring }
 import ../timber { Timber }
 import ../viewing
 import ../wording
-import ./sample_form
+import ./typing
 
 // On a very old tree, a line stands for several rings.
 const max_lines = 200
@@ -24,8 +24,8 @@ view Slice(timber: Timber) {
   <section class="panel slice" aria-label="Timber {timber.number}">
     <div
       class="row"
-      on.input={sample_form.set_typing(true)}
-      on.change={sample_form.set_typing(false)}
+      on.input={typing.set_typing(true)}
+      on.change={typing.set_typing(false)}
     >
       <h2>{timber.label(bench.timber_names)}</h2>
       <NameField timber={timber}/>
@@ -96,7 +96,6 @@ view Pin(sample: Sample, ring_count: Int) {
     aria-valuemax={max_ring}
     aria-valuenow={sample.ring}
     style.left="{across(sample.ring, ring_count)}%"
-    on.pointerenter={sample_form.finish_before_touch(event)}
     on.pointerdown={gesture.grab(:pin(sample.letter), event)}
     on.pointermove={}
     on.keydown={gesture.nudge(:pin(sample.letter), event)}
