@@ -1,5 +1,6 @@
 // To `type` here is to leave the entry unfinished, without pressing Enter.
-import test_tabs { BrowserTab, css, open_tab }
+import test_tabs { BrowserTab, becomes_true, css, open_tab }
+import extra/data_table/clipboard_text
 import ../reading { enter, measurement, point_at_age }
 
 with test_tabs
@@ -111,4 +112,38 @@ test "any drag that leaves any field does what it would have done after Enter" {
     drag(tab, target, pointer)
     expect undo_twice(tab) == after_enter
   }
+}
+
+// Scrolls until the target is just above the bottom of the window, where all that an entry changes
+// is in view above it.
+fn scroll_just_to(tab: BrowserTab, target: Str, window_height: Int) {
+  box = tab.bounding_box(target)
+  tab.scroll_by(css(".sample-tabs"), 0.0, box.y + box.height + 4.0 - F64(window_height))
+}
+
+test "the first click on Copy after typing copies the new dates" {
+  (width, height) = each((1280, 800), (1920, 950))
+  tab = open_tab("/")
+  tab.resize(width, height)
+  tab.click("Which came first?")
+  tab.click("Copy for a spreadsheet")
+  expect becomes_true(1m, () => not tab.is_visible("Copied, with a row for each range."))
+  tab.type("Age, years BP", "2600")
+  scroll_just_to(tab, "Copy for a spreadsheet", height)
+  tab.click("Copy for a spreadsheet")
+  expect tab.is_visible("Copied, with a row for each range.")
+  rows = clipboard_text.read(tab.copied() else "").filter(row => row[0] == "A")
+  expect rows.map(row => row[2..4] + row[7..10]) == [["2600", "15", "813 BC", "791 BC", "95.6%"]]
+}
+
+test "the first tap on Copy after typing copies the new comparison" {
+  tab = open_tab("/")
+  tab.resize(390, 800)
+  tab.tap("Which came first?")
+  tab.type("Age, years BP", "2600")
+  scroll_just_to(tab, "Copy the comparison", 800)
+  tab.tap("Copy the comparison")
+  lines = (tab.copied() else "").lines()
+  expect lines.has("The first is older: >99.9%")
+  expect lines.first_where(it => it.starts_with("Gap")) == "Gap: 287–356 years older (55.8%)"
 }
