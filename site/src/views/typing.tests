@@ -1,5 +1,5 @@
 // To `type` here is to leave the entry unfinished, without pressing Enter.
-import test_tabs { BrowserTab, becomes_true, css, open_tab }
+import test_tabs { BoundingBox, BrowserTab, becomes_true, css, open_tab, role }
 import extra/data_table/clipboard_text
 import ../reading { enter, measurement, point_at_age }
 
@@ -146,4 +146,67 @@ test "the first tap on Copy after typing copies the new comparison" {
   lines = (tab.copied() else "").lines()
   expect lines.has("The first is older: >99.9%")
   expect lines.first_where(it => it.starts_with("Gap")) == "Gap: 287–356 years older (55.8%)"
+}
+
+fn middle(box: BoundingBox) -> (F64, F64) { (box.x + box.width / 2.0, box.y + box.height / 2.0) }
+
+test "no control moves while it's pressed, and the entry is kept even if the pointer slides off" {
+  set_time_limit(180s)
+  tab = open_tab("/")
+  tab.resize(1280, 2400)
+  tab.click("Which came first?")
+  controls = css("button, summary, .link-switch")
+  for i in 0..tab.bounding_boxes(controls).size {
+    // These two ages have different numbers of ranges.
+    age = if i % 2 == 0 { "2600" } else { "2290" }
+    tab.type("Age, years BP", age)
+    (x, y) = middle(tab.bounding_boxes(controls)[i])
+    tab.point_at(css("html"), x, y)
+    tab.pointer_down()
+
+    // A pressed button shrinks a little, about its middle.
+    (held_x, held_y) = middle(tab.bounding_boxes(controls)[i])
+    expect (held_x - x).hypot(held_y - y) < 1.0
+    tab.point_at(css("html"), 2.0, 2.0)
+    tab.pointer_up()
+    expect measurement(tab) == "{age} ± 15 BP"
+  }
+}
+
+test "any click or tap that leaves a field does what it would have done after Enter" {
+  set_time_limit(180s)
+  (pointer, width) = each((Pointer.mouse, 1280), (Pointer.finger, 390))
+  target = each(
+    "Undo",
+    "Select sample B",
+    role(:tab, "C"),
+    "Remove this sample",
+    "Link by rings",
+    css(".link-switch"),
+    "68.3%",
+    css(".notes details:first-child summary"),
+    "Ring of sample C",
+    "Copy for a spreadsheet",
+    css(".results .segmented button:last-child"),
+  )
+
+  var outcomes = List<(Text, Text?, Text?)>()
+  for person in ["with Enter", "without"] {
+    tab = open_tab("/", browser: person)
+    tab.resize(width, 800)
+    tab.click("Count the rings")
+
+    // This brings a caution, which moves all that is below it.
+    tab.type("Age, years BP", "2600")
+    if person == "with Enter" { tab.press("enter") }
+    scroll_just_to(tab, target, 800)
+    match pointer {
+      :mouse => tab.click(target)
+      :finger => tab.tap(target)
+    }
+
+    outcomes.push((tab.screen(), tab.stored(:local, "survey"), tab.copied()))
+  }
+
+  expect outcomes[1] == outcomes[0]
 }
