@@ -22,11 +22,7 @@ view Slice(timber: Timber) {
   outcome = bench.findings.outermost_ring(timber) else return
 
   <section class="panel slice" aria-label="Timber {timber.number}">
-    <div
-      class="row"
-      on.input={typing.set_typing(true)}
-      on.change={typing.set_typing(false)}
-    >
+    <div class="row" on.input={typing.set_typing(true)} on.change={typing.set_typing(false)}>
       <h2>{timber.label(bench.timber_names)}</h2>
       <NameField timber={timber}/>
     </div>

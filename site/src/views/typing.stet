@@ -7,18 +7,54 @@ import ../timber { Timber }
 // These act as soon as they're pressed. `.center` is the measurement's line.
 const dragged = "[role=slider], [type=range], .center"
 
+// These act when they're let go, and only if they're still under the pointer.
+const clicked = "button, summary, label"
+
+// These need the focus as they're pressed, even inside a label.
+const fields = "select, input:not([type=checkbox])"
+
 var is_typing = false
+
+// The latest press left a field for something that is dragged.
+var has_left_for_drag = false
+
+// The control that is being clicked, while the field keeps the focus.
+var held: Element? = none
 
 pub fn set_typing(is_on: Bool) { @is_typing = is_on }
 
 // These listeners capture, so that they run before any control's own.
 task watch_presses {
   document.on_pointerdown(event => finish_before_drag(event), capture: true)
+  document.on_touchend(event => drop_stray_click(event), capture: true)
+  document.on_mousedown(event => wait_for_release(event), capture: true)
+  document.on_mouseup(_ => finish_before_click(), capture: true)
 }
 
 // A mouse would take the focus just after the drag began, and a finger wouldn't take it at all.
 fn finish_before_drag(event: Event) {
-  if pressed_while_typing(event, dragged) is some(control) { leave_field_for(control) }
+  pressed = pressed_while_typing(event, dragged)
+  @has_left_for_drag = pressed is not none
+  if pressed is some(control) { leave_field_for(control) }
+}
+
+// A tap ends with a click on whatever is then under the finger, and the entry may have moved
+// something else there.
+fn drop_stray_click(event: Event) {
+  if @has_left_for_drag and event.cancelable { event.prevent_default() }
+}
+
+// An entry can change the page's height, which would move the control from under the pointer. So
+// the field keeps the focus until the release. A tap sends these mouse events too.
+fn wait_for_release(event: MouseEvent) {
+  is_click = event.button == 0 and pressed_while_typing(event, fields) is none
+  @held = if is_click { pressed_while_typing(event, clicked) } else { none }
+  if @held is not none { event.prevent_default() }
+}
+
+// By now the browser has chosen what the click is for, but hasn't sent it.
+fn finish_before_click() {
+  if replace(edit @held, none) is some(control) { leave_field_for(control) }
 }
 
 fn pressed_while_typing(event: Event, selector: Str) -> Element? {
