@@ -1,6 +1,6 @@
-import test_tabs { css, open_tab }
+import test_tabs { BrowserTab, css, open_tab }
 import extra/data_table/clipboard_text
-import ../reading { enter, link_two_timbers, ranges, years_under }
+import ../reading { compare, enter, link_two_timbers, ranges, years_under }
 
 with test_tabs
 
@@ -84,6 +84,64 @@ test "an outermost ring that passes AD 1950 warns itself and its own samples, an
   ]
   tab.click("Select sample {each("B", "C")}")
   expect tab.count(css(".answer .alert")) == 0
+}
+
+const cut_off = " (cut off by the curve's end)"
+
+// Links A as it is, and B with these numbers. B is left selected.
+fn link_a_and_b(tab: BrowserTab, age: Int, error: Int, ring: Int) {
+  tab.click("Link by rings")
+  tab.click("Select sample B")
+  enter(tab, "Age, years BP", "{age}")
+  enter(tab, "Uncertainty, ± 1σ", "{error}")
+  enter(tab, "Rings from outside", "{ring}")
+  tab.click("Link by rings")
+}
+
+fn linked_dates(tab: BrowserTab) -> List<Text> { tab.texts(css(".results td:nth-child(4)")) }
+
+test "a timber is marked as cut off for as long as it has a sample that is cut off alone" {
+  caution = "A linked sample may lie beyond the curve's end, and those years weren't tried."
+  tab = open_tab("/")
+  link_a_and_b(tab, 2750, 30, 425)
+  expect tab.texts(css(".felling b")) == ["449–423 BC{cut_off}"]
+  expect linked_dates(tab) == ["454–428 BC{cut_off}", "874–848 BC{cut_off}", "Not linked"]
+  expect tab.texts(css(".results td:nth-child(3)")).map(it => it.ends_with(cut_off))
+    == [false, true, false]
+  tab.click("Copy for a spreadsheet")
+  warned = clipboard_text.read(tab.copied() else "")[1..].filter(row => row[10] != "")
+  expect warned.map(row => row[..1] + row[7..11]) == [
+    ["A", "454 BC", "428 BC", "95.7%", caution],
+    ["B", "874 BC", "848 BC", "95.7%", caution],
+    ["", "449 BC", "423 BC", "95.7%", caution],
+  ]
+  compare(tab, "Timber 1", "Sample C: Beam, heartwood")
+  expect tab.texts(css(".comparison .alert")) == ["Timber 1 — {caution}"]
+  for letter in ["A", "B"] {
+    tab.click("Select sample {letter}")
+    expect tab.texts(css(".answer .alert")) == [caution]
+  }
+
+  tab.type("Timber", "Timber 2")
+  expect linked_dates(tab)[0] == "533–505 BC, 454–428 BC, 373–340 BC"
+  expect tab.texts(css(".felling b")).map(it => it.ends_with(cut_off)) == [false, true]
+}
+
+test "a sample that is cut off at the curve's young end marks its timber too" {
+  tab = open_tab("/")
+  enter(tab, "Age, years BP", "2130")
+  enter(tab, "Uncertainty, ± 1σ", "20")
+  link_a_and_b(tab, 2330, 20, 150)
+  expect tab.texts(css(".felling b")) == ["286–280 BC, 264–200 BC{cut_off}"]
+  expect tab.texts(css(".ranges .share")) == ["2.3%", "93.2%"]
+  expect linked_dates(tab).map(it => it.ends_with(cut_off)) == [true, true, false]
+}
+
+test "a timber near the curve's end has no mark if none of its samples has" {
+  tab = open_tab("/")
+  link_a_and_b(tab, 2650, 15, 380)
+  expect tab.texts(css(".felling b")) == ["446–427 BC"]
+  expect tab.texts(css(".ranges .share")) == ["96.2%"] and tab.count(css(".alert")) == 0
 }
 
 test "two timbers each have their own slice, lane, comb and outermost ring" {
