@@ -57,6 +57,15 @@ pub fn date_all(curve: Curve, samples: [Sample], level: Level) -> Findings {
     is_marked_at_ends(curve, finding.alone) and is_marked_at_ends(curve, finding.outcome)
   }
 
+  // Linking never hides that a sample is cut off. If its timber has a date, that's marked too.
+  claim every finding in result.samples {
+    if finding.sample.is_linked
+        and is_marked_cut_off(finding.alone)
+        and result.outermost_ring(finding.sample.timber) is some(:dated(outer)) {
+      outer.is_cut_off
+    }
+  }
+
   // An outermost ring and its timber's samples are marked just when that ring has a year later than
   // AD 1950. No other date is ever marked.
   claim every timber: Timber {
@@ -159,6 +168,10 @@ spec fn passes_1950(outcome: Outcome) -> Bool {
   any range in dating.ranges {
     any year in range.youngest..=range.oldest { year < 0 }
   }
+}
+
+spec fn is_marked_cut_off(outcome: Outcome) -> Bool {
+  outcome is :dated(dating) and dating.is_cut_off
 }
 
 spec fn is_marked_late(outcome: Outcome) -> Bool {
