@@ -35,6 +35,7 @@ These must always hold:
 - Leaving a field by a click, a tap or a drag keeps a valid entry, just as Enter would, and that same
   click, tap or drag does its own job.
 - A timber's dates and warnings depend on its own linked samples, and on no other sample.
+- A dated timber is marked "cut off" whenever one of its linked samples is marked so alone.
 - Two dates from one timber are always exactly their ring difference apart, with certainty.
 - Swapping the two choices swaps older and younger, and changes no number.
 - A rounded range contains its exact range, and neither end moves as far as a whole step.
@@ -69,7 +70,8 @@ Dating, for any curve and any samples, before years are rounded:
 - Linked samples keep their exact ring spacing. Each has the outermost ring's date, moved by its
   ring count, with the same probabilities and marks. If that ring has no date, none of them has.
 - A date is marked "cut off" or "poor fit" just when the rules under "Doubtful dates" say so. A
-  sample's range that reaches the curve's end is always marked "cut off".
+  sample's range that reaches the curve's end is always marked "cut off", and so is a dated timber
+  that has a sample with that mark alone.
 - An outermost ring and its linked samples are marked "later than AD 1950" just when that ring's
   ranges have such a year. No other date gets that mark.
 - The count of years in the ranges is right, and so is the count of tied years that were left out.
@@ -159,6 +161,11 @@ gives way to the example.
 - **Doubtful dates** are shown with a warning: if the curve ends in a range, or at a year that is over
   a twentieth as likely as the best, or if the best fit fails a chi-squared test at 5%. For a timber,
   the curve ends as soon as one of its samples reaches the end.
+
+  A timber is also marked "cut off" if any of its linked samples is marked so alone, which changes no
+  year and no probability. That errs toward warning, and can't catch every case, since nobody knows
+  what lies beyond a curve. With several samples, a timber's caution for either reason says that a
+  linked sample may lie beyond the curve's end, and that those years weren't tried.
 - **Explanations.** Linking is only said to narrow a date that it shortens with a good fit. With a
   poor fit, the page says that the range is a compromise, and isn't a better date. A steep curve is
   said to tighten a date, however many years that still has.

@@ -14,7 +14,8 @@ pub type Dating {
   pub readonly odds: Odds,
   pub readonly ranges: List<Range>,
   pub readonly best_year: Int,
-  // The curve ends while its years are still probable, so the true year may lie beyond it.
+  // The curve ends while its years are still probable, so the true year may lie beyond it. A
+  // timber also has this mark if one of its samples has it alone.
   pub readonly is_cut_off: Bool,
   // The best year doesn't match the readings as well as their errors would lead one to expect.
   pub readonly is_poor_fit: Bool,
@@ -104,7 +105,13 @@ const off_curve_misfit = 16.0
 
 // Dates the year from which the readings' rings are counted. For a timber, that's its outermost
 // ring.
-pub fn date(curve: Curve, readings: [Reading], level: Level, is_timber: Bool = false) -> Outcome {
+pub fn date(
+  curve: Curve,
+  readings: [Reading],
+  level: Level,
+  is_timber: Bool = false,
+  has_cut_off_sample: Bool = false,
+) -> Outcome {
   require not readings.is_empty()
 
   // There is always a date, unless a reading is off the curve or the rings outspan it.
@@ -134,7 +141,7 @@ pub fn date(curve: Curve, readings: [Reading], level: Level, is_timber: Bool = f
 
   // Each warning is given just when it's due.
   claim if result is :dated(dating) {
-    dating.is_cut_off == meaning.is_cut_off(dating, curve, readings)
+    dating.is_cut_off == (has_cut_off_sample or meaning.is_cut_off(dating, curve, readings))
   }
 
   claim if result is :dated(dating) {
@@ -164,7 +171,8 @@ pub fn date(curve: Curve, readings: [Reading], level: Level, is_timber: Bool = f
     odds,
     ranges,
     best_year: youngest + best,
-    is_cut_off: max(weights[0], weights[weights.size - 1]) > peak_weight / 20
+    is_cut_off: has_cut_off_sample
+      or max(weights[0], weights[weights.size - 1]) > peak_weight / 20
       or ranges.any(range => range.has(youngest) or range.has(oldest)),
     is_poor_fit: fits_poorly(curve, readings, youngest + best),
     is_felled_late: is_timber and ranges.any(range => range.youngest < 0),

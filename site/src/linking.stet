@@ -36,15 +36,22 @@ pub fn date_all(curve: Curve, samples: [Sample], level: Level) -> Findings {
   }
 
   // An outermost ring is dated by every sample that is linked in its timber, and by no other.
+  // Only those can pass on a "cut off" mark.
   claim every timber: Timber {
-    own = samples
-      .filter(it => it.is_linked and it.timber == timber)
-      .map(it => measured(it, it.ring))
-    match result.outermost_ring(timber) {
-      none => own.is_empty()
-      some(outer) => not own.is_empty()
-        and identical(outer, calibration.date(curve, own, level, is_timber: true))
+    has_cut_off_sample = any finding in result.samples {
+      finding.sample.is_linked
+        and finding.sample.timber == timber
+        and is_marked_cut_off(finding.alone)
     }
+
+    is_timbers_date(
+      result.outermost_rings[Int(timber)],
+      curve,
+      samples,
+      timber,
+      level,
+      has_cut_off_sample,
+    )
   }
 
   // No sample is ever given a year that the curve says nothing about.
@@ -104,9 +111,18 @@ pub fn date_all(curve: Curve, samples: [Sample], level: Level) -> Findings {
     }
   }
 
-  outermost_rings = Timber.all.map(timber => date_timber(curve, samples, timber, level))
-  findings = samples.map(sample => {
-    alone = calibration.date(curve, [reading_of(sample)], level)
+  dates_alone = samples.map(sample => calibration.date(curve, [reading_of(sample)], level))
+  outermost_rings = Timber.all.map(
+    timber => date_timber(
+      curve,
+      samples,
+      timber,
+      level,
+      is_any_cut_off(samples, dates_alone, timber),
+    )
+  )
+  findings = List.filled_by(samples.size, i => {
+    (sample, alone) = (samples[i], dates_alone[i])
     outcome = if sample.is_linked and outermost_rings[Int(sample.timber)] is some(outer) {
       outer.older_by(sample.ring)
     } else {
@@ -119,7 +135,24 @@ pub fn date_all(curve: Curve, samples: [Sample], level: Level) -> Findings {
   Findings { samples: findings, outermost_rings }
 }
 
-fn date_timber(curve: Curve, samples: [Sample], timber: Timber, level: Level) -> Outcome? {
+// Years that put a sample beyond the curve are never tried, so such a timber may lack a whole range
+// even if its own years end well inside the curve.
+fn is_any_cut_off(samples: [Sample], dates_alone: [Outcome], timber: Timber) -> Bool {
+  require dates_alone.size == samples.size
+
+  any i, sample in samples {
+    sample.is_in(timber) and dates_alone[i] is :dated(dating) and dating.is_cut_off
+  }
+}
+
+fn date_timber(
+  curve: Curve,
+  samples: [Sample],
+  timber: Timber,
+  level: Level,
+  has_cut_off_sample: Bool,
+) -> Outcome? {
+  claim is_timbers_date(result, curve, samples, timber, level, has_cut_off_sample)
   claim if result is some(outer) { is_marked_late(outer) == passes_1950(outer) }
   claim every sample in samples {
     if sample.is_in(timber) {
@@ -129,7 +162,24 @@ fn date_timber(curve: Curve, samples: [Sample], timber: Timber, level: Level) ->
 
   linked = samples.filter(it => it.is_in(timber)).map(it => reading_of(it, ring: it.ring))
   if linked.is_empty() { return none }
-  calibration.date(curve, linked, level, is_timber: true)
+  calibration.date(curve, linked, level, is_timber: true, has_cut_off_sample: has_cut_off_sample)
+}
+
+spec fn is_timbers_date(
+  found: Outcome?,
+  curve: Curve,
+  samples: [Sample],
+  timber: Timber,
+  level: Level,
+  has_cut_off_sample: Bool,
+) -> Bool {
+  own = samples.filter(it => it.is_linked and it.timber == timber).map(it => measured(it, it.ring))
+  outer = found else return own.is_empty()
+  not own.is_empty()
+    and identical(
+      outer,
+      calibration.date(curve, own, level, is_timber: true, has_cut_off_sample: has_cut_off_sample),
+    )
 }
 
 // The ranges of a ring that is `ring` years older are on the curve, and clear of its ends if

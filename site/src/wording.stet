@@ -122,7 +122,11 @@ pub fn cautions(dating: Dating, has_partners: Bool) -> List<Text> {
 
   if dating.is_cut_off {
     found.push(
-      "The curve ends while its years are still likely, so the true date may lie beyond it."
+      if has_partners {
+        "A linked sample may lie beyond the curve's end, and those years weren't tried."
+      } else {
+        "The curve ends while its years are still likely, so the true date may lie beyond it."
+      }
     )
   }
 
