@@ -60,6 +60,21 @@ test "asking for less probability gives fewer years" {
   expect ranges(tab) == ["437 BC"] and tab.texts(css(".level output")) == ["1.0%"]
 }
 
+test "a split is put down to less probable years, unless a tie made it" {
+  tab = open_tab("/")
+  expect tab.texts(css(".reason")) == [
+    "The curve matches this measurement best in 3 stretches, and the laboratory can't tell them apart. The years between are less probable, so they're left out.",
+  ]
+  paste_curve(tab, "2000,2000\n2300,2300\n2500,2300\n2800,2600")
+  tab.click("68.3%")
+  expect ranges(tab) == ["551–405 BC", "350–332 BC"]
+  expect tab.texts(css(".ranges .share")) == ["59.5%", "9.0%"]
+  expect tab.has_text(css(".answer .alert"), "55 years that were left out are just as probable")
+  expect tab.texts(css(".reason")) == [
+    "A tie left out some of the years between these ranges. They're just as probable as the last year chosen, but the probability was covered before their turn came.",
+  ]
+}
+
 test "the probability can be from 0.1% to 99.9%" {
   tab = open_tab("/")
   (tenths, shown) = each(("1", "0.1%"), ("999", "99.9%"))
