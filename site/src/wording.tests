@@ -1,3 +1,4 @@
+import random
 import ./calibration { Reading }
 import ./fixtures { curve_through, line, zigzag }
 import ./linking
@@ -95,5 +96,40 @@ test "a steep curve is said to tighten a date of any length, and its years are n
   // A single year has no slope.
   if finding.outcome is :dated(dating) and dating.year_count() > 1 {
     expect words.contains("a steep curve tightens the date")
+  }
+}
+
+// Each stretch of this curve is flat, at one of four distances from 500, so many years tie.
+fn stepped_curve(seed: u64) -> Curve {
+  var rng = random.new(seed), rows = List<(Int, F64, F64)>()
+  for i in 0..6 {
+    age = if i == 3 { 500.0 } else { [500.0, 510.0, 520.0, 900.0][rng.below(4)] }
+    rows += [(3 * i, age, 0.0), (3 * i + 2, age, 0.0)]
+  }
+
+  curve_through(rows)
+}
+
+test "an explanation never ranks a year below one that it ties with" (seed: u64, at: Level) {
+  curve = stepped_curve(seed)
+  finding = linking.date_all(curve, [Sample { letter: :a, age: 500, error: 10 }], at).samples[0]
+  dating = finding.outcome.dating() else panic("undated")
+  years = List.filled_by(18, year => year)
+  weights = years.map(year => dating.odds.weights.get(year - dating.odds.youngest) else 0)
+  chosen = years.filter(year => dating.ranges.any(range => range.has(year)))
+  tied =
+    years.filter(year => not chosen.has(year) and chosen.any(it => weights[it] == weights[year]))
+  words = reason(finding, curve, false)
+  if dating.ranges.size > 1 {
+    is_any_between = tied.any(year => chosen[0] < year < chosen[chosen.size - 1])
+    expect words.contains("less probable") == not is_any_between
+    expect words.contains("best in") == not is_any_between
+    expect words.contains("tie left out") == is_any_between
+  } else {
+    best = (chosen + tied).sorted()
+    are_together = best[best.size - 1] - best[0] + 1 == best.size
+    expect not words.contains("less probable")
+    expect are_together or not words.contains("best matches all lie in one stretch")
+    expect words.contains("steep") or words.contains("tie left out") == not are_together
   }
 }
