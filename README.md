@@ -7,6 +7,14 @@ experimental. It has only been tried in Chromium.
     stet run --watch    # serves it at http://127.0.0.1:8080, and needs Node 22.15 or later
     stet release        # writes the site to site/dist
 
+## Open question
+
+Should the first screen mention a tie? There, 427 BC is left out, though it's exactly as probable as
+505 BC, which is in the oldest range. The page is never to call a year less probable than one that it
+ties with, and yet that screen is to keep "The years between are less probable". So for now, if a tie
+leaves out just one year, that year is only compared with the two ranges that it lies between, and
+427 BC is less probable than every year of those.
+
 ## Using it
 
 - **Drag** the round handle to move the measurement, and a ± handle to change its uncertainty. You
@@ -36,6 +44,7 @@ These must always hold:
   click, tap or drag does its own job.
 - A timber's dates and warnings depend on its own linked samples, and on no other sample.
 - A dated timber is marked "cut off" whenever one of its linked samples is marked so alone.
+- The page never calls a year less probable than one that it ties with.
 - Two dates from one timber are always exactly their ring difference apart, with certainty.
 - Swapping the two choices swaps older and younger, and changes no number.
 - A rounded range contains its exact range, and neither end moves as far as a whole step.
@@ -75,6 +84,9 @@ Dating, for any curve and any samples, before years are rounded:
 - An outermost ring and its linked samples are marked "later than AD 1950" just when that ring's
   ranges have such a year. No other date gets that mark.
 - The count of years in the ranges is right, and so is the count of tied years that were left out.
+- A date counts as split by a tie unless every year between its ranges is less probable than every
+  year in them. If a tie left out just one year, each is only compared with the two ranges that it
+  lies between. That the explanation follows this is only tested.
 - A date has as many cautions as marks, and one more if five or more tied years were left out. That
   they're the right cautions is only tested.
 
@@ -168,7 +180,10 @@ gives way to the example.
   linked sample may lie beyond the curve's end, and that those years weren't tried.
 - **Explanations.** Linking is only said to narrow a date that it shortens with a good fit. With a
   poor fit, the page says that the range is a compromise, and isn't a better date. A steep curve is
-  said to tighten a date, however many years that still has.
+  said to tighten a date, however many years that still has. The years between ranges are only
+  called less probable if they all are. Otherwise the page says that a tie left some out, even if
+  they're too few for a caution. Nor are the best matches said to lie in one stretch if a tie left out
+  another.
 - **An outermost ring later than AD 1950** changes no year and no probability. If any year in its
   ranges is that late, the page says so, and to check the ring counts. That's shown wherever those
   ranges are written, and among each linked sample's cautions, on the page and in the copy.

@@ -61,6 +61,7 @@ test "asking for less probability gives fewer years" {
 }
 
 test "a split is put down to less probable years, unless a tie made it" {
+  // 427 BC ties with 505 BC, but is less probable than all of the two ranges that it lies between.
   tab = open_tab("/")
   expect tab.texts(css(".reason")) == [
     "The curve matches this measurement best in 3 stretches, and the laboratory can't tell them apart. The years between are less probable, so they're left out.",

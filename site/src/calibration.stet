@@ -74,6 +74,36 @@ pub fn Dating.ties_left_out(self) -> Int {
   @odds.weights.count(weight => weight >= waterline) - @year_count()
 }
 
+// A year between two ranges is as probable as one that was included. If a tie left out just one
+// year, as it does for the example's sample A, that year is only compared with those two ranges.
+pub fn Dating.is_split_by_tie(self) -> Bool {
+  // Otherwise, and only then, the years between are all less probable.
+  claim result != every k in 1..@ranges.size {
+    rivals = if @ties_left_out() == 1 { @ranges[k - 1..k + 1] } else { @ranges[..] }
+    every year in @ranges[k - 1].oldest + 1..@ranges[k].youngest {
+      every i, inside in @odds.weights {
+        if is_in(rivals, @odds.youngest + i) { meaning.weight_in(@odds, year) < inside }
+      }
+    }
+  }
+
+  (waterline, is_lone_tie) = (@waterline(), @ties_left_out() == 1)
+  any k in 1..@ranges.size {
+    lowest = if is_lone_tie { @odds.lowest_in(@ranges[k - 1..k + 1]) } else { waterline }
+    any year in @ranges[k - 1].oldest + 1..@ranges[k].youngest {
+      @odds.weights[year - @odds.youngest] >= lowest
+    }
+  }
+}
+
+// The included years, and those that tie with one, are an unbroken run.
+pub fn Dating.is_best_in_one_stretch(self) -> Bool {
+  (weights, waterline) = (@odds.weights, @waterline())
+  from = weights.find_where(it => it >= waterline) else panic("no year is included")
+  to = weights.find_last_where(it => it >= waterline) else from
+  weights[from..to].all(it => it >= waterline)
+}
+
 // Probabilities always add up to one, however badly a reading fits. So there has to be an outcome
 // with no dates, or a reading far from the curve would get a confident one at the curve's end.
 pub type Outcome = dated(Dating) | off_curve | longer_than_curve

@@ -57,6 +57,10 @@ pub fn level(tenths: Level) -> Text { "{tenths / 10}.{tenths % 10}%" }
 pub fn reason(finding: Finding, curve: Curve, has_partners: Bool) -> Text {
   :dated(dating) = finding.outcome else return why_undated(finding)
   if has_partners and finding.alone is :dated(alone) { return effect_of_linking(alone, dating) }
+  if dating.is_split_by_tie() {
+    return "A tie left out some of the years between these ranges. They're just as probable as the last year chosen, but the probability was covered before their turn came."
+  }
+
   [range] = dating.ranges
     else return "The curve matches this measurement best in {dating.ranges.size} stretches, and the laboratory can't tell them apart. The years between are less probable, so they're left out."
 
@@ -66,8 +70,10 @@ pub fn reason(finding: Finding, curve: Curve, has_partners: Bool) -> Text {
     "The curve is steep here, and a steep curve tightens the date. On a flatter stretch, the same measurement would match more years."
   } else if slope < 0.6 and range.year_count() > 4 * finding.sample.error {
     "The curve lingers near this measurement. Wood from any of these years would measure much the same, so the date is vaguer than the measurement."
-  } else {
+  } else if dating.is_best_in_one_stretch() {
     "The best matches all lie in one stretch of the curve."
+  } else {
+    "A tie left out another stretch of the curve, which is just as probable as the last year chosen."
   }
 }
 

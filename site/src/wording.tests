@@ -121,7 +121,15 @@ test "an explanation never ranks a year below one that it ties with" (seed: u64,
     years.filter(year => not chosen.has(year) and chosen.any(it => weights[it] == weights[year]))
   words = reason(finding, curve, false)
   if dating.ranges.size > 1 {
-    is_any_between = tied.any(year => chosen[0] < year < chosen[chosen.size - 1])
+    is_any_between = any k in 1..dating.ranges.size {
+      (younger, older) = (dating.ranges[k - 1], dating.ranges[k])
+      rivals = chosen.filter(it => tied.size > 1 or younger.has(it) or older.has(it))
+      tied.any(
+        year => younger.oldest < year < older.youngest
+          and rivals.any(it => weights[it] == weights[year])
+      )
+    }
+
     expect words.contains("less probable") == not is_any_between
     expect words.contains("best in") == not is_any_between
     expect words.contains("tie left out") == is_any_between
@@ -132,4 +140,12 @@ test "an explanation never ranks a year below one that it ties with" (seed: u64,
     expect are_together or not words.contains("best matches all lie in one stretch")
     expect words.contains("steep") or words.contains("tie left out") == not are_together
   }
+}
+
+test "a tie is named even if it leaves out a single year between two ranges" {
+  // The years 1 to 3 tie, and year 0 is the best.
+  curve = curve_through([(0, 500.0, 0.0), (1, 510.0, 0.0), (3, 510.0, 0.0), (4, 900.0, 0.0)])
+  finding = linking.date_all(curve, [Sample { letter: :a, age: 500, error: 10 }], 700).samples[0]
+  expect spans(finding.outcome, :before_present).starts_with("3–2 cal BP, 0 cal BP")
+  expect reason(finding, curve, false).starts_with("A tie left out some of the years between")
 }
