@@ -127,7 +127,8 @@ Editing a survey, which is the samples, the curves and the settings that are sav
   - An age or uncertainty that was changed by typing, even if it has been dragged since.
   - More or fewer samples than the example has, a bend in the practice curve, or a timber's name.
   - A sample's name, ring count, timber or measurement that isn't the example's. The exception is
-    dragging the first sample's measurement on the practice curve.
+    a dragged measurement of the first sample while the practice curve is in use, even if it was
+    dragged on a pasted one.
 
 And besides, a curve has every year from its first point to its last, and BC and AD have no year
 zero.
@@ -136,7 +137,7 @@ zero.
 
 - They cover the calculations, and not the page around them. It's only tested that what you type or
   drag reaches the survey, that the page dates it with the curve and the probability that you chose,
-  and that it shows and copies the answers rightly. REVIEWS.md has cases where the page goes wrong.
+  and that it shows and copies the answers rightly.
 - The rules for editing don't cover Undo, a reload or another tab. Each replaces the whole survey.
 - They take the curve's age and error at each year as given, so they say nothing of a misread curve.
 - They show that the code follows the formula and the limits in meaning.stet, and not that those are
@@ -157,6 +158,8 @@ zero.
 - Reading a pasted curve. A row that can't be read is refused by its line number.
 - All that the page writes, draws and copies, including percentages, cautions and explanations.
 - Dragging, the keyboard, Undo and saving, including surveys that an earlier version saved.
+- Leaving a field without Enter. Each kind of click, tap and drag is compared in Chromium with the
+  same one after Enter. A phone's on-screen keyboard hasn't been tried.
 
 ### Checked as it runs
 
@@ -204,6 +207,7 @@ gives way to the example.
   that a field already has. In a survey that was saved before typing was recorded, any measurement
   but the example's counts as typed.
 - **Unfinished entries.** What's being typed for a sample is kept if the page is reloaded or closed.
+  A drag applies it as it begins, and a click as it's let go, each as its own step of Undo.
   The paste dialog keeps its rows through Escape, but not through Cancel or a reload.
 - **A saved survey that can't be read** gives way to the example, though a tab that's already open
   keeps what it has. The page says that it couldn't be read, and that the next edit will replace it.
@@ -254,8 +258,9 @@ rounds ranges for a report. Their claims use the definitions in meaning.stet, an
 proofs/. Keep meaning.stet and model.tests apart from the code that they check, however alike they
 look.
 
-The page's state is in bench.stet, viewing.stet and gesture.stet, and its views are in views/. To
-check it all, run `stet prove --thorough`, and then `stet test --thorough --scripts`.
+The page's state is in bench.stet, viewing.stet and gesture.stet, and its views are in views/. There,
+typing.stet applies an entry that a press leaves, and its selectors have to match any new kind of
+control. To check it all, run `stet prove --thorough`, and then `stet test --thorough --scripts`.
 
 It uses Stet's look, icons, tabs, dialog, toasts, shortcuts, uploads, data_table and undo. It leaves
 out four parts that might seem to fit:
