@@ -2,6 +2,7 @@
 import icons { Icon }
 import widgets/tabs
 import ../bench
+import ../sample { max_age, max_error, max_ring }
 import ../timber { Timber }
 import ./typing
 
@@ -59,13 +60,24 @@ view Fields() {
     </div>
     <label>
       "Age, years BP"
-      <input id="age" type="number" value={@sample.age} on.change={bench.make(:typed_age(value))}/>
+      <input
+        id="age"
+        type="number"
+        required
+        min="0"
+        max={max_age}
+        value={@sample.age}
+        on.change={bench.make(:typed_age(value))}
+      />
     </label>
     <label>
       "Uncertainty, ± 1σ"
       <input
         id="error"
         type="number"
+        required
+        min="1"
+        max={max_error}
         value={@sample.error}
         on.change={bench.make(:typed_error(value))}
       />
@@ -81,7 +93,15 @@ view Fields() {
     </label>
     <label>
       "Rings from outside"
-      <input id="ring" type="number" value={@sample.ring} on.change={bench.make(:ring(value))}/>
+      <input
+        id="ring"
+        type="number"
+        required
+        min="0"
+        max={max_ring}
+        value={@sample.ring}
+        on.change={bench.make(:ring(value))}
+      />
     </label>
     <select aria-label="Timber" value={@sample.timber} on.change={bench.make(:timber(value))}>
       for timber in Timber.all {

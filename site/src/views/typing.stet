@@ -1,6 +1,7 @@
 // Keeps an entry that is left without Enter. A field only reports it as it loses the focus, and the
 // browser's own moment for that doesn't always suit.
 import browser
+import page
 import ../bench
 import ../timber { Timber }
 
@@ -57,8 +58,10 @@ fn finish_before_click() {
   if replace(edit @held, none) is some(control) { leave_field_for(control) }
 }
 
+// An entry that isn't valid changes nothing, and is only turned down with a notice if the browser
+// itself moves the focus. So a number's field has to give the browser its limits.
 fn pressed_while_typing(event: Event, selector: Str) -> Element? {
-  if not @is_typing { return none }
+  if not @is_typing or page.exists(":focus:invalid") { return none }
   target = try event.target
   (try target.as<Element>()).closest(selector)
 }

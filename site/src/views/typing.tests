@@ -210,3 +210,25 @@ test "any click or tap that leaves a field does what it would have done after En
 
   expect outcomes[1] == outcomes[0]
 }
+
+test "a click or a drag that leaves a number that makes no sense turns it down, and does its job" {
+  tab = open_tab("/")
+  tab.type("Uncertainty, ± 1σ", "9999")
+  if each(true, false) {
+    tab.click("68.3%")
+    expect tab.texts(css(".level output")) == ["68.3%"]
+  } else {
+    tab.hover("Center of the measurement")
+    tab.pointer_down()
+    point_at_age(tab, 2400)
+    tab.pointer_up()
+    expect measurement(tab) == "2400 ± 15 BP"
+  }
+
+  // The rest of the notice is in the browser's own words.
+  expect becomes_true(
+    2s,
+    () => tab.texts(role(:alert)).any(it => it.starts_with("Uncertainty, ± 1σ: ")),
+  )
+  expect tab.value("Uncertainty, ± 1σ") == "15"
+}
