@@ -20,8 +20,9 @@ test "a doubtful date is marked wherever it's listed" {
   tab.click("Link all by tree rings")
   enter(tab, "Age, years BP", "2750")
   expect tab.texts(css(".results td:nth-child(3)"))[0].ends_with("(cut off by the curve's end)")
-  expect tab.texts(css(".results td:nth-child(4)")).all(text => text.ends_with("(poor fit)"))
-  expect tab.has_text(css(".felling"), "(poor fit)")
+  marks = "(poor fit) (cut off by the curve's end)"
+  expect tab.texts(css(".results td:nth-child(4)")).all(text => text.ends_with(marks))
+  expect tab.has_text(css(".felling"), marks)
 }
 
 test "the copy has a row for each range, and says that the curve is invented" {
