@@ -1,4 +1,4 @@
-import test_tabs { css, open_tab }
+import test_tabs { BrowserTab, css, open_tab }
 import ./reading {
   ages_at, compare, enter, measurement, paste_curve, ranges, years_at, years_under,
 }
@@ -60,20 +60,77 @@ test "asking for less probability gives fewer years" {
   expect ranges(tab) == ["437 BC"] and tab.texts(css(".level output")) == ["1.0%"]
 }
 
-test "a split is put down to less probable years, unless a tie made it" {
-  // 427 BC ties with 505 BC, but is less probable than all of the two ranges that it lies between.
+fn explanation(tab: BrowserTab) -> Text { tab.texts(css(".reason")).join("") }
+
+fn by_curve(stretches: Int) -> Text {
+  "The curve matches this measurement best in {stretches} stretches, and the laboratory can't tell them apart. Less probable years lie between them, and are left out."
+}
+
+const all_by_tie = "A tie alone separates these ranges. Every year between them is just as probable as the last year chosen, but the probability was covered before its turn came."
+
+const some_by_tie = "A tie alone separates some of the ranges. Every year between those is just as probable as the last year chosen, but the probability was covered before its turn came."
+
+test "a wiggle's split is put down to the curve, though one of the years between ties" {
+  // 460 BC ties with the last year chosen.
   tab = open_tab("/")
-  expect tab.texts(css(".reason")) == [
-    "The curve matches this measurement best in 3 stretches, and the laboratory can't tell them apart. The years between are less probable, so they're left out.",
-  ]
+  enter(tab, "Age, years BP", "2200")
+  expect ranges(tab) == ["497–461 BC", "335–255 BC"]
+  expect tab.texts(css(".ranges .share")) == ["28.1%", "67.3%"]
+  expect explanation(tab) == by_curve(2)
+  tab.click("Link by rings")
+  expect tab.is_checked("Link by rings") and explanation(tab) == by_curve(2)
+}
+
+test "the first screen mentions no tie, and doesn't call every year between less probable" {
+  // 427 BC ties with 505 BC.
+  expect explanation(open_tab("/")) == by_curve(3)
+}
+
+test "a few less probable years, or just one, are enough to make another stretch" {
+  // Of the six years between the first two ranges, only 471 BC ties.
+  tab = open_tab("/")
+  enter(tab, "Age, years BP", "2250")
+  expect ranges(tab) == ["517–477 BC", "470–438 BC", "352–327 BC"]
+  expect explanation(tab) == by_curve(3)
+  enter(tab, "Age, years BP", "2290")
+  enter(tab, "Uncertainty, ± 1σ", "60")
+  expect ranges(tab) == ["570–297 BC", "295–259 BC"]
+  expect explanation(tab) == by_curve(2)
+}
+
+test "two ranges with just a tied year between them are one stretch" {
+  // 391 BC ties at the first age, and 676 BC at the second.
+  tab = open_tab("/")
+  enter(tab, "Age, years BP", "2330")
+  expect ranges(tab) == ["547–519 BC", "435–392 BC", "390–357 BC"]
+  expect tab.is_visible("3 separate ranges")
+  expect explanation(tab) == "{by_curve(2)} {some_by_tie}"
+  enter(tab, "Age, years BP", "2464")
+  expect ranges(tab) == ["759–677 BC", "675–589 BC"]
+  expect explanation(tab) == all_by_tie
+}
+
+test "a split within a plateau is put down to a tie alone" {
+  tab = open_tab("/")
   paste_curve(tab, "2000,2000\n2300,2300\n2500,2300\n2800,2600")
   tab.click("68.3%")
   expect ranges(tab) == ["551–405 BC", "350–332 BC"]
   expect tab.texts(css(".ranges .share")) == ["59.5%", "9.0%"]
   expect tab.has_text(css(".answer .alert"), "55 years that were left out are just as probable")
-  expect tab.texts(css(".reason")) == [
-    "A tie left out some of the years between these ranges. They're just as probable as the last year chosen, but the probability was covered before their turn came.",
-  ]
+  expect explanation(tab) == all_by_tie
+}
+
+test "a tie within a plateau doesn't hide the wiggle beside it" {
+  tab = open_tab("/")
+  paste_curve(tab, "2000,2000\n2300,2300\n2500,2300\n2600,2500\n2800,2100")
+  expect ranges(tab) == ["765–747 BC", "555–322 BC"]
+  expect tab.texts(css(".ranges .share")) == ["7.1%", "88.5%"]
+  expect explanation(tab) == by_curve(2)
+  tab.click("68.3%")
+  expect ranges(tab) == ["761–751 BC", "551–406 BC", "350–332 BC"]
+  expect tab.texts(css(".ranges .share")) == ["4.8%", "55.2%", "8.4%"]
+  expect tab.has_text(css(".answer .alert"), "56 years that were left out are just as probable")
+  expect explanation(tab) == "{by_curve(2)} {some_by_tie}"
 }
 
 test "the probability can be from 0.1% to 99.9%" {
