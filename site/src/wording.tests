@@ -2,6 +2,8 @@ import random
 import ./calibration { Reading }
 import ./fixtures { curve_through, line, zigzag }
 import ./linking
+import ./model
+import ./practice { Shape }
 import ./sample { Sample }
 
 fn dated(curve: Curve, readings: [Reading], at: Level) -> Dating {
@@ -110,31 +112,44 @@ fn stepped_curve(seed: u64) -> Curve {
   curve_through(rows)
 }
 
+// Checks what's said of several ranges against the weight of each year between them.
+fn expect_splits_explained(dating: Dating, words: Str) {
+  (stretches, has_tie) = model.splits(dating)
+  expect words.contains("best in {stretches} stretches") == (stretches > 1)
+  expect words.contains("stretch") == (stretches > 1)
+  expect words.lower_ascii().contains("less probable") == (stretches > 1)
+  expect words.contains(" tie") == has_tie
+
+  // Some of the years between may tie, and the curve may have made some of the splits.
+  expect not words.contains("are less probable")
+  expect words.contains("A tie alone separates these ranges") == (stretches == 1)
+  expect words.contains("A tie alone separates some of the ranges") == (stretches > 1 and has_tie)
+}
+
+test "at every age of the practice curve, each split is put down to its own cause" {
+  curve = Curve(Shape {}.knots())
+  at = each(683, 954)
+  for age in 2100..=2760 {
+    finding = linking.date_all(curve, [Sample { letter: :a, age, error: 15 }], at).samples[0]
+    dating = finding.outcome.dating() else panic("undated")
+    if dating.ranges.size > 1 {
+      expect_splits_explained(dating, reason(finding, curve, false))
+    }
+  }
+}
+
 test "an explanation never ranks a year below one that it ties with" (seed: u64, at: Level) {
   curve = stepped_curve(seed)
   finding = linking.date_all(curve, [Sample { letter: :a, age: 500, error: 10 }], at).samples[0]
   dating = finding.outcome.dating() else panic("undated")
-  years = List.filled_by(18, year => year)
-  weights = years.map(year => dating.odds.weights.get(year - dating.odds.youngest) else 0)
-  chosen = years.filter(year => dating.ranges.any(range => range.has(year)))
-  tied =
-    years.filter(year => not chosen.has(year) and chosen.any(it => weights[it] == weights[year]))
   words = reason(finding, curve, false)
   if dating.ranges.size > 1 {
-    is_any_between = any k in 1..dating.ranges.size {
-      (younger, older) = (dating.ranges[k - 1], dating.ranges[k])
-      rivals = chosen.filter(it => tied.size > 1 or younger.has(it) or older.has(it))
-      tied.any(
-        year => younger.oldest < year < older.youngest
-          and rivals.any(it => weights[it] == weights[year])
-      )
-    }
-
-    expect words.contains("less probable") == not is_any_between
-    expect words.contains("best in") == not is_any_between
-    expect words.contains("tie left out") == is_any_between
+    expect_splits_explained(dating, words)
   } else {
-    best = (chosen + tied).sorted()
+    years = List.filled_by(18, year => year)
+    weights = years.map(year => dating.odds.weights.get(year - dating.odds.youngest) else 0)
+    chosen = years.filter(year => dating.ranges.any(range => range.has(year)))
+    best = years.filter(year => chosen.any(it => weights[it] == weights[year]))
     are_together = best[best.size - 1] - best[0] + 1 == best.size
     expect not words.contains("less probable")
     expect are_together or not words.contains("best matches all lie in one stretch")
@@ -147,5 +162,5 @@ test "a tie is named even if it leaves out a single year between two ranges" {
   curve = curve_through([(0, 500.0, 0.0), (1, 510.0, 0.0), (3, 510.0, 0.0), (4, 900.0, 0.0)])
   finding = linking.date_all(curve, [Sample { letter: :a, age: 500, error: 10 }], 700).samples[0]
   expect spans(finding.outcome, :before_present).starts_with("3–2 cal BP, 0 cal BP")
-  expect reason(finding, curve, false).starts_with("A tie left out some of the years between")
+  expect reason(finding, curve, false).starts_with("A tie alone separates these ranges")
 }
