@@ -7,14 +7,6 @@ experimental. It has only been tried in Chromium.
     stet run --watch    # serves it at http://127.0.0.1:8080, and needs Node 22.15 or later
     stet release        # writes the site to site/dist
 
-## Open question
-
-Should the first screen mention a tie? There, 427 BC is left out, though it's exactly as probable as
-505 BC, which is in the oldest range. The page is never to call a year less probable than one that it
-ties with, and yet that screen is to keep "The years between are less probable". So for now, if a tie
-leaves out just one year, that year is only compared with the two ranges that it lies between, and
-427 BC is less probable than every year of those.
-
 ## Using it
 
 - **Drag** the round handle to move the measurement, and a ± handle to change its uncertainty. You
@@ -44,6 +36,10 @@ These must always hold:
   click, tap or drag does its own job.
 - A timber's dates and warnings depend on its own linked samples, and on no other sample.
 - A dated timber is marked "cut off" whenever one of its linked samples is marked so alone.
+- Whenever a less probable year lies between two ranges of a sample that is dated by itself, the
+  explanation puts that split down to the curve.
+- A split is put down to a tie just when every year between the two ranges ties with the last one
+  chosen.
 - The page never calls a year less probable than one that it ties with.
 - Two dates from one timber are always exactly their ring difference apart, with certainty.
 - Swapping the two choices swaps older and younger, and changes no number.
@@ -84,9 +80,9 @@ Dating, for any curve and any samples, before years are rounded:
 - An outermost ring and its linked samples are marked "later than AD 1950" just when that ring's
   ranges have such a year. No other date gets that mark.
 - The count of years in the ranges is right, and so is the count of tied years that were left out.
-- A date counts as split by a tie unless every year between its ranges is less probable than every
-  year in them. If a tie left out just one year, each is only compared with the two ranges that it
-  lies between. That the explanation follows this is only tested.
+- A date has one stretch, and another for each two neighboring ranges that have a less probable year
+  between them. It has fewer stretches than ranges just when every year between some two neighbors
+  ties with the last one chosen. That the explanation follows this is only tested.
 - A date has as many cautions as marks, and one more if five or more tied years were left out. That
   they're the right cautions is only tested.
 
@@ -156,7 +152,9 @@ zero.
   Rounded ranges in random surveys are checked against the plain model.
 - That a curve runs straight between its points.
 - Reading a pasted curve. A row that can't be read is refused by its line number.
-- All that the page writes, draws and copies, including percentages, cautions and explanations.
+- All that the page writes, draws and copies, including percentages, cautions and explanations. The
+  explanation of several ranges is checked against the plain model, at each age of the practice curve
+  at ± 15, and on random curves of plateaus.
 - Dragging, the keyboard, Undo and saving, including surveys that an earlier version saved.
 - Leaving a field without Enter. Each kind of click, tap and drag is compared in Chromium with the
   same one after Enter. A phone's on-screen keyboard hasn't been tried.
@@ -183,10 +181,14 @@ gives way to the example.
   linked sample may lie beyond the curve's end, and that those years weren't tried.
 - **Explanations.** Linking is only said to narrow a date that it shortens with a good fit. With a
   poor fit, the page says that the range is a compromise, and isn't a better date. A steep curve is
-  said to tighten a date, however many years that still has. The years between ranges are only
-  called less probable if they all are. Otherwise the page says that a tie left some out, even if
-  they're too few for a caution. Nor are the best matches said to lie in one stretch if a tie left out
-  another.
+  said to tighten a date, however many years that still has. A single range isn't said to hold all
+  the best matches if a tie left out another stretch.
+- **Several ranges,** of a sample that isn't linked with others. The curve separates two neighbors if
+  any year between them is less probable than the last year chosen. Otherwise a tie alone does, and
+  they count as one *stretch*. With two or more stretches, the page says how many, and that less
+  probable years lie between them, though not that all of those years are. If a tie alone separates
+  any two neighbors, it then says so, even of too few years for a caution. Otherwise this explanation
+  mentions no tie.
 - **An outermost ring later than AD 1950** changes no year and no probability. If any year in its
   ranges is that late, the page says so, and to check the ring counts. That's shown wherever those
   ranges are written, and among each linked sample's cautions, on the page and in the copy.

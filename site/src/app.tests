@@ -218,6 +218,7 @@ test "a jagged curve with thousands of ranges doesn't freeze the page" {
   tab.click("Remove this sample")
   paste_curve(tab, List.filled_by(100_001, i => "{i},{2290 + i % 2 * 900}").join("\n"))
   expect tab.texts(css(".answer h2")) == ["47,701 separate ranges"]
+  expect explanation(tab) == by_curve(47_701)
 }
 
 test "the busiest page fits a phone" {

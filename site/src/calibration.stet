@@ -74,26 +74,28 @@ pub fn Dating.ties_left_out(self) -> Int {
   @odds.weights.count(weight => weight >= waterline) - @year_count()
 }
 
-// A year between two ranges is as probable as one that was included. If a tie left out just one
-// year, as it does for the example's sample A, that year is only compared with those two ranges.
-pub fn Dating.is_split_by_tie(self) -> Bool {
-  // Otherwise, and only then, the years between are all less probable.
-  claim result != every k in 1..@ranges.size {
-    rivals = if @ties_left_out() == 1 { @ranges[k - 1..k + 1] } else { @ranges[..] }
-    every year in @ranges[k - 1].oldest + 1..@ranges[k].youngest {
-      every i, inside in @odds.weights {
-        if is_in(rivals, @odds.youngest + i) { meaning.weight_in(@odds, year) < inside }
-      }
-    }
+// Neighboring ranges count as one stretch if a tie alone separates them.
+pub fn Dating.stretch_count(self) -> Int {
+  // The curve starts another stretch wherever a year between two ranges is less probable than the
+  // last year chosen.
+  claim result == 1 + range_list(1, @ranges.size).count(k => meaning.is_split_by_curve(self, k))
+
+  // One less probable year is enough, however many others tie.
+  claim (result > 1) == any k in 1..@ranges.size { meaning.is_split_by_curve(self, k) }
+
+  // There are fewer stretches than ranges just when every year between some two ranges ties.
+  claim (result < @ranges.size) == any k in 1..@ranges.size { meaning.is_split_by_tie(self, k) }
+
+  waterline = @waterline()
+  var count = 1
+  for k in 1..@ranges.size {
+    invariant count <= k and (count < k) == any j in 1..k { meaning.is_split_by_tie(self, j) }
+
+    (from, to) = (@ranges[k - 1].oldest + 1, @ranges[k].youngest)
+    if any year in from..to { @odds.weights[year - @odds.youngest] < waterline } { count += 1 }
   }
 
-  (waterline, is_lone_tie) = (@waterline(), @ties_left_out() == 1)
-  any k in 1..@ranges.size {
-    lowest = if is_lone_tie { @odds.lowest_in(@ranges[k - 1..k + 1]) } else { waterline }
-    any year in @ranges[k - 1].oldest + 1..@ranges[k].youngest {
-      @odds.weights[year - @odds.youngest] >= lowest
-    }
-  }
+  count
 }
 
 // The included years, and those that tie with one, are an unbroken run.

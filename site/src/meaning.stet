@@ -97,6 +97,28 @@ pub spec fn is_cut_off(dating: Dating, curve: Curve, readings: [Reading]) -> Boo
   }
 }
 
+// Some year between range `k` and the one before is less probable than every year that was chosen.
+pub spec fn is_split_by_curve(dating: Dating, k: Int) -> Bool {
+  require 1 <= k < dating.ranges.size
+
+  any year in dating.ranges[k - 1].oldest + 1..dating.ranges[k].youngest {
+    every i, inside in dating.odds.weights {
+      if is_in(dating.ranges, dating.odds.youngest + i) { weight_in(dating.odds, year) < inside }
+    }
+  }
+}
+
+// Every year between range `k` and the one before is just as probable as one that was chosen.
+pub spec fn is_split_by_tie(dating: Dating, k: Int) -> Bool {
+  require 1 <= k < dating.ranges.size
+
+  every year in dating.ranges[k - 1].oldest + 1..dating.ranges[k].youngest {
+    any i, inside in dating.odds.weights {
+      is_in(dating.ranges, dating.odds.youngest + i) and weight_in(dating.odds, year) == inside
+    }
+  }
+}
+
 // The 5% points of chi-squared, for one to eleven degrees of freedom.
 const five_percent_points: List<F64> = [
   3.84, 5.99, 7.81, 9.49, 11.07, 12.59, 14.07, 15.51, 16.92, 18.31, 19.68,

@@ -48,9 +48,9 @@ pub fn wrong_years(dating: Dating, knots: [Knot], samples: [Sample]) -> List<Int
 // Counts a date's stretches, and says whether a tie alone separates any two neighboring ranges. The
 // curve separates them if any year between is less probable than the last year chosen.
 pub fn splits(dating: Dating) -> (Int, Bool) {
-  weights = dating.odds.weights
-  chosen = List.filled_by(weights.size, i => i)
-    .filter(i => dating.ranges.any(it => it.youngest <= dating.odds.youngest + i <= it.oldest))
+  (first, weights) = (dating.odds.youngest, dating.odds.weights)
+  places = List.filled_by(weights.size, i => i)
+  chosen = places.filter(i => dating.ranges.any(it => it.youngest <= first + i <= it.oldest))
   last = chosen.map(i => weights[i]).min() else panic("no year is chosen")
   var stretches = 1, has_tie = false
   for k in 1..chosen.size {

@@ -57,13 +57,7 @@ pub fn level(tenths: Level) -> Text { "{tenths / 10}.{tenths % 10}%" }
 pub fn reason(finding: Finding, curve: Curve, has_partners: Bool) -> Text {
   :dated(dating) = finding.outcome else return why_undated(finding)
   if has_partners and finding.alone is :dated(alone) { return effect_of_linking(alone, dating) }
-  if dating.is_split_by_tie() {
-    return "A tie left out some of the years between these ranges. They're just as probable as the last year chosen, but the probability was covered before their turn came."
-  }
-
-  [range] = dating.ranges
-    else return "The curve matches this measurement best in {dating.ranges.size} stretches, and the laboratory can't tell them apart. The years between are less probable, so they're left out."
-
+  [range] = dating.ranges else return why_split(dating)
   rise = (curve.at(range.oldest).age - curve.at(range.youngest).age).abs()
   slope = rise / F64(range.year_count())
   if slope > 1.5 {
@@ -75,6 +69,19 @@ pub fn reason(finding: Finding, curve: Curve, has_partners: Bool) -> Text {
   } else {
     "A tie left out another stretch of the curve, which is just as probable as the last year chosen."
   }
+}
+
+fn why_split(dating: Dating) -> Text {
+  stretches = dating.stretch_count()
+  tied = "is just as probable as the last year chosen, but the probability was covered before its turn came."
+  if stretches == 1 {
+    return "A tie alone separates these ranges. Every year between them {tied}"
+  }
+
+  // Some of the years between two stretches may tie, so they aren't all called less probable.
+  by_curve = "The curve matches this measurement best in {stretches} stretches, and the laboratory can't tell them apart. Less probable years lie between them, and are left out."
+  if stretches == dating.ranges.size { return by_curve }
+  "{by_curve} A tie alone separates some of the ranges. Every year between those {tied}"
 }
 
 fn effect_of_linking(alone: Dating, linked: Dating) -> Text {
