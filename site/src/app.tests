@@ -1,7 +1,6 @@
 import test_tabs { BrowserTab, css, open_tab }
-import ./reading {
-  ages_at, compare, enter, measurement, paste_curve, ranges, years_at, years_under,
-}
+import ./screen { ages_at, measurement, ranges, years_at, years_under }
+import ./steps { compare, enter, paste_curve }
 
 with test_tabs
 

@@ -1,6 +1,7 @@
 import random
 import test_tabs { css, open_tab }
-import ./reading { enter, measurement, paste_curve, point_at_age, ranges }
+import ./screen { measurement, ranges, table_column }
+import ./steps { enter, hold, paste_curve, point_at_age }
 
 with test_tabs
 
@@ -42,8 +43,7 @@ test "a name that is still being typed outlasts a reload" {
 test "a change in another tab ends a drag here, and isn't overwritten or undone" {
   (first, second) = (open_tab("/"), open_tab("/"))
   enter(first, "Uncertainty, ± 1σ", "16")
-  first.hover("Center of the measurement")
-  first.pointer_down()
+  hold(first, "Center of the measurement")
   point_at_age(first, 2600)
   enter(second, "Age, years BP", "2455")
   point_at_age(first, 2650)
@@ -255,7 +255,7 @@ test "Undo, Redo and saving agree with a plain list of every state" {
     }
 
     if next != states[at] { (states, at) = (states[..at + 1] + [next], at + 1) }
-    expect tab.texts(css(".results td:nth-child(2)")).map(it => it.cut(' ').0.to_int())
+    expect table_column(tab, "Measurement").map(it => it.cut(' ').0.to_int())
       == next.ages.map(age => some(age))
     expect tab.value("Age, years BP") == "{next.ages[next.selected]}"
     expect tab.is_disabled("Undo") == (at == 0)

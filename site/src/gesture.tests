@@ -1,16 +1,12 @@
 import test_tabs { BrowserTab, css, open_tab }
-import ./reading { ages_at, measurement, paste_curve, point_at_age, ranges }
+import ./screen { ages_at, measurement, ranges }
+import ./steps { drag_to_age, hold, paste_curve, point_at_age }
 
 with test_tabs
 
-fn press_handle(tab: BrowserTab, handle: Str) {
-  tab.hover("{handle} of the measurement")
-  tab.pointer_down()
-}
-
 test "the dates follow the center while it's dragged, and the drag is one step of Undo" {
   tab = open_tab("/")
-  press_handle(tab, "Center")
+  hold(tab, "Center of the measurement")
   point_at_age(tab, 2600)
   expect ranges(tab) == ["813–791 BC"]
   point_at_age(tab, 2455)
@@ -24,11 +20,9 @@ test "the dates follow the center while it's dragged, and the drag is one step o
 
 test "either edge sets the uncertainty, which stops at 1" {
   tab = open_tab("/")
-  press_handle(tab, "Upper edge")
-  point_at_age(tab, 2410)
-  tab.pointer_up()
+  drag_to_age(tab, "Upper edge of the measurement", 2410)
   expect measurement(tab) == "2290 ± 60 BP"
-  press_handle(tab, "Lower edge")
+  hold(tab, "Lower edge of the measurement")
   point_at_age(tab, 2250)
   expect measurement(tab) == "2290 ± 20 BP"
   point_at_age(tab, 2500)
@@ -37,7 +31,7 @@ test "either edge sets the uncertainty, which stops at 1" {
 
 test "a drag off the top stops at the axis's end, and the axis waits for it to be let go" {
   tab = open_tab("/")
-  press_handle(tab, "Center")
+  hold(tab, "Center of the measurement")
   point_at_age(tab, 2900)
   expect measurement(tab) == "2800 ± 15 BP" and ages_at(tab, ".beam") == [2800, 2800]
   tab.pointer_up()
@@ -47,7 +41,7 @@ test "a drag off the top stops at the axis's end, and the axis waits for it to b
 
 test "Escape or Undo in the middle of a drag puts the measurement back for good" {
   tab = open_tab("/")
-  press_handle(tab, "Center")
+  hold(tab, "Center of the measurement")
   point_at_age(tab, 2600)
   tab.press(each("escape", "ctrl+z"))
   point_at_age(tab, 2500)
@@ -88,8 +82,7 @@ test "a touch that the browser cancels puts a slider back" {
 test "a drag whose pin has vanished doesn't come back with its old axes" {
   tab = open_tab("/")
   tab.click("Link all by tree rings")
-  tab.hover("Ring of sample C")
-  tab.pointer_down()
+  hold(tab, "Ring of sample C")
   tab.press("ctrl+z")
   tab.pointer_up()
   paste_curve(tab, "3000,3000\n2000,2000")

@@ -1,5 +1,6 @@
 import test_tabs { css, open_tab, role }
-import ../reading { enter, measurement, ranges, years_under }
+import ../screen { measurement, ranges, years_under }
+import ../steps { enter }
 
 with test_tabs
 

@@ -1,7 +1,8 @@
 // These tests check that each story comes true.
 import random
 import test_tabs { BrowserTab, css, open_tab }
-import ../reading { enter, gaps, measurement, order, paste_curve, point_at_age, ranges }
+import ../screen { gaps, measurement, order, ranges }
+import ../steps { drag_to_age, enter, paste_curve }
 
 with test_tabs
 
@@ -81,17 +82,10 @@ test "someone who only follows the stories is never asked" {
   }
 }
 
-fn drag_center_to(tab: BrowserTab, age: Int) {
-  tab.hover("Center of the measurement")
-  tab.pointer_down()
-  point_at_age(tab, age)
-  tab.pointer_up()
-}
-
 test "a typed age is work through a drag and a reload, until a lesson replaces it" {
   tab = open_tab("/")
   enter(tab, "Age, years BP", "2412")
-  drag_center_to(tab, 2420)
+  drag_to_age(tab, "Center of the measurement", 2420)
   tab.reload()
   tab.click("A lucky sample")
   tab.click("Cancel")
@@ -99,7 +93,7 @@ test "a typed age is work through a drag and a reload, until a lesson replaces i
   tab.click("A lucky sample")
   tab.click("Replace")
   expect measurement(tab) == "2600 ± 15 BP"
-  drag_center_to(tab, 2500)
+  drag_to_age(tab, "Center of the measurement", 2500)
   expect measurement(tab) == "2500 ± 15 BP"
   tab.click("Three answers")
   expect tab.count(css("dialog")) == 0 and measurement(tab) == "2290 ± 15 BP"
@@ -178,7 +172,7 @@ test "a number that is still in its field is work too, by mouse or by finger" {
   tab.type(field, "2300")
   match interruption {
     :nothing => {}
-    :mouse_drag => drag_center_to(tab, 2310)
+    :mouse_drag => drag_to_age(tab, "Center of the measurement", 2310)
     :finger_drag => {
       tab.finger_down("Center of the measurement", 14.0, 14.0)
       tab.finger_move("Center of the measurement", 14.0, 4.0)

@@ -1,5 +1,6 @@
 import test_tabs { css, open_tab }
-import ../reading { enter, paste_curve, ranges }
+import ../screen { ranges }
+import ../steps { enter, paste_curve }
 
 with test_tabs
 

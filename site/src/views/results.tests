@@ -1,27 +1,28 @@
 import test_tabs { BrowserTab, css, open_tab, role }
-import ../reading { compare, enter, gaps, link_two_timbers, paste_curve, ranges }
+import ../screen { gaps, ranges, table_column }
+import ../steps { compare, enter, link_two_timbers, measure, paste_curve }
 
 with test_tabs
 
 test "the table sets each sample's own ranges beside its linked ones" {
   tab = open_tab("/")
-  expect tab.texts(css(".results td:nth-child(4)")) == ["Not linked", "Not linked", "Not linked"]
+  expect table_column(tab, "Linked") == ["Not linked", "Not linked", "Not linked"]
   tab.click("Link all by tree rings")
-  expect tab.texts(css(".results td:nth-child(3)")) == [
+  expect table_column(tab, "Alone") == [
     "533–505 BC, 454–428 BC, 373–340 BC",
     "512–448 BC, 345–307 BC, 289–263 BC",
     "559–525 BC, 431–367 BC",
   ]
-  expect tab.texts(css(".results td:nth-child(4)")) == ["449–429 BC", "489–469 BC", "554–534 BC"]
+  expect table_column(tab, "Linked") == ["449–429 BC", "489–469 BC", "554–534 BC"]
 }
 
 test "a doubtful date is marked wherever it's listed" {
   tab = open_tab("/")
   tab.click("Link all by tree rings")
   enter(tab, "Age, years BP", "2750")
-  expect tab.texts(css(".results td:nth-child(3)"))[0].ends_with("(cut off by the curve's end)")
+  expect table_column(tab, "Alone")[0].ends_with("(cut off by the curve's end)")
   marks = "(poor fit) (cut off by the curve's end)"
-  expect tab.texts(css(".results td:nth-child(4)")).all(text => text.ends_with(marks))
+  expect table_column(tab, "Linked").all(text => text.ends_with(marks))
   expect tab.has_text(css(".felling"), marks)
 }
 
@@ -95,8 +96,7 @@ test "the table and the copy follow the probability and the way of counting year
   tab = open_tab("/")
   tab.click("68.3%")
   tab.click("cal BP")
-  expect tab.texts(css(".results td:nth-child(3)"))[0]
-    == "2472–2463 cal BP, 2395–2382 cal BP, 2315–2296 cal BP"
+  expect table_column(tab, "Alone")[0] == "2472–2463 cal BP, 2395–2382 cal BP, 2315–2296 cal BP"
   tab.click("Copy for a spreadsheet")
   expect clipboard_text.read(tab.copied() else "")[1][6..9].join("|")
     == "68.3%|2472 cal BP|2463 cal BP"
@@ -117,9 +117,7 @@ test "twelve linked samples are judged by the limit for twelve" {
   // Chi-squared is 17.28 or 20.28, and the limit is 19.68.
   (miss, mark) = each((12, ""), (13, " (poor fit)"))
   for i, letter in tab.texts(role(:tab)) {
-    tab.click("Select sample {letter}")
-    enter(tab, "Age, years BP", "{if i < 6 { 2000 + miss } else { 2000 - miss }}")
-    enter(tab, "Uncertainty, ± 1σ", "10")
+    measure(tab, letter, if i < 6 { 2000 + miss } else { 2000 - miss }, 10)
     enter(tab, "Rings from outside", "0")
   }
 
@@ -138,8 +136,7 @@ test "the table and the copy say which timber each sample is in, by a name that 
   tab.click("Link by rings")
   tab.reload()
   north = "Timber 2: North mound"
-  expect tab.texts(css(".results td:nth-child(5)"))
-    == ["Timber 1", "Timber 1", "Timber 1", north, north, "None"]
+  expect table_column(tab, "Timber") == ["Timber 1", "Timber 1", "Timber 1", north, north, "None"]
   tab.click("Link by rings")
   tab.click("Copy for a spreadsheet")
   rows = clipboard_text.read(tab.copied() else "")
@@ -166,10 +163,6 @@ fn expect_whole_ranges(tab: BrowserTab, count: Int) {
   expect not tab.overflows_horizontally(css("html"))
 }
 
-fn alone(tab: BrowserTab) -> List<Text> { tab.texts(css(".results td:nth-child(3)")) }
-
-fn linked(tab: BrowserTab) -> List<Text> { tab.texts(css(".results td:nth-child(4)")) }
-
 fn chosen_rounding(tab: BrowserTab) -> List<Text> {
   tab.texts(css(".results button[aria-pressed=true]"))
 }
@@ -189,7 +182,7 @@ test "the table is rounded to 10 years and says so, until Exact is chosen again"
   before = tab.screen()
   expect chosen_rounding(tab) == ["Exact"] and tab.count(css(".rounding-note")) == 0
   tab.click("10")
-  expect alone(tab) == example_in_tens and ranges(tab)[0] == "533–505 BC"
+  expect table_column(tab, "Alone") == example_in_tens and ranges(tab)[0] == "533–505 BC"
   expect tab.texts(css(".rounding-note"))
     == ["Rounded outward to 10 years. The probabilities are still those of the exact ranges."]
   tab.click("Exact")
@@ -202,8 +195,9 @@ test "linked dates are rounded to 5 years, and nothing outside the table changes
   compare(tab, "Timber 1", "Sample B: Beam, middle wood")
   before = tab.screen().cut_text("All the dates").0
   tab.click("5")
-  expect linked(tab) == ["450–425 BC", "490–465 BC", "555–530 BC"]
-  expect alone(tab)[0] == "535–505 BC, 455–425 BC, 375–340 BC" and not says_left_exact(tab)
+  expect table_column(tab, "Linked") == ["450–425 BC", "490–465 BC", "555–530 BC"]
+  expect table_column(tab, "Alone")[0] == "535–505 BC, 455–425 BC, 375–340 BC"
+    and not says_left_exact(tab)
   expect tab.texts(css(".felling b")) == ["444–424 BC"]
   expect tab.screen().cut_text("All the dates").0 == before
 }
@@ -213,55 +207,55 @@ test "linked dates stay exact if rounding would change their ring spacing" {
   tab = open_tab("/")
   tab.click("Count the rings")
   tab.click("10")
-  expect linked(tab) == ["449–429 BC", "489–469 BC", "554–534 BC"]
-  expect alone(tab) == example_in_tens and says_left_exact(tab)
+  expect table_column(tab, "Linked") == ["449–429 BC", "489–469 BC", "554–534 BC"]
+  expect table_column(tab, "Alone") == example_in_tens and says_left_exact(tab)
 }
 
 test "rounding doesn't join two ranges across an excluded year" {
   tab = open_tab("/")
   enter(tab, "Uncertainty, ± 1σ", "60")
   tab.click("10")
-  expect alone(tab)[0] == "570–297 BC, 295–250 BC" and says_left_exact(tab)
+  expect table_column(tab, "Alone")[0] == "570–297 BC, 295–250 BC" and says_left_exact(tab)
 }
 
 test "cal BP is rounded in its own numbers" {
   tab = open_tab("/")
   tab.click("10")
   tab.click("cal BP")
-  expect alone(tab)[0] == "2490–2450 cal BP, 2410–2370 cal BP, 2330–2280 cal BP"
-  expect alone(tab)[2] == "2510–2470 cal BP, 2380–2310 cal BP"
+  expect table_column(tab, "Alone")[0] == "2490–2450 cal BP, 2410–2370 cal BP, 2330–2280 cal BP"
+  expect table_column(tab, "Alone")[2] == "2510–2470 cal BP, 2380–2310 cal BP"
 }
 
 test "rounding gives no year zero" {
   tab = open_tab("/")
   paste_curve(tab, "0,0,0\n20000,20000,0")
-  for (letter, age) in [("A", 1926), ("B", 1972), ("C", 1950)] {
-    tab.click("Select sample {letter}")
-    enter(tab, "Age, years BP", "{age}")
-    enter(tab, "Uncertainty, ± 1σ", "10")
-  }
+  for (letter, age) in [("A", 1926), ("B", 1972), ("C", 1950)] { measure(tab, letter, age, 10) }
 
-  expect alone(tab) == ["AD 4–43", "43–4 BC", "21 BC–AD 19"]
+  expect table_column(tab, "Alone") == ["AD 4–43", "43–4 BC", "21 BC–AD 19"]
   tab.click("10")
-  expect alone(tab) == ["AD 1–50", "50–1 BC", "30 BC–AD 20"] and not says_left_exact(tab)
+  expect table_column(tab, "Alone") == ["AD 1–50", "50–1 BC", "30 BC–AD 20"]
+    and not says_left_exact(tab)
 }
 
 test "an end at the curve's end is left exact, and keeps its mark" {
   tab = open_tab("/")
   enter(tab, "Age, years BP", "2760")
-  expect alone(tab)[0] == "901–857 BC (cut off by the curve's end)" and not says_left_exact(tab)
+  expect table_column(tab, "Alone")[0] == "901–857 BC (cut off by the curve's end)"
+    and not says_left_exact(tab)
   tab.click("10")
-  expect alone(tab)[0] == "901–850 BC (cut off by the curve's end)" and says_left_exact(tab)
+  expect table_column(tab, "Alone")[0] == "901–850 BC (cut off by the curve's end)"
+    and says_left_exact(tab)
   enter(tab, "Age, years BP", "5000")
-  expect alone(tab)[..2] == ["No date", example_in_tens[1]] and not says_left_exact(tab)
+  expect table_column(tab, "Alone")[..2] == ["No date", example_in_tens[1]]
+    and not says_left_exact(tab)
 }
 
 test "a single year widens to a step, unless it's round" {
   tab = open_tab("/")
   tab.type("Probability to cover", "1")
-  expect alone(tab) == ["437 BC", "482 BC", "545 BC"]
+  expect table_column(tab, "Alone") == ["437 BC", "482 BC", "545 BC"]
   tab.click("5")
-  expect alone(tab) == ["440–435 BC", "485–480 BC", "545 BC"]
+  expect table_column(tab, "Alone") == ["440–435 BC", "485–480 BC", "545 BC"]
 }
 
 test "rounding isn't work, isn't undone or saved, and outlasts a Try button" {
@@ -269,12 +263,13 @@ test "rounding isn't work, isn't undone or saved, and outlasts a Try button" {
   tab.click("10")
   expect tab.is_disabled("Undo")
   tab.click("Which came first?")
-  expect tab.count(css("dialog")) == 0 and alone(tab) == example_in_tens
+  expect tab.count(css("dialog")) == 0 and table_column(tab, "Alone") == example_in_tens
   expect gaps(tab)[0] == "88–158 years younger (22.3%)"
   tab.click("Undo")
-  expect chosen_rounding(tab) == ["10"] and alone(tab) == example_in_tens
+  expect chosen_rounding(tab) == ["10"] and table_column(tab, "Alone") == example_in_tens
   tab.reload()
-  expect chosen_rounding(tab) == ["Exact"] and alone(tab)[2] == "559–525 BC, 431–367 BC"
+  expect chosen_rounding(tab) == ["Exact"]
+    and table_column(tab, "Alone")[2] == "559–525 BC, 431–367 BC"
 }
 
 test "the keyboard chooses the rounding" {
@@ -285,7 +280,7 @@ test "the keyboard chooses the rounding" {
   expect chosen_rounding(tab) == ["5"]
   tab.press("tab")
   tab.press("space")
-  expect alone(tab) == example_in_tens
+  expect table_column(tab, "Alone") == example_in_tens
 }
 
 // The From, To, Probability and Rounding of each row.

@@ -2,8 +2,9 @@ import json
 import random
 import test_tabs { BrowserTab, css, open_tab }
 import ../curve { Curve }
-import ../reading { ages_at, paste_curve, point_at_age, ranges, years_at }
 import ../survey { Survey }
+import ../screen { ages_at, ranges, years_at }
+import ../steps { hold, paste_curve, point_at_age }
 
 with test_tabs
 
@@ -19,8 +20,7 @@ test "with no wiggles there is one range, until the curve is reset" {
 test "pulling the plateau down to the measurement adds a range there" {
   tab = open_tab("/")
   tab.click("Shape the curve")
-  tab.hover("Curve at 701 BC")
-  tab.pointer_down()
+  hold(tab, "Curve at 701 BC")
   point_at_age(tab, 2400, bc: 701)
   point_at_age(tab, 2290, bc: 701)
   tab.pointer_up()

@@ -1,6 +1,7 @@
 import test_tabs { BrowserTab, css, open_tab }
 import extra/data_table/clipboard_text
-import ../reading { compare, enter, link_two_timbers, ranges, years_under }
+import ../screen { ranges, table_column, years_under }
+import ../steps { compare, enter, hold, link_at_ring, link_two_timbers, measure }
 
 with test_tabs
 
@@ -15,8 +16,7 @@ test "the timber shows the gaps between linked samples, and dates its outermost 
 test "dragging a pin past another changes that sample's ring, and the dates keep the new spacing" {
   tab = open_tab("/")
   tab.click("Link all by tree rings")
-  tab.hover("Ring of sample C")
-  tab.pointer_down()
+  hold(tab, "Ring of sample C")
 
   // The timber shows 150 rings, so this is ring 30.
   tab.point_at(css(".timber"), 0.8 * tab.bounding_box(css(".timber")).width, 30.0)
@@ -52,8 +52,7 @@ test "an age that is still being typed isn't lost when a finger takes another sa
   tab.type("Age, years BP", "2300")
   tab.finger_down("Ring of sample C", 14.0, 14.0)
   tab.finger_up()
-  expect tab.texts(css(".results td:nth-child(2)"))
-    == ["2300 ± 15 BP", "2220 ± 20 BP", "2355 ± 20 BP"]
+  expect table_column(tab, "Measurement") == ["2300 ± 15 BP", "2220 ± 20 BP", "2355 ± 20 BP"]
 }
 
 test "an outermost ring that passes AD 1950 warns itself and its own samples, and moves no year" {
@@ -71,9 +70,9 @@ test "an outermost ring that passes AD 1950 warns itself and its own samples, an
   expect tab.texts(css(".felling b")) == ["AD 1758–1786, AD 1837–1863, AD 1918–1951{mark}"]
   expect ranges(tab) == ["533–505 BC", "454–428 BC", "373–340 BC"]
   expect tab.texts(css(".answer .alert")) == [caution]
-  expect tab.texts(css(".results td:nth-child(4)"))
+  expect table_column(tab, "Linked")
     == ["533–505 BC, 454–428 BC, 373–340 BC{mark}", "Not linked", "Not linked"]
-  expect tab.texts(css(".results td:nth-child(3)")).all(it => not it.contains("1950"))
+  expect table_column(tab, "Alone").all(it => not it.contains("1950"))
   tab.click("Copy for a spreadsheet")
   warned = clipboard_text.read(tab.copied() else "").filter(row => row[10] == caution)
   expect warned.map(row => row[0]) == ["A", "A", "A", "", "", ""]
@@ -88,26 +87,15 @@ test "an outermost ring that passes AD 1950 warns itself and its own samples, an
 
 const cut_off = " (cut off by the curve's end)"
 
-// Links A as it is, and B with these numbers. B is left selected.
-fn link_a_and_b(tab: BrowserTab, age: Int, error: Int, ring: Int) {
-  tab.click("Link by rings")
-  tab.click("Select sample B")
-  enter(tab, "Age, years BP", "{age}")
-  enter(tab, "Uncertainty, ± 1σ", "{error}")
-  enter(tab, "Rings from outside", "{ring}")
-  tab.click("Link by rings")
-}
-
-fn linked_dates(tab: BrowserTab) -> List<Text> { tab.texts(css(".results td:nth-child(4)")) }
-
 test "a timber is marked as cut off for as long as it has a sample that is cut off alone" {
   caution = "A linked sample may lie beyond the curve's end, and those years weren't tried."
   tab = open_tab("/")
-  link_a_and_b(tab, 2750, 30, 425)
+  tab.click("Link by rings")
+  measure(tab, "B", 2750, 30)
+  link_at_ring(tab, 425)
   expect tab.texts(css(".felling b")) == ["449–423 BC{cut_off}"]
-  expect linked_dates(tab) == ["454–428 BC{cut_off}", "874–848 BC{cut_off}", "Not linked"]
-  expect tab.texts(css(".results td:nth-child(3)")).map(it => it.ends_with(cut_off))
-    == [false, true, false]
+  expect table_column(tab, "Linked") == ["454–428 BC{cut_off}", "874–848 BC{cut_off}", "Not linked"]
+  expect table_column(tab, "Alone").map(it => it.ends_with(cut_off)) == [false, true, false]
   tab.click("Copy for a spreadsheet")
   warned = clipboard_text.read(tab.copied() else "")[1..].filter(row => row[10] != "")
   expect warned.map(row => row[..1] + row[7..11]) == [
@@ -123,23 +111,26 @@ test "a timber is marked as cut off for as long as it has a sample that is cut o
   }
 
   tab.type("Timber", "Timber 2")
-  expect linked_dates(tab)[0] == "533–505 BC, 454–428 BC, 373–340 BC"
+  expect table_column(tab, "Linked")[0] == "533–505 BC, 454–428 BC, 373–340 BC"
   expect tab.texts(css(".felling b")).map(it => it.ends_with(cut_off)) == [false, true]
 }
 
 test "a sample that is cut off at the curve's young end marks its timber too" {
   tab = open_tab("/")
-  enter(tab, "Age, years BP", "2130")
-  enter(tab, "Uncertainty, ± 1σ", "20")
-  link_a_and_b(tab, 2330, 20, 150)
+  measure(tab, "A", 2130, 20)
+  tab.click("Link by rings")
+  measure(tab, "B", 2330, 20)
+  link_at_ring(tab, 150)
   expect tab.texts(css(".felling b")) == ["286–280 BC, 264–200 BC{cut_off}"]
   expect tab.texts(css(".ranges .share")) == ["2.3%", "93.2%"]
-  expect linked_dates(tab).map(it => it.ends_with(cut_off)) == [true, true, false]
+  expect table_column(tab, "Linked").map(it => it.ends_with(cut_off)) == [true, true, false]
 }
 
 test "a timber near the curve's end has no mark if none of its samples has" {
   tab = open_tab("/")
-  link_a_and_b(tab, 2650, 15, 380)
+  tab.click("Link by rings")
+  measure(tab, "B", 2650, 15)
+  link_at_ring(tab, 380)
   expect tab.texts(css(".felling b")) == ["446–427 BC"]
   expect tab.texts(css(".ranges .share")) == ["96.2%"] and tab.count(css(".alert")) == 0
 }

@@ -1,5 +1,6 @@
 import test_tabs { css, open_tab }
-import ../reading { ages_at, point_at_age, years_at }
+import ../screen { ages_at, years_at }
+import ../steps { point_at_age }
 
 with test_tabs
 

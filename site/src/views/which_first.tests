@@ -1,5 +1,6 @@
 import test_tabs { BrowserTab, css, open_tab }
-import ../reading { compare, enter, gaps, link_two_timbers, order, paste_curve, point_at_age }
+import ../screen { gaps, order }
+import ../steps { compare, enter, hold, link_two_timbers, measure, paste_curve, point_at_age }
 
 with test_tabs
 
@@ -113,12 +114,6 @@ test "a removed sample leaves its menu, and only Undo brings it back" {
   expect choices(tab) == ("sample-a", "")
 }
 
-fn measure(tab: BrowserTab, letter: Str, age: Int, error: Int) {
-  tab.click("Select sample {letter}")
-  enter(tab, "Age, years BP", "{age}")
-  enter(tab, "Uncertainty, ± 1σ", "{error}")
-}
-
 test "equal dates tie by the menus' order, and a very long date has an order but no gap" {
   set_time_limit(120s)
   tab = open_tab("/")
@@ -146,8 +141,7 @@ test "the comparison follows a drag, and goes back when that is canceled" {
   tab.resize(1280, 1400)
   compare(tab, a, b)
   before = order(tab)
-  tab.hover("Center of the measurement")
-  tab.pointer_down()
+  hold(tab, "Center of the measurement")
   point_at_age(tab, 2600)
   expect order(tab) == [">99.9%", "<0.1%", "<0.1%"]
   tab.press("escape")

@@ -1,8 +1,17 @@
-// Ways to read the page back. The dates that page tests expect on the practice curve were worked
-// out by a separate program, in floating point.
+// Ways for page tests to read the page, none of which changes it. The dates that they expect on the
+// practice curve were worked out by a separate program, in floating point.
 import test_tabs { BrowserTab, css }
 
+pub fn measurement(tab: BrowserTab) -> Text { tab.texts(css(".center b")).join("") }
+
 pub fn ranges(tab: BrowserTab) -> List<Text> { tab.texts(css(".ranges b")) }
+
+// The cells under a heading of "All the dates".
+pub fn table_column(tab: BrowserTab, heading: Str) -> List<Text> {
+  cells = tab.texts(css(".results td[data-label='{heading}']"))
+  if cells.is_empty() { panic("the table has no column {heading}") }
+  cells
+}
 
 // The first and last year BC under each match, measured in pixels against the practice curve's
 // plot, which runs from 901 to 201 BC.
@@ -29,44 +38,6 @@ pub fn ages_at(tab: BrowserTab, selector: Str) -> List<Int> {
   tab.bounding_boxes(css(selector)).map(box => {
     (2800.0 - 750.0 * (box.y + box.height / 2.0 - plot.y) / plot.height).round().to_int_clamped()
   })
-}
-
-pub fn enter(tab: BrowserTab, field: Str, text: Str) {
-  tab.type(field, text)
-  tab.press_in(field, "enter")
-}
-
-pub fn measurement(tab: BrowserTab) -> Text { tab.texts(css(".center b")).join("") }
-
-// Moves the pointer to an age and a year BC on those same axes.
-pub fn point_at_age(tab: BrowserTab, age: Int, bc: Int = 880) {
-  plot = tab.bounding_box(css(".plot"))
-  x = plot.width * (901.5 - F64(bc)) / 701.0
-  tab.point_at(css(".plot"), x, plot.height * F64(2800 - age) / 750.0)
-}
-
-pub fn paste_curve(tab: BrowserTab, rows: Str) {
-  tab.click("Paste a curve")
-  tab.paste("Rows of the curve", rows)
-  tab.click("Use this curve")
-}
-
-// Links the example in Timber 1, and D, E and F in Timber 2. F is left selected.
-pub fn link_two_timbers(tab: BrowserTab) {
-  for i, (age, ring) in [(2350, 0), (2270, 30), (2225, 70)] {
-    tab.click("Add a sample")
-    if i == 0 { tab.type("Timber", "Timber 2") }
-    enter(tab, "Age, years BP", "{age}")
-    enter(tab, "Uncertainty, ± 1σ", "20")
-    enter(tab, "Rings from outside", "{ring}")
-  }
-
-  tab.click("Link all by tree rings")
-}
-
-pub fn compare(tab: BrowserTab, first: Str, second: Str) {
-  tab.type("First", first)
-  tab.type("Second", second)
 }
 
 // The probabilities that the first is older, of the same year and younger.
