@@ -2,6 +2,7 @@ import ./calendar { Notation }
 import ./fixtures { curve_through, zigzag }
 import ./rounding { Rounding }
 import ./sample { Sample }
+import ./sheet { SheetRow, read_sheet }
 import ./timber { no_names }
 
 fn exact(notation: Notation) -> Scale { Scale { notation, rounding: :exact } }
@@ -30,8 +31,8 @@ test "a poor fit is blamed on the links only in the rows of samples that have th
   second = Sample { ..first, letter: :b, age: 1080 }
   stray = Sample { letter: :c, age: 1315, error: 5 }
   findings = linking.date_all(zigzag(), [first, second, stray], 954)
-  cautions = rows(findings, no_names, zigzag(), "", 954, exact(:bc_ad))[1..]
-    .map(row => row[10].first_bytes(18))
+  cautions = read_sheet(rows(findings, no_names, zigzag(), "", 954, exact(:bc_ad)))
+    .map(row => row.cautions.first_bytes(18))
   expect cautions
     == ["The linked samples", "The linked samples", "Even the best year", "The linked samples"]
 }
@@ -51,8 +52,8 @@ test "on a curve that passes AD 1950, the warning is written for a late timber a
     outer.ranges.any(range => calendar.era_of(range.youngest) is :ad(number) and number > 1950)
 
   warning = "later than AD 1950"
-  for row in rows(findings, no_names, recent, "", level, exact(:bc_ad))[1..] {
-    expect row[10].contains(warning) == (is_late and row[0] != "B")
+  for row in read_sheet(rows(findings, no_names, recent, "", level, exact(:bc_ad))) {
+    expect row.cautions.contains(warning) == (is_late and row.sample != "B")
   }
 
   notation = each(Notation.all)
@@ -78,12 +79,19 @@ test "the copy ends with the rows that a linked sample at ring 0 would have, dat
   outer = Sample { letter: :a, age: 1000 + Int(age), error: 5, is_linked: linked != :nobody }
   inner = Sample { letter: :b, age: other_age, error: 5, ring, is_linked: linked == :both }
   findings = linking.date_all(zigzag(), [outer, inner], level)
-  found = rows(findings, no_names, zigzag(), "Zigzag", level, Scale { notation, rounding })[1..]
-  due = found
-    .filter(row => row[0] == "A" and outer.is_linked)
-    .map(row => "|Outermost ring|||0|{row[5..].join("|")}")
-  sample_rows = found.count(row => row[0] != "")
-  expect found[sample_rows..].map(row => row.join("|")) == due
+  found =
+    read_sheet(rows(findings, no_names, zigzag(), "Zigzag", level, Scale { notation, rounding }))
+  due = found.filter(row => row.sample == "A" and outer.is_linked).map(row => SheetRow {
+    ..row,
+    sample: "",
+    name: "Outermost ring",
+    age: "",
+    uncertainty: "",
+    ring: "0",
+  })
+
+  sample_rows = found.count(row => row.sample != "")
+  expect found[sample_rows..] == due[..]
 }
 
 test "timbers end the copy in order of number, each with its own cautions" {
@@ -92,8 +100,8 @@ test "timbers end the copy in order of number, each with its own cautions" {
   lone = Sample { ..first, letter: :c, age: 1315, timber: :two }
   stray = Sample { ..first, letter: :d, is_linked: false }
   findings = linking.date_all(zigzag(), [first, second, lone, stray], 954)
-  found = rows(findings, ["Unused", "", "", "Lid"], zigzag(), "", 954, exact(:bc_ad))[1..]
-  expect found.map(row => "{row[0]}|{row[10].first_bytes(18)}|{row[11]}") == [
+  found = read_sheet(rows(findings, ["Unused", "", "", "Lid"], zigzag(), "", 954, exact(:bc_ad)))
+  expect found.map(row => "{row.sample}|{row.cautions.first_bytes(18)}|{row.timber}") == [
     "A|The linked samples|Timber 4: Lid",
     "B|The linked samples|Timber 4: Lid",
     "C|Even the best year|Timber 2",
@@ -118,12 +126,12 @@ test "rounding changes only the years and the last column" (
     [first, second, Sample { ..first, letter: :c, is_linked: false }],
     level,
   )
-  before = rows(findings, no_names, recent, "", level, exact(scale.notation))[1..]
-  after = rows(findings, no_names, recent, "", level, scale)[1..]
+  before = read_sheet(rows(findings, no_names, recent, "", level, exact(scale.notation)))
+  after = read_sheet(rows(findings, no_names, recent, "", level, scale))
   expect after.size == before.size
   for i, row in after {
-    expect row[..7] == before[i][..7] and row[9..12] == before[i][9..12] and before[i][12] == ""
-    expect row[12].starts_with("Outward to {scale.rounding.label} years")
+    expect SheetRow { ..row, from: before[i].from, to: before[i].to, rounding: "" } == before[i]
+    expect row.rounding.starts_with("Outward to {scale.rounding.label} years")
       == (scale.rounding != :exact)
   }
 }

@@ -1,5 +1,7 @@
 // Ways for page tests to act on the page. To read it, they use screen.tests.
 import test_tabs { BrowserTab, css }
+import extra/data_table/clipboard_text
+import ./sheet { SheetRow, read_sheet }
 
 pub fn enter(tab: BrowserTab, field: Str, text: Str) {
   tab.type(field, text)
@@ -41,6 +43,12 @@ pub fn paste_curve(tab: BrowserTab, rows: Str) {
 pub fn compare(tab: BrowserTab, first: Str, second: Str) {
   tab.type("First", first)
   tab.type("Second", second)
+}
+
+// Copies the dates for a spreadsheet, and returns the rows that were copied.
+pub fn copy_sheet(tab: BrowserTab) -> List<SheetRow> {
+  tab.click("Copy for a spreadsheet")
+  read_sheet(clipboard_text.read(tab.copied() else ""))
 }
 
 // Presses the mouse on something, and doesn't let go.

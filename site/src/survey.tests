@@ -3,6 +3,7 @@ import ./linking
 import ./paths
 import ./report
 import ./rounding { Rounding, Scale }
+import ./sheet { read_sheet }
 import ./wording
 import ./zoom { Zoom }
 
@@ -29,11 +30,9 @@ test "any measurement near the practice curve can be dated, described and drawn"
   shaped = Curve(edited.shape.knots())
   findings = linking.date_all(shaped, edited.samples, level)
   shown = closeness.frame(shaped, findings, 0)
-  expect report.rows(findings, no_names, shaped, "", level, Scale {
-    notation: :bc_ad,
-    rounding: :exact,
-  }).count(row => row[0] != "") > 3
-
+  rows =
+    report.rows(findings, no_names, shaped, "", level, Scale { notation: :bc_ad, rounding: :exact })
+  expect read_sheet(rows).count(row => row.sample != "") >= 3
   expect not wording.reason(findings.samples[0], shaped, is_linked).is_empty()
   expect not shown.year_ticks(:bc_ad).is_empty() and not shown.age_ticks().is_empty()
   :dated(dating) = findings.samples[0].outcome else return
@@ -86,7 +85,7 @@ fn show_everything(on: Curve, samples: [Sample], level: Level, closeness: Zoom) 
   shown = closeness.frame(on, findings, 0)
   for rounding in Rounding.all {
     rows = report.rows(findings, no_names, on, "", level, Scale { notation: :bc_ad, rounding })
-    expect rows.count(row => row[0] != "") > samples.size
+    expect read_sheet(rows).count(row => row.sample != "") >= samples.size
   }
 
   expect not shown.year_ticks(:bc_ad).is_empty() and not shown.age_ticks().is_empty()

@@ -1,6 +1,6 @@
 import test_tabs { BrowserTab, css, open_tab, role }
 import ../screen { gaps, ranges, table_column }
-import ../steps { compare, enter, link_two_timbers, measure, paste_curve }
+import ../steps { compare, copy_sheet, enter, link_two_timbers, measure, paste_curve }
 
 with test_tabs
 
@@ -42,19 +42,16 @@ test "the copy has a row for each range, and says that the curve is invented" {
 test "the copy of a linked sample has its ring and its linked dates" {
   tab = open_tab("/")
   tab.click("Link all by tree rings")
-  tab.click("Copy for a spreadsheet")
-  cells = clipboard_text.read(tab.copied() else "")[2]
-  expect cells.join("|")
+  expect copy_sheet(tab)[1].whole()
     == "B|Beam, middle wood|2220|20|45|Practice curve (invented)|95.4%|489 BC|469 BC|96.2%||Timber 1|"
 }
 
 test "the copy ends with the outermost ring, if anything is linked" {
   tab = open_tab("/")
   tab.click("Link all by tree rings")
-  tab.click("Copy for a spreadsheet")
-  rows = clipboard_text.read(tab.copied() else "")[1..]
-  expect rows.map(row => row[0]) == ["A", "B", "C", ""]
-  expect rows[3].join("|")
+  rows = copy_sheet(tab)
+  expect rows.map(row => row.sample) == ["A", "B", "C", ""]
+  expect rows[3].whole()
     == "|Outermost ring|||0|Practice curve (invented)|95.4%|444 BC|424 BC|96.2%||Timber 1|"
   tab.click("Unlink all")
   tab.click("Copy for a spreadsheet")
@@ -83,12 +80,11 @@ test "if the eighth sample disagrees, the whole timber is warned, on the page an
   enter(tab, "Age, years BP", "2583")
   expect tab.texts(css(".felling b")) == ["2270–2242 cal BP (poor fit)"]
   expect tab.has_text(css(".answer .alert"), "The linked samples disagree")
-  tab.click("Copy for a spreadsheet")
-  rows = clipboard_text.read(tab.copied() else "")[1..]
-  expect rows.map(row => row[7])
+  rows = copy_sheet(tab)
+  expect rows.map(row => row.from)
     == List.filled_by(8, i => "{2380 + 20 * i} cal BP") + ["2270 cal BP"]
   expect rows.all(
-    row => row[5] == "Your curve" and row[10].starts_with("The linked samples disagree")
+    row => row.curve == "Your curve" and row.cautions.starts_with("The linked samples disagree")
   )
 }
 
@@ -97,9 +93,8 @@ test "the table and the copy follow the probability and the way of counting year
   tab.click("68.3%")
   tab.click("cal BP")
   expect table_column(tab, "Alone")[0] == "2472–2463 cal BP, 2395–2382 cal BP, 2315–2296 cal BP"
-  tab.click("Copy for a spreadsheet")
-  expect clipboard_text.read(tab.copied() else "")[1][6..9].join("|")
-    == "68.3%|2472 cal BP|2463 cal BP"
+  first = copy_sheet(tab)[0]
+  expect [first.level, first.from, first.to] == ["68.3%", "2472 cal BP", "2463 cal BP"]
 }
 
 test "twelve linked samples are judged by the limit for twelve" {
@@ -138,9 +133,7 @@ test "the table and the copy say which timber each sample is in, by a name that 
   north = "Timber 2: North mound"
   expect table_column(tab, "Timber") == ["Timber 1", "Timber 1", "Timber 1", north, north, "None"]
   tab.click("Link by rings")
-  tab.click("Copy for a spreadsheet")
-  rows = clipboard_text.read(tab.copied() else "")
-  expect rows[7..].map(row => row.join("|")) == [
+  expect copy_sheet(tab)[6..].map(row => row.whole()) == [
     "|Outermost ring|||0|Practice curve (invented)|95.4%|444 BC|424 BC|96.2%||Timber 1|",
     "|Outermost ring|||0|Practice curve (invented)|95.4%|429 BC|402 BC|95.9%||{north}|",
   ]
@@ -283,10 +276,8 @@ test "the keyboard chooses the rounding" {
   expect table_column(tab, "Alone") == example_in_tens
 }
 
-// The From, To, Probability and Rounding of each row.
 fn copied_years(tab: BrowserTab) -> List<Text> {
-  tab.click("Copy for a spreadsheet")
-  clipboard_text.read(tab.copied() else "")[1..].map(row => "{row[7..10].join("|")}|{row[12]}")
+  copy_sheet(tab).map(row => "{row.from}|{row.to}|{row.probability}|{row.rounding}")
 }
 
 test "the copy is rounded as the table is, with the exact ranges' probabilities" {

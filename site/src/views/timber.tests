@@ -1,7 +1,6 @@
 import test_tabs { BrowserTab, css, open_tab }
-import extra/data_table/clipboard_text
 import ../screen { ranges, table_column, years_under }
-import ../steps { compare, enter, hold, link_at_ring, link_two_timbers, measure }
+import ../steps { compare, copy_sheet, enter, hold, link_at_ring, link_two_timbers, measure }
 
 with test_tabs
 
@@ -73,10 +72,9 @@ test "an outermost ring that passes AD 1950 warns itself and its own samples, an
   expect table_column(tab, "Linked")
     == ["533–505 BC, 454–428 BC, 373–340 BC{mark}", "Not linked", "Not linked"]
   expect table_column(tab, "Alone").all(it => not it.contains("1950"))
-  tab.click("Copy for a spreadsheet")
-  warned = clipboard_text.read(tab.copied() else "").filter(row => row[10] == caution)
-  expect warned.map(row => row[0]) == ["A", "A", "A", "", "", ""]
-  expect warned[3..].map(row => "{row[1]} {row[7]} to {row[8]}") == [
+  warned = copy_sheet(tab).filter(row => row.cautions == caution)
+  expect warned.map(row => row.sample) == ["A", "A", "A", "", "", ""]
+  expect warned[3..].map(row => "{row.name} {row.from} to {row.to}") == [
     "Outermost ring AD 1758 to AD 1786",
     "Outermost ring AD 1837 to AD 1863",
     "Outermost ring AD 1918 to AD 1951",
@@ -96,9 +94,8 @@ test "a timber is marked as cut off for as long as it has a sample that is cut o
   expect tab.texts(css(".felling b")) == ["449–423 BC{cut_off}"]
   expect table_column(tab, "Linked") == ["454–428 BC{cut_off}", "874–848 BC{cut_off}", "Not linked"]
   expect table_column(tab, "Alone").map(it => it.ends_with(cut_off)) == [false, true, false]
-  tab.click("Copy for a spreadsheet")
-  warned = clipboard_text.read(tab.copied() else "")[1..].filter(row => row[10] != "")
-  expect warned.map(row => row[..1] + row[7..11]) == [
+  warned = copy_sheet(tab).filter(row => row.cautions != "")
+  expect warned.map(row => [row.sample, row.from, row.to, row.probability, row.cautions]) == [
     ["A", "454 BC", "428 BC", "95.7%", caution],
     ["B", "874 BC", "848 BC", "95.7%", caution],
     ["", "449 BC", "423 BC", "95.7%", caution],

@@ -1,8 +1,7 @@
 // To `type` here is to leave the entry unfinished, without pressing Enter.
 import test_tabs { BoundingBox, BrowserTab, becomes_true, css, open_tab, role }
-import extra/data_table/clipboard_text
 import ../screen { measurement, table_column }
-import ../steps { drag_to_age, enter, hold }
+import ../steps { copy_sheet, drag_to_age, enter, hold }
 
 with test_tabs
 
@@ -127,10 +126,10 @@ test "the first click on Copy after typing copies the new dates" {
   expect becomes_true(1m, () => not tab.is_visible("Copied, with a row for each range."))
   tab.type("Age, years BP", "2600")
   scroll_just_to(tab, "Copy for a spreadsheet", height)
-  tab.click("Copy for a spreadsheet")
+  rows = copy_sheet(tab).filter(row => row.sample == "A")
   expect tab.is_visible("Copied, with a row for each range.")
-  rows = clipboard_text.read(tab.copied() else "").filter(row => row[0] == "A")
-  expect rows.map(row => row[2..4] + row[7..10]) == [["2600", "15", "813 BC", "791 BC", "95.6%"]]
+  expect rows.map(row => [row.age, row.uncertainty, row.from, row.to, row.probability])
+    == [["2600", "15", "813 BC", "791 BC", "95.6%"]]
 }
 
 test "the first tap on Copy after typing copies the new comparison" {
