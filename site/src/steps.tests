@@ -51,6 +51,12 @@ pub fn copy_sheet(tab: BrowserTab) -> List<SheetRow> {
   read_sheet(clipboard_text.read(tab.copied() else ""))
 }
 
+// Copies the comparison, and returns the lines that were copied.
+pub fn copy_comparison_lines(tab: BrowserTab) -> List<Text> {
+  tab.click("Copy the comparison")
+  (tab.copied() else "").lines().map(line => copy line)
+}
+
 // Presses the mouse on something, and doesn't let go.
 pub fn hold(tab: BrowserTab, target: Str) {
   tab.hover(target)

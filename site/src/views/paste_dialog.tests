@@ -1,4 +1,4 @@
-import test_tabs { css, open_tab }
+import test_tabs { css, open_tab, role }
 import ../screen { ranges }
 import ../steps { enter, paste_curve }
 
@@ -18,6 +18,22 @@ test "a pasted curve is used until the practice curve is chosen again, and can't
   expect ranges(tab).size == 3
   tab.click("Pasted")
   expect ranges(tab) == ["391–292 BC"]
+}
+
+test "Undo takes back one pasted curve at a time, and the segmented buttons follow" {
+  tab = open_tab("/")
+  paste_curve(tab, "2000,2000\n3000,3000")
+  expect ranges(tab) == ["371–312 BC"]
+  paste_curve(tab, "2000,1900\n3000,2900")
+  expect ranges(tab) == ["471–412 BC"]
+  tab.click("Undo")
+  expect ranges(tab) == ["371–312 BC"]
+  expect tab.texts(css(".segmented [aria-pressed=true]"))
+    == ["BC / AD", "Pasted", "Whole curve", "95.4%", "Exact"]
+  tab.click("Undo")
+  expect ranges(tab) == ["533–505 BC", "454–428 BC", "373–340 BC"]
+  expect not tab.is_visible(role(:button, "Practice"))
+    and not tab.is_visible(role(:button, "Pasted"))
 }
 
 test "the dialog says how it read the rows, and nothing changes if it's canceled" {

@@ -97,6 +97,37 @@ test "the table and the copy follow the probability and the way of counting year
   expect [first.level, first.from, first.to] == ["68.3%", "2472 cal BP", "2463 cal BP"]
 }
 
+test "a negative cal BP year is copied with an apostrophe, so that it isn't run as a formula" {
+  tab = open_tab("/")
+  tab.click("Count the rings")
+  for (letter, ring) in [("A", 2500), ("B", 2540), ("C", 2605)] {
+    tab.click("Select sample {letter}")
+    enter(tab, "Rings from outside", "{ring}")
+  }
+
+  tab.click("cal BP")
+  [first, _, _, outermost] = copy_sheet(tab) else panic("there aren't four rows")
+  expect [first.from, first.to] == ["2398 cal BP", "2378 cal BP"]
+  expect [outermost.from, outermost.to] == ["-102 cal BP", "-122 cal BP"]
+
+  // Reading a row takes off the apostrophe, as a spreadsheet does.
+  expect ["'-102 cal BP", "'-122 cal BP"].all(cell => (tab.copied() else "").contains(cell))
+  for row in [first, outermost] {
+    expect row.probability == "96.2%"
+    expect row.cautions == "The outermost ring has years later than AD 1950. Check the ring counts."
+  }
+}
+
+test "the table stays sorted by measurement through an edit, and the copy keeps the tabs' order" {
+  tab = open_tab("/")
+  tab.click(role(:button, "Measurement"))
+  expect tab.texts(css(".results .letter")) == ["B", "A", "C"]
+  expect copy_sheet(tab).map(row => row.sample) == ["A", "A", "A", "B", "B", "B", "C", "C"]
+  enter(tab, "Age, years BP", "2600")
+  expect tab.texts(css(".results .letter")) == ["B", "C", "A"]
+  expect table_column(tab, "Alone")[2] == "813–791 BC"
+}
+
 test "twelve linked samples are judged by the limit for twelve" {
   set_time_limit(120s)
   tab = open_tab("/")

@@ -1,6 +1,8 @@
 import test_tabs { BrowserTab, css, open_tab }
 import ../screen { ranges, table_column, years_under }
-import ../steps { compare, copy_sheet, enter, hold, link_at_ring, link_two_timbers, measure }
+import ../steps {
+  compare, copy_comparison_lines, copy_sheet, enter, hold, link_at_ring, link_two_timbers, measure,
+}
 
 with test_tabs
 
@@ -121,6 +123,49 @@ test "a sample that is cut off at the curve's young end marks its timber too" {
   expect tab.texts(css(".felling b")) == ["286–280 BC, 264–200 BC{cut_off}"]
   expect tab.texts(css(".ranges .share")) == ["2.3%", "93.2%"]
   expect table_column(tab, "Linked").map(it => it.ends_with(cut_off)) == [true, true, false]
+}
+
+// Each row of the copy that has a caution, and then each such line of the copied comparison.
+fn copied_cautions(tab: BrowserTab) -> List<Text> {
+  warned = copy_sheet(tab).filter(row => row.cautions != "")
+  warned.map(row => "{row.sample}|{row.from}|{row.to}|{row.cautions}")
+    + copy_comparison_lines(tab).filter(line => line.contains(" — "))
+}
+
+test "a cut-off timber has one caution with a single sample and another with two, everywhere" {
+  tab = open_tab("/")
+  tab.click("Link by rings")
+  measure(tab, "A", 2130, 20)
+  compare(tab, "Timber 1", "Sample C: Beam, heartwood")
+  single = "The curve ends while its years are still likely, so the true date may lie beyond it."
+  expect ranges(tab) == ["307–288 BC", "266–201 BC"]
+  expect tab.texts(css(".ranges .share")) == ["10.0%", "85.5%"]
+  expect tab.texts(css(".felling b")) == ["302–283 BC, 261–196 BC{cut_off}"]
+  expect tab.texts(css(".answer .alert")) == [single]
+  expect copied_cautions(tab) == [
+    "A|307 BC|288 BC|{single}",
+    "A|266 BC|201 BC|{single}",
+    "|302 BC|283 BC|{single}",
+    "|261 BC|196 BC|{single}",
+    "Timber 1 — {single}",
+  ]
+
+  tab.click("Select sample B")
+  tab.click("Link by rings")
+  tab.click("Select sample A")
+  several = "A linked sample may lie beyond the curve's end, and those years weren't tried."
+  expect ranges(tab) == ["305–268 BC", "256–213 BC"]
+  expect tab.texts(css(".ranges .share")) == ["33.7%", "61.8%"]
+  expect tab.texts(css(".felling b")) == ["300–263 BC, 251–208 BC{cut_off}"]
+  expect copied_cautions(tab) == [
+    "A|305 BC|268 BC|{several}",
+    "A|256 BC|213 BC|{several}",
+    "B|345 BC|308 BC|{several}",
+    "B|296 BC|253 BC|{several}",
+    "|300 BC|263 BC|{several}",
+    "|251 BC|208 BC|{several}",
+    "Timber 1 — {several}",
+  ]
 }
 
 test "a timber near the curve's end has no mark if none of its samples has" {

@@ -39,6 +39,18 @@ test "the first drag after typing moves the handle, and each is a step of Undo" 
   expect measurement(tab) == "2290 ± 15 BP"
 }
 
+test "a new sample starts from the entry that Add leaves, and each is a step of Undo" {
+  tab = open_tab("/")
+  tab.type("Age, years BP", "2400")
+  tab.click("Add a sample")
+  others: List<Text> = ["2220 ± 20 BP", "2355 ± 20 BP"]
+  expect table_column(tab, "Measurement") == ["2400 ± 15 BP"] + others + ["2400 ± 15 BP"]
+  tab.click("Undo")
+  expect table_column(tab, "Measurement") == ["2400 ± 15 BP"] + others
+  tab.click("Undo")
+  expect table_column(tab, "Measurement") == ["2290 ± 15 BP"] + others
+}
+
 type Pointer = mouse | finger
 
 const entries: List<(Text, Text)> = [

@@ -1,6 +1,9 @@
 import test_tabs { BrowserTab, css, open_tab }
 import ../screen { gaps, order }
-import ../steps { compare, enter, hold, link_two_timbers, measure, paste_curve, point_at_age }
+import ../steps {
+  compare, copy_comparison_lines, copy_sheet, enter, hold, link_two_timbers, measure, paste_curve,
+  point_at_age,
+}
 
 with test_tabs
 
@@ -99,6 +102,42 @@ test "each undated choice has its own reason" {
   expect second.starts_with("Timber 1 has no date. The linked samples are more rings apart")
 }
 
+test "rings that outspan the curve get the same reason in both copies, and no numbers" {
+  why = "The linked samples are more rings apart than this curve has years. Check the ring counts, or use a longer curve."
+  tab = open_tab("/")
+  tab.click("Count the rings")
+  tab.click("Select sample C")
+  enter(tab, "Rings from outside", "900")
+  compare(tab, "Timber 1", "Sample C: Beam, heartwood")
+  rows = copy_sheet(tab)
+  expect rows.map(row => row.sample) == ["A", "B", "C", ""] and rows[3].name == "Outermost ring"
+  for row in rows {
+    expect [row.from, row.to, row.probability, row.cautions, row.timber]
+      == ["", "", "", why, "Timber 1"]
+  }
+
+  expect copy_comparison_lines(tab)[4..] == [
+    "Probability asked for: 95.4%",
+    "Timber 1 has no date. {why}",
+    "Sample C: Beam, heartwood has no date. {why}",
+    "This compares when the samples grew. A burial may be later.",
+  ]
+}
+
+test "a comparison names a timber's sample that is off the curve, and the spreadsheet doesn't" {
+  tab = open_tab("/")
+  tab.click("Count the rings")
+  enter(tab, "Age, years BP", "9000")
+  compare(tab, "Timber 1", b)
+  own = "No year of this curve comes near 9000 ± 15 BP. Check the measurement, or use a curve that reaches it."
+  partner = "A sample that is linked to this one is off the curve. Correct that one, or unlink it."
+  expect copy_sheet(tab).map(row => row.cautions) == [own, partner, partner, partner]
+  expect tab.texts(css(".basis")) == [
+    "Timber 1 has no date. Its sample A is off the curve. Correct that one, or unlink it.",
+    "{b} has no date. {partner}",
+  ]
+}
+
 test "a removed sample leaves its menu, and only Undo brings it back" {
   tab = open_tab("/")
   link_two_timbers(tab)
@@ -194,8 +233,7 @@ test "the copy has the curve, the probability, the numbers and whose cautions th
   compare(tab, "Timber 1", "Timber 2")
   tab.click("Select sample E")
   enter(tab, "Age, years BP", "2450")
-  tab.click("Copy the comparison")
-  expect (tab.copied() else "").lines() == [
+  expect copy_comparison_lines(tab) == [
     "Which came first?",
     "First: Timber 1 (outermost ring)",
     "Second: Timber 2 (outermost ring)",
@@ -217,8 +255,7 @@ test "the copy of a comparison with no numbers says why, and has the other choic
   tab.click("68.3%")
   tab.click("Link by rings")
   compare(tab, a, b)
-  tab.click("Copy the comparison")
-  expect (tab.copied() else "").lines()[1..7] == [
+  expect copy_comparison_lines(tab)[1..7] == [
     "First: {a} (linked in Timber 1)",
     "Second: {b} (not linked)",
     "Curve: Your curve",
