@@ -10,17 +10,22 @@ part proofs/calibration
 // that is being dated.
 pub data Reading { age: F64, error: F64, ring: Ring = 0 }
 
+// The reasons to doubt a date.
+pub data Marks {
+  // The curve ends while its years are still probable, so the true year may lie beyond it.
+  is_cut_off: Bool,
+  // The best year doesn't match the readings as well as their errors would lead one to expect.
+  is_poor_fit: Bool,
+  // This is a timber's date, or one of its samples', and the outermost ring passes AD 1950.
+  is_felled_late: Bool = false,
+}
+
 pub type Dating {
   pub readonly odds: Odds,
   pub readonly ranges: List<Range>,
   pub readonly best_year: Int,
-  // The curve ends while its years are still probable, so the true year may lie beyond it. A
-  // timber also has this mark if one of its samples has it alone.
-  pub readonly is_cut_off: Bool,
-  // The best year doesn't match the readings as well as their errors would lead one to expect.
-  pub readonly is_poor_fit: Bool,
-  // This is a timber's date, or one of its samples', and the outermost ring passes AD 1950.
-  pub readonly is_felled_late: Bool,
+  // Nothing else here depends on the marks, so linking.stet is free to give a timber its own.
+  pub marks: Marks,
   // Each range's percentage needs this, and there may be tens of thousands of them.
   total_weight: Int,
 }
@@ -137,13 +142,7 @@ const off_curve_misfit = 16.0
 
 // Dates the year from which the readings' rings are counted. For a timber, that's its outermost
 // ring.
-pub fn date(
-  curve: Curve,
-  readings: [Reading],
-  level: Level,
-  is_timber: Bool = false,
-  has_cut_off_sample: Bool = false,
-) -> Outcome {
+pub fn date(curve: Curve, readings: [Reading], level: Level) -> Outcome {
   require not readings.is_empty()
 
   // There is always a date, unless a reading is off the curve or the rings outspan it.
@@ -164,7 +163,7 @@ pub fn date(
   }
 
   // Unless a date is marked as cut off, the year beyond each end of a range was judged too.
-  claim if result is :dated(dating) and not dating.is_cut_off {
+  claim if result is :dated(dating) and not dating.marks.is_cut_off {
     every range in dating.ranges {
       meaning.can_judge(curve, readings, range.youngest - 1)
         and meaning.can_judge(curve, readings, range.oldest + 1)
@@ -173,16 +172,14 @@ pub fn date(
 
   // Each warning is given just when it's due.
   claim if result is :dated(dating) {
-    dating.is_cut_off == (has_cut_off_sample or meaning.is_cut_off(dating, curve, readings))
+    dating.marks.is_cut_off == meaning.is_cut_off(dating, curve, readings)
   }
 
   claim if result is :dated(dating) {
-    dating.is_poor_fit == meaning.fails_chi_squared(curve, readings, dating.best_year)
+    dating.marks.is_poor_fit == meaning.fails_chi_squared(curve, readings, dating.best_year)
   }
 
-  claim if result is :dated(dating) {
-    dating.is_felled_late == (is_timber and any range in dating.ranges { range.youngest < 0 })
-  }
+  claim if result is :dated(dating) { not dating.marks.is_felled_late }
 
   if not readings.all(reading => meets(curve, reading)) { return :off_curve }
 
@@ -203,11 +200,11 @@ pub fn date(
     odds,
     ranges,
     best_year: youngest + best,
-    is_cut_off: has_cut_off_sample
-      or max(weights[0], weights[weights.size - 1]) > peak_weight / 20
-      or ranges.any(range => range.has(youngest) or range.has(oldest)),
-    is_poor_fit: fits_poorly(curve, readings, youngest + best),
-    is_felled_late: is_timber and ranges.any(range => range.youngest < 0),
+    marks: Marks {
+      is_cut_off: max(weights[0], weights[weights.size - 1]) > peak_weight / 20
+        or ranges.any(range => range.has(youngest) or range.has(oldest)),
+      is_poor_fit: fits_poorly(curve, readings, youngest + best),
+    },
     total_weight: odds.weights.sum(),
   })
 }

@@ -5,7 +5,11 @@ test "on a straight curve, the range is two combined standard deviations each wa
   // The errors combine to 50. Of a normal curve, ±99.5 holds 95.34%, and one more year 95.45%.
   outcome = date(line(30.0), [Reading { age: 1500.0, error: 40.0 }], 954)
   expect spans(outcome) == [(1401, 1600)]
-  expect outcome is :dated(Dating { best_year: 1500, is_cut_off: false, is_poor_fit: false, .. })
+  expect outcome is :dated(Dating {
+    best_year: 1500,
+    marks: Marks { is_cut_off: false, is_poor_fit: false, .. },
+    ..,
+  })
 }
 
 test "a precise reading has a range at each crossing, and a vague one has a single range" {
@@ -27,8 +31,10 @@ test "a second ring picks out the crossing where the curve runs backward" {
 }
 
 test "a reading near the curve's end is flagged, and one beyond it isn't dated" {
-  expect date_on_line(1010.0) is :dated(Dating { is_cut_off: true, is_poor_fit: false, .. })
-  expect date_on_line(2039.0) is :dated(Dating { is_cut_off: true, is_poor_fit: true, .. })
+  expect date_on_line(1010.0)
+    is :dated(Dating { marks: Marks { is_cut_off: true, is_poor_fit: false, .. }, .. })
+  expect date_on_line(2039.0)
+    is :dated(Dating { marks: Marks { is_cut_off: true, is_poor_fit: true, .. }, .. })
   expect date_on_line(2041.0) == :off_curve
 }
 
@@ -44,9 +50,11 @@ fn date_pair(ring: Int) -> Outcome {
 
 test "rings that disagree are flagged, and rings that outspan the curve aren't dated" {
   // Each misses by half the gap, so chi-squared is 3.38 for 26 rings and 3.92 for 28.
-  expect date_pair(26) is :dated(Dating { best_year: 1187, is_poor_fit: false, .. })
-  expect date_pair(28) is :dated(Dating { is_poor_fit: true, .. })
-  expect date_pair(1000) is :dated(Dating { best_year: 1000, is_poor_fit: true, .. })
+  expect date_pair(26)
+    is :dated(Dating { best_year: 1187, marks: Marks { is_poor_fit: false, .. }, .. })
+  expect date_pair(28) is :dated(Dating { marks: Marks { is_poor_fit: true, .. }, .. })
+  expect date_pair(1000)
+    is :dated(Dating { best_year: 1000, marks: Marks { is_poor_fit: true, .. }, .. })
   expect date_pair(1001) == :longer_than_curve
 }
 
@@ -72,15 +80,15 @@ test "a fit turns poor at the published limit, whichever reading is the one that
     readings[odd_one].age += direction * 50.0 * most.sqrt()
     readings[(odd_one + 1) % count].age += direction * 50.0 * (chi_squared - most).sqrt()
     outcome = date(curve_through([(0, 500.0, 30.0), (50, 500.0, 30.0)]), readings, 954)
-    expect outcome.dating()?.is_poor_fit == is_poor
+    expect outcome.dating()?.marks.is_poor_fit == is_poor
   }
 }
 
 test "either end of the curve cuts a date off once it's over a twentieth as likely as the best" {
   // A normal density falls to a twentieth at 2.448 standard deviations.
   (end, inward) = each((1000.0, 1.0), (2000.0, -1.0))
-  expect date_on_line(end + inward * 24.45).dating()?.is_cut_off == true
-  expect date_on_line(end + inward * 24.55).dating()?.is_cut_off == false
+  expect date_on_line(end + inward * 24.45).dating()?.marks.is_cut_off == true
+  expect date_on_line(end + inward * 24.55).dating()?.marks.is_cut_off == false
 }
 
 test "either end of the curve cuts a date off once a range reaches it" {
@@ -88,7 +96,7 @@ test "either end of the curve cuts a date off once a range reaches it" {
   (end, inward) = each((1000.0, 1.0), (2000.0, -1.0))
   for (distance, is_cut_off) in [(30.0, true), (35.0, false)] {
     outcome = date(line(0.0), [Reading { age: end + inward * distance, error: 10.0 }], 999)
-    expect outcome.dating()?.is_cut_off == is_cut_off
+    expect outcome.dating()?.marks.is_cut_off == is_cut_off
   }
 }
 
@@ -97,7 +105,7 @@ test "a timber is cut off where its innermost or its outermost sample meets the 
   (year, is_cut_off) = each((1017, true), (1018, false), (1882, false), (1883, true))
   readings = [130, 30].map(ring => Reading { age: F64(year - 30 + ring), error: 10.0, ring })
   dating = date(line(0.0), readings, 954).dating() else panic("undated")
-  expect (dating.best_year, dating.is_cut_off) == (year - 30, is_cut_off)
+  expect (dating.best_year, dating.marks.is_cut_off) == (year - 30, is_cut_off)
 }
 
 test "a reading is dated as far as four combined standard deviations from either end" {

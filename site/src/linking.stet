@@ -1,7 +1,7 @@
 // Dates a set of samples. Those that are linked in one timber have a single unknown between them,
 // which is the year of its outermost ring. That is dated once, and each sample's answer is the same
 // answer moved by its ring count, so no rounding can ever change their spacing.
-import ./calibration { Outcome, Reading }
+import ./calibration { Dating, Marks, Outcome, Reading }
 import ./curve { Curve }
 import ./ranges { Level }
 import ./sample { Ring, Sample }
@@ -36,7 +36,11 @@ pub fn date_all(curve: Curve, samples: [Sample], level: Level) -> Findings {
   }
 
   // An outermost ring is dated by every sample that is linked in its timber, and by no other.
-  // Only those can pass on a "cut off" mark.
+  claim every timber: Timber {
+    is_timbers_date(result.outermost_rings[Int(timber)], curve, samples, timber, level)
+  }
+
+  // It's marked as cut off just when its own years are, or one of those samples is marked alone.
   claim every timber: Timber {
     has_cut_off_sample = any finding in result.samples {
       finding.sample.is_linked
@@ -44,14 +48,11 @@ pub fn date_all(curve: Curve, samples: [Sample], level: Level) -> Findings {
         and is_marked_cut_off(finding.alone)
     }
 
-    is_timbers_date(
-      result.outermost_rings[Int(timber)],
-      curve,
-      samples,
-      timber,
-      level,
-      has_cut_off_sample,
-    )
+    if result.outermost_rings[Int(timber)] is some(:dated(outer)) {
+      outer.marks.is_cut_off
+        == (has_cut_off_sample
+          or is_marked_cut_off(calibration.date(curve, readings_in(timber, samples), level)))
+    }
   }
 
   // No sample is ever given a year that the curve says nothing about.
@@ -69,7 +70,7 @@ pub fn date_all(curve: Curve, samples: [Sample], level: Level) -> Findings {
     if finding.sample.is_linked
         and is_marked_cut_off(finding.alone)
         and result.outermost_ring(finding.sample.timber) is some(:dated(outer)) {
-      outer.is_cut_off
+      outer.marks.is_cut_off
     }
   }
 
@@ -112,15 +113,8 @@ pub fn date_all(curve: Curve, samples: [Sample], level: Level) -> Findings {
   }
 
   dates_alone = samples.map(sample => calibration.date(curve, [reading_of(sample)], level))
-  outermost_rings = Timber.all.map(
-    timber => date_timber(
-      curve,
-      samples,
-      timber,
-      level,
-      is_any_cut_off(samples, dates_alone, timber),
-    )
-  )
+  outermost_rings =
+    Timber.all.map(timber => date_timber(curve, samples, dates_alone, timber, level))
   findings = List.filled_by(samples.size, i => {
     (sample, alone) = (samples[i], dates_alone[i])
     outcome = if sample.is_linked and outermost_rings[Int(sample.timber)] is some(outer) {
@@ -135,24 +129,27 @@ pub fn date_all(curve: Curve, samples: [Sample], level: Level) -> Findings {
   Findings { samples: findings, outermost_rings }
 }
 
-// Years that put a sample beyond the curve are never tried, so such a timber may lack a whole range
-// even if its own years end well inside the curve.
-fn is_any_cut_off(samples: [Sample], dates_alone: [Outcome], timber: Timber) -> Bool {
-  require dates_alone.size == samples.size
-
-  any i, sample in samples {
-    sample.is_in(timber) and dates_alone[i] is :dated(dating) and dating.is_cut_off
-  }
-}
-
+// `dates_alone` has each sample's date alone.
 fn date_timber(
   curve: Curve,
   samples: [Sample],
+  dates_alone: [Outcome],
   timber: Timber,
   level: Level,
-  has_cut_off_sample: Bool,
 ) -> Outcome? {
-  claim is_timbers_date(result, curve, samples, timber, level, has_cut_off_sample)
+  require dates_alone.size == samples.size
+  claim is_timbers_date(result, curve, samples, timber, level)
+  claim if result is some(outer) { is_chosen_at(outer, level) }
+  claim if result is some(:dated(outer)) {
+    has_cut_off_sample = any i, sample in samples {
+      sample.is_in(timber) and is_marked_cut_off(dates_alone[i])
+    }
+
+    outer.marks.is_cut_off
+      == (has_cut_off_sample
+        or is_marked_cut_off(calibration.date(curve, readings_in(timber, samples), level)))
+  }
+
   claim if result is some(outer) { is_marked_late(outer) == passes_1950(outer) }
   claim every sample in samples {
     if sample.is_in(timber) {
@@ -162,7 +159,34 @@ fn date_timber(
 
   linked = samples.filter(it => it.is_in(timber)).map(it => reading_of(it, ring: it.ring))
   if linked.is_empty() { return none }
-  calibration.date(curve, linked, level, is_timber: true, has_cut_off_sample: has_cut_off_sample)
+  prove identical(linked[..], readings_in(timber, samples))
+  var outcome = calibration.date(curve, linked, level)
+  if edit outcome is :dated(outer) {
+    outer.marks = timber_marks(outer, samples, dates_alone, timber)
+  }
+
+  outcome
+}
+
+// A timber keeps the marks of its outermost ring's date, and may have two more.
+fn timber_marks(outer: Dating, samples: [Sample], dates_alone: [Outcome], timber: Timber) -> Marks {
+  require dates_alone.size == samples.size
+
+  // Years that put a sample beyond the curve are never tried, so such a timber may lack a whole
+  // range even if its own years end well inside the curve.
+  has_cut_off_sample = any i, sample in samples {
+    sample.is_in(timber) and dates_alone[i] is :dated(alone) and alone.marks.is_cut_off
+  }
+
+  Marks {
+    ..outer.marks,
+    is_cut_off: outer.marks.is_cut_off or has_cut_off_sample,
+    is_felled_late: outer.ranges.any(range => range.youngest < 0),
+  }
+}
+
+spec fn readings_in(timber: Timber, samples: [Sample]) -> [Reading] {
+  samples.filter(it => it.is_linked and it.timber == timber).map(it => measured(it, it.ring))
 }
 
 spec fn is_timbers_date(
@@ -171,15 +195,19 @@ spec fn is_timbers_date(
   samples: [Sample],
   timber: Timber,
   level: Level,
-  has_cut_off_sample: Bool,
 ) -> Bool {
-  own = samples.filter(it => it.is_linked and it.timber == timber).map(it => measured(it, it.ring))
+  own = readings_in(timber, samples)
   outer = found else return own.is_empty()
-  not own.is_empty()
-    and identical(
-      outer,
-      calibration.date(curve, own, level, is_timber: true, has_cut_off_sample: has_cut_off_sample),
-    )
+  not own.is_empty() and has_same_fit(outer, calibration.date(curve, own, level))
+}
+
+// The two are the same, apart from the marks that a timber may add.
+spec fn has_same_fit(first: Outcome, second: Outcome) -> Bool {
+  (:dated(a), :dated(b)) = (first, second) else return first == second
+  identical(a.odds, b.odds)
+    and identical(a.ranges, b.ranges)
+    and a.best_year == b.best_year
+    and a.marks.is_poor_fit == b.marks.is_poor_fit
 }
 
 // The ranges of a ring that is `ring` years older are on the curve, and clear of its ends if
@@ -189,7 +217,7 @@ spec fn stays_on(curve: Curve, outcome: Outcome, ring: Int) -> Bool {
   every range in dating.ranges {
     curve.youngest <= range.youngest + ring
       and range.oldest + ring <= curve.oldest()
-      and (dating.is_cut_off
+      and (dating.marks.is_cut_off
         or (curve.youngest < range.youngest + ring and range.oldest + ring < curve.oldest()))
   }
 }
@@ -207,7 +235,7 @@ spec fn is_on(curve: Curve, outcome: Outcome) -> Bool {
 
 spec fn is_marked_at_ends(curve: Curve, outcome: Outcome) -> Bool {
   :dated(dating) = outcome else return true
-  dating.is_cut_off or every range in dating.ranges {
+  dating.marks.is_cut_off or every range in dating.ranges {
     curve.youngest < range.youngest and range.oldest < curve.oldest()
   }
 }
@@ -221,11 +249,11 @@ spec fn passes_1950(outcome: Outcome) -> Bool {
 }
 
 spec fn is_marked_cut_off(outcome: Outcome) -> Bool {
-  outcome is :dated(dating) and dating.is_cut_off
+  outcome is :dated(dating) and dating.marks.is_cut_off
 }
 
 spec fn is_marked_late(outcome: Outcome) -> Bool {
-  outcome is :dated(dating) and dating.is_felled_late
+  outcome is :dated(dating) and dating.marks.is_felled_late
 }
 
 spec fn is_chosen_at(outcome: Outcome, level: Level) -> Bool {
@@ -238,8 +266,7 @@ spec fn is_chosen_at(outcome: Outcome, level: Level) -> Bool {
 pub spec fn is_older_by(older: Outcome, younger: Outcome, years: Int) -> Bool {
   (:dated(a), :dated(b)) = (older, younger) else return older == younger
   a.best_year == b.best_year + years
-    and a.is_cut_off == b.is_cut_off
-    and a.is_poor_fit == b.is_poor_fit
+    and a.marks == b.marks
     and a.odds.youngest == b.odds.youngest + years
     and a.odds.weights == b.odds.weights
     and a.ranges.size == b.ranges.size

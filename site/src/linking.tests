@@ -71,7 +71,7 @@ test "every sample of a timber is warned if its best fit fails a chi-squared tes
     chance = model.chance_of_exceeding(chi_squared, max(1, samples.size - 1))
 
     // The limits have two decimals, so either answer will do within a hair of 5%.
-    expect if dating.is_poor_fit { chance < 0.0502 } else { chance > 0.0498 }
+    expect if dating.marks.is_poor_fit { chance < 0.0502 } else { chance > 0.0498 }
   }
 }
 

@@ -29,9 +29,9 @@ pub fn span_list(ranges: [Range], notation: Notation) -> List<Text> {
 // These follow a doubtful date's last range.
 pub fn marks(dating: Dating) -> Text {
   var text = ""
-  if dating.is_poor_fit { text += " (poor fit)" }
-  if dating.is_cut_off { text += " (cut off by the curve's end)" }
-  if dating.is_felled_late {
+  if dating.marks.is_poor_fit { text += " (poor fit)" }
+  if dating.marks.is_cut_off { text += " (cut off by the curve's end)" }
+  if dating.marks.is_felled_late {
     text += " (the outermost ring has years later than AD 1950: check the ring counts)"
   }
 
@@ -87,7 +87,7 @@ fn why_split(dating: Dating) -> Text {
 fn effect_of_linking(alone: Dating, linked: Dating) -> Text {
   before = "Alone, this sample has {years(alone.year_count())} in {range_count(alone)}."
   is_shorter = linked.year_count() < alone.year_count()
-  if linked.is_poor_fit {
+  if linked.marks.is_poor_fit {
     answer = if is_shorter { "this short range" } else { "the result" }
     return "{before} Linked, it has {linked.year_count()}, but {answer} is a compromise, and isn't a better date."
   }
@@ -116,14 +116,14 @@ pub fn cautions(dating: Dating, has_partners: Bool) -> List<Text> {
   // There is a sentence for each doubt, and ties are a doubt once five years are left out.
   claim result.size
     == [
-      dating.is_poor_fit,
-      dating.is_cut_off,
-      dating.is_felled_late,
+      dating.marks.is_poor_fit,
+      dating.marks.is_cut_off,
+      dating.marks.is_felled_late,
       dating.ties_left_out() >= 5,
     ].count(it => it)
 
   var found = List<Text>()
-  if dating.is_poor_fit {
+  if dating.marks.is_poor_fit {
     found.push(
       if has_partners {
         "The linked samples disagree: no year fits them all well. Check the measurements and ring counts before you trust these years."
@@ -133,7 +133,7 @@ pub fn cautions(dating: Dating, has_partners: Bool) -> List<Text> {
     )
   }
 
-  if dating.is_cut_off {
+  if dating.marks.is_cut_off {
     found.push(
       if has_partners {
         "A linked sample may lie beyond the curve's end, and those years weren't tried."
@@ -143,7 +143,7 @@ pub fn cautions(dating: Dating, has_partners: Bool) -> List<Text> {
     )
   }
 
-  if dating.is_felled_late {
+  if dating.marks.is_felled_late {
     found.push("The outermost ring has years later than AD 1950. Check the ring counts.")
   }
 

@@ -79,9 +79,9 @@ test "linking is called narrowing only with a good fit, and a compromise just wi
     (:dated(alone), :dated(linked)) = (finding.alone, finding.outcome) else panic("undated")
     is_shorter = linked.year_count() < alone.year_count()
     words = reason(finding, zigzag(), true)
-    expect words.contains("narrow") == (is_shorter and not linked.is_poor_fit)
-    expect words.contains("a compromise, and isn't a better date") == linked.is_poor_fit
-    expect words.contains("short range") == (is_shorter and linked.is_poor_fit)
+    expect words.contains("narrow") == (is_shorter and not linked.marks.is_poor_fit)
+    expect words.contains("a compromise, and isn't a better date") == linked.marks.is_poor_fit
+    expect words.contains("short range") == (is_shorter and linked.marks.is_poor_fit)
   }
 }
 
