@@ -67,75 +67,27 @@ pub fn compare(first: Side, second: Side, level: Level) -> Comparison? {
   // Two dates from one timber are their ring difference apart, with certainty.
   spec is_one_timber = first.timber is some(timber) and second.timber == timber
   claim if result is some(found) { found.is_by_rings == is_one_timber }
-  claim if result is some(found) and is_one_timber { is_certain(found, first.ring - second.ring) }
+  claim if result is some(found) and is_one_timber {
+    meaning.is_certain(found, first.ring - second.ring)
+  }
 
   // Any others are independent. This covers the menus' order, and the next claims the other.
   claim if result is some(found) and not is_one_timber and first.place < second.place {
     first.outcome is :dated(a)
       and second.outcome is :dated(b)
-      and is_independent(found, a.odds, b.odds, level)
+      and meaning.is_independent(found, a.odds, b.odds, level)
   }
 
   // Swapping the two swaps older and younger, and changes no number: one way round has the
   // answer for the menus' order, and the other way has its mirror image.
   claim if first.place < second.place { identical(result, compare_in_order(first, second, level)) }
   claim if first.place > second.place and result is some(found) {
-    compare_in_order(second, first, level) is some(other) and are_mirrored(found, other)
+    compare_in_order(second, first, level) is some(other) and meaning.are_mirrored(found, other)
   }
 
   // Ties go by the menus, so a pair is always worked out in the menus' order.
   if first.place < second.place { return compare_in_order(first, second, level) }
   (try compare_in_order(second, first, level)).swapped()
-}
-
-spec fn is_certain(found: Comparison, years: Int) -> Bool {
-  gap = found.gap else return false
-  [range] = gap.ranges else return false
-  total = found.order.older + found.order.same + found.order.younger
-  (range.youngest, range.oldest) == (years, years)
-    and gap.odds.youngest == years
-    and gap.odds.weights.size == 1
-    and range.weight == gap.odds.weights[0] > 0
-    and total > 0
-    and found.order.older == (if years > 0 { total } else { 0 })
-    and found.order.younger == (if years < 0 { total } else { 0 })
-}
-
-spec fn is_independent(found: Comparison, first: Odds, second: Odds, level: Level) -> Bool {
-  is_short = first.weights.size <= 5000 and second.weights.size <= 5000
-  found.order.older == meaning.weigh_pairs(first, second, 1)
-    and found.order.same == meaning.weigh_pairs(first, second, 0)
-    and found.order.younger == meaning.weigh_pairs(first, second, -1)
-    and match found.gap {
-      none => not is_short
-      some(gap) => is_short
-        and identical(gap.odds, difference.gaps(first, second))
-        and gap.ranges == gap.odds.ranges(level)
-    }
-}
-
-spec fn are_mirrored(a: Comparison, b: Comparison) -> Bool {
-  (a.order.older, a.order.same, a.order.younger) == (b.order.younger, b.order.same, b.order.older)
-    and match (a.gap, b.gap) {
-      (some(ours), some(theirs)) => are_opposite(ours, theirs)
-      (none, none) => true
-      else => false
-    }
-}
-
-spec fn are_opposite(a: Gap, b: Gap) -> Bool {
-  if a.ranges.size != b.ranges.size or a.odds.weights.size != b.odds.weights.size { return false }
-  have_same_ranges = every k, range in a.ranges {
-    other = b.ranges[b.ranges.size - 1 - k]
-    range.youngest + other.oldest == 0
-      and range.oldest + other.youngest == 0
-      and range.weight == other.weight
-  }
-
-  have_same_ranges and every i, weight in a.odds.weights {
-    j = b.odds.weights.size - 1 - i
-    a.odds.youngest + i + b.odds.youngest + j == 0 and weight == b.odds.weights[j]
-  }
 }
 
 fn compare_in_order(higher: Side, lower: Side, level: Level) -> Comparison? {

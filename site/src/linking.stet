@@ -3,6 +3,7 @@
 // answer moved by its ring count, so no rounding can ever change their spacing.
 import ./calibration { Dating, Marks, Outcome, Reading }
 import ./curve { Curve }
+import ./meaning
 import ./ranges { Level }
 import ./sample { Ring, Sample }
 import ./timber { Timber }
@@ -32,12 +33,12 @@ pub fn date_all(curve: Curve, samples: [Sample], level: Level) -> Findings {
 
   // A sample alone is dated by its own measurement.
   claim every finding in result.samples {
-    identical(finding.alone, calibration.date(curve, [measured(finding.sample, 0)], level))
+    identical(finding.alone, calibration.date(curve, [meaning.measured(finding.sample, 0)], level))
   }
 
   // An outermost ring is dated by every sample that is linked in its timber, and by no other.
   claim every timber: Timber {
-    is_timbers_date(result.outermost_rings[Int(timber)], curve, samples, timber, level)
+    meaning.is_timbers_date(result.outermost_rings[Int(timber)], curve, samples, timber, level)
   }
 
   // It's marked as cut off just when its own years are, or one of those samples is marked alone.
@@ -45,30 +46,31 @@ pub fn date_all(curve: Curve, samples: [Sample], level: Level) -> Findings {
     has_cut_off_sample = any finding in result.samples {
       finding.sample.is_linked
         and finding.sample.timber == timber
-        and is_marked_cut_off(finding.alone)
+        and meaning.is_marked_cut_off(finding.alone)
     }
 
-    if result.outermost_rings[Int(timber)] is some(:dated(outer)) {
-      outer.marks.is_cut_off
-        == (has_cut_off_sample
-          or is_marked_cut_off(calibration.date(curve, readings_in(timber, samples), level)))
+    own = meaning.readings_in(timber, samples)
+    if result.outermost_ring(timber) is some(:dated(outer)) {
+      outer.marks.is_cut_off == (has_cut_off_sample or meaning.is_cut_off(outer, curve, own))
     }
   }
 
   // No sample is ever given a year that the curve says nothing about.
   claim every finding in result.samples {
-    is_on(curve, finding.alone) and is_on(curve, finding.outcome)
+    meaning.is_on(curve, meaning.ranges_of(finding.alone))
+      and meaning.is_on(curve, meaning.ranges_of(finding.outcome))
   }
 
   // The curve's end is never passed off as a limit of a sample's date.
   claim every finding in result.samples {
-    is_marked_at_ends(curve, finding.alone) and is_marked_at_ends(curve, finding.outcome)
+    meaning.is_marked_at_ends(curve, finding.alone)
+      and meaning.is_marked_at_ends(curve, finding.outcome)
   }
 
   // Linking never hides that a sample is cut off. If its timber has a date, that's marked too.
   claim every finding in result.samples {
     if finding.sample.is_linked
-        and is_marked_cut_off(finding.alone)
+        and meaning.is_marked_cut_off(finding.alone)
         and result.outermost_ring(finding.sample.timber) is some(:dated(outer)) {
       outer.marks.is_cut_off
     }
@@ -77,27 +79,30 @@ pub fn date_all(curve: Curve, samples: [Sample], level: Level) -> Findings {
   // An outermost ring and its timber's samples are marked just when that ring has a year later than
   // AD 1950. No other date is ever marked.
   claim every timber: Timber {
-    if result.outermost_ring(timber) is some(outer) { is_marked_late(outer) == passes_1950(outer) }
+    if result.outermost_ring(timber) is some(outer) {
+      meaning.is_marked_late(outer) == meaning.passes_1950(outer)
+    }
   }
 
   claim every finding in result.samples {
-    is_late = result.outermost_ring(finding.sample.timber) is some(outer) and passes_1950(outer)
-    is_marked_late(finding.outcome) == (finding.sample.is_linked and is_late)
-      and not is_marked_late(finding.alone)
+    is_late =
+      result.outermost_ring(finding.sample.timber) is some(outer) and meaning.passes_1950(outer)
+    meaning.is_marked_late(finding.outcome) == (finding.sample.is_linked and is_late)
+      and not meaning.is_marked_late(finding.alone)
   }
 
   // Every set of ranges is chosen at the level that was asked for, or is a moved copy of one that
   // is.
-  claim every finding in result.samples { is_chosen_at(finding.alone, level) }
+  claim every finding in result.samples { meaning.is_chosen_at(finding.alone, level) }
   claim every timber: Timber {
-    if result.outermost_ring(timber) is some(outer) { is_chosen_at(outer, level) }
+    if result.outermost_ring(timber) is some(outer) { meaning.is_chosen_at(outer, level) }
   }
 
   // Any two samples in one timber are exactly as many years apart as they are rings apart.
   claim every a in result.samples {
     every b in result.samples {
       if a.sample.is_linked and b.sample.is_linked and a.sample.timber == b.sample.timber {
-        is_older_by(a.outcome, b.outcome, a.sample.ring - b.sample.ring)
+        meaning.is_older_by(a.outcome, b.outcome, a.sample.ring - b.sample.ring)
       }
     }
   }
@@ -106,7 +111,7 @@ pub fn date_all(curve: Curve, samples: [Sample], level: Level) -> Findings {
   claim every finding in result.samples {
     if finding.sample.is_linked {
       result.outermost_ring(finding.sample.timber) is some(outer)
-        and is_older_by(finding.outcome, outer, finding.sample.ring)
+        and meaning.is_older_by(finding.outcome, outer, finding.sample.ring)
     } else {
       identical(finding.outcome, finding.alone)
     }
@@ -138,28 +143,29 @@ fn date_timber(
   level: Level,
 ) -> Outcome? {
   require dates_alone.size == samples.size
-  claim is_timbers_date(result, curve, samples, timber, level)
-  claim if result is some(outer) { is_chosen_at(outer, level) }
+  claim meaning.is_timbers_date(result, curve, samples, timber, level)
+  claim if result is some(outer) { meaning.is_chosen_at(outer, level) }
   claim if result is some(:dated(outer)) {
     has_cut_off_sample = any i, sample in samples {
-      sample.is_in(timber) and is_marked_cut_off(dates_alone[i])
+      sample.is_in(timber) and meaning.is_marked_cut_off(dates_alone[i])
     }
 
-    outer.marks.is_cut_off
-      == (has_cut_off_sample
-        or is_marked_cut_off(calibration.date(curve, readings_in(timber, samples), level)))
+    own = meaning.readings_in(timber, samples)
+    outer.marks.is_cut_off == (has_cut_off_sample or meaning.is_cut_off(outer, curve, own))
   }
 
-  claim if result is some(outer) { is_marked_late(outer) == passes_1950(outer) }
+  claim if result is some(outer) { meaning.is_marked_late(outer) == meaning.passes_1950(outer) }
   claim every sample in samples {
     if sample.is_in(timber) {
-      result is some(outer) and stays_on(curve, outer, sample.ring)
+      result is some(outer)
+        and meaning.is_on(curve, meaning.ranges_of(outer.older_by(sample.ring)))
+        and meaning.is_marked_at_ends(curve, outer.older_by(sample.ring))
     }
   }
 
   linked = samples.filter(it => it.is_in(timber)).map(it => reading_of(it, ring: it.ring))
   if linked.is_empty() { return none }
-  prove identical(linked[..], readings_in(timber, samples))
+  prove identical(linked[..], meaning.readings_in(timber, samples))
   var outcome = calibration.date(curve, linked, level)
   if edit outcome is :dated(outer) {
     outer.marks = timber_marks(outer, samples, dates_alone, timber)
@@ -183,98 +189,6 @@ fn timber_marks(outer: Dating, samples: [Sample], dates_alone: [Outcome], timber
     is_cut_off: outer.marks.is_cut_off or has_cut_off_sample,
     is_felled_late: outer.ranges.any(range => range.youngest < 0),
   }
-}
-
-spec fn readings_in(timber: Timber, samples: [Sample]) -> [Reading] {
-  samples.filter(it => it.is_linked and it.timber == timber).map(it => measured(it, it.ring))
-}
-
-spec fn is_timbers_date(
-  found: Outcome?,
-  curve: Curve,
-  samples: [Sample],
-  timber: Timber,
-  level: Level,
-) -> Bool {
-  own = readings_in(timber, samples)
-  outer = found else return own.is_empty()
-  not own.is_empty() and has_same_fit(outer, calibration.date(curve, own, level))
-}
-
-// The two are the same, apart from the marks that a timber may add.
-spec fn has_same_fit(first: Outcome, second: Outcome) -> Bool {
-  (:dated(a), :dated(b)) = (first, second) else return first == second
-  identical(a.odds, b.odds)
-    and identical(a.ranges, b.ranges)
-    and a.best_year == b.best_year
-    and a.marks.is_poor_fit == b.marks.is_poor_fit
-}
-
-// The ranges of a ring that is `ring` years older are on the curve, and clear of its ends if
-// unmarked.
-spec fn stays_on(curve: Curve, outcome: Outcome, ring: Int) -> Bool {
-  :dated(dating) = outcome else return true
-  every range in dating.ranges {
-    curve.youngest <= range.youngest + ring
-      and range.oldest + ring <= curve.oldest()
-      and (dating.marks.is_cut_off
-        or (curve.youngest < range.youngest + ring and range.oldest + ring < curve.oldest()))
-  }
-}
-
-spec fn measured(sample: Sample, ring: Ring) -> Reading {
-  Reading { age: F64(sample.age), error: F64(sample.error), ring }
-}
-
-spec fn is_on(curve: Curve, outcome: Outcome) -> Bool {
-  :dated(dating) = outcome else return true
-  every range in dating.ranges {
-    curve.youngest <= range.youngest and range.oldest <= curve.oldest()
-  }
-}
-
-spec fn is_marked_at_ends(curve: Curve, outcome: Outcome) -> Bool {
-  :dated(dating) = outcome else return true
-  dating.marks.is_cut_off or every range in dating.ranges {
-    curve.youngest < range.youngest and range.oldest < curve.oldest()
-  }
-}
-
-// AD 1950 is the year 0, and later years are negative.
-spec fn passes_1950(outcome: Outcome) -> Bool {
-  :dated(dating) = outcome else return false
-  any range in dating.ranges {
-    any year in range.youngest..=range.oldest { year < 0 }
-  }
-}
-
-spec fn is_marked_cut_off(outcome: Outcome) -> Bool {
-  outcome is :dated(dating) and dating.marks.is_cut_off
-}
-
-spec fn is_marked_late(outcome: Outcome) -> Bool {
-  outcome is :dated(dating) and dating.marks.is_felled_late
-}
-
-spec fn is_chosen_at(outcome: Outcome, level: Level) -> Bool {
-  :dated(dating) = outcome else return true
-  dating.ranges == dating.odds.ranges(level)
-}
-
-// Every year's weight, both ends of every range and the best year are all `years` older, and the
-// warnings are the same.
-pub spec fn is_older_by(older: Outcome, younger: Outcome, years: Int) -> Bool {
-  (:dated(a), :dated(b)) = (older, younger) else return older == younger
-  a.best_year == b.best_year + years
-    and a.marks == b.marks
-    and a.odds.youngest == b.odds.youngest + years
-    and a.odds.weights == b.odds.weights
-    and a.ranges.size == b.ranges.size
-    and every k in 0..a.ranges.size {
-      a.ranges[k].youngest == b.ranges[k].youngest + years
-        and a.ranges[k].oldest == b.ranges[k].oldest + years
-        and a.ranges[k].weight == b.ranges[k].weight
-    }
 }
 
 fn reading_of(sample: Sample, ring: Ring = 0) -> Reading {

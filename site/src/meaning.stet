@@ -1,10 +1,16 @@
-// What a date means, for the claims in calibration.stet, linking.stet, difference.stet and
-// rounding.stet. Nothing here is built, and of the page's code it calls only the curve's `at` and
-// `oldest`. Keep it apart from the code that it judges, so that one slip can't change both.
-import ./calibration { Dating, Reading }
+// What a date means, for the claims about dating, linking, comparing and rounding, in that order.
+// Nothing here is built. Of the page's code it calls only simple lookups, and three functions that
+// have claims of their own: `calibration.date`, `Odds.ranges` and `difference.gaps`. Keep it apart
+// from the code that it judges, so that one slip can't change both.
+import ./calibration { Dating, Outcome, Reading }
+import ./comparison { Comparison, Gap }
 import ./curve { Curve, Point }
-import ./ranges { Odds, Range, is_in }
+import ./difference
+import ./linking { Finding, Findings }
+import ./ranges { Level, Odds, Range, is_in }
 import ./rounding { Scale }
+import ./sample { Ring, Sample }
+import ./timber { Timber }
 
 // How many standard deviations a reading is from a point of the curve, squared.
 pub spec fn squared_miss(reading: Reading, point: Point) -> F64 {
@@ -133,6 +139,90 @@ pub spec fn chi_squared(curve: Curve, readings: [Reading], year: Int) -> F64 {
   readings.sum(reading => squared_miss(reading, curve.at(year + reading.ring)))
 }
 
+pub spec fn measured(sample: Sample, ring: Ring) -> Reading {
+  Reading { age: F64(sample.age), error: F64(sample.error), ring }
+}
+
+pub spec fn readings_in(timber: Timber, samples: [Sample]) -> [Reading] {
+  samples.filter(it => it.is_linked and it.timber == timber).map(it => measured(it, it.ring))
+}
+
+// This is none for a timber with no linked sample, and otherwise the date of just those samples.
+pub spec fn is_timbers_date(
+  found: Outcome?,
+  curve: Curve,
+  samples: [Sample],
+  timber: Timber,
+  level: Level,
+) -> Bool {
+  own = readings_in(timber, samples)
+  outer = found else return own.is_empty()
+  not own.is_empty() and has_same_fit(outer, calibration.date(curve, own, level))
+}
+
+// The two are the same, apart from the marks that a timber may add.
+spec fn has_same_fit(first: Outcome, second: Outcome) -> Bool {
+  (:dated(a), :dated(b)) = (first, second) else return first == second
+  identical(a.odds, b.odds)
+    and identical(a.ranges, b.ranges)
+    and a.best_year == b.best_year
+    and a.marks.is_poor_fit == b.marks.is_poor_fit
+}
+
+pub spec fn ranges_of(outcome: Outcome) -> [Range] {
+  :dated(dating) = outcome else return []
+  dating.ranges
+}
+
+pub spec fn is_on(curve: Curve, ranges: [Range]) -> Bool {
+  every range in ranges {
+    curve.youngest <= range.youngest and range.oldest <= curve.oldest()
+  }
+}
+
+// A date is marked as cut off, or else no range reaches an end of the curve.
+pub spec fn is_marked_at_ends(curve: Curve, outcome: Outcome) -> Bool {
+  is_marked_cut_off(outcome) or every range in ranges_of(outcome) {
+    curve.youngest < range.youngest and range.oldest < curve.oldest()
+  }
+}
+
+// AD 1950 is the year 0, and later years are negative.
+pub spec fn passes_1950(outcome: Outcome) -> Bool {
+  any range in ranges_of(outcome) {
+    any year in range.youngest..=range.oldest { year < 0 }
+  }
+}
+
+pub spec fn is_marked_cut_off(outcome: Outcome) -> Bool {
+  outcome is :dated(dating) and dating.marks.is_cut_off
+}
+
+pub spec fn is_marked_late(outcome: Outcome) -> Bool {
+  outcome is :dated(dating) and dating.marks.is_felled_late
+}
+
+pub spec fn is_chosen_at(outcome: Outcome, level: Level) -> Bool {
+  :dated(dating) = outcome else return true
+  dating.ranges == dating.odds.ranges(level)
+}
+
+// Every year's weight, both ends of every range and the best year are all `years` older, and the
+// marks are the same.
+pub spec fn is_older_by(older: Outcome, younger: Outcome, years: Int) -> Bool {
+  (:dated(a), :dated(b)) = (older, younger) else return older == younger
+  a.best_year == b.best_year + years
+    and a.marks == b.marks
+    and a.odds.youngest == b.odds.youngest + years
+    and a.odds.weights == b.odds.weights
+    and a.ranges.size == b.ranges.size
+    and every k in 0..a.ranges.size {
+      a.ranges[k].youngest == b.ranges[k].youngest + years
+        and a.ranges[k].oldest == b.ranges[k].oldest + years
+        and a.ranges[k].weight == b.ranges[k].weight
+    }
+}
+
 // The weight of the pairs of years in which the first date is older by `gap`.
 pub spec fn weigh_gap(first: Odds, second: Odds, gap: Int) -> Int {
   range_list(0, first.weights.size)
@@ -152,6 +242,56 @@ pub spec fn weigh_years(odds: Odds, year: Int, sign: Int) -> Int {
     other = odds.youngest + j
     if (year - other).clamp(-1, 1) == sign { weight_in(odds, other) } else { 0 }
   })
+}
+
+pub spec fn is_certain(found: Comparison, years: Int) -> Bool {
+  gap = found.gap else return false
+  [range] = gap.ranges else return false
+  total = found.order.older + found.order.same + found.order.younger
+  (range.youngest, range.oldest) == (years, years)
+    and gap.odds.youngest == years
+    and gap.odds.weights.size == 1
+    and range.weight == gap.odds.weights[0] > 0
+    and total > 0
+    and found.order.older == (if years > 0 { total } else { 0 })
+    and found.order.younger == (if years < 0 { total } else { 0 })
+}
+
+pub spec fn is_independent(found: Comparison, first: Odds, second: Odds, level: Level) -> Bool {
+  is_short = first.weights.size <= 5000 and second.weights.size <= 5000
+  found.order.older == weigh_pairs(first, second, 1)
+    and found.order.same == weigh_pairs(first, second, 0)
+    and found.order.younger == weigh_pairs(first, second, -1)
+    and match found.gap {
+      none => not is_short
+      some(gap) => is_short
+        and identical(gap.odds, difference.gaps(first, second))
+        and gap.ranges == gap.odds.ranges(level)
+    }
+}
+
+pub spec fn are_mirrored(a: Comparison, b: Comparison) -> Bool {
+  (a.order.older, a.order.same, a.order.younger) == (b.order.younger, b.order.same, b.order.older)
+    and match (a.gap, b.gap) {
+      (some(ours), some(theirs)) => are_opposite(ours, theirs)
+      (none, none) => true
+      else => false
+    }
+}
+
+spec fn are_opposite(a: Gap, b: Gap) -> Bool {
+  if a.ranges.size != b.ranges.size or a.odds.weights.size != b.odds.weights.size { return false }
+  have_same_ranges = every k, range in a.ranges {
+    other = b.ranges[b.ranges.size - 1 - k]
+    range.youngest + other.oldest == 0
+      and range.oldest + other.youngest == 0
+      and range.weight == other.weight
+  }
+
+  have_same_ranges and every i, weight in a.odds.weights {
+    j = b.odds.weights.size - 1 - i
+    a.odds.youngest + i + b.odds.youngest + j == 0 and weight == b.odds.weights[j]
+  }
 }
 
 pub spec fn step_of(scale: Scale) -> Int {
@@ -203,4 +343,26 @@ pub spec fn is_widened(scale: Scale, exact: [Range], rounded: [Range]) -> Bool {
 
 pub spec fn are_apart(ranges: [Range]) -> Bool {
   every k in 1..ranges.size { ranges[k - 1].oldest + 1 < ranges[k].youngest }
+}
+
+pub spec fn is_fair(scale: Scale, outcome: Outcome, rounded: [Range]) -> Bool {
+  :dated(dating) = outcome else return rounded.is_empty()
+  is_widened(scale, dating.ranges, rounded) and are_apart(rounded)
+}
+
+// No end that has moved puts a ring that is `ring` years older off the curve.
+pub spec fn moves_within(curve: Curve, outcome: Outcome, rounded: [Range], ring: Int) -> Bool {
+  :dated(dating) = outcome else return true
+  rounded.size == dating.ranges.size and every k, range in rounded {
+    (range.youngest == dating.ranges[k].youngest or curve.youngest <= range.youngest + ring)
+      and (range.oldest == dating.ranges[k].oldest or range.oldest + ring <= curve.oldest())
+  }
+}
+
+// The finding is one of these, and has its timber's date if it's linked.
+pub spec fn belongs(finding: Finding, findings: Findings) -> Bool {
+  if not finding.sample.is_linked { return identical(finding.outcome, finding.alone) }
+  (any it in findings.samples { it.sample == finding.sample })
+    and findings.outermost_ring(finding.sample.timber) is some(outer)
+    and is_older_by(finding.outcome, outer, finding.sample.ring)
 }

@@ -36,7 +36,8 @@ pub fn Scale.leaves_exact(self, range: Range) -> Bool {
 
 // The ranges of a sample's date alone, from youngest to oldest.
 pub fn Scale.alone(self, finding: Finding, curve: Curve) -> List<Range> {
-  claim is_fair(self, finding.alone, result) and moves_within(curve, finding.alone, result, 0)
+  claim meaning.is_fair(self, finding.alone, result)
+    and meaning.moves_within(curve, finding.alone, result, 0)
 
   :dated(dating) = finding.alone else return []
   @widen(dating, [0], curve)
@@ -44,10 +45,10 @@ pub fn Scale.alone(self, finding: Finding, curve: Curve) -> List<Range> {
 
 // The ranges of a timber's outermost ring.
 pub fn Scale.outermost(self, findings: Findings, timber: Timber, curve: Curve) -> List<Range> {
-  claim if findings.outermost_ring(timber) is some(outer) { is_fair(self, outer, result) }
+  claim if findings.outermost_ring(timber) is some(outer) { meaning.is_fair(self, outer, result) }
   claim every it in findings.samples {
     if it.sample.is_in(timber) and findings.outermost_ring(timber) is some(outer) {
-      moves_within(curve, outer, result, it.sample.ring)
+      meaning.moves_within(curve, outer, result, it.sample.ring)
     }
   }
 
@@ -67,8 +68,10 @@ pub fn Scale.outcome(self, findings: Findings, finding: Finding, curve: Curve) -
     }
   }
 
-  claim if belongs(finding, findings) { is_fair(self, finding.outcome, result) }
-  claim if belongs(finding, findings) { moves_within(curve, finding.outcome, result, 0) }
+  claim if meaning.belongs(finding, findings) { meaning.is_fair(self, finding.outcome, result) }
+  claim if meaning.belongs(finding, findings) {
+    meaning.moves_within(curve, finding.outcome, result, 0)
+  }
 
   sample = finding.sample
   if not sample.is_linked { return @alone(finding, curve) }
@@ -79,7 +82,7 @@ pub fn Scale.outcome(self, findings: Findings, finding: Finding, curve: Curve) -
 // `rings` says how many years older than this date each of its samples is.
 fn Scale.widen(self, dating: Dating, rings: [Int], curve: Curve) -> List<Range> {
   claim meaning.is_widened(self, dating.ranges, result) and meaning.are_apart(result)
-  claim every ring in rings { moves_within(curve, :dated(dating), result, ring) }
+  claim every ring in rings { meaning.moves_within(curve, :dated(dating), result, ring) }
 
   // Each end is where it was, or where `end` puts it. It's only held back from there if the next
   // range would touch.
@@ -160,43 +163,15 @@ fn Scale.next(self, year: Int, direction: Direction) -> Int {
 pub proof fn rounds_every_sample(scale: Scale, curve: Curve, samples: [Sample], level: Level) {
   claim if linking.date_all(curve, samples, level) returns findings {
     every finding in findings.samples {
-      if scale.alone(finding, curve) returns rounded { is_on(curve, rounded) }
+      if scale.alone(finding, curve) returns rounded { meaning.is_on(curve, rounded) }
     }
   }
 
   claim if linking.date_all(curve, samples, level) returns findings {
     every finding in findings.samples {
       if scale.outcome(findings, finding, curve) returns rounded {
-        is_fair(scale, finding.outcome, rounded) and is_on(curve, rounded)
+        meaning.is_fair(scale, finding.outcome, rounded) and meaning.is_on(curve, rounded)
       }
     }
-  }
-}
-
-spec fn is_fair(scale: Scale, outcome: Outcome, rounded: [Range]) -> Bool {
-  :dated(dating) = outcome else return rounded.is_empty()
-  meaning.is_widened(scale, dating.ranges, rounded) and meaning.are_apart(rounded)
-}
-
-// No end that has moved puts a ring that is `ring` years older off the curve.
-spec fn moves_within(curve: Curve, outcome: Outcome, rounded: [Range], ring: Int) -> Bool {
-  :dated(dating) = outcome else return true
-  rounded.size == dating.ranges.size and every k, range in rounded {
-    (range.youngest == dating.ranges[k].youngest or curve.youngest <= range.youngest + ring)
-      and (range.oldest == dating.ranges[k].oldest or range.oldest + ring <= curve.oldest())
-  }
-}
-
-// The finding is one of these, and has its timber's date if it's linked.
-spec fn belongs(finding: Finding, findings: Findings) -> Bool {
-  if not finding.sample.is_linked { return identical(finding.outcome, finding.alone) }
-  (any it in findings.samples { it.sample == finding.sample })
-    and findings.outermost_ring(finding.sample.timber) is some(outer)
-    and linking.is_older_by(finding.outcome, outer, finding.sample.ring)
-}
-
-spec fn is_on(curve: Curve, ranges: [Range]) -> Bool {
-  every range in ranges {
-    curve.youngest <= range.youngest and range.oldest <= curve.oldest()
   }
 }
