@@ -48,7 +48,7 @@ pub live level = @current.level
 pub live findings = linking.date_all(@calibration_curve, @samples, @level)
 
 pub live sample = @samples[@current.selected]
-pub live has_partners = @findings.has_partners(@sample)
+pub live has_partners = @findings.has_partners(@sample.linked_timber())
 pub live finding = @findings.samples[@current.selected]
 
 pub live compared = @current.compared

@@ -46,7 +46,7 @@ pub fn side_of(findings: Findings, chosen: Choice) -> Side? {
     }
     :sample(letter) => {
       finding = try findings.samples.first_where(it => it.sample.letter == letter)
-      timber = if finding.sample.is_linked { some(finding.sample.timber) } else { none }
+      timber = finding.sample.linked_timber()
       Side { choice: chosen, place, outcome: finding.outcome, timber, ring: finding.sample.ring }
     }
   }

@@ -2,9 +2,8 @@
 import ./choice { Choice }
 import ./comparison { Comparison, Side }
 import ./difference { max_years }
-import ./linking { Finding, Findings }
+import ./linking { Findings }
 import ./ranges { Level }
-import ./sample { Letter }
 import ./timber { TimberNames }
 import ./wording
 
@@ -14,7 +13,7 @@ pub fn label(chosen: Choice, findings: Findings, names: TimberNames) -> Text {
   match chosen {
     :timber(timber) => timber.label(names)
     :sample(letter) => {
-      name = finding_of(letter, findings).sample.name
+      name = findings.of_sample(letter).sample.name
       if name.is_empty() {
         "Sample {letter.capital()}"
       } else {
@@ -22,10 +21,6 @@ pub fn label(chosen: Choice, findings: Findings, names: TimberNames) -> Text {
       }
     }
   }
-}
-
-fn finding_of(letter: Letter, findings: Findings) -> read Finding {
-  findings.samples.first_where(it => it.sample.letter == letter) else panic("no such sample")
 }
 
 // Only the rings can make anything certain.
@@ -97,7 +92,7 @@ pub fn reasons(
   for side in sides {
     whose = label(side.choice, findings, names)
     :dated(dating) = side.outcome else {
-      said.push("{whose} has no date. {why_undated(side, findings)}")
+      said.push("{whose} has no date. {wording.why_choice_is_undated(side.choice, findings)}")
       continue
     }
 
@@ -111,22 +106,10 @@ pub fn reasons(
   said
 }
 
-fn why_undated(side: Side, findings: Findings) -> Text {
-  match side.choice {
-    :sample(letter) => wording.why_undated(finding_of(letter, findings))
-    :timber(timber) => {
-      lost = findings.samples.first_where(it => it.sample.is_in(timber) and it.alone == :off_curve)
-        else return wording.why_timber_is_undated(side.outcome)
-      "Its sample {lost.sample.letter.capital()} is off the curve. Correct that one, or unlink it."
-    }
-  }
-}
-
 pub fn cautions(side: Side, findings: Findings, names: TimberNames) -> List<Text> {
   :dated(dating) = side.outcome else return []
-  has_partners = side.timber is some(timber) and findings.are_several_in(timber)
   whose = label(side.choice, findings, names)
-  wording.cautions(dating, has_partners).map(caution => "{whose} — {caution}")
+  wording.cautions(dating, findings.has_partners(side.timber)).map(caution => "{whose} — {caution}")
 }
 
 // All that the panel says, as text to copy.

@@ -5,7 +5,7 @@ import ./calibration { Dating, Marks, Outcome, Reading }
 import ./curve { Curve }
 import ./meaning
 import ./ranges { Level }
-import ./sample { Ring, Sample }
+import ./sample { Letter, Ring, Sample }
 import ./timber { Timber }
 
 // `alone` is what the sample would give if it weren't linked.
@@ -19,12 +19,14 @@ pub fn Findings.outermost_ring(self, timber: Timber) -> read Outcome? {
   if @outermost_rings[Int(timber)] is some(outcome) { outcome } else { none }
 }
 
-pub fn Findings.are_several_in(self, timber: Timber) -> Bool {
-  @samples.count(it => it.sample.is_in(timber)) > 1
+pub fn Findings.of_sample(self, letter: Letter) -> read Finding {
+  @samples.first_where(it => it.sample.letter == letter) else panic("no such sample")
 }
 
-pub fn Findings.has_partners(self, sample: Sample) -> Bool {
-  sample.is_linked and @are_several_in(sample.timber)
+// Whether a date rests on several samples. `timber` is the one that the date belongs to, which is
+// none for a sample that isn't linked.
+pub fn Findings.has_partners(self, timber: Timber?) -> Bool {
+  timber is some(own) and @samples.count(it => it.sample.is_in(own)) > 1
 }
 
 pub fn date_all(curve: Curve, samples: [Sample], level: Level) -> Findings {

@@ -2,7 +2,7 @@
 // carries its cautions, so that a practice date can't be passed on as a real one.
 import ./calibration { Outcome }
 import ./curve { Curve }
-import ./linking { Findings }
+import ./linking { Finding, Findings }
 import ./ranges { Level, Range }
 import ./rounding { Scale }
 import ./timber { Timber, TimberNames }
@@ -13,6 +13,10 @@ const headings: List<Text> = [
   "From", "To", "Probability", "Cautions", "Timber", "Rounding",
 ]
 
+// One date of the copy. `finding` is none for a timber's outermost ring, and `timber` is none for a
+// sample that isn't linked.
+data Entry { finding: read Finding?, timber: Timber?, outcome: read Outcome, rounded: List<Range> }
+
 pub fn rows(
   findings: Findings,
   timber_names: TimberNames,
@@ -22,69 +26,64 @@ pub fn rows(
   scale: Scale,
 ) -> List<List<Text>> {
   var found: List<List<Text>> = [headings]
-  for finding in findings.samples {
-    sample = finding.sample
-    ring = if sample.is_linked { "{sample.ring}" } else { "" }
-    start: List<Text> = [
-      sample.letter.capital(),
-      sample.name,
-      "{sample.age}",
-      "{sample.error}",
-      ring,
-      curve_name,
-      wording.level(level),
-    ]
-    has_partners = findings.has_partners(sample)
-    rounded = scale.outcome(findings, finding, curve)
-    label = if sample.is_linked { sample.timber.label(timber_names) } else { "" }
-    ends = range_cells(
-      finding.outcome,
-      rounded,
-      has_partners,
-      label,
-      scale,
-      () => wording.why_undated(finding),
-    )
-    for cells in ends { found.push(start + cells) }
-  }
-
-  for timber in Timber.all {
-    outer = findings.outermost_ring(timber) else continue
-    are_several_linked = findings.are_several_in(timber)
-    start: List<Text> = ["", "Outermost ring", "", "", "0", curve_name, wording.level(level)]
-    rounded = scale.outermost(findings, timber, curve)
-    label = timber.label(timber_names)
-    ends = range_cells(
-      outer,
-      rounded,
-      are_several_linked,
-      label,
-      scale,
-      () => wording.why_timber_is_undated(outer),
-    )
-    for cells in ends { found.push(start + cells) }
+  for entry in entries(findings, curve, scale) {
+    start = entry.sample_cells() + [curve_name, wording.level(level)]
+    for cells in entry.range_cells(findings, timber_names, scale) { found.push(start + cells) }
   }
 
   found
 }
 
-fn range_cells(
-  outcome: Outcome,
-  rounded: [Range],
-  has_partners: Bool,
-  timber_label: Str,
+// The samples, and then the outermost ring of each timber that is in use.
+fn entries(findings: Findings, curve: Curve, scale: Scale) -> List<Entry> {
+  var found = List<Entry>()
+  for finding in findings.samples {
+    (timber, rounded) = (finding.sample.linked_timber(), scale.outcome(findings, finding, curve))
+    found.push(Entry { finding, timber, outcome: finding.outcome, rounded })
+  }
+
+  for timber in Timber.all {
+    outcome = findings.outermost_ring(timber) else continue
+    rounded = scale.outermost(findings, timber, curve)
+    found.push(Entry { finding: none, timber, outcome, rounded })
+  }
+
+  found
+}
+
+// The cells from Sample to "Linked at ring".
+fn Entry.sample_cells(self) -> List<Text> {
+  sample = @finding?.sample else return ["", "Outermost ring", "", "", "0"]
+  ring = if sample.is_linked { "{sample.ring}" } else { "" }
+  [sample.letter.capital(), sample.name, "{sample.age}", "{sample.error}", ring]
+}
+
+// With no date, this says why.
+fn Entry.cautions(self, findings: Findings) -> Text {
+  if @outcome is :dated(dating) {
+    return wording.cautions(dating, findings.has_partners(@timber)).join(" ")
+  }
+
+  finding = @finding else return wording.why_linking_fails(@outcome)
+  wording.why_sample_is_undated(finding)
+}
+
+// The cells from From to Rounding, for each range. With no date there is still one row.
+fn Entry.range_cells(
+  self,
+  findings: Findings,
+  names: TimberNames,
   scale: Scale,
-  why_undated: fn() -> Text,
 ) -> List<List<Text>> {
+  (cautions, timber) = (@cautions(findings), @timber?.label(names) else "")
   rounding = if scale.rounding == :exact { "" } else { "Outward to {scale.rounding.step} years" }
-  :dated(dating) = outcome else return [["", "", "", why_undated(), timber_label, rounding]]
-  cautions = wording.cautions(dating, has_partners).join(" ")
-  rounded.reversed().map(range => [
+  :dated(dating) = @outcome else return [["", "", "", cautions, timber, rounding]]
+  @rounded.reversed().map(range => [
     scale.notation.year(range.oldest),
     scale.notation.year(range.youngest),
     wording.percent(dating, range.weight),
     cautions,
-    timber_label,
+    timber,
     if scale.leaves_exact(range) { "{rounding}, but some years were left exact" } else { rounding },
   ])
 }

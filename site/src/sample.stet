@@ -33,3 +33,7 @@ pub Sample is Json
 pub fn Sample.measurement(self) -> Text { "{@age} ± {@error} BP" }
 
 pub fn Sample.is_in(self, timber: Timber) -> Bool { @is_linked and @timber == timber }
+
+pub fn Sample.linked_timber(self) -> Timber? {
+  if @is_linked { @timber } else { none }
+}

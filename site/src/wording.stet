@@ -1,8 +1,9 @@
 // The sentences that describe a result.
 import ./calendar { Notation }
 import ./calibration { Dating, Outcome }
+import ./choice { Choice }
 import ./curve { Curve }
-import ./linking { Finding }
+import ./linking { Finding, Findings }
 import ./ranges { Level, Range }
 
 pub fn percent(dating: Dating, weight: Int) -> Text {
@@ -55,7 +56,7 @@ pub fn level(tenths: Level) -> Text { "{tenths / 10}.{tenths % 10}%" }
 
 // Says why a measurement has the ranges that it does, or why it has none.
 pub fn reason(finding: Finding, curve: Curve, has_partners: Bool) -> Text {
-  :dated(dating) = finding.outcome else return why_undated(finding)
+  :dated(dating) = finding.outcome else return why_sample_is_undated(finding)
   if has_partners and finding.alone is :dated(alone) { return effect_of_linking(alone, dating) }
   [range] = dating.ranges else return why_split(dating)
   rise = (curve.at(range.oldest).age - curve.at(range.youngest).age).abs()
@@ -96,16 +97,28 @@ fn effect_of_linking(alone: Dating, linked: Dating) -> Text {
   "{before} Linking {verb} {linked.year_count()}, because a year now has to put every linked sample near the curve at once."
 }
 
-pub fn why_undated(finding: Finding) -> Text {
-  if finding.alone is :dated(_) { return why_timber_is_undated(finding.outcome) }
+pub fn why_sample_is_undated(finding: Finding) -> Text {
+  if finding.alone is :dated(_) { return why_linking_fails(finding.outcome) }
   "No year of this curve comes near {finding.sample.measurement()}. Check the measurement, or use a curve that reaches it."
 }
 
-pub fn why_timber_is_undated(outcome: Outcome) -> Text {
-  if outcome == :longer_than_curve {
-    "The linked samples are more rings apart than this curve has years. Check the ring counts, or use a longer curve."
-  } else {
-    "A sample that is linked to this one is off the curve. Correct that one, or unlink it."
+const rings_outspan_curve = "The linked samples are more rings apart than this curve has years. Check the ring counts, or use a longer curve."
+
+// This is said of a sample that has a date alone, and in the copy, of an outermost ring.
+pub fn why_linking_fails(outcome: Outcome) -> Text {
+  if outcome == :longer_than_curve { return rings_outspan_curve }
+  "A sample that is linked to this one is off the curve. Correct that one, or unlink it."
+}
+
+// A comparison speaks of a timber as a whole, so it names the sample that is off the curve.
+pub fn why_choice_is_undated(chosen: Choice, findings: Findings) -> Text {
+  match chosen {
+    :sample(letter) => why_sample_is_undated(findings.of_sample(letter))
+    :timber(timber) => {
+      lost = findings.samples.first_where(it => it.sample.is_in(timber) and it.alone == :off_curve)
+        else return rings_outspan_curve
+      "Its sample {lost.sample.letter.capital()} is off the curve. Correct that one, or unlink it."
+    }
   }
 }
 
