@@ -1,10 +1,10 @@
 // Says which of two dates came first, and by how much.
 import ./calibration { Outcome }
 import ./choice { Choice }
-import ./difference { Order, max_years }
+import ./difference { GapOdds, GapRange, Order, max_years }
 import ./linking { Findings }
 import ./meaning
-import ./ranges { Level, Odds, Range }
+import ./ranges { Level, Odds }
 import ./sample { Ring }
 import ./timber { Timber }
 
@@ -52,8 +52,8 @@ pub fn side_of(findings: Findings, chosen: Choice) -> Side? {
   }
 }
 
-// Here a "year" is a number of years by which the first date is older.
-pub data Gap { odds: Odds, ranges: List<Range> }
+// How many years older the first date may be.
+pub data Gap { odds: GapOdds, ranges: List<GapRange> }
 
 // `gap` is none if a date is too long to work it out.
 pub data Comparison { is_by_rings: Bool, order: Order, gap: Gap? }
@@ -112,8 +112,8 @@ fn exactly(years: Int) -> Comparison {
       younger: if years < 0 { 1 } else { 0 },
     },
     gap: Gap {
-      odds: Odds { youngest: years, weights: [1] },
-      ranges: [Range { youngest: years, oldest: years, weight: 1 }],
+      odds: GapOdds { least: years, weights: [1] },
+      ranges: [GapRange { least: years, most: years, weight: 1 }],
     },
   }
 }
@@ -134,11 +134,10 @@ fn Comparison.swapped(self) -> Comparison {
 
 fn Gap.negated(self) -> Gap {
   Gap {
-    odds: Odds {
-      youngest: -(@odds.youngest + @odds.weights.size - 1),
+    odds: GapOdds {
+      least: -(@odds.least + @odds.weights.size - 1),
       weights: @odds.weights.reversed(),
     },
-    ranges: @ranges.reversed()
-      .map(it => Range { ..it, youngest: -it.oldest, oldest: -it.youngest }),
+    ranges: @ranges.reversed().map(it => GapRange { ..it, least: -it.most, most: -it.least }),
   }
 }

@@ -11,7 +11,7 @@ fn between(findings: Findings, first: Choice, second: Choice, level: Level) -> C
 }
 
 fn spans(found: Comparison?) -> List<(Int, Int)> {
-  (found?.gap?.ranges else []).map(it => (it.youngest, it.oldest))
+  (found?.gap?.ranges else []).map(it => (it.least, it.most))
 }
 
 test "a tie favors the choice that is higher in the menus being older, whichever is first" {

@@ -52,8 +52,8 @@ pub fn gap_lines(found: Comparison) -> List<Line> {
   gap = found.gap else return []
   total = gap.odds.weights.sum()
   gap.ranges.map(range => {
-    words = span(range.youngest, range.oldest)
-    is_exact = found.is_by_rings and range.youngest != 0
+    words = span(range.least, range.most)
+    is_exact = found.is_by_rings and range.least != 0
     line(if is_exact { "exactly {words}" } else { words }, range.weight, total, found.is_by_rings)
   })
 }

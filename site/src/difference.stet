@@ -2,7 +2,7 @@
 // of their weights. The sums are exact, so that gaps which are equally probable really do tie.
 import ./calibration { peak_weight }
 import ./meaning
-import ./ranges { Odds, Weight }
+import ./ranges { Level, Odds, Range, Weight }
 
 part proofs/difference
 
@@ -43,13 +43,33 @@ pub fn order(first: Odds, second: Odds) -> Order {
 // The work grows with the product of the two dates' lengths.
 pub const max_years = 5000
 
-// How probable it is that the first date is older by each number of years, which may be negative.
-pub fn gaps(first: Odds, second: Odds) -> Odds {
+// A gap is a number of years by which the first date is older, and may be negative. `weights[i]`
+// belongs to the gap `least + i`.
+pub data GapOdds { least: Int, weights: List<Weight> }
+
+// A run of gaps, with both ends included, and the sum of their weights.
+pub data GapRange { least: Int, most: Int, weight: Int }
+
+// Gaps are chosen and drawn by the code for years, to which a greater gap is an older year.
+pub fn GapOdds.as_years(self) -> Odds { Odds { youngest: @least, weights: @weights } }
+
+pub fn GapRange.as_years(self) -> Range {
+  Range { youngest: @least, oldest: @most, weight: @weight }
+}
+
+// Returns the ranges from the least gap to the greatest.
+pub fn GapOdds.ranges(self, level: Level) -> List<GapRange> {
+  @as_years()
+    .ranges(level)
+    .map(it => GapRange { least: it.youngest, most: it.oldest, weight: it.weight })
+}
+
+pub fn gaps(first: Odds, second: Odds) -> GapOdds {
   require 1 <= first.weights.size <= max_years and 1 <= second.weights.size <= max_years
 
   // Each gap has the weight of just its own pairs, in whole units.
   claim every gap: Int {
-    meaning.weight_in(result, gap)
+    meaning.weight_of_gap(result, gap)
       == meaning.weigh_gap(first, second, gap) / unit_for(first, second)
   }
 
@@ -63,8 +83,8 @@ pub fn gaps(first: Odds, second: Odds) -> Odds {
     products_are_pairs(first, second, whole, digits, shift)
   }
 
-  Odds {
-    youngest: first.youngest - second.youngest - last,
+  GapOdds {
+    least: first.youngest - second.youngest - last,
     weights: List.filled_by(whole.size + last, k => Int(overlap(whole, digits, k - last) / unit)),
   }
 }

@@ -4,7 +4,7 @@ test "two short dates have the order and the gaps that can be worked out by hand
   (first, second) =
     (Odds { youngest: 11, weights: [1, 2] }, Odds { youngest: 10, weights: [3, 0, 5] })
   expect order(first, second) == Order { older: 9, same: 10, younger: 5 }
-  expect gaps(first, second) == Odds { youngest: -1, weights: [5, 10, 3, 6] }
+  expect gaps(first, second) == GapOdds { least: -1, weights: [5, 10, 3, 6] }
 }
 
 type Few = List<u32> where 1 <= it.size <= 40
@@ -20,7 +20,7 @@ test "the order and the gaps are those of trying every pair of years" (a: Few, b
   (first, second) = (odds_from(Int(offset) % 100 - 50, a), odds_from(0, b))
   (found, unit) = (gaps(first, second), unit_for(first, second))
   due = model.gap_weights(first, second)
-  for gap, weight in due { expect found.weights[gap - found.youngest] == weight / unit }
+  for gap, weight in due { expect found.weights[gap - found.least] == weight / unit }
   expect found.weights.size == due.size and order(first, second) == model.order(due)
 }
 
@@ -32,7 +32,7 @@ test "the longest and heaviest dates have exact gaps, whose ranges can be chosen
 
   // Of the 25 million pairs, 25,000 may be left out. Beyond ±4842 lie 157 × 158, and each of those
   // two gaps has 158, so there is room to leave out one.
-  expect found.ranges(999).map(it => (it.youngest, it.oldest)) == [(-4841, 4842)]
+  expect found.ranges(999).map(it => (it.least, it.most)) == [(-4841, 4842)]
 }
 
 test "the order is exact for dates as long as the longest curve" {

@@ -5,7 +5,7 @@
 import ./calibration { Dating, Outcome, Reading }
 import ./comparison { Comparison, Gap }
 import ./curve { Curve, Point }
-import ./difference
+import ./difference { GapOdds }
 import ./linking { Finding, Findings }
 import ./ranges { Level, Odds, Range, is_in }
 import ./rounding { Scale }
@@ -223,6 +223,10 @@ pub spec fn is_older_by(older: Outcome, younger: Outcome, years: Int) -> Bool {
     }
 }
 
+pub spec fn weight_of_gap(odds: GapOdds, gap: Int) -> Int {
+  odds.weights.get(gap - odds.least) else 0
+}
+
 // The weight of the pairs of years in which the first date is older by `gap`.
 pub spec fn weigh_gap(first: Odds, second: Odds, gap: Int) -> Int {
   range_list(0, first.weights.size)
@@ -248,8 +252,8 @@ pub spec fn is_certain(found: Comparison, years: Int) -> Bool {
   gap = found.gap else return false
   [range] = gap.ranges else return false
   total = found.order.older + found.order.same + found.order.younger
-  (range.youngest, range.oldest) == (years, years)
-    and gap.odds.youngest == years
+  (range.least, range.most) == (years, years)
+    and gap.odds.least == years
     and gap.odds.weights.size == 1
     and range.weight == gap.odds.weights[0] > 0
     and total > 0
@@ -266,8 +270,16 @@ pub spec fn is_independent(found: Comparison, first: Odds, second: Odds, level: 
       none => not is_short
       some(gap) => is_short
         and identical(gap.odds, difference.gaps(first, second))
-        and gap.ranges == gap.odds.ranges(level)
+        and is_chosen_as_years(gap, level)
     }
+}
+
+// The gap has the ranges that years with the same numbers and weights would have.
+spec fn is_chosen_as_years(gap: Gap, level: Level) -> Bool {
+  years = Odds { youngest: gap.odds.least, weights: gap.odds.weights }.ranges(level)
+  gap.ranges.size == years.size and every k, range in gap.ranges {
+    (range.least, range.most, range.weight) == (years[k].youngest, years[k].oldest, years[k].weight)
+  }
 }
 
 pub spec fn are_mirrored(a: Comparison, b: Comparison) -> Bool {
@@ -283,14 +295,12 @@ spec fn are_opposite(a: Gap, b: Gap) -> Bool {
   if a.ranges.size != b.ranges.size or a.odds.weights.size != b.odds.weights.size { return false }
   have_same_ranges = every k, range in a.ranges {
     other = b.ranges[b.ranges.size - 1 - k]
-    range.youngest + other.oldest == 0
-      and range.oldest + other.youngest == 0
-      and range.weight == other.weight
+    range.least + other.most == 0 and range.most + other.least == 0 and range.weight == other.weight
   }
 
   have_same_ranges and every i, weight in a.odds.weights {
     j = b.odds.weights.size - 1 - i
-    a.odds.youngest + i + b.odds.youngest + j == 0 and weight == b.odds.weights[j]
+    a.odds.least + i + b.odds.least + j == 0 and weight == b.odds.weights[j]
   }
 }
 

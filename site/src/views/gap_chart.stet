@@ -5,15 +5,16 @@ import ./hills { Landscape }
 
 pub view GapChart(gap: Gap, chances: [Text]) {
   peak = gap.odds.weights.max() else panic("there are no gaps")
-  waterline = gap.odds.lowest_in(gap.ranges)
+  (odds, ranges) = (gap.odds.as_years(), gap.ranges.map(it => it.as_years()))
+  waterline = odds.lowest_in(ranges)
   shown = frame_for(gap, min(waterline, peak / 1000))
 
   <div class="gap-chart" role="img" aria-label="How probable each gap is">
     <div class="gap-hills">
       <Landscape
         frame={shown}
-        odds={gap.odds}
-        ranges={gap.ranges}
+        odds={odds}
+        ranges={ranges}
         chances={chances}
         waterline={waterline}
         peak={peak}
@@ -33,14 +34,14 @@ pub view GapChart(gap: Gap, chances: [Text]) {
   </div>
 }
 
-// Shows every gap that weighs at least `least`, with a margin. There are no ages to show.
-fn frame_for(gap: Gap, least: Int) -> Frame {
-  from = gap.odds.weights.find_where(it => it >= least) else panic("no gap is in a range")
-  to = gap.odds.weights.find_last_where(it => it >= least) else from
+// Shows every gap that weighs at least `lightest`, with a margin. There are no ages to show.
+fn frame_for(gap: Gap, lightest: Int) -> Frame {
+  from = gap.odds.weights.find_where(it => it >= lightest) else panic("no gap is in a range")
+  to = gap.odds.weights.find_last_where(it => it >= lightest) else from
   margin = 10 + (to - from) / 20
   Frame {
-    oldest: gap.odds.youngest + to + margin,
-    youngest: gap.odds.youngest + from - margin,
+    oldest: gap.odds.least + to + margin,
+    youngest: gap.odds.least + from - margin,
     low_age: 0,
     high_age: 1,
   }
