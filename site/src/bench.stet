@@ -63,7 +63,7 @@ pub live sides: List<Side> = if @compared.first is some(first)
 }
 
 // This is slow for long dates, so it follows just the two sides, and not every finding.
-pub live verdict = if @sides is [first, second] {
+pub live comparison = if @sides is [first, second] {
   comparison.compare(first, second, @level)
 } else {
   none

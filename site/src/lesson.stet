@@ -42,13 +42,13 @@ fn Lesson.change(self) -> Edit? {
   }
 }
 
-// The stories invite moving the first measurement by its handles on the practice curve, linking,
-// comparing and changing the wiggles' size, so those are only play. Any other change to the
-// samples, the timbers or the curve is work.
+// The stories invite moving the first measurement by its handles, linking, comparing and changing
+// the wiggles' size, so those are only play. Any other change to the samples, the timbers or the
+// practice curve is work, and so is that measurement while a pasted curve is in use.
 pub fn would_lose_work(current: Survey) -> Bool {
   // Unasked, an experiment never takes a sample, a name, a ring count, a choice of timber or a bend
-  // of the curve. The only measurement that it may take is the first, and only from the practice
-  // curve.
+  // of the curve. The only measurement that it may take is the first, and only while the practice
+  // curve is in use, though it may have been dragged on a pasted one.
   spec fresh = Survey.example()
   claim result
     or (current.samples.size == fresh.samples.size

@@ -44,7 +44,8 @@ pub fn coverage(dating: Dating) -> Text {
   "{years(dating.year_count())} in all, with {covered} of the probability."
 }
 
-pub fn verdict(dating: Dating, year: Int) -> Text {
+// A year's own probability, and whether it's in a range.
+pub fn year_chance(dating: Dating, year: Int) -> Text {
   weight = dating.odds.weights.get(year - dating.odds.youngest) else 0
   share = dating.percent_of(weight)
   chance = if share < 0.005 { "<0.01" } else { share.to_fixed(2) }

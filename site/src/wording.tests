@@ -49,7 +49,7 @@ test "one caution never hides another" {
 test "a pointed year is in a range as far as each end, and no further" {
   // The range is 1401 to 1600.
   dating = dated(line(30.0), [Reading { age: 1500.0, error: 40.0 }], 954)
-  expect [1400, 1401, 1600, 1601].map(year => verdict(dating, year))
+  expect [1400, 1401, 1600, 1601].map(year => year_chance(dating, year))
     == ["0.11%, left out", "0.11%, in a range", "0.11%, in a range", "0.10%, left out"]
 }
 

@@ -41,7 +41,7 @@ view YearPicker(dating: Dating) {
     aria-valuemin={-viewing.shown.oldest}
     aria-valuemax={-viewing.shown.youngest}
     aria-valuenow={-year}
-    aria-valuetext="{viewing.notation.year(year)}: {wording.verdict(dating, year)}"
+    aria-valuetext="{viewing.notation.year(year)}: {wording.year_chance(dating, year)}"
     on.keydown={viewing.step_from(year, event)}
     on.blur={viewing.stop_pointing()}
   >

@@ -80,11 +80,11 @@ pub view PasteDialog(on.close) {
           "Name of the curve" <input maxlength="60" placeholder="Your curve" value={edit @name}/>
         </label>
       </div>
-      <div class="verdict" role="status">
+      <div class="parse-message" role="status">
         if @unreadable_file is some(file_name) {
           <p class="alert danger">"{file_name} isn't UTF-8 text. Try copying its rows instead."</p>
         } else if not @text.is_blank() {
-          <Verdict parsed={@parsed}/>
+          <ParseMessage parsed={@parsed}/>
         }
       </div>
       <footer>
@@ -95,7 +95,7 @@ pub view PasteDialog(on.close) {
   </dialog.AlertDialog>
 }
 
-view Verdict(parsed: Parsed) {
+view ParseMessage(parsed: Parsed) {
   match parsed {
     :bad(problem) => <p class="alert danger">{problem.message()}</p>
     :good(knots) => {

@@ -41,7 +41,7 @@ test "the dialog says how it read the rows, and nothing changes if it's canceled
   tab.click("Paste a curve")
   expect tab.is_disabled("Use this curve")
   tab.type("Rows of the curve", "-500,2400\n-400,oops")
-  expect tab.has_text(css(".verdict"), "Line 2 needs") and tab.is_disabled("Use this curve")
+  expect tab.has_text(css(".parse-message"), "Line 2 needs") and tab.is_disabled("Use this curve")
   tab.type("Rows of the curve", "-500,2400\n-400,2300")
   tab.type("The years are", "AD, or negative for BC")
   expect tab.is_visible("2 points, covering 500–400 BC.")
@@ -72,7 +72,7 @@ test "a curve can come from a file, if that is text" {
   tab.add_file("line.14c", "text/plain", straight.bytes)
   tab.click("Paste a curve")
   tab.drop_files(css(".drop-zone"), ["sheet.xls"])
-  expect tab.has_text(css(".verdict"), "sheet.xls isn't UTF-8 text")
+  expect tab.has_text(css(".parse-message"), "sheet.xls isn't UTF-8 text")
   tab.drop_files(css(".drop-zone"), ["line.14c"])
   tab.click("Use this curve")
   expect ranges(tab) == ["391–292 BC"] and tab.texts(css(".curve-name b")) == ["line.14c"]
@@ -99,28 +99,28 @@ test "the page lists every range and every caution at once" {
 }
 
 // What the dialog says of some lines. They can be used just if it counts their points.
-fn verdict_on(lines: [Str]) -> Text {
+fn message_for(lines: [Str]) -> Text {
   tab = open_tab("/")
   tab.click("Paste a curve")
   tab.paste("Rows of the curve", lines.join("\n"))
-  verdict = tab.texts(css(".verdict")).join("")
-  expect tab.is_disabled("Use this curve") == not verdict.contains(" points, ")
-  verdict
+  message = tab.texts(css(".parse-message")).join("")
+  expect tab.is_disabled("Use this curve") == not message.contains(" points, ")
+  message
 }
 
 test "a row that was cut short is refused, unless no row gives an error" {
   advice = "gives no error, though other rows do. Give it one, which may be written as 0."
-  expect verdict_on(["2465,2430,14", "2460,2425,14", "2455,24", "2450,2420,14"])
+  expect message_for(["2465,2430,14", "2460,2425,14", "2455,24", "2450,2420,14"])
     == "Line 3 {advice}"
-  expect verdict_on(["2465,2430,14", "2460,2425,14", "2455,2422,0", "2450,2420,14"])
+  expect message_for(["2465,2430,14", "2460,2425,14", "2455,2422,0", "2450,2420,14"])
     == "4 points, covering 516–501 BC."
-  expect verdict_on(["2465,2430", "2460,2425,", "2455,2422,14"]) == "Line 1 {advice}"
-  expect verdict_on(["2465,2430", "2460,2425,"]) == "2 points, covering 516–511 BC."
+  expect message_for(["2465,2430", "2460,2425,", "2455,2422,14"]) == "Line 1 {advice}"
+  expect message_for(["2465,2430", "2460,2425,"]) == "2 points, covering 516–511 BC."
 }
 
 test "thousands separators are refused, and a .14c file's rows aren't taken for them" {
-  expect verdict_on(["10,000, 8,900, 20", "11,500, 10,000, 25"])
+  expect message_for(["10,000, 8,900, 20", "11,500, 10,000, 25"])
     == "Line 1 seems to have a comma inside a number. Remove the thousands separators."
-  expect verdict_on(["10, 126, 9,-14.4,1.1", "0,199,11,-24.5,1.3"])
+  expect message_for(["10, 126, 9,-14.4,1.1", "0,199,11,-24.5,1.3"])
     == "2 points, covering AD 1940–1950."
 }

@@ -19,9 +19,9 @@ path.tenth { stroke-width: 2; opacity: .5; }
 
 .pin { position: absolute; top: 1rem; width: 1.75rem; height: 1.75rem; border: 2px solid var(--sheet); box-shadow: 0 1px 4px #0006; translate: -50% 0; cursor: ew-resize; touch-action: none; }
 
-.gap { position: absolute; bottom: .55rem; height: .6rem; container-type: inline-size; border: 1px solid var(--axis); border-top: 0; }
-.gap span { position: absolute; top: 100%; left: 50%; padding: 0 .3rem; background: var(--sheet); font-size: .75rem; white-space: nowrap; translate: -50% -50%; }
+.spacing { position: absolute; bottom: .55rem; height: .6rem; container-type: inline-size; border: 1px solid var(--axis); border-top: 0; }
+.spacing span { position: absolute; top: 100%; left: 50%; padding: 0 .3rem; background: var(--sheet); font-size: .75rem; white-space: nowrap; translate: -50% -50%; }
 
 @container (width < 3.5rem) {
-  .gap span { display: none; }
+  .spacing span { display: none; }
 }

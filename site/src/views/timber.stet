@@ -34,7 +34,7 @@ view Slice(timber: Timber) {
     >
       <Rings ring_count={@ring_count}/>
       for i in 1..@pins.size {
-        <Gap outer={@pins[i - 1].ring} inner={@pins[i].ring} ring_count={@ring_count}/>
+        <Spacing outer={@pins[i - 1].ring} inner={@pins[i].ring} ring_count={@ring_count}/>
       }
       for sample in @samples { <Pin sample={sample} ring_count={@ring_count}/> }
     </div>
@@ -73,10 +73,11 @@ view Rings(ring_count: Int) {
   </div>
 }
 
-view Gap(outer: Int, inner: Int, ring_count: Int) {
+// The years between two neighboring pins.
+view Spacing(outer: Int, inner: Int, ring_count: Int) {
   left = across(inner, ring_count)
 
-  <div class="gap" style.left="{left}%" style.width="{across(outer, ring_count) - left}%">
+  <div class="spacing" style.left="{left}%" style.width="{across(outer, ring_count) - left}%">
     <span>{wording.years(inner - outer)}</span>
   </div>
 }

@@ -6,11 +6,11 @@ import ../steps {
 
 with test_tabs
 
-test "the timber shows the gaps between linked samples, and dates its outermost ring" {
+test "the timber shows the years between linked samples, and dates its outermost ring" {
   tab = open_tab("/")
   expect tab.count(css(".timber")) == 0
   tab.click("Link all by tree rings")
-  expect tab.texts(css(".gap")) == ["40 years", "65 years"]
+  expect tab.texts(css(".spacing")) == ["40 years", "65 years"]
   expect tab.texts(css(".felling b")) == ["444–424 BC"]
 }
 
@@ -23,7 +23,7 @@ test "dragging a pin past another changes that sample's ring, and the dates keep
   tab.point_at(css(".timber"), 0.8 * tab.bounding_box(css(".timber")).width, 30.0)
   tab.pointer_up()
   expect tab.value("Rings from outside") == "30"
-  expect tab.texts(css(".gap")) == ["25 years", "15 years"]
+  expect tab.texts(css(".spacing")) == ["25 years", "15 years"]
   expect years_under(tab, ".lane.sample-c .chosen")
     == years_under(tab, ".lane.sample-a .chosen").map(((from, to)) => (from + 25, to + 25))
 }
@@ -33,7 +33,7 @@ test "the arrow keys move a pin the way that they point, as far as the outermost
   tab.click("Link all by tree rings")
   tab.press_in("Ring of sample B", "left")
   tab.press_in("Ring of sample A", "shift+right")
-  expect tab.texts(css(".gap")) == ["46 years", "64 years"]
+  expect tab.texts(css(".spacing")) == ["46 years", "64 years"]
 }
 
 test "a touch that the browser cancels puts the pin back" {
@@ -42,9 +42,9 @@ test "a touch that the browser cancels puts the pin back" {
   pin = tab.bounding_box("Ring of sample C")
   tab.finger_down("Ring of sample C", pin.width / 2.0, pin.height / 2.0)
   tab.finger_move(css(".timber"), 0.8 * tab.bounding_box(css(".timber")).width, 30.0)
-  expect tab.texts(css(".gap")) == ["25 years", "15 years"]
+  expect tab.texts(css(".spacing")) == ["25 years", "15 years"]
   tab.cancel_touch()
-  expect tab.texts(css(".gap")) == ["40 years", "65 years"]
+  expect tab.texts(css(".spacing")) == ["40 years", "65 years"]
 }
 
 test "an age that is still being typed isn't lost when a finger takes another sample's pin" {
@@ -182,7 +182,7 @@ test "two timbers each have their own slice, lane, comb and outermost ring" {
   link_two_timbers(tab)
   expect tab.texts(css(".slice h2")) == ["Timber 1", "Timber 2"]
   expect tab.texts(css(".felling b")) == ["444–424 BC", "429–402 BC"]
-  expect tab.texts(css(".gap")) == ["40 years", "65 years", "30 years", "40 years"]
+  expect tab.texts(css(".spacing")) == ["40 years", "65 years", "30 years", "40 years"]
   expect tab.texts(css(".outermost b")) == ["Timber 1", "Timber 2"]
   expect years_under(tab, ".outermost .chosen") == [(444, 424), (429, 402)]
   expect tab.texts(css(".tooth")) == ["D", "E", "F"] and tab.texts(css(".share")) == ["95.9%"]

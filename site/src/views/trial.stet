@@ -11,7 +11,7 @@ pub view Trial() {
   if viewing.tried_year is some(year) {
     x = viewing.shown.x(year)
     <div class="trial" class.flipped={x > 50.0} style.left="{x}%">
-      <p><b>{viewing.notation.year(year)}</b> <span>{wording.verdict(dating, year)}</span></p>
+      <p><b>{viewing.notation.year(year)}</b> <span>{wording.year_chance(dating, year)}</span></p>
     </div>
     <Comb year={year}/>
   } else if bench.has_partners {

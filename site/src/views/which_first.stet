@@ -12,7 +12,8 @@ action copy_comparison() {
   skip if running
 
   text = comparison_text.whole(
-    bench.sides, bench.verdict, bench.findings, bench.timber_names, bench.curve_name, bench.level,
+    bench.sides, bench.comparison, bench.findings, bench.timber_names, bench.curve_name,
+    bench.level,
   )
   if await Clipboard.write(text) {
     toasts.show("Copied the comparison.", kind: :success)
@@ -46,7 +47,7 @@ pub view WhichFirst() {
         "Choose two different dates. A timber means its outermost ring, and a linked sample has its linked date."
       </p>
     } else {
-      if bench.verdict is some(found) { <Numbers found={found}/> }
+      if bench.comparison is some(found) { <Numbers found={found}/> }
       <Remarks/>
     }
   </section>
@@ -105,7 +106,7 @@ view Numbers(found: Comparison) {
 view Remarks() {
   (findings, names) = (bench.findings, bench.timber_names)
 
-  for i, reason in comparison_text.reasons(bench.sides, bench.verdict, findings, names) key i {
+  for i, reason in comparison_text.reasons(bench.sides, bench.comparison, findings, names) key i {
     <p class="basis">{reason}</p>
   }
   for i, caution in bench.sides.flat_map(it => comparison_text.cautions(it, findings, names))
