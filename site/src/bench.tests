@@ -33,13 +33,6 @@ test "what was redone stays done after a reload" {
   expect measurement(tab) == "2455 ± 15 BP"
 }
 
-test "a name that is still being typed outlasts a reload" {
-  tab = open_tab("/")
-  tab.type("Name", "Kurgan 4")
-  tab.reload()
-  expect tab.value("Name") == "Kurgan 4"
-}
-
 test "a change in another tab ends a drag here, and isn't overwritten or undone" {
   (first, second) = (open_tab("/"), open_tab("/"))
   enter(first, "Uncertainty, ± 1σ", "16")

@@ -37,15 +37,6 @@ test "links that can't be right are explained" {
   expect tab.has_text(css(".reason"), "linked to this one is off the curve")
 }
 
-test "an age that is still being typed goes to the sample that it was typed for" {
-  tab = open_tab("/")
-  tab.type("Age, years BP", "2300")
-  tab.click(role(:tab, "B"))
-  expect measurement(tab) == "2220 ± 20 BP"
-  tab.click(role(:tab, "A"))
-  expect measurement(tab) == "2300 ± 15 BP"
-}
-
 test "there are from one to twelve samples, and each keeps its letter" {
   tab = open_tab("/")
   tab.click("Remove this sample")

@@ -163,27 +163,6 @@ test "whatever came before, a lesson asks just when a typed number hasn't been u
   }
 }
 
-type Interruption = nothing | mouse_drag | finger_drag
-
-test "a number that is still in its field is work too, by mouse or by finger" {
-  set_time_limit(120s)
-  (field, interruption) = (each("Age, years BP", "Uncertainty, ± 1σ"), each(Interruption.all))
-  tab = open_tab("/")
-  tab.type(field, "2300")
-  match interruption {
-    :nothing => {}
-    :mouse_drag => drag_to_age(tab, "Center of the measurement", 2310)
-    :finger_drag => {
-      tab.finger_down("Center of the measurement", 14.0, 14.0)
-      tab.finger_move("Center of the measurement", 14.0, 4.0)
-      tab.finger_up()
-    }
-  }
-
-  if interruption == :mouse_drag { tab.click("Three answers") } else { tab.tap("Three answers") }
-  expect tab.is_visible("Replace")
-}
-
 test "in a survey that was saved before typing was recorded, only the example's numbers are play" {
   (age, error) = (each(2290, 2600), each(15, 16))
   tab = open_tab("/")

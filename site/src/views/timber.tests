@@ -47,15 +47,6 @@ test "a touch that the browser cancels puts the pin back" {
   expect tab.texts(css(".spacing")) == ["40 years", "65 years"]
 }
 
-test "an age that is still being typed isn't lost when a finger takes another sample's pin" {
-  tab = open_tab("/")
-  tab.click("Link all by tree rings")
-  tab.type("Age, years BP", "2300")
-  tab.finger_down("Ring of sample C", 14.0, 14.0)
-  tab.finger_up()
-  expect table_column(tab, "Measurement") == ["2300 ± 15 BP", "2220 ± 20 BP", "2355 ± 20 BP"]
-}
-
 test "an outermost ring that passes AD 1950 warns itself and its own samples, and moves no year" {
   mark = " (the outermost ring has years later than AD 1950: check the ring counts)"
   caution = "The outermost ring has years later than AD 1950. Check the ring counts."
@@ -236,24 +227,4 @@ test "a timber keeps its name while it's empty, and the name is work" {
   tab.click("Count the rings")
   tab.click("Replace")
   expect tab.texts(css(".slice h2")) == ["Timber 1"] and tab.value("Name of Timber 1") == ""
-}
-
-type Exit = reload | touch_pin | touch_unlink
-
-test "a timber's name that is still being typed is kept, however the field is left" {
-  set_time_limit(120s)
-  exit = each(Exit.all)
-  tab = open_tab("/")
-  tab.click("Link all by tree rings")
-  tab.type("Name of Timber 1", "Lid")
-  match exit {
-    :reload => tab.reload()
-    :touch_pin => tab.tap("Ring of sample C")
-    :touch_unlink => {
-      tab.tap("Unlink all")
-      tab.click("Link all by tree rings")
-    }
-  }
-
-  expect tab.texts(css(".slice h2")) == ["Timber 1: Lid"]
 }

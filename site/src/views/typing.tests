@@ -1,9 +1,89 @@
-// To `type` here is to leave the entry unfinished, without pressing Enter.
+// The tests of an entry that is left without Enter, whichever view has its field or takes the
+// press. To `type` here is to leave the entry unfinished, without pressing Enter.
 import test_tabs { BoundingBox, BrowserTab, becomes_true, css, open_tab, role }
 import ../screen { measurement, table_column }
 import ../steps { copy_sheet, drag_to_age, enter, hold }
 
 with test_tabs
+
+type Exit = reload | close | hide | add | touch_tab | touch_lane | touch_pin | touch_unlink
+
+// Leaves a field on a page whose samples are linked, and returns the tab to go on in.
+fn leave(tab: BrowserTab, exit: Exit) -> BrowserTab {
+  match exit {
+    :reload => tab.reload()
+    :close | :hide => {
+      if exit == :close { tab.close() } else { tab.hide() }
+      return open_tab("/")
+    }
+    :add => tab.click("Add a sample")
+    :touch_tab => tab.tap(role(:tab, "C"))
+    :touch_lane => tab.tap("Select sample C")
+    :touch_pin => tab.tap("Ring of sample C")
+    :touch_unlink => {
+      tab.tap("Unlink all")
+      tab.click("Link all by tree rings")
+    }
+  }
+
+  tab
+}
+
+test "whatever is being typed is kept for its own sample, however the field is left" {
+  set_time_limit(120s)
+  exit = each(Exit.all)
+  var tab = open_tab("/")
+  tab.click("Link all by tree rings")
+  for field in ["Name", "Age, years BP", "Uncertainty, ± 1σ", "Rings from outside"] {
+    tab.type(field, "2300")
+    tab = leave(tab, exit)
+    tab.click("Select sample C")
+    expect tab.value(field) != "2300"
+    tab.click("Select sample A")
+    expect tab.value(field) == "2300"
+  }
+}
+
+test "a timber's name that is still being typed is kept, however the field is left" {
+  set_time_limit(120s)
+  exit = each(Exit.all)
+  tab = open_tab("/")
+  tab.click("Link all by tree rings")
+  tab.type("Name of Timber 1", "Lid")
+  expect leave(tab, exit).texts(css(".slice h2")) == ["Timber 1: Lid"]
+}
+
+test "a name that is still being typed outlasts a reload" {
+  tab = open_tab("/")
+  tab.type("Name", "Kurgan 4")
+  tab.reload()
+  expect tab.value("Name") == "Kurgan 4"
+}
+
+test "a number that makes no sense isn't kept when the page is left" {
+  tab = open_tab("/")
+  tab.type("Uncertainty, ± 1σ", "5001")
+  tab.reload()
+  expect measurement(tab) == "2290 ± 15 BP"
+}
+
+test "an age that is still being typed goes to the sample that it was typed for" {
+  tab = open_tab("/")
+  tab.type("Age, years BP", "2300")
+  tab.click(role(:tab, "B"))
+  expect measurement(tab) == "2220 ± 20 BP"
+  tab.click(role(:tab, "A"))
+  expect measurement(tab) == "2300 ± 15 BP"
+}
+
+test "an age that is still being typed isn't lost when a finger takes another sample's pin" {
+  tab = open_tab("/")
+  tab.click("Link all by tree rings")
+  tab.type("Age, years BP", "2300")
+  tab.finger_down("Ring of sample C", 14.0, 14.0)
+  tab.finger_up()
+  expect table_column(tab, "Measurement") == ["2300 ± 15 BP", "2220 ± 20 BP", "2355 ± 20 BP"]
+}
 
 test "an entry is kept when the mouse clicks or drags another sample's pin" {
   tab = open_tab("/")
@@ -49,6 +129,27 @@ test "a new sample starts from the entry that Add leaves, and each is a step of 
   expect table_column(tab, "Measurement") == ["2400 ± 15 BP"] + others
   tab.click("Undo")
   expect table_column(tab, "Measurement") == ["2290 ± 15 BP"] + others
+}
+
+type Interruption = nothing | mouse_drag | finger_drag
+
+test "a number that is still in its field is work too, by mouse or by finger" {
+  set_time_limit(120s)
+  (field, interruption) = (each("Age, years BP", "Uncertainty, ± 1σ"), each(Interruption.all))
+  tab = open_tab("/")
+  tab.type(field, "2300")
+  match interruption {
+    :nothing => {}
+    :mouse_drag => drag_to_age(tab, "Center of the measurement", 2310)
+    :finger_drag => {
+      tab.finger_down("Center of the measurement", 14.0, 14.0)
+      tab.finger_move("Center of the measurement", 14.0, 4.0)
+      tab.finger_up()
+    }
+  }
+
+  if interruption == :mouse_drag { tab.click("Three answers") } else { tab.tap("Three answers") }
+  expect tab.is_visible("Replace")
 }
 
 type Pointer = mouse | finger
