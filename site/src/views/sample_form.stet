@@ -4,7 +4,7 @@ import widgets/tabs
 import ../bench
 import ../sample { max_age, max_error, max_ring }
 import ../timber { Timber }
-import ./typing
+import ./typing { Field }
 
 pub view SampleForm() {
   <div class="sample-tabs">
@@ -34,14 +34,9 @@ pub view SampleForm() {
 view Fields() {
   live sample = bench.sample
 
-  <div
-    class="fields"
-    key={@sample.letter}
-    on.input={typing.set_typing(true)}
-    on.change={typing.set_typing(false)}
-  >
+  <div class="fields" key={@sample.letter}>
     <div class="name">
-      <input
+      <Field
         id="name"
         aria-label="Name"
         placeholder="Name or laboratory number"
@@ -60,7 +55,7 @@ view Fields() {
     </div>
     <label>
       "Age, years BP"
-      <input
+      <Field
         id="age"
         type="number"
         required
@@ -72,7 +67,7 @@ view Fields() {
     </label>
     <label>
       "Uncertainty, ± 1σ"
-      <input
+      <Field
         id="error"
         type="number"
         required
@@ -93,7 +88,7 @@ view Fields() {
     </label>
     <label>
       "Rings from outside"
-      <input
+      <Field
         id="ring"
         type="number"
         required

@@ -5,7 +5,7 @@ import ../sample { Sample, max_ring }
 import ../timber { Timber }
 import ../viewing
 import ../wording
-import ./typing
+import ./typing { Field }
 
 // On a very old tree, a line stands for several rings.
 const max_lines = 200
@@ -22,7 +22,7 @@ view Slice(timber: Timber) {
   outcome = bench.findings.outermost_ring(timber) else return
 
   <section class="panel slice" aria-label="Timber {timber.number}">
-    <div class="row" on.input={typing.set_typing(true)} on.change={typing.set_typing(false)}>
+    <div class="row">
       <h2>{timber.label(bench.timber_names)}</h2>
       <NameField timber={timber}/>
     </div>
@@ -46,7 +46,7 @@ view Slice(timber: Timber) {
 }
 
 view NameField(timber: Timber) {
-  <input
+  <Field
     id="timber-{timber.name}"
     class="end"
     aria-label="Name of Timber {timber.number}"

@@ -2,8 +2,6 @@
 // browser's own moment for that doesn't always suit.
 import browser
 import page
-import ../bench
-import ../timber { Timber }
 
 // These act as soon as they're pressed. `.center` is the measurement's line.
 const dragged = "[role=slider], [type=range], .center"
@@ -14,7 +12,8 @@ const clicked = "button, summary, label"
 // These need the focus as they're pressed, even inside a label.
 const fields = "select, input:not([type=checkbox])"
 
-var is_typing = false
+// The id of the field whose entry is unfinished.
+var typed_in: Text? = none
 
 // The latest press left a field for something that is dragged.
 var has_left_for_drag = false
@@ -22,7 +21,15 @@ var has_left_for_drag = false
 // The control that is being clicked, while the field keeps the focus.
 var held: Element? = none
 
-pub fn set_typing(is_on: Bool) { @is_typing = is_on }
+// Use this in place of `<input>` for any text or number that is applied by `on.change`. A number
+// needs `required`, `min` and `max`, since it's the browser that says whether an entry is valid.
+pub view Field(id: HtmlName, ...input) {<input id={id} on.mount={watch_field(element)} .../>}
+
+// These can't be the field's own handlers, since each of those sets it back to its `value`.
+fn watch_field(field: Element) {
+  field.on_input(_ => @typed_in = field.id)
+  field.on_change(_ => @typed_in = none)
+}
 
 // These listeners capture, so that they run before any control's own.
 task watch_presses {
@@ -59,9 +66,9 @@ fn finish_before_click() {
 }
 
 // An entry that isn't valid changes nothing, and is only turned down with a notice if the browser
-// itself moves the focus. So a number's field has to give the browser its limits.
+// itself moves the focus.
 fn pressed_while_typing(event: Event, selector: Str) -> Element? {
-  if not @is_typing or page.exists(":focus:invalid") { return none }
+  if @typed_in is none or page.exists(":focus:invalid") { return none }
   target = try event.target
   (try target.as<Element>()).closest(selector)
 }
@@ -75,12 +82,6 @@ fn leave_field_for(control: Element) {
 task finish_before_leaving_page {
   loop {
     await Window.wait_for(["pagehide", "visibilitychange"])
-    if not @is_typing { continue }
-    for id in ["name", "age", "error", "ring"] { Window.report_change(id) }
-    for timber in Timber.all {
-      if bench.linked.any(it => it.timber == timber) {
-        Window.report_change("timber-{timber.name}")
-      }
-    }
+    if @typed_in is some(id) and page.exists(page.id_selector(id)) { Window.report_change(id) }
   }
 }

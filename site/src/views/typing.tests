@@ -60,6 +60,17 @@ test "a name that is still being typed outlasts a reload" {
   expect tab.value("Name") == "Kurgan 4"
 }
 
+test "the page can be left after another tab has taken away the field that was being typed in" {
+  (tab, other) = (open_tab("/"), open_tab("/"))
+  tab.click("Link all by tree rings")
+  tab.type("Name of Timber 1", "Lid")
+  other.click("Unlink all")
+  expect tab.count(css(".slice")) == 0
+  saved = tab.stored(:local, "survey")
+  tab.reload()
+  expect tab.stored(:local, "survey") == saved
+}
+
 test "a number that makes no sense isn't kept when the page is left" {
   tab = open_tab("/")
   tab.type("Uncertainty, ± 1σ", "5001")
