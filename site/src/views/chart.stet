@@ -1,8 +1,8 @@
 // The chart reads like a corner: in from the measurement on the left, across to the curve, and
 // down to the calendar years.
 import ../bench
-import ../gesture
 import ../viewing
+import ./dragging { DragArea }
 import ./hills { Hills }
 import ./lanes { Lanes }
 import ./measurement { Measurement }
@@ -11,12 +11,7 @@ import ./plot { Plot }
 pub view Chart() {
   <div class="chart">
     <p class="axis-title">"Radiocarbon age, years BP"</p>
-    <div
-      class="stage"
-      on.pointermove={gesture.follow(event)}
-      on.pointerup={gesture.release(event, keeps: true)}
-      on.pointercancel={gesture.release(event, keeps: false)}
-    >
+    <DragArea class="stage">
       <div class="age-axis" aria-hidden="true">
         for age in viewing.shown.age_ticks() {
           <span style.top="{viewing.shown.y(F64(age))}%">"{age}"</span>
@@ -24,7 +19,7 @@ pub view Chart() {
       </div>
       <Plot/>
       <Measurement/>
-    </div>
+    </DragArea>
     <div class="chart-row">
       <p class="row-title">
         <b>"Likely years for {bench.sample.letter.capital()}"</b>

@@ -5,6 +5,7 @@ import ../gesture { Grip }
 import ../paths
 import ../sample { max_age, max_error }
 import ../viewing
+import ./dragging { Draggable }
 
 pub view Measurement() {
   live frame = viewing.shown
@@ -21,25 +22,20 @@ pub view Measurement() {
     <svg class="layer bell" viewBox="0 0 100 100" preserveAspectRatio="none" aria-hidden="true">
       <path d={paths.bell(@frame, @sample)}/>
     </svg>
-    <div
-      class="center"
-      style.top="{@frame.y(F64(@sample.age))}%"
-      on.pointerdown={gesture.grab(:center, event)}
-      on.pointermove={}
-    >
+    <Draggable grip={:center} class="center" style.top="{@frame.y(F64(@sample.age))}%">
       <b>{@sample.measurement()}</b>
-    </div>
+    </Draggable>
     <Handle grip={:upper_edge} label="Upper edge" age={@sample.age + 2 * @sample.error}/>
     <Handle grip={:center} label="Center" age={@sample.age}/>
     <Handle grip={:lower_edge} label="Lower edge" age={@sample.age - 2 * @sample.error}/>
   </div>
 }
 
-// The empty `on.pointermove` captures the pointer. Its moves then bubble up to the chart.
 view Handle(grip: Grip, label: Str, age: Int) {
   is_center = grip == :center
 
-  <div
+  <Draggable
+    grip={grip}
     class="handle"
     class.edge={not is_center}
     role="slider"
@@ -51,10 +47,7 @@ view Handle(grip: Grip, label: Str, age: Int) {
     aria-valuenow={if is_center { bench.sample.age } else { bench.sample.error }}
     aria-valuetext={bench.sample.measurement()}
     style.top="{viewing.shown.y(F64(age))}%"
-    on.pointerdown={gesture.grab(grip, event)}
-    on.pointermove={}
-    on.keydown={gesture.nudge(grip, event)}
   >
     if is_center { <Icon name={icons.chevrons_up_down}/> } else { "±" }
-  </div>
+  </Draggable>
 }

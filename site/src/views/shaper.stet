@@ -1,8 +1,8 @@
 // The controls that shape the practice curve.
 import ../bench
-import ../gesture
 import ../practice { Shape }
 import ../viewing
+import ./dragging { Draggable }
 
 pub view ShapeTools(shape: Shape) {
   <div class="row shape-tools">
@@ -38,7 +38,8 @@ pub view Dots() {
 view Dot(year: Int) {
   age = bench.calibration_curve.at(year).age.to_int_clamped()
 
-  <div
+  <Draggable
+    grip={:dot(year, age)}
     class="dot"
     role="slider"
     tabindex="0"
@@ -49,8 +50,5 @@ view Dot(year: Int) {
     aria-valuenow={age}
     style.left="{viewing.shown.x(year)}%"
     style.top="{viewing.shown.y(F64(age))}%"
-    on.pointerdown={gesture.grab(:dot(year, age), event)}
-    on.pointermove={}
-    on.keydown={gesture.nudge(:dot(year, age), event)}
-  ></div>
+  />
 }

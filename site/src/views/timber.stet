@@ -1,10 +1,10 @@
 // A slice of each timber, with its outermost ring on the right and a pin for each linked sample.
 import ../bench
-import ../gesture
 import ../sample { Sample, max_ring }
 import ../timber { Timber }
 import ../viewing
 import ../wording
+import ./dragging { DragArea, Draggable }
 import ./typing { Field }
 
 // On a very old tree, a line stands for several rings.
@@ -26,18 +26,13 @@ view Slice(timber: Timber) {
       <h2>{timber.label(bench.timber_names)}</h2>
       <NameField timber={timber}/>
     </div>
-    <div
-      class="timber"
-      on.pointermove={gesture.follow(event)}
-      on.pointerup={gesture.release(event, keeps: true)}
-      on.pointercancel={gesture.release(event, keeps: false)}
-    >
+    <DragArea class="timber">
       <Rings ring_count={@ring_count}/>
       for i in 1..@pins.size {
         <Spacing outer={@pins[i - 1].ring} inner={@pins[i].ring} ring_count={@ring_count}/>
       }
       for sample in @samples { <Pin sample={sample} ring_count={@ring_count}/> }
-    </div>
+    </DragArea>
     <p class="felling">"Outermost ring: " <b>{wording.spans(outcome, viewing.notation)}</b></p>
     <p class="muted">
       "If bark lies on that ring, that is when the tree was felled. If wood is missing, it was felled later. Drag a pin to change its ring count."
@@ -84,7 +79,8 @@ view Spacing(outer: Int, inner: Int, ring_count: Int) {
 
 // Taking a pin selects its sample.
 view Pin(sample: Sample, ring_count: Int) {
-  <div
+  <Draggable
+    grip={:pin(sample.letter)}
     class="letter pin sample-{sample.letter.name}"
     role="slider"
     tabindex="0"
@@ -93,10 +89,7 @@ view Pin(sample: Sample, ring_count: Int) {
     aria-valuemax={max_ring}
     aria-valuenow={sample.ring}
     style.left="{across(sample.ring, ring_count)}%"
-    on.pointerdown={gesture.grab(:pin(sample.letter), event)}
-    on.pointermove={}
-    on.keydown={gesture.nudge(:pin(sample.letter), event)}
   >
     {sample.letter.capital()}
-  </div>
+  </Draggable>
 }

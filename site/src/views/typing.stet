@@ -1,10 +1,11 @@
 // Keeps an entry that is left without Enter. A field only reports it as it loses the focus, and the
-// browser's own moment for that doesn't always suit.
+// browser's own moment for that doesn't always suit. A view only has to use Field, and Draggable
+// for what it drags itself. Every other control is known here by its kind in HTML.
 import browser
 import page
 
-// These act as soon as they're pressed. `.center` is the measurement's line.
-const dragged = "[role=slider], [type=range], .center"
+// These act as soon as they're pressed.
+const dragged = "[data-draggable], [type=range]"
 
 // These act when they're let go, and only if they're still under the pointer.
 const clicked = "button, summary, label"
