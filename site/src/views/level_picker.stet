@@ -2,6 +2,7 @@
 import ../bench
 import ../ranges { Level }
 import ../wording
+import ./controls { Segmented }
 
 // Reports use these, because they are one, two and three standard deviations of a normal curve.
 const usual_levels: List<Level> = [683, 954, 997]
@@ -24,16 +25,12 @@ pub view LevelPicker() {
       on.pointerup={bench.settle()}
       on.pointercancel={bench.cancel()}
     />
-    <div class="segmented" role="group" aria-label="Usual probabilities">
-      for level in usual_levels {
-        <button
-          class="small"
-          aria-pressed={level == bench.level}
-          on.click={bench.make(:level(level))}
-        >
-          {wording.level(level)}
-        </button>
-      }
-    </div>
+    <Segmented
+      aria-label="Usual probabilities"
+      choices={usual_levels}
+      chosen={bench.level}
+      label={wording.level}
+      on.choose={bench.make(:level(value))}
+    />
   </div>
 }

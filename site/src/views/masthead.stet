@@ -2,6 +2,7 @@ import icons { Icon }
 import ../bench
 import ../calendar { Notation }
 import ../viewing
+import ./controls { Segmented }
 
 pub view Masthead() {
   <header class="masthead">
@@ -16,21 +17,13 @@ pub view Masthead() {
       <button class="ghost" disabled={not bench.can_redo} on.click={bench.go_forward()}>
         <Icon name={icons.redo_2}/>"Redo"
       </button>
-      <NotationButtons/>
+      <Segmented
+        aria-label="How years are written"
+        choices={Notation.all}
+        chosen={viewing.notation}
+        label={it => it.label}
+        on.choose={viewing.set_notation(value)}
+      />
     </div>
   </header>
-}
-
-view NotationButtons() {
-  <div class="segmented" role="group" aria-label="How years are written">
-    for notation in Notation.all {
-      <button
-        class="small"
-        aria-pressed={notation == viewing.notation}
-        on.click={viewing.set_notation(notation)}
-      >
-        {notation.label}
-      </button>
-    }
-  </div>
 }

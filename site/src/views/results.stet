@@ -1,9 +1,7 @@
 // Every sample's dates in one table.
 import fields
-import icons { Icon }
 import extra/data_table { column }
 import extra/data_table/clipboard_text
-import widgets/toasts
 import ../bench
 import ../calibration { Outcome }
 import ../linking { Finding }
@@ -13,6 +11,7 @@ import ../rounding { Rounding, Scale }
 import ../sample { Letter }
 import ../viewing
 import ../wording
+import ./controls { CopyButton, Segmented }
 
 // A date's ranges are kept apart, so that a line only breaks between them.
 data Listing { spans: List<Text> = [], words: Text, is_left_exact: Bool = false }
@@ -57,18 +56,12 @@ fn listing_of(outcome: Outcome, rounded: [Range], scale: Scale) -> Listing {
   }
 }
 
-action copy_results() {
-  skip if running
-
+fn text_to_copy() -> Text {
   rows = report.rows(
     bench.findings, bench.timber_names, bench.calibration_curve, bench.curve_name, bench.level,
     viewing.report_scale,
   )
-  if await Clipboard.write(clipboard_text.write(rows)) {
-    toasts.show("Copied, with a row for each range.", kind: :success)
-  } else {
-    toasts.show("This browser wouldn't copy the results.", kind: :error)
-  }
+  clipboard_text.write(rows)
 }
 
 pub view Results() {
@@ -86,9 +79,9 @@ pub view Results() {
     <div class="row">
       <h2>"All the dates, at {wording.level(bench.level)}"</h2>
       <RoundingButtons/>
-      <button class="small" on.click={copy_results()}>
-        <Icon name={icons.clipboard_copy}/>"Copy for a spreadsheet"
-      </button>
+      <CopyButton text={text_to_copy} what="the results" done="Copied, with a row for each range.">
+        "Copy for a spreadsheet"
+      </CopyButton>
     </div>
     <data_table.Table table={@table} label="Dates of the samples" class="in-pane">
       view cell(row, field) {
@@ -120,17 +113,13 @@ pub view Results() {
 view RoundingButtons() {
   <div class="row">
     <span id="round-years">"Round years"</span>
-    <div class="segmented" role="group" aria-labelledby="round-years">
-      for choice in Rounding.all {
-        <button
-          class="small"
-          aria-pressed={choice == viewing.report_scale.rounding}
-          on.click={viewing.set_rounding(choice)}
-        >
-          {choice.label}
-        </button>
-      }
-    </div>
+    <Segmented
+      aria-labelledby="round-years"
+      choices={Rounding.all}
+      chosen={viewing.report_scale.rounding}
+      label={it => it.label}
+      on.choose={viewing.set_rounding(value)}
+    />
   </div>
 }
 

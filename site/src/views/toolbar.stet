@@ -3,13 +3,20 @@ import icons { Icon }
 import ../bench
 import ../viewing
 import ../zoom { Zoom }
+import ./controls { Segmented }
 import ./paste_dialog { PasteDialog }
 import ./shaper { ShapeTools }
 
 pub view Toolbar() {
   <div class="row toolbar">
     <CurveButtons/>
-    <ZoomButtons/>
+    <Segmented
+      aria-label="Zoom"
+      choices={Zoom.all}
+      chosen={viewing.closeness}
+      label={it => it.label}
+      on.choose={viewing.set_zoom(value)}
+    />
   </div>
   if viewing.is_shaping { <ShapeTools shape={bench.shape}/> }
 }
@@ -19,22 +26,13 @@ view CurveButtons() {
 
   <div class="row">
     if bench.current.pasted is not none {
-      <div class="segmented" role="group" aria-label="Which curve is used">
-        <button
-          class="small"
-          aria-pressed={bench.pasted is none}
-          on.click={bench.make(:use_pasted(false))}
-        >
-          "Practice"
-        </button>
-        <button
-          class="small"
-          aria-pressed={bench.pasted is not none}
-          on.click={bench.make(:use_pasted(true))}
-        >
-          "Pasted"
-        </button>
-      </div>
+      <Segmented
+        aria-label="Which curve is used"
+        choices={[false, true]}
+        chosen={bench.pasted is not none}
+        label={is_pasted => if is_pasted { "Pasted" } else { "Practice" }}
+        on.choose={bench.make(:use_pasted(value))}
+      />
     }
     <button class="small" on.click={@is_pasting = true}>
       <Icon name={icons.clipboard_paste}/>"Paste a curve"
@@ -50,18 +48,4 @@ view CurveButtons() {
     }
   </div>
   if @is_pasting { <PasteDialog on.close={@is_pasting = false}/> }
-}
-
-view ZoomButtons() {
-  <div class="segmented" role="group" aria-label="Zoom">
-    for choice in Zoom.all {
-      <button
-        class="small"
-        aria-pressed={choice == viewing.closeness}
-        on.click={viewing.set_zoom(choice)}
-      >
-        {choice.label}
-      </button>
-    }
-  </div>
 }

@@ -1,34 +1,32 @@
 // Two menus of dates, and which of the two came first.
-import icons { Icon }
-import widgets/toasts
 import ../bench
 import ../choice { Choice, Choices }
 import ../comparison { Comparison }
 import ../comparison_text
 import ../wording
+import ./controls { CopyButton }
 import ./gap_chart { GapChart }
 
-action copy_comparison() {
-  skip if running
-
-  text = comparison_text.whole(
+fn text_to_copy() -> Text {
+  comparison_text.whole(
     bench.sides, bench.comparison, bench.findings, bench.timber_names, bench.curve_name,
     bench.level,
   )
-  if await Clipboard.write(text) {
-    toasts.show("Copied the comparison.", kind: :success)
-  } else {
-    toasts.show("This browser wouldn't copy the comparison.", kind: :error)
-  }
 }
 
 pub view WhichFirst() {
   <section class="panel comparison" aria-label="Comparison">
     <div class="row">
       <h2>"Which came first?"</h2>
-      <button class="small end" disabled={bench.sides.is_empty()} on.click={copy_comparison()}>
-        <Icon name={icons.clipboard_copy}/>"Copy the comparison"
-      </button>
+      <CopyButton
+        class="end"
+        disabled={bench.sides.is_empty()}
+        text={text_to_copy}
+        what="the comparison"
+        done="Copied the comparison."
+      >
+        "Copy the comparison"
+      </CopyButton>
     </div>
     <div class="menus">
       <Menu

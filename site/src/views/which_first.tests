@@ -247,6 +247,7 @@ test "the copy has the curve, the probability, the numbers and whose cautions th
     "Timber 2 — The linked samples disagree: no year fits them all well. Check the measurements and ring counts before you trust these years.",
     "This compares when the samples grew. A burial may be later.",
   ]
+  expect tab.is_visible("Copied the comparison.")
 }
 
 test "the copy of a comparison with no numbers says why, and has the other choice's cautions" {
