@@ -14,6 +14,18 @@ test "the first screen has three ranges, on a curve that is labeled as practice"
   expect tab.has_text(css(".curve-name"), "Not for dating real finds")
 }
 
+test "README.md's example works as shown" {
+  tab = open_tab("/")
+  expect measurement(tab) == "2290 ± 15 BP"
+  expect ranges(tab) == ["533–505 BC", "454–428 BC", "373–340 BC"]
+  tab.click("Link all by tree rings")
+  expect ["A", "B", "C"].map(it => tab.attribute("Ring of sample {it}", "aria-valuenow") else "")
+    == ["5", "45", "110"]
+  expect ranges(tab) == ["449–429 BC"]
+  expect tab.texts(css(".slice h2")) == ["Timber 1"]
+  expect tab.texts(css(".felling b")) == ["444–424 BC"]
+}
+
 test "the chart draws the same years and ages that the words give" {
   tab = open_tab("/")
   expect years_under(tab, ".hills .chosen") == [(533, 505), (454, 428), (373, 340)]
