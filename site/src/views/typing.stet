@@ -24,9 +24,11 @@ var held: Element? = none
 
 // Use this in place of `<input>` for any text or number that is applied by `on.change`. A number
 // needs `required`, `min` and `max`, since it's the browser that says whether an entry is valid.
-pub view Field(id: HtmlName, ...input) {<input id={id} on.mount={watch_field(element)} .../>}
+pub view Field(id: HtmlName, ...input) {
+  // An `on.input` of the field's own would set it back to its `value` at every key.
+  <input id={id} on.mount={watch_field(element)} .../>
+}
 
-// These can't be the field's own handlers, since each of those sets it back to its `value`.
 fn watch_field(field: Element) {
   field.on_input(_ => @typed_in = field.id)
   field.on_change(_ => @typed_in = none)
