@@ -59,14 +59,14 @@ pub fn date_all(curve: Curve, samples: [Sample], level: Level) -> Findings {
 
   // No sample is ever given a year that the curve says nothing about.
   claim every finding in result.samples {
-    meaning.is_on(curve, meaning.ranges_of(finding.alone))
-      and meaning.is_on(curve, meaning.ranges_of(finding.outcome))
+    meaning.is_on(curve, meaning.ranges_of(finding.alone), 0)
+      and meaning.is_on(curve, meaning.ranges_of(finding.outcome), 0)
   }
 
   // The curve's end is never passed off as a limit of a sample's date.
   claim every finding in result.samples {
-    meaning.is_marked_at_ends(curve, finding.alone)
-      and meaning.is_marked_at_ends(curve, finding.outcome)
+    meaning.is_marked_at_ends(curve, finding.alone, 0)
+      and meaning.is_marked_at_ends(curve, finding.outcome, 0)
   }
 
   // Linking never hides that a sample is cut off. If its timber has a date, that's marked too.
@@ -160,8 +160,8 @@ fn date_timber(
   claim every sample in samples {
     if sample.is_in(timber) {
       result is some(outer)
-        and meaning.is_on(curve, meaning.ranges_of(outer.older_by(sample.ring)))
-        and meaning.is_marked_at_ends(curve, outer.older_by(sample.ring))
+        and meaning.is_on(curve, meaning.ranges_of(outer), sample.ring)
+        and meaning.is_marked_at_ends(curve, outer, sample.ring)
     }
   }
 

@@ -174,16 +174,17 @@ pub spec fn ranges_of(outcome: Outcome) -> [Range] {
   dating.ranges
 }
 
-pub spec fn is_on(curve: Curve, ranges: [Range]) -> Bool {
+// The ranges of the wood that is `ring` years older lie on the curve.
+pub spec fn is_on(curve: Curve, ranges: [Range], ring: Int) -> Bool {
   every range in ranges {
-    curve.youngest <= range.youngest and range.oldest <= curve.oldest()
+    curve.youngest <= range.youngest + ring and range.oldest + ring <= curve.oldest()
   }
 }
 
-// A date is marked as cut off, or else no range reaches an end of the curve.
-pub spec fn is_marked_at_ends(curve: Curve, outcome: Outcome) -> Bool {
+// A date is marked as cut off, or else none of those ranges reaches an end of the curve.
+pub spec fn is_marked_at_ends(curve: Curve, outcome: Outcome, ring: Int) -> Bool {
   is_marked_cut_off(outcome) or every range in ranges_of(outcome) {
-    curve.youngest < range.youngest and range.oldest < curve.oldest()
+    curve.youngest < range.youngest + ring and range.oldest + ring < curve.oldest()
   }
 }
 

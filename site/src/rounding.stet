@@ -163,14 +163,14 @@ fn Scale.next(self, year: Int, direction: Direction) -> Int {
 pub proof fn rounds_every_sample(scale: Scale, curve: Curve, samples: [Sample], level: Level) {
   claim if linking.date_all(curve, samples, level) returns findings {
     every finding in findings.samples {
-      if scale.alone(finding, curve) returns rounded { meaning.is_on(curve, rounded) }
+      if scale.alone(finding, curve) returns rounded { meaning.is_on(curve, rounded, 0) }
     }
   }
 
   claim if linking.date_all(curve, samples, level) returns findings {
     every finding in findings.samples {
       if scale.outcome(findings, finding, curve) returns rounded {
-        meaning.is_fair(scale, finding.outcome, rounded) and meaning.is_on(curve, rounded)
+        meaning.is_fair(scale, finding.outcome, rounded) and meaning.is_on(curve, rounded, 0)
       }
     }
   }
